@@ -1,0 +1,15 @@
+# Notes
+
+## Open questions
+SPEC.md leaves these open. Each has the answer that the program gives today.
+- Is 0 a number of one digit? Yes, so it's listed when the digit 0 is worth 0. No longer number begins with 0.
+- May a digit's value be negative? Yes. A value is any whole number, of any size.
+- Does "packed decimal" hold in other bases? The sums are packed in the base of the search, since its digits are the ones that are compared. In base 10 that is four bits to a digit.
+- What is work, and what is it saved against? A step examines one branch. The saving is against one step for every choice of digit counts.
+
+## Rules that must always hold
+1. Every number that's printed equals the sum of its digits' values, exactly.
+2. No number is printed twice.
+3. A list that's called complete misses no number: a branch is dropped only when no completion could succeed.
+4. A search that its work limit stopped says so, and never calls its list complete.
+5. A search takes no more steps than its limit, and never counts work that it didn't reach as saved.
