@@ -1,0 +1,92 @@
+// What is asked, and what counts as an answer. Nothing here depends on how the search works.
+import big { Integer }
+
+pub type Base = Size where it >= 2, "has to be 2 or more"
+pub type Length = Size where it >= 1
+
+// A number's digits, with the leading one first.
+pub type Digits = List<Size>
+
+// Asks for the numbers of `length` digits that equal their digit sum, in which the digit d is worth
+// values[d].
+pub data Puzzle { values: List<Integer>, length: Length } where values.size >= 2
+
+pub fn Puzzle.base(self) -> Base { @values.size }
+
+// The number that these digits spell.
+pub spec fn spelled(digits: [Size], base: Int) -> Int {
+  last = digits.last() else return 0
+  spelled(digits[..digits.size - 1], base) * base + last
+}
+
+pub spec fn Puzzle.digit_sum(self, digits: [Size]) -> Int {
+  digits.sum(digit => if digit < @values.size { @values[digit].value() } else { 0 })
+}
+
+pub spec fn Puzzle.is_solution(self, digits: [Size]) -> Bool {
+  digits.size == @length
+    and (digits.size == 1 or digits[0] != 0)
+    and digits.all(digit => digit < @values.size)
+    and spelled(digits, @values.size) == @digit_sum(digits)
+}
+
+// Checks one number, in ordinary exact arithmetic.
+pub fn Puzzle.accepts(self, digits: [Size]) -> Bool {
+  claim result == @is_solution(digits)
+
+  if digits.size != @length or (digits.size > 1 and digits[0] == 0) { return false }
+  if not digits.all(digit => digit < @base()) { return false }
+
+  var sum = Integer.from_int(0)
+  for at, digit in digits {
+    invariant sum.value() == @digit_sum(digits[..at])
+
+    sum = sum.add(@values[digit])
+  }
+
+  @spell(digits).compare(sum) == 0
+}
+
+fn Puzzle.spell(self, digits: [Size]) -> Integer {
+  claim result.value() == spelled(digits, @values.size)
+
+  var number = Integer.from_int(0)
+  for at, digit in digits {
+    invariant number.value() == spelled(digits[..at], @values.size)
+
+    number = number.mul_int(@base()).add_int(digit)
+  }
+
+  number
+}
+
+// Every number is a solution, and is larger than all those before it, so none is repeated.
+pub spec fn Puzzle.is_right_list(self, numbers: [Digits]) -> Bool {
+  every i in 0..numbers.size {
+    @is_solution(numbers[i]) and every j in 0..i {
+      spelled(numbers[j], @values.size) < spelled(numbers[i], @values.size)
+    }
+  }
+}
+
+// Sorts the numbers that a search proposes. A wrong or repeated one is a bug in the search, so it
+// ends the program before it can be printed.
+pub fn Puzzle.confirm(self, proposed: [Digits]) -> List<Digits> {
+  claim @is_right_list(result)
+  claim is_permutation(result, proposed)
+
+  numbers = proposed.sorted()
+  for at, number in numbers {
+    invariant @is_right_list(numbers[..at])
+
+    if not @accepts(number) {
+      panic("the search proposed a number that isn't its digit sum")
+    }
+
+    if at > 0 and @spell(numbers[at - 1]).compare(@spell(number)) >= 0 {
+      panic("the search proposed a number twice")
+    }
+  }
+
+  numbers
+}
