@@ -1,6 +1,6 @@
-// Puzzles for the tests to share.
+// Puzzles for the tests to share, and two plain searches that call nothing of the real one.
 import big { Integer }
-import ./puzzle { Base, Length, Puzzle }
+import ./puzzle { Base, Digits, Length, Puzzle }
 
 pub fn listed(values: [Int], length: Length) -> Puzzle {
   Puzzle { values: values.map(value => Integer.from_int(value)), length }
@@ -9,4 +9,41 @@ pub fn listed(values: [Int], length: Length) -> Puzzle {
 // Each digit is worth itself to the power of the length.
 pub fn powers(base: Base, length: Length) -> Puzzle {
   Puzzle { values: List.filled_by(base, digit => Integer.from_int(digit).pow(length)), length }
+}
+
+// Tries every number of the length.
+pub fn by_every_number(values: [Int], length: Length) -> List<Digits> {
+  base = values.size
+  var found = List<Digits>()
+  for number in (if length == 1 { 0 } else { base.pow(length - 1) })..base.pow(length) {
+    digits: Digits = List.filled_by(length, at => number / base.pow(length - 1 - at) % base)
+    if digits.sum(digit => values[digit]) == number { found.push(digits) }
+  }
+
+  found
+}
+
+// Tries every choice of digits, for a base of up to 36.
+pub fn by_every_choice(asked: Puzzle) -> List<Digits> {
+  completions(asked, [], Integer.from_int(0)).sorted()
+}
+
+// The chosen digits are in rising order.
+fn completions(asked: Puzzle, chosen: Digits, sum: Integer) -> List<Digits> {
+  base = asked.values.size
+  var found = List<Digits>()
+  if chosen.size < asked.length {
+    for digit in (chosen.last() else 0)..base {
+      found.append(completions(asked, chosen + [digit], sum.add(asked.values[digit])))
+    }
+  } else if not sum.negative {
+    var digits: Digits = []
+    for symbol in sum.to_radix(base).bytes {
+      digits.push(symbol.to_digit(base) else panic("digit"))
+    }
+
+    if digits.sorted() == chosen { found.push(digits) }
+  }
+
+  found
 }

@@ -1,0 +1,96 @@
+import big { Integer }
+import random
+import ./model
+import ./puzzle { Puzzle }
+
+fn solve(asked: Puzzle) -> List<Digits> {
+  prepared = Plan(asked)
+  var walker = Walker(prepared)
+  _ = walker.walk(prepared, Int.max_value())
+  walker.found.sorted()
+}
+
+// Makes up a number, and values under which it's a solution. Its last digit occurs only there, and
+// is given whatever value makes the sum come out. Runs of one digit put bounds near round numbers.
+fn planted(edit rng: random.Rng, base: Int, length: Int) -> (Puzzle, Digits) {
+  last = if base == 2 { 0 } else { rng.below(base) }
+  var digits: Digits = []
+  while digits.size < length - 1 {
+    digit = if digits.last() is some(before) and rng.below(2) == 0 {
+      before
+    } else {
+      rng.below(base)
+    }
+
+    if digit != last and (digit > 0 or digits.size > 0) { digits.push(digit) }
+  }
+
+  var values = List.filled_by(base, digit => Integer.from_int(digit).pow(length - 1))
+  for edit value in values { value = value.mul_int(rng.below(12) - 2) }
+
+  var number = Integer.from_int(0), sum = Integer.from_int(0)
+  for digit in digits {
+    number = number.add_int(digit).mul_int(base)
+    sum = sum.add(values[digit])
+  }
+
+  values[last] = number.add_int(last).sub(sum)
+  (Puzzle { values, length }, digits + [last])
+}
+
+test "the sums of three cubes" {
+  expect solve(model.powers(10, 3)) == [[1, 5, 3], [3, 7, 0], [3, 7, 1], [4, 0, 7]]
+}
+
+test "with equal values, every choice has the same sum, and it's found once" {
+  expect solve(model.listed([41; 10], 3)) == [[1, 2, 3]]
+  expect solve(model.listed([0; 10], 1)) == [[0]]
+  expect solve(model.listed([0; 10], 2)).is_empty()
+}
+
+test "the first and last numbers of a length can be solutions" {
+  expect solve(model.listed([250; 10], 4)) == [[1, 0, 0, 0]]
+  expect solve(model.listed([333; 10], 3)) == [[9, 9, 9]]
+}
+
+test "values that are far longer than the number can cancel" {
+  huge = Integer.from_int(10).pow(80)
+  expect solve(Puzzle { values: [huge.neg(), huge.add_int(2)], length: 2 }) == [[1, 0]]
+}
+
+test "every small table in base 3 gives what trying every number does" {
+  length = each(1..=3)
+  for code in 0..14 * 14 * 14 {
+    values = [code % 14 - 3, code / 14 % 14 - 3, code / 196 - 3]
+    expect solve(model.listed(values, length)) == model.by_every_number(values, length)
+  }
+}
+
+test "any values give what trying every number does" (seed: u64) {
+  var rng = random.new(seed)
+  base = 2 + rng.below(9)
+  length = 1 + rng.below(if base <= 4 { 5 } else { 3 })
+  spread = 1 + rng.below(base.pow(length))
+  values = List.filled_by(base, _ => rng.below(spread) - spread / 4)
+  expect solve(model.listed(values, length)) == model.by_every_number(values, length)
+}
+
+test "powers give what trying every choice does" {
+  (base, length) = each((3, 33), (4, 13), (5, 14), (7, 9), (8, 7), (10, 6), (16, 4), (36, 3))
+  expect solve(model.powers(base, length)) == model.by_every_choice(model.powers(base, length))
+}
+
+test "a solution that's planted among long numbers is never dropped" (seed: u64) {
+  var rng = random.new(seed)
+  base = 2 + rng.below(5)
+  length = 2 + rng.below([200, 80, 40, 28, 24][base - 2])
+  (asked, number) = planted(edit rng, base, length)
+  expect asked.confirm(solve(asked)).has(number)
+}
+
+test "a walk that pauses after every step finds the same numbers" {
+  prepared = Plan(model.powers(10, 7))
+  var walker = Walker(prepared)
+  while not walker.is_finished() { expect walker.walk(prepared, 1) == 1 }
+  expect walker.found.size == 4 and walker.found.sorted() == solve(model.powers(10, 7))
+}
