@@ -7,6 +7,8 @@
 // places exactly, so they are a solution, and the branch's only one.
 //
 // A branch's bounds lie within its parent's, so it only reads on from where the parent stopped.
+import big { Integer }
+import ./choices
 import ./packed
 import ./plan { Plan }
 import ./puzzle { Digits }
@@ -48,8 +50,28 @@ pub fn Walker.new(plan: Plan) -> Walker {
 
 pub fn Walker.is_finished(self) -> Bool { @levels.is_empty() }
 
+// Counts the choices that the walk has yet to settle.
+pub fn Walker.choices_left(self, plan: Plan) -> Integer {
+  var total = Integer.from_int(0)
+  for rank, level in @levels {
+    // The last level's branch hasn't been examined. What's left of the others' is counted below
+    // them.
+    fewest = if rank == @levels.size - 1 { level.left_over } else { level.left_over + 1 }
+    most = level.left_over + level.count - level.least_count
+
+    // Leaving at most n places to the later ranks is sharing n among them and one more.
+    digits = plan.rank_of.size - rank
+    total = total.add(choices.count(most, digits)).sub(choices.count(fewest - 1, digits))
+  }
+
+  total
+}
+
 // Walks until it's finished or has taken `max_steps`, and returns how many steps it took.
 pub fn Walker.walk(edit self, plan: Plan, max_steps: Int) -> Int {
+  require max_steps >= 0
+  claim 0 <= result <= max_steps
+
   var steps = 0
   while steps < max_steps and not @is_finished() {
     @step(plan)

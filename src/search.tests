@@ -1,0 +1,34 @@
+import ./model
+
+test "a search with no steps has settled nothing" {
+  outcome = run(model.powers(10, 3), 0)
+  expect outcome.numbers.is_empty() and not outcome.is_complete()
+  expect outcome.choices.to_int() == 220 and outcome.choices_left.to_int() == 220
+}
+
+test "every limit short of the whole search stops it, and the exact one doesn't" {
+  (base, length) = each((10, 1), (10, 3), (4, 4), (3, 3), (2, 1), (6, 5))
+  asked = model.powers(base, length)
+  whole = run(asked, Int.max_value())
+  expect whole.is_complete() and whole.numbers == model.by_every_choice(asked)
+  expect run(asked, whole.steps) == whole
+
+  var left_before = whole.choices
+  for limit in 0..whole.steps {
+    part = run(asked, limit)
+    expect not part.is_complete() and part.steps == limit
+    expect part.numbers.all(number => whole.numbers.has(number))
+
+    // Each number that's missing has a choice of its own, which mustn't be counted as settled.
+    missing = Integer.from_int(whole.numbers.size - part.numbers.size)
+    expect part.choices_left.compare(missing) >= 0 and part.choices_left.compare(left_before) <= 0
+    left_before = part.choices_left
+  }
+}
+
+test "a step settles just the choices below the branch that it drops" {
+  // Three 9s are too large: 1 choice. So are two: 9 choices. One is undecided. With it, two 8s are
+  // too large: 1 choice. So is one 8: 8 choices.
+  left = [1, 2, 3, 4, 5].map(limit => "{run(model.powers(10, 3), limit).choices_left}")
+  expect left == ["219", "210", "210", "209", "201"]
+}
