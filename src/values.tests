@@ -1,0 +1,30 @@
+// The values of the digits 0 to 4, in numbers of three digits.
+fn worth(text: Str) -> Text? {
+  values = try Values.parse(text)
+  values.puzzle(5, 3).values.map(value => "{value}").join(" ")
+}
+
+test "formulas" {
+  expect worth("d^n") == "0 1 8 27 64"
+  expect worth("d ^ 2") == "0 1 4 9 16"
+  expect worth("10^d") == "1 10 100 1000 10000"
+  expect worth("n^d") == "1 3 9 27 81"
+  expect worth("d^d") == "1 1 4 27 256"
+  expect worth("d!") == "1 1 2 6 24"
+}
+
+test "a list has whole numbers of any sign and size" {
+  expect worth("7, -2,+3,0,7") == "7 -2 3 0 7"
+  expect worth("0,0,0,0,{"9".repeat(6000)}") == "0 0 0 0 {"9".repeat(6000)}"
+}
+
+test "anything else is refused" {
+  expect Values.parse(
+    each("", "d", "d^", "^2", "d^-1", "d^2^3", "x^2", "n!", "1,,2", "1,2,", "1.5,2")
+  ) is none
+}
+
+test "a list only suits the base that it has values for" {
+  expect Values.parse("1,2,3")?.suits(3) == true
+  expect Values.parse("1,2,3")?.suits(each(2, 4)) == false
+}
