@@ -1,0 +1,99 @@
+// Adds up the searches of a range of lengths, and puts what they found into words.
+import big { Integer }
+import ./puzzle { Base, Digits, Length }
+import ./search { Outcome, Steps }
+
+pub data Lengths { first: Length, last: Length } where first <= last
+
+// Reads "7" or "1..39".
+pub fn Lengths.parse(text: Str) -> Lengths? {
+  (start, end) = text.cut_text("..")
+  first = try Length.of(try start.to_int())
+  last = try Length.of(try (end else start).to_int())
+  if first <= last { Lengths { first, last } } else { none }
+}
+
+pub type Report {
+  base: Base,
+  pub readonly lengths: Lengths,
+  pub readonly next_length: Int,  // The first length that hasn't been searched to its end.
+  pub readonly steps: Steps = 0,
+  numbers: Int = 0,
+  choices_settled: Integer = Integer.from_int(0),
+  choices_left: Integer = Integer.from_int(0),  // At `next_length`.
+}
+
+pub fn Report.new(base: Base, lengths: Lengths) -> Report {
+  claim not result.is_complete()
+
+  Report { base, lengths, next_length: lengths.first }
+}
+
+pub fn Report.is_complete(self) -> Bool { @next_length > @lengths.last }
+
+// Adds the search of `next_length`.
+pub fn Report.add(edit self, outcome: Outcome) {
+  claim @next_length == old @next_length + Int(outcome.is_complete())
+
+  if outcome.is_complete() { @next_length += 1 }
+  @steps += outcome.steps
+  @numbers += outcome.numbers.size
+  @choices_settled = @choices_settled.add(outcome.choices).sub(outcome.choices_left)
+  @choices_left = outcome.choices_left
+}
+
+pub fn Report.summary(self) -> Text { "{@verdict()}\n{@work()}\n{@saving()}" }
+
+fn Report.verdict(self) -> Text {
+  Lengths { first, last } = @lengths
+  digits = if first == last {
+    first.with_noun("digit", "digits")
+  } else {
+    "{first} to {last} digits"
+  }
+
+  found = "{@numbers.with_noun("number", "numbers")} of {digits} in base {@base}"
+  if @is_complete() {
+    "Complete: {found}."
+  } else {
+    "Stopped by the work limit at length {@next_length}: {found} so far, and there may be more."
+  }
+}
+
+fn Report.work(self) -> Text {
+  steps = counted(Integer.from_int(@steps), "step")
+  left = if @is_complete() { "" } else { ", and left {with_commas(@choices_left)} at that length" }
+  "Work: {steps} settled {counted(@choices_settled, "choice")} of digit counts{left}."
+}
+
+fn Report.saving(self) -> Text {
+  saved = @choices_settled.sub_int(@steps)
+  if saved.sign() <= 0 {
+    return "Saved: nothing, against a step for each choice settled."
+  }
+
+  "Saved: {counted(saved, "step")} ({percent(saved, @choices_settled)}), "
+    + "against a step for each choice settled."
+}
+
+// Rounds down, so that a search which did any work never seems to have saved all of it.
+fn percent(part: Integer, whole: Integer) -> Text {
+  division = part.mul_int(10_000).div_rem_floor(whole) else panic("a saving is part of something")
+  hundredths = division.quotient.to_int() else panic("a part is no more than the whole")
+  "{hundredths / 100}.{(hundredths % 100).zero_pad(2)}%"
+}
+
+fn counted(number: Integer, noun: Str) -> Text {
+  "{with_commas(number)} {noun}{if number.to_int() == 1 { "" } else { "s" }}"
+}
+
+fn with_commas(number: Integer) -> Text { number.decimal().with_commas() }
+
+// Up to base 36, the digits after 9 are letters. Above that, they're decimals between colons.
+pub fn numeral(digits: Digits, base: Base) -> Text {
+  if base <= 36 {
+    digits.map(digit => digit.to_radix(base)).join("")
+  } else {
+    digits.map(digit => "{digit}").join(":")
+  }
+}

@@ -1,0 +1,40 @@
+fn searched(numbers: List<Digits>, steps: Steps, choices: Int, left: Int) -> Outcome {
+  Outcome {
+    numbers,
+    steps,
+    choices: Integer.from_int(choices),
+    choices_left: Integer.from_int(left),
+  }
+}
+
+test "a length or a range of them" {
+  expect Lengths.parse("7") == Lengths { first: 7, last: 7 }
+  expect Lengths.parse("1..39") == Lengths { first: 1, last: 39 }
+  expect Lengths.parse(each("", "0", "-3", "5..4", "0..4", "3..", "..3", "1..2..3", "x")) is none
+}
+
+test "numerals" {
+  expect numeral([1, 0, 35], 36) == "10z"
+  expect numeral([1, 0, 35], 37) == "1:0:35"
+}
+
+test "a saving is rounded down" {
+  var report = Report(10, Lengths { first: 3, last: 3 })
+  report.add(searched([[1, 5, 3]], 1, 1_000_000, 0))
+  expect report.summary().lines() == [
+    "Complete: 1 number of 3 digits in base 10.",
+    "Work: 1 step settled 1,000,000 choices of digit counts.",
+    "Saved: 999,999 steps (99.99%), against a step for each choice settled.",
+  ]
+}
+
+test "a stopped search says where, and saves nothing by what it didn't reach" {
+  var report = Report(10, Lengths { first: 2, last: 4 })
+  report.add(searched([], 50, 55, 0))
+  report.add(searched([], 15, 220, 210))
+  expect report.summary().lines() == [
+    "Stopped by the work limit at length 3: 0 numbers of 2 to 4 digits in base 10 so far, and there may be more.",
+    "Work: 65 steps settled 65 choices of digit counts, and left 210 at that length.",
+    "Saved: nothing, against a step for each choice settled.",
+  ]
+}
