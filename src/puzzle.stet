@@ -1,7 +1,7 @@
 // What is asked, and what counts as an answer. Nothing here depends on how the search works.
 import big { Integer }
 
-pub type Base = Size where it >= 2, "has to be 2 or more"
+pub type Base = Int where 2 <= it <= 1 << 56  // No list of values could be longer.
 pub type Length = Size where it >= 1
 
 // A number's digits, with the leading one first.
