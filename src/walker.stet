@@ -116,11 +116,12 @@ inline fn Walker.examine(edit self, plan: Plan, rank: Int) -> Verdict {
 
     digit_rank = plan.rank_of[digit]
     has_count = digit_rank <= rank
-    room = if has_count { @spare[digit_rank] } else { left_over - owed }
-    if room == 0 { return :contradicted }
+    owed += Int(not has_count)
+
+    // has_count can't be predicted, so & and | keep it from becoming a jump.
+    if (has_count & (@spare[digit_rank] == 0)) | (owed > left_over) { return :contradicted }
 
     @spare[digit_rank] -= 1
-    owed += Int(not has_count)
     @unread -= 1
     @digits[@unread] = digit
   }
