@@ -41,7 +41,7 @@ fn refuse(reason: LogLine) -> u8 { cli.report(cli.invalid("digitsum", reason)) }
 // Searches one length after another, with one limit for them all.
 fn print_numbers(base: Base, lengths: Lengths, digit_values: Values, limit: Steps) -> Report {
   claim result.steps <= limit
-  claim result.is_complete() == every search.run(_, _) returned outcome { outcome.is_complete() }
+  claim result.is_complete() == every search.run returned outcome { outcome.is_complete() }
 
   var totals = Report(base, lengths)
   for length in lengths.first..=lengths.last {

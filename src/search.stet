@@ -1,9 +1,16 @@
 // Searches one puzzle, within a limit on its work.
+//
+// The search goes in rounds, in which several walkers each take a turn, on all cores. Between
+// rounds, finished walkers are replaced by splitting the others. Nothing in that depends on timing
+// or on the number of cores, so even a stopped search gives the same answer every time.
 import big { Integer }
 import ./choices
 import ./plan { Plan }
 import ./puzzle { Digits, Puzzle }
 import ./walker { Walker }
+
+const max_walkers = 64
+const steps_per_turn = 4096
 
 pub type Steps = Int where it >= 0, "can't be negative"
 
@@ -16,18 +23,58 @@ pub data Outcome {
 
 pub fn Outcome.is_complete(self) -> Bool { @choices_left.is_zero() }
 
-pub fn run(puzzle: Puzzle, limit: Steps) -> Outcome {
+// A walker, and the steps that it took in the latest round.
+type Turn { walker: Walker, steps: Steps = 0 }
+
+pub fn run(puzzle: Puzzle, limit: Steps, turn_size: Steps = steps_per_turn) -> Outcome {
+  require turn_size > 0
   claim puzzle.is_right_list(result.numbers)
   claim result.steps <= limit
 
+  // It only gives up when its limit is spent.
+  claim result.is_complete() or result.steps == limit
+
   plan = Plan(puzzle)
-  var walker = Walker(plan)
-  steps = walker.walk(plan, limit)
+  var turns: List<Turn> = [Turn { walker: Walker(plan) }]
+  var found = List<Digits>(), steps: Steps = 0
+  while steps < limit and not turns.is_empty() {
+    steps += run_round(edit turns, plan, limit - steps, turn_size)
+    for turn in turns {
+      if turn.walker.is_finished() { found.extend(turn.walker.found) }
+    }
+
+    turns.retain(turn => not turn.walker.is_finished())
+    add_walkers(edit turns, plan)
+  }
+
+  var choices_left = Integer.from_int(0)
+  for turn in turns {
+    found.extend(turn.walker.found)
+    choices_left = choices_left.add(turn.walker.choices_left(plan))
+  }
 
   Outcome {
-    numbers: puzzle.confirm(walker.found),
+    numbers: puzzle.confirm(found),
     steps,
     choices: choices.count(puzzle.length, puzzle.base()),
-    choices_left: walker.choices_left(plan),
+    choices_left,
+  }
+}
+
+// Returns how many steps the walkers took in all.
+fn run_round(edit turns: [Turn], plan: Plan, max_steps: Steps, turn_size: Steps) -> Steps {
+  require turns.size > 0, max_steps > 0
+  claim result <= max_steps
+
+  active = min(turns.size, max_steps)
+  share = min(turn_size, max_steps / active)
+  turns[..active].parallel_each((_, edit turn) => { turn.steps = turn.walker.walk(plan, share) })
+  turns[..active].sum(turn => turn.steps)
+}
+
+fn add_walkers(edit turns: List<Turn>, plan: Plan) {
+  for at in 0..turns.size {
+    if turns.size == max_walkers { return }
+    if turns[at].walker.split(plan) is some(walker) { turns.push(Turn { walker }) }
   }
 }

@@ -32,3 +32,21 @@ test "a step settles just the choices below the branch that it drops" {
   left = [1, 2, 3, 4, 5].map(limit => "{run(model.powers(10, 3), limit).choices_left}")
   expect left == ["219", "210", "210", "209", "201"]
 }
+
+test "many walkers at once take the same steps as one, and find the same numbers" {
+  (base, length) = each((10, 7), (5, 14), (3, 2), (16, 4))
+  asked = model.powers(base, length)
+  alone = run(asked, Int.max_value(), turn_size: Int.max_value())
+  expect run(asked, alone.steps, turn_size: each(1, 2, 7, 100)) == alone
+}
+
+test "many walkers at once keep to one limit, and don't hide what they left" {
+  asked = model.powers(10, 4)
+  whole = run(asked, Int.max_value())
+  turn_size = each(1, 5)
+  for limit in 0..whole.steps {
+    part = run(asked, limit, turn_size)
+    expect part.steps == limit and not part.is_complete()
+    expect part.choices_left.compare(Integer.from_int(whole.numbers.size - part.numbers.size)) >= 0
+  }
+}

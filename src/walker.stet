@@ -16,7 +16,7 @@ import ./puzzle { Digits }
 // The choice of one rank's count. Counts are tried from the largest down.
 type Level {
   count: Int,
-  least_count: Int,  // How often this digit is among the parent's shared digits.
+  least_count: Int,  // The last count that this walker has to try.
   left_over: Int,    // The places that this count leaves for the later ranks.
   owed: Int,         // How many of those the parent's shared digits use up.
   unread: Int,       // How many of the last digits the parent's bounds didn't share.
@@ -81,6 +81,20 @@ pub fn Walker.walk(edit self, plan: Plan, max_steps: Int) -> Int {
   steps
 }
 
+// Hands the untried branches nearest the root to a new walker, if there are any. Between them, the
+// two take just the steps that this one would have. That's why the last level is never handed over:
+// its branch may yet turn out too small, which settles the rest of the level too.
+pub fn Walker.split(edit self, plan: Plan) -> Walker? {
+  rank = try @levels.find_where(level => level.count > level.least_count)
+  if rank == @levels.size - 1 { return none }
+
+  var other = Walker { ..self, found: [] }
+  while other.levels.size > rank + 1 { other.ascend() }
+  other.next_branch(plan)
+  @levels[rank].least_count = @levels[rank].count
+  other
+}
+
 inline fn Walker.step(edit self, plan: Plan) {
   rank = @levels.size - 1
   match @examine(plan, rank) {
@@ -132,7 +146,7 @@ inline fn Walker.examine(edit self, plan: Plan, rank: Int) -> Verdict {
 // Gives the next rank all of these places, apart from those that are owed to later ranks.
 inline fn Walker.descend(edit self, plan: Plan, places: Int, owed: Int) {
   rank = @levels.size
-  least_count = -@spare[rank]
+  least_count = -@spare[rank]  // It occurs this often among the shared digits.
   left_over = owed - least_count
   count = places - left_over
   @levels.push(Level { count, least_count, left_over, owed: left_over, unread: @unread })

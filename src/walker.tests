@@ -94,3 +94,18 @@ test "a walk that pauses after every step finds the same numbers" {
   while not walker.is_finished() { expect walker.walk(prepared, 1) == 1 }
   expect walker.found.size == 4 and walker.found.sorted() == solve(model.powers(10, 7))
 }
+
+test "a split at any step loses and repeats no choice, step or number" {
+  prepared = Plan(model.powers(6, 5))
+  var alone = Walker(prepared)
+  steps = alone.walk(prepared, Int.max_value())
+  for pause in 0..steps {
+    var first = Walker(prepared)
+    _ = first.walk(prepared, pause)
+    left = first.choices_left(prepared)
+    var second = first.split(prepared) else continue
+    expect first.choices_left(prepared).add(second.choices_left(prepared)) == left
+    expect pause + first.walk(prepared, steps) + second.walk(prepared, steps) == steps
+    expect first.found + second.found == alone.found
+  }
+}
