@@ -49,7 +49,7 @@ fn Report.verdict(self) -> Text {
   digits = if first == last {
     first.with_noun("digit", "digits")
   } else {
-    "{first} to {last} digits"
+    "{first.with_commas()} to {last.with_commas()} digits"
   }
 
   found = "{@numbers.with_noun("number", "numbers")} of {digits} in base {@base}"

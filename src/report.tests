@@ -38,3 +38,7 @@ test "a stopped search says where, and saves nothing by what it didn't reach" {
     "Saved: nothing, against a step for each choice settled.",
   ]
 }
+
+test "long lengths have commas, as the other figures do" {
+  expect Report(2, Lengths { first: 1000, last: 2000 }).summary().contains("1,000 to 2,000 digits")
+}
