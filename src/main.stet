@@ -21,6 +21,11 @@ Options is cli.Cli {
 }
 
 fn main() -> u8 {
+  // A script never takes a partial list for a whole one.
+  claim if result == 0 {
+    every search.run returned outcome { outcome.is_complete() }
+  }
+
   options = cli.read<Options>("digitsum") catch e { return cli.report(e) }
   lengths = Lengths.parse(options.lengths)
     else return refuse("LENGTH has to be 1 or more, or a rising range such as 1..39")

@@ -45,6 +45,8 @@ pub fn Report.add(edit self, outcome: Outcome) {
 pub fn Report.summary(self) -> Text { "{@verdict()}\n{@work()}\n{@saving()}" }
 
 fn Report.verdict(self) -> Text {
+  claim result.starts_with(if @is_complete() { "Complete" } else { "Stopped by the work limit" })
+
   Lengths { first, last } = @lengths
   digits = if first == last {
     first.with_noun("digit", "digits")
