@@ -13,3 +13,12 @@ SPEC.md leaves these open. Each has the answer that the program gives today.
 3. A list that's called complete misses no number: a branch is dropped only when no completion could succeed.
 4. A search that its work limit stopped says so, and never calls its list complete.
 5. A search takes no more steps than its limit, and never counts work that it didn't reach as saved.
+
+## Other rules
+- In a formula, 0^0 is 1. To have it be 0, list the values.
+- The numbers and the three lines of summary all go to standard output, so that a saved list keeps its verdict.
+- A length's numbers are printed when its search ends. A stopped length's numbers needn't be its smallest, and the later lengths aren't searched.
+- A search that ends on the very last step of its limit is complete.
+- The output is the same on every run and on any number of cores, even when the limit stops it.
+- The percentage saved is rounded down. A search that takes as many steps as it settles choices, or more, says that it saved nothing.
+- There's no cap on the base, the length or the values, beyond what memory holds. Running out of it exits with 102.
