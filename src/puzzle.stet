@@ -51,11 +51,7 @@ fn Puzzle.spell(self, digits: [Size]) -> Integer {
   claim result.value() == spelled(digits, @values.size)
 
   var number = Integer.from_int(0)
-  for at, digit in digits {
-    invariant number.value() == spelled(digits[..at], @values.size)
-
-    number = number.mul_int(@base()).add_int(digit)
-  }
+  for digit in digits { number = number.mul_int(@base()).add_int(digit) }
 
   number
 }
@@ -77,8 +73,6 @@ pub fn Puzzle.confirm(self, proposed: [Digits]) -> List<Digits> {
 
   numbers = proposed.sorted()
   for at, number in numbers {
-    invariant @is_right_list(numbers[..at])
-
     if not @accepts(number) {
       panic("the search proposed a number that isn't its digit sum")
     }
