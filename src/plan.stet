@@ -1,12 +1,9 @@
-// All that a search needs to know of a puzzle, packed once before it starts.
-//
-// The search chooses a count for each digit in turn, from the most valuable to the least. A digit's
-// place in that order is its *rank*. A branch has counts for the first few ranks, and some places
-// left over. Its lower sum fills those with the last rank's digit, and its upper sum fills them
-// with the next rank's. The two sums are its *bounds*, and are stored together, the lower first.
+// All that a walker needs to know of a puzzle, packed once before it starts. A branch's two bounds
+// are stored together, the lower first.
 import big { Integer }
 import ./packed { Packing, Place }
 import ./puzzle { Length, Puzzle }
+import ./ranking { Ranking }
 
 // How many places one addition can move. A table for every number of places would grow with the
 // square of the length.
@@ -27,48 +24,21 @@ pub type Plan {
 }
 
 pub fn Plan.new(puzzle: Puzzle) -> Plan {
-  length = puzzle.length
+  ranking = Ranking(puzzle)
   packing = Packing(puzzle.base())
-  base = Integer.from_int(puzzle.base())
-
-  var ranked: List<Size> = List.filled_by(puzzle.base(), digit => digit)
-  ranked.sort_with((a, b) => puzzle.values[a].compare(puzzle.values[b]) > 0)
-  values = ranked.map(digit => puzzle.values[digit])
-  var rank_of = List<Size>.filled(ranked.size, 0)
-  for rank, digit in ranked { rank_of[digit] = rank }
-
-  // Every packed sum has an extra 1, above all the digits that a sum can reach. That keeps negative
-  // sums in order, below the others, and leaves the digits of the others as they are.
-  width = sum_width(puzzle)
-  origin = base.pow(width)
-  words = packing.words_for(width + 1)
-  first_number = if length == 1 { Integer.from_int(0) } else { base.pow(length - 1) }
+  words = packing.words_for(ranking.sum_digits)
 
   Plan {
-    length,
+    length: puzzle.length,
     packing,
     words,
-    rank_of,
-    places: List.filled_by(length, position => packing.place(position)),
-    first_number: packing.pack(origin.add(first_number), words),
-    last_number: packing.pack(origin.add(base.pow(length)).sub_int(1), words),
-    greatest_sum: packing.pack(origin.add(values[0].mul_int(length)), words),
-    strides: stride_table(values, packing, words),
+    rank_of: ranking.rank_of,
+    places: List.filled_by(puzzle.length, position => packing.place(position)),
+    first_number: packing.pack(ranking.first_number(), words),
+    last_number: packing.pack(ranking.last_number(), words),
+    greatest_sum: packing.pack(ranking.sum_of_all(0), words),
+    strides: stride_table(ranking.values, packing, words),
   }
-}
-
-// Returns a number of digits that's enough for any sum, and for any number of the puzzle's length.
-fn sum_width(puzzle: Puzzle) -> Size {
-  var width: Size = puzzle.length, limit = Integer.from_int(puzzle.base()).pow(puzzle.length)
-  for value in puzzle.values {
-    reach = value.abs().mul_int(puzzle.length)
-    while reach.compare(limit) >= 0 {
-      limit = limit.mul_int(puzzle.base())
-      width += 1
-    }
-  }
-
-  width
 }
 
 // The values are in order of rank.
