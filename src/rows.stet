@@ -1,0 +1,74 @@
+// Rows of 16 numbers, which the compiler keeps in vector registers.
+import masks { Lane16 }
+
+pub const lanes = 16
+pub type Row = [u32; lanes]
+
+// A word of packed digits. It has room above them for a carry.
+pub type Word = u32 where it < 1 << 30
+pub type Words = [Word; lanes]
+
+// The most entries that one instruction can look up. A longer table is a list of blocks.
+pub const block_size = 32
+
+pub inline fn row(item: fn(Lane16) -> u32) -> Row {
+  var made = [u32(0); lanes]
+  for k in 0..lanes { made[k] = item(k) }
+  made
+}
+
+// The lanes that pass a test, as bits.
+pub inline fn lanes_where(passes: fn(Lane16) -> Bool) -> u16 { masks.bitmask_x16(passes) }
+
+pub inline fn load(column: [u32], at: Size) -> Row {
+  part = column[at..at + lanes]
+  row(k => part[k])
+}
+
+pub inline fn store(edit column: [u32], at: Size, items: Row) {
+  edit part = column[at..at + lanes]
+  for k in 0..lanes { part[k] = items[k] }
+}
+
+// Gives each lane the item that the low four bits of its index name.
+pub inline fn pick(items: Row, indexes: Row) -> Row { row(k => items[Int(indexes[k] & 15)]) }
+
+// Every index has to be in the table.
+pub inline fn look_up<T: Plain>(table: [[T; block_size]], indexes: Row) -> [T; lanes] {
+  var found = [table[0][0]; lanes]
+  for k in 0..lanes { found[k] = table[0][Int(indexes[k] % block_size)] }
+  for block in 1..table.size {
+    start = u32(block * block_size)
+    var later = [table[block][0]; lanes]
+    for k in 0..lanes { later[k] = table[block][Int(indexes[k] % block_size)] }
+    for k in 0..lanes {
+      found[k] = if indexes[k] >= start { later[k] } else { found[k] }
+    }
+  }
+
+  found
+}
+
+// The sum of the lanes up to and including each one.
+pub inline fn running_totals(items: Row) -> Row {
+  plus_earlier(plus_earlier(plus_earlier(plus_earlier(items, 1), 2), 4), 8)
+}
+
+inline fn plus_earlier(items: Row, distance: Lane16) -> Row {
+  earlier = row(k => if k >= distance { items[k - distance] } else { 0 })
+  row(k => items[k] + earlier[k])
+}
+
+// For each target, the last lane of `rising` that isn't above it, or lane 0 if they all are.
+pub inline fn last_at_most(rising: Row, targets: Row) -> Row {
+  var found = row(k => if rising[8] <= targets[k] { 8 } else { 0 })
+  found = stepped(found, 4, rising, targets)
+  found = stepped(found, 2, rising, targets)
+  stepped(found, 1, rising, targets)
+}
+
+inline fn stepped(found: Row, step: u32, rising: Row, targets: Row) -> Row {
+  further = row(k => found[k] | step)
+  there = pick(rising, further)
+  row(k => if there[k] <= targets[k] { further[k] } else { found[k] })
+}

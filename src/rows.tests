@@ -1,0 +1,25 @@
+test "a row is stored and loaded at any position" {
+  var column = List.filled(20, u32(99))
+  store(edit column, 3, row(k => u32(k)))
+  expect load(column, 4) == row(k => if k == 15 { 99 } else { u32(k + 1) })
+}
+
+test "a lookup reaches every block of a table" (indexes: [u8; lanes]) {
+  var table = List.filled(8, [0; block_size])
+  for at in 0..256 { table[at / block_size][at % block_size] = 1000 - at }
+  found = look_up(table, row(k => indexes[k]))
+  for k in 0..lanes { expect found[k] == 1000 - Int(indexes[k]) }
+}
+
+test "running totals" (items: [u8; lanes]) {
+  totals = running_totals(row(k => items[k]))
+  for k in 0..lanes { expect totals[k] == items[..k + 1].sum(item => Int(item)) }
+}
+
+test "each target finds the last lane that isn't above it" (steps: [u8; lanes], targets: [u8; 16]) {
+  rising = running_totals(row(k => steps[k] % 32))
+  found = last_at_most(rising, row(k => targets[k]))
+  for k in 0..lanes {
+    expect found[k] == (rising.find_last_where(item => item <= targets[k]) else 0)
+  }
+}
