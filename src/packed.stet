@@ -20,7 +20,11 @@ pub type Packing {
 
 pub fn Packing.new(base: Base) -> Packing {
   digit_bits = u64(base - 1).bit_width()
-  digits_per_word = 63 / digit_bits
+  Packing.shaped(base, digit_bits, 63 / digit_bits)
+}
+
+// A packing whose digits may be wider than they need be, or whose words are shorter.
+pub fn Packing.shaped(base: Base, digit_bits: Shift, digits_per_word: Int) -> Packing {
   var ones: u64 = 0
   for digit in 0..digits_per_word { ones |= u64(1) << (digit * digit_bits) }
 
@@ -29,6 +33,12 @@ pub fn Packing.new(base: Base) -> Packing {
 }
 
 pub fn Packing.words_for(self, digits: Size) -> Size { digits.ceil_div(@digits_per_word) }
+
+// A word in which every digit is the same.
+pub fn Packing.repeated(self, digit: Size) -> u64 { @ones * u64(digit) }
+
+// A word in which every digit is the gap.
+pub inline fn Packing.gaps(self) -> u64 { @ones * @gap }
 
 // The units are at position 0.
 pub fn Packing.place(self, position: Size) -> Place {
@@ -68,7 +78,7 @@ fn Packing.pack_word(self, number: u64) -> u64 {
 // With the gap added to each digit, a digit overflows its bits just when it reaches the base, so a
 // binary addition makes the right carries. The digits that didn't carry then give the gap back.
 pub inline fn Packing.add(self, a: u64, b: u64, edit carry: u64) -> u64 {
-  raised = a + @ones * @gap
+  raised = a + @gaps()
   sum = raised + b + carry
   no_carries = ~((raised ^ b ^ sum) >> @digit_bits) & @ones
   carry = sum >> @word_bits

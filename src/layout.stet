@@ -1,0 +1,187 @@
+// How a sweep keeps a branch in a few 32-bit words, and the tables that it changes them by.
+//
+// A branch's words are its places, then its counters, and then its lower sum.
+// - The *places* word says how many places are left over, and how much of the sum is unread.
+// - There's a *counter* for each rank but the last: its count, or 0 if it has none yet, less its
+//   shared digits. Before those comes the counter of *free* places, which are left over and aren't
+//   owed to a shared digit. Each has a guard bit above it, which is clear once it's below 0.
+// - The sum is packed with the lowest word first. Its digits are *raised* by the packing's gap, so
+//   that a binary addition carries just when a digit reaches the base.
+import big { Integer }
+import ./packed { Packing }
+import ./puzzle { Digits, Length, Puzzle }
+import ./ranking { Ranking }
+import ./rows { Word, block_size }
+
+// A puzzle that's beyond any of these has no layout, and is left to the walkers.
+const max_base = 64
+const max_length = 127
+pub const max_sum_words = 24
+pub const max_counter_words = 16
+
+// The places word has the places left over in its low bits, and the unread bits above them.
+pub const left_over_bits = 8
+
+// At most this many digits are read before the counters are tested.
+pub const max_digits_read = 7
+
+// Bases up to 16 have 7 narrow digits to a word, and the others have 5 wide ones.
+pub const narrow = 4
+pub const wide = 6
+
+pub inline fn word_bits(digit_bits: Int) -> Int { 31 / digit_bits * digit_bits }
+
+// Where a counter is kept, among the counters' words.
+pub data Counter { word: Size, shift: Int where 0 <= it < 32 }
+
+pub type Layout {
+  pub readonly length: Length,
+  pub readonly base: Size,
+  pub readonly digit_bits: Int where it == narrow or it == wide,
+  pub readonly counter_bits: Int where 4 <= it <= 8,
+  pub readonly counter_words: Int where 1 <= it <= max_counter_words,
+  pub readonly sum_words: Int where 1 <= it <= max_sum_words,
+  pub readonly gaps: Word,  // A word in which every digit is a raised 0.
+
+  // A word in which every digit is the last rank's, raised. That digit has no counter.
+  pub readonly blanks: Word,
+
+  // The first and last numbers of this length, raised.
+  pub readonly first_number: List<Word>,
+  pub readonly last_number: List<Word>,
+  least_sum: List<Word>,
+
+  // For each rank and each word, a table by count. See `multiples_of`.
+  multiples: List<[Word; block_size]>,
+  rank_of: List<Size>,
+  packing: Packing,
+}
+
+pub fn Layout.of(puzzle: Puzzle) -> Layout? {
+  (base, length) = (puzzle.base(), puzzle.length)
+  if base > max_base or length > max_length { return none }
+
+  ranking = Ranking(puzzle)
+  digit_bits = if base <= 1 << narrow { narrow } else { wide }
+  packing = Packing.shaped(base, digit_bits, word_bits(digit_bits) / digit_bits)
+  sum_words = packing.words_for(ranking.sum_digits)
+  if sum_words > max_sum_words { return none }
+
+  counter_bits = u64(max(length, max_digits_read)).bit_width() + 1
+  last_digit = ranking.rank_of.find(base - 1) else panic("every rank has a digit")
+  Layout {
+    length,
+    base,
+    digit_bits,
+    counter_bits,
+    counter_words: base.ceil_div(32 / counter_bits),
+    sum_words,
+    gaps: u32(packing.gaps()),
+    blanks: u32(packing.gaps() + packing.repeated(last_digit)),
+    first_number: raised(packing, ranking.first_number(), sum_words),
+    last_number: raised(packing, ranking.last_number(), sum_words),
+    least_sum: raised(packing, ranking.sum_of_all(base - 1), sum_words),
+    multiples: multiples_table(ranking, packing, sum_words),
+    rank_of: ranking.rank_of,
+    packing,
+  }
+}
+
+fn raised(packing: Packing, number: Integer, words: Size) -> List<Word> {
+  packing.pack(number, words).map(word => Word(word + packing.gaps()))
+}
+
+fn multiples_table(ranking: Ranking, packing: Packing, words: Size) -> List<[Word; block_size]> {
+  blocks = blocks_up_to(ranking.length)
+  least = ranking.values[ranking.base() - 1]
+  var table = List<[Word; block_size]>.filled(ranking.base() * words * blocks, [0; block_size])
+  for rank, value in ranking.values {
+    one = packing.pack(value.sub(least), words)
+    var multiple = List.filled(words, u64(0))
+    for count in 1..=ranking.length {
+      var carry: u64 = 0
+      for word in 0..words {
+        multiple[word] = packing.add(multiple[word], one[word], edit carry)
+        edit block = table[(rank * words + word) * blocks + count / block_size]
+        block[count % block_size] = u32(multiple[word])
+      }
+    }
+  }
+
+  table
+}
+
+// How many blocks a table needs for the indexes from 0 to `last`.
+pub inline fn blocks_up_to(last: Size) -> Size { last / block_size + 1 }
+
+// One word of what a sum gains, as some count of places goes from the last rank to this one. It has
+// the first `blocks` blocks of counts.
+pub inline fn Layout.multiples_of(
+  self,
+  rank: Size,
+  word: Size,
+  blocks: Size,
+) -> [[Word; block_size]] {
+  start = (rank * @sum_words + word) * blocks_up_to(@length)
+  @multiples[start..start + blocks]
+}
+
+// How many words a branch has, and which of them is the first of its sum.
+pub inline fn Layout.words(self) -> Size { @sum_start() + @sum_words }
+pub inline fn Layout.sum_start(self) -> Size { 1 + @counter_words }
+
+// A counter that has just its guard bit stands for 0.
+pub inline fn Layout.guard(self) -> u32 { u32(1) << (@counter_bits - 1) }
+
+pub fn Layout.counter_of(self, rank: Size) -> Counter {
+  per_word = 32 / @counter_bits
+  Counter { word: (rank + 1) / per_word, shift: (rank + 1) % per_word * @counter_bits }
+}
+
+// The words of the branch that has no counts yet.
+pub fn Layout.root(self) -> List<u32> {
+  var counters = @guards(@base - 2)
+  counters[0] += u32(@length)
+  var words: List<u32> = [u32(((@length * @digit_bits) << left_over_bits) + @length)]
+  words.extend(counters)
+  for word in @least_sum { words.push(word) }
+  words
+}
+
+// The guard bits of the counters that mustn't go below 0, once this rank has a count.
+pub fn Layout.guards(self, rank: Size) -> List<u32> {
+  var guards = List.filled(@counter_words, u32(0))
+  guards[0] = @guard()
+  for counted in 0..=rank {
+    counter = @counter_of(counted)
+    guards[counter.word] |= @guard() << counter.shift
+  }
+
+  guards
+}
+
+// What reading a shared digit adds to one word of the counters, modulo 2^32, once this rank has a
+// count. The index is the raised digit, xored with the blank one, so an index of 0 adds nothing.
+//
+// The sweep takes a free place for every digit that it reads. If the digit has a count, and so has
+// a place of its own, this gives the free one back.
+pub fn Layout.readings(self, rank: Size, word: Size) -> List<[u32; block_size]> {
+  digits = 1 << @digit_bits
+  blank = Int(@blanks) % digits
+  var table = List.filled(blocks_up_to(digits - 1), [u32(0); block_size])
+  for digit, digit_rank in @rank_of {
+    counter = @counter_of(digit_rank)
+    used = if counter.word == word and digit_rank < @base - 1 { 1 << counter.shift } else { 0 }
+    freed = Int(word == 0 and digit_rank <= rank)
+    index = (digit + digits - @base) ^ blank
+    table[index / block_size][index % block_size] = u32.wrap(freed - used)
+  }
+
+  table
+}
+
+// The digits of a raised sum that has the puzzle's length.
+pub fn Layout.digits(self, sum: [u32]) -> Digits {
+  plain = sum.map(word => u64(word - @gaps))
+  List.filled_by(@length, at => @packing.digit(plain, @packing.place(@length - 1 - at)))
+}
