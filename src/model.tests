@@ -1,5 +1,6 @@
 // Puzzles for the tests to share, and two plain searches that call nothing of the real one.
 import big { Integer }
+import random
 import ./puzzle { Base, Digits, Length, Puzzle }
 
 pub fn listed(values: [Int], length: Length) -> Puzzle {
@@ -9,6 +10,34 @@ pub fn listed(values: [Int], length: Length) -> Puzzle {
 // Each digit is worth itself to the power of the length.
 pub fn powers(base: Base, length: Length) -> Puzzle {
   Puzzle { values: List.filled_by(base, digit => Integer.from_int(digit).pow(length)), length }
+}
+
+// Makes up a number, and values under which it's a solution. Its last digit occurs only there, and
+// is given whatever value makes the sum come out. Runs of one digit put bounds near round numbers.
+pub fn planted(edit rng: random.Rng, base: Int, length: Int) -> (Puzzle, Digits) {
+  last = if base == 2 { 0 } else { rng.below(base) }
+  var digits: Digits = []
+  while digits.size < length - 1 {
+    digit = if digits.last() is some(before) and rng.below(2) == 0 {
+      before
+    } else {
+      rng.below(base)
+    }
+
+    if digit != last and (digit > 0 or digits.size > 0) { digits.push(digit) }
+  }
+
+  var values = List.filled_by(base, digit => Integer.from_int(digit).pow(length - 1))
+  for edit value in values { value = value.mul_int(rng.below(12) - 2) }
+
+  var number = Integer.from_int(0), sum = Integer.from_int(0)
+  for digit in digits {
+    number = number.add_int(digit).mul_int(base)
+    sum = sum.add(values[digit])
+  }
+
+  values[last] = number.add_int(last).sub(sum)
+  (Puzzle { values, length }, digits + [last])
 }
 
 // Tries every number of the length.

@@ -10,34 +10,6 @@ fn solve(asked: Puzzle) -> List<Digits> {
   walker.found.sorted()
 }
 
-// Makes up a number, and values under which it's a solution. Its last digit occurs only there, and
-// is given whatever value makes the sum come out. Runs of one digit put bounds near round numbers.
-fn planted(edit rng: random.Rng, base: Int, length: Int) -> (Puzzle, Digits) {
-  last = if base == 2 { 0 } else { rng.below(base) }
-  var digits: Digits = []
-  while digits.size < length - 1 {
-    digit = if digits.last() is some(before) and rng.below(2) == 0 {
-      before
-    } else {
-      rng.below(base)
-    }
-
-    if digit != last and (digit > 0 or digits.size > 0) { digits.push(digit) }
-  }
-
-  var values = List.filled_by(base, digit => Integer.from_int(digit).pow(length - 1))
-  for edit value in values { value = value.mul_int(rng.below(12) - 2) }
-
-  var number = Integer.from_int(0), sum = Integer.from_int(0)
-  for digit in digits {
-    number = number.add_int(digit).mul_int(base)
-    sum = sum.add(values[digit])
-  }
-
-  values[last] = number.add_int(last).sub(sum)
-  (Puzzle { values, length }, digits + [last])
-}
-
 test "the sums of three cubes" {
   expect solve(model.powers(10, 3)) == [[1, 5, 3], [3, 7, 0], [3, 7, 1], [4, 0, 7]]
 }
@@ -84,7 +56,7 @@ test "a solution that's planted among long numbers is never dropped" (seed: u64)
   var rng = random.new(seed)
   base = 2 + rng.below(5)
   length = 2 + rng.below([200, 80, 40, 28, 24][base - 2])
-  (asked, number) = planted(edit rng, base, length)
+  (asked, number) = model.planted(edit rng, base, length)
   expect asked.confirm(solve(asked)).has(number)
 }
 

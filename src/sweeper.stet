@@ -1,0 +1,63 @@
+// Takes the same steps as a walker, a batch at a time, and so in another order.
+//
+// It has a batch for each rank. It goes down a rank whenever that batch fills up, and back up when
+// it's empty, so nearly every batch is full when it's expanded.
+import ./batch { Batch }
+import ./layout { Layout }
+import ./level { Level }
+import ./puzzle { Digits }
+
+// All that sweepers share.
+pub type Course { shape: Layout, levels: List<Level> }
+
+pub fn Course.new(take shape: Layout) -> Course {
+  levels = List.filled_by(shape.base - 1, rank => Level(shape, rank))
+  Course { shape, levels }
+}
+
+// The batches before `top` are empty, those from there to `rank` are sealed or used up, and the
+// rest are being filled.
+pub type Sweeper {
+  batches: List<Batch>,  // By the rank that's to be chosen next.
+  top: Size = 0,
+  rank: Size = 0,
+  pub readonly found: List<Digits> = [],
+}
+
+pub fn Sweeper.new(course: Course) -> Sweeper {
+  var batches = List.filled_by(course.shape.base, _ => Batch(course.shape.words()))
+  batches[0].push(course.shape.root())
+  batches[0].seal(course.shape)
+  Sweeper { batches }
+}
+
+// The bounds meet once every rank but the last has a count, so the last batch stays empty.
+pub fn Sweeper.is_finished(self) -> Bool { @top == @batches.size - 1 }
+
+// Sweeps until it's finished or has taken at least `steps_wanted`, and returns how many it took.
+pub fn Sweeper.sweep(edit self, course: Course, steps_wanted: Int) -> Int {
+  var steps = 0
+  while steps < steps_wanted and not @is_finished() {
+    rank = @rank
+    if @batches[rank].has_children() {
+      level = course.levels[rank]
+      steps += level.expand(course.shape, edit @batches[rank], edit @batches[rank + 1], edit @found)
+    }
+
+    if @batches[rank + 1].is_full() {
+      @descend(course)
+    } else if rank > @top {
+      @rank -= 1
+    } else {
+      @top += 1
+      @descend(course)
+    }
+  }
+
+  steps
+}
+
+fn Sweeper.descend(edit self, course: Course) {
+  @rank += 1
+  if @batches[@rank].size > 0 { @batches[@rank].seal(course.shape) }
+}

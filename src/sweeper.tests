@@ -1,0 +1,70 @@
+import big { Integer }
+import random
+import ./model
+import ./plan { Plan }
+import ./puzzle { Puzzle }
+import ./walker { Walker }
+
+fn expect_same_as_walker(asked: Puzzle) {
+  prepared = Plan(asked)
+  var plain = Walker(prepared)
+  steps = plain.walk(prepared, Int.max_value())
+
+  course = Course(Layout.of(asked) else panic("it has a layout"))
+  var sweeper = Sweeper(course)
+  expect sweeper.sweep(course, Int.max_value()) == steps
+  expect sweeper.is_finished() and sweeper.found.sorted() == plain.found.sorted()
+}
+
+test "powers take a walker's steps, and give its numbers" {
+  (base, length) = each((2, 1), (10, 1), (3, 33), (5, 70), (10, 11), (16, 6), (17, 5), (36, 4))
+  expect_same_as_walker(model.powers(base, length))
+}
+
+test "so do values with ties, negative sums, and sums that are too short or too long" (seed: u64) {
+  var rng = random.new(seed)
+  base = 2 + rng.below(if rng.below(2) == 0 { 15 } else { 63 })
+  length = 1 + rng.below(if base <= 8 { 7 } else if base <= 20 { 3 } else { 2 })
+  spread = 1 + rng.below(base.pow(1 + rng.below(length + 1)))
+  values = List.filled_by(base, _ => rng.below(spread) - spread / 4)
+  expect_same_as_walker(model.listed(values, length))
+}
+
+test "so do long numbers with a planted solution, whose counts need every block" (seed: u64) {
+  var rng = random.new(seed)
+  base = 2 + rng.below(5)
+  length = 2 + rng.below([126, 126, 70, 28, 20][base - 2])
+  expect_same_as_walker(model.planted(edit rng, base, length).0)
+}
+
+test "so do wide digits, over several words" (seed: u64) {
+  var rng = random.new(seed)
+  base = 17 + rng.below(48)
+  length = 6 + rng.below(10)
+
+  // Values that fall steeply keep the search small.
+  var values = List.filled_by(base, _ => Integer.from_int(0))
+  for digits in 1..length {
+    values[rng.below(base)] = Integer.from_int(base).pow(digits - 1).mul_int(rng.below(base * base))
+  }
+
+  asked = Puzzle { values, length }
+  prepared = Plan(asked)
+  var plain = Walker(prepared)
+  if plain.walk(prepared, 20_000) < 20_000 { expect_same_as_walker(asked) }
+}
+
+test "so do sums at the very first and last numbers of a length" {
+  value = each(249, 250, 251, 2499, 2500)
+  expect_same_as_walker(model.listed([value; 10], 4))
+  expect_same_as_walker(model.listed([value, value + 1, value - 1, 0, 0, 0, 0, 0, 0, 9999], 4))
+  expect_same_as_walker(model.listed([333; 10], 3))
+}
+
+test "a sweep that pauses after every batch finds the same numbers" {
+  course = Course(Layout.of(model.powers(10, 11)) else panic("it has a layout"))
+  var whole = Sweeper(course), paused = Sweeper(course), steps = 0
+  while not paused.is_finished() { steps += paused.sweep(course, 1) }
+  expect whole.sweep(course, Int.max_value()) == steps
+  expect paused.found.size == 8 and paused.found == whole.found
+}
