@@ -98,7 +98,7 @@ inline fn Level.expand_with(
       bits = row(k => digits[k] * u32(digit_bits))
       blanks = shape.blanks << (32 - word_bits(digit_bits))
       read = row(k => shifted_down(window.lower[k] ^ blanks, 32 - bits[k]))
-      alive &= @use_places(shape, digit_bits, digits_read, read, digits, edit work)
+      alive &= @use_places(digit_bits, digits_read, read, digits, edit work)
       unread = row(k => unread[k] - bits[k])
       if alive & lanes_where(k => shared[k] >= (digits_read + 1) * digit_bits) == 0 { break }
       low_word = max(low_word - 1, 0)
@@ -291,7 +291,6 @@ inline fn shifted_down(word: u32, bits: u32) -> u32 {
 // The counters of a word are added to together, modulo 2^32.
 inline fn Level.use_places(
   self,
-  shape: Layout,
   digit_bits: Int,
   digits_read: Int,
   read: Row,

@@ -1,5 +1,6 @@
 // digitsum LENGTH [--base BASE] [--values VALUES] [--limit STEPS]
 import cli
+import cores
 import ./puzzle { Base }
 import ./report { Lengths, Report, numeral }
 import ./search { Steps }
@@ -50,7 +51,7 @@ fn print_numbers(base: Base, lengths: Lengths, digit_values: Values, limit: Step
 
   var totals = Report(base, lengths)
   for length in lengths.first..=lengths.last {
-    outcome = search.run(digit_values.puzzle(base, length), limit - totals.steps)
+    outcome = search.run(digit_values.puzzle(base, length), limit - totals.steps, cores.count())
     for number in outcome.numbers { Console.print(numeral(number, base)) }
     totals.add(outcome)
     if not outcome.is_complete() { break }

@@ -1,12 +1,16 @@
 // Searches one puzzle, within a limit on its work.
 //
-// The search goes in rounds, in which several walkers each take a turn, on all cores. Between
-// rounds, finished walkers are replaced by splitting the others. Nothing in that depends on timing
-// or on the number of cores, so even a stopped search gives the same answer every time.
+// A sweep is by far the fastest way, but the order of its steps depends on timing, so it's only of
+// use if it finishes. Otherwise the search is left to walkers.
+//
+// They go in rounds, in which several walkers each take a turn, on all cores. Between rounds,
+// finished walkers are replaced by splitting the others. Nothing in that depends on timing or on
+// the number of cores, so even a stopped search gives the same answer every time.
 import big { Integer }
 import ./choices
 import ./plan { Plan }
 import ./puzzle { Digits, Puzzle }
+import ./sweep
 import ./walker { Walker }
 
 const max_walkers = 64
@@ -26,12 +30,26 @@ pub fn Outcome.is_complete(self) -> Bool { @choices_left.is_zero() }
 // A walker, and the steps that it took in the latest round.
 type Turn { walker: Walker, steps: Steps = 0 }
 
-pub fn run(puzzle: Puzzle, limit: Steps, turn_size: Steps = steps_per_turn) -> Outcome {
-  require turn_size > 0
+pub fn run(puzzle: Puzzle, limit: Steps, core_count: Int) -> Outcome {
   claim puzzle.is_right_list(result.numbers)
   claim result.steps <= limit
 
   // It only gives up when its limit is spent.
+  claim result.is_complete() or result.steps == limit
+
+  swept = sweep.run(puzzle, limit, core_count) else return walk(puzzle, limit)
+  Outcome {
+    numbers: puzzle.confirm(swept.found),
+    steps: swept.steps,
+    choices: choices.count(puzzle.length, puzzle.base()),
+    choices_left: Integer.from_int(0),
+  }
+}
+
+fn walk(puzzle: Puzzle, limit: Steps, turn_size: Steps = steps_per_turn) -> Outcome {
+  require turn_size > 0
+  claim puzzle.is_right_list(result.numbers)
+  claim result.steps <= limit
   claim result.is_complete() or result.steps == limit
 
   plan = Plan(puzzle)

@@ -1,7 +1,7 @@
 import ./model
 
 test "a search with no steps has settled nothing" {
-  outcome = run(model.powers(10, 3), 0)
+  outcome = run(model.powers(10, 3), 0, 4)
   expect outcome.numbers.is_empty() and not outcome.is_complete()
   expect outcome.choices.to_int() == 220 and outcome.choices_left.to_int() == 220
 }
@@ -9,13 +9,13 @@ test "a search with no steps has settled nothing" {
 test "every limit short of the whole search stops it, and the exact one doesn't" {
   (base, length) = each((10, 1), (10, 3), (4, 4), (3, 3), (2, 1), (6, 5))
   asked = model.powers(base, length)
-  whole = run(asked, Int.max_value())
+  whole = run(asked, Int.max_value(), 4)
   expect whole.is_complete() and whole.numbers == model.by_every_choice(asked)
-  expect run(asked, whole.steps) == whole
+  expect run(asked, whole.steps, 4) == whole
 
   var left_before = whole.choices
   for limit in 0..whole.steps {
-    part = run(asked, limit)
+    part = run(asked, limit, 4)
     expect not part.is_complete() and part.steps == limit
     expect part.numbers.all(number => whole.numbers.has(number))
 
@@ -29,24 +29,32 @@ test "every limit short of the whole search stops it, and the exact one doesn't"
 test "a step settles just the choices below the branch that it drops" {
   // Three 9s are too large: 1 choice. So are two: 9 choices. One is undecided. With it, two 8s are
   // too large: 1 choice. So is one 8: 8 choices.
-  left = [1, 2, 3, 4, 5].map(limit => "{run(model.powers(10, 3), limit).choices_left}")
+  left = [1, 2, 3, 4, 5].map(limit => "{run(model.powers(10, 3), limit, 4).choices_left}")
   expect left == ["219", "210", "210", "209", "201"]
 }
 
 test "many walkers at once take the same steps as one, and find the same numbers" {
   (base, length) = each((10, 7), (5, 14), (3, 2), (16, 4))
   asked = model.powers(base, length)
-  alone = run(asked, Int.max_value(), turn_size: Int.max_value())
-  expect run(asked, alone.steps, turn_size: each(1, 2, 7, 100)) == alone
+  alone = walk(asked, Int.max_value(), turn_size: Int.max_value())
+  expect walk(asked, alone.steps, turn_size: each(1, 2, 7, 100)) == alone
 }
 
 test "many walkers at once keep to one limit, and don't hide what they left" {
   asked = model.powers(10, 4)
-  whole = run(asked, Int.max_value())
+  whole = walk(asked, Int.max_value())
   turn_size = each(1, 5)
   for limit in 0..whole.steps {
-    part = run(asked, limit, turn_size)
+    part = walk(asked, limit, turn_size)
     expect part.steps == limit and not part.is_complete()
     expect part.choices_left.compare(Integer.from_int(whole.numbers.size - part.numbers.size)) >= 0
   }
+}
+
+test "a search gives just what the walkers would, at any limit, on any number of cores" {
+  (base, length) = each((10, 11), (20, 4), (70, 2))
+  asked = model.powers(base, length)
+  steps = walk(asked, Int.max_value()).steps
+  limit = each(1, steps / 2, steps - 1, steps, steps + 1)
+  expect run(asked, limit, each(1, 4)) == walk(asked, limit)
 }

@@ -19,16 +19,24 @@ pub fn Course.new(take shape: Layout) -> Course {
 // rest are being filled.
 pub type Sweeper {
   batches: List<Batch>,  // By the rank that's to be chosen next.
-  top: Size = 0,
+  top: Size,
   rank: Size = 0,
   pub readonly found: List<Digits> = [],
 }
 
+// A sweeper with the whole search ahead of it.
 pub fn Sweeper.new(course: Course) -> Sweeper {
-  var batches = List.filled_by(course.shape.base, _ => Batch(course.shape.words()))
-  batches[0].push(course.shape.root())
-  batches[0].seal(course.shape)
-  Sweeper { batches }
+  var sweeper = Sweeper.idle(course)
+  sweeper.batches[0].push(course.shape.root())
+  sweeper.batches[0].seal(course.shape)
+  sweeper.top = 0
+  sweeper
+}
+
+// A sweeper with nothing to do.
+pub fn Sweeper.idle(course: Course) -> Sweeper {
+  batches = List.filled_by(course.shape.base, _ => Batch(course.shape.words()))
+  Sweeper { batches, top: course.shape.base - 1 }
 }
 
 // The bounds meet once every rank but the last has a count, so the last batch stays empty.
@@ -39,22 +47,41 @@ pub fn Sweeper.sweep(edit self, course: Course, steps_wanted: Int) -> Int {
   var steps = 0
   while steps < steps_wanted and not @is_finished() {
     rank = @rank
-    if @batches[rank].has_children() {
-      level = course.levels[rank]
-      steps += level.expand(course.shape, edit @batches[rank], edit @batches[rank + 1], edit @found)
-    }
+    level = course.levels[rank]
+    steps += level.expand(course.shape, edit @batches[rank], edit @batches[rank + 1], edit @found)
+    @move_on(course)
+  }
 
-    if @batches[rank + 1].is_full() {
+  steps
+}
+
+// Goes to the next batch that has children to examine, and room below it for them.
+fn Sweeper.move_on(edit self, course: Course) {
+  while not @is_finished() {
+    if @batches[@rank + 1].is_full() {
       @descend(course)
-    } else if rank > @top {
+    } else if @batches[@rank].has_children() {
+      return
+    } else if @rank > @top {
       @rank -= 1
     } else {
       @top += 1
       @descend(course)
     }
   }
+}
 
-  steps
+// Hands half of the children nearest the root to a finished sweeper, if there are any to share.
+pub fn Sweeper.share_with(edit self, edit other: Sweeper) {
+  require other.is_finished()
+
+  for rank in @top..=@rank {
+    if @batches[rank].split() is some(half) {
+      other.batches[rank] = half
+      (other.top, other.rank) = (rank, rank)
+      return
+    }
+  }
 }
 
 fn Sweeper.descend(edit self, course: Course) {

@@ -68,3 +68,18 @@ test "a sweep that pauses after every batch finds the same numbers" {
   expect whole.sweep(course, Int.max_value()) == steps
   expect paused.found.size == 8 and paused.found == whole.found
 }
+
+test "sharing at any pause loses and repeats no step or number" {
+  course = Course(Layout.of(model.powers(10, 11)) else panic("it has a layout"))
+  var alone = Sweeper(course), first = Sweeper(course), second = Sweeper.idle(course), steps = 0
+  turn_size = each(1, 700, 5000)
+  while not (first.is_finished() and second.is_finished()) {
+    steps += first.sweep(course, turn_size) + second.sweep(course, 2 * turn_size)
+    if second.is_finished() { first.share_with(edit second) }
+    if first.is_finished() { second.share_with(edit first) }
+  }
+
+  expect alone.sweep(course, Int.max_value()) == steps
+  expect not second.found.is_empty()
+  expect (first.found + second.found).sorted() == alone.found.sorted()
+}
