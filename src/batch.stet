@@ -4,74 +4,99 @@
 // A batch is filled, then sealed, and then emptied. Sealing numbers all the children in order. A
 // branch has one child for each number of its free places that the next rank can take, from 0 up.
 import cpu/filters
-import ./layout { Layout, left_over_bits }
-import ./rows { Row, lanes, lanes_where, load, pick, row, store }
+import cpu/simd512
+import ./layout { Layout, left_over_bits, max_counter_words, max_sum_words }
+import ./rows { Row, Word, greatest, lanes, lanes_where, load, pick, row, store }
+import ./wave { Children, Column, Position, capacity, wave_rows }
 
-pub const capacity = 256
-pub type Position = Int where 0 <= it <= capacity
-
-// A row can be loaded or stored at any position.
-pub type Column = [u32; capacity + lanes]
+// A child's number. No branch has more than 128.
+type Child = Int where 0 <= it <= 128 * capacity
 
 pub type Batch {
-  pub readonly columns: List<Column>,
+  pub readonly places: Column<u32> = [0; capacity + lanes],
+  pub readonly counters: List<Column<u32>>,
+  pub readonly sums: List<Column<Word>>,
   pub readonly size: Position = 0,
 
   // Sealing sets the rest. `starts` has the number of each branch's first child, and after the
   // last branch, the number of children.
   starts: [u32; capacity + lanes + 1] = [0; capacity + lanes + 1],
-  pub readonly parent: Position = 0,  // The branch that has the next child.
-  next_child: u32 = 0,
-  end_child: u32 = 0,
-  pub readonly most_left_over: Size = 0,
+  parent: Position = 0,  // The branch that has the next child.
+  next_child: Child = 0,
+  end_child: Child = 0,
   pub readonly least_unread: Size = 0,
   pub readonly most_unread: Size = 0,
 }
 
-// The next row of a batch's children. Any lanes after the last child repeat it.
-pub data Children {
-  parents: Row,  // Counted from the batch's `parent`.
-  taken: Row,    // How many free places each child's rank takes.
-  are_real: u16,
+pub fn Batch.new(shape: Layout) -> Batch {
+  Batch {
+    counters: List.filled(shape.counter_words, [u32(0); capacity + lanes]),
+    sums: List<Column<Word>>.filled(shape.sum_words, [0; capacity + lanes]),
+  }
 }
 
-pub fn Batch.new(words: Size) -> Batch {
-  Batch { columns: List.filled(words, [u32(0); capacity + lanes]) }
-}
+// It's full if it might not have room for another wave.
+pub inline fn Batch.is_full(self) -> Bool { @size > capacity - wave_rows * lanes }
+pub inline fn Batch.children_left(self) -> Int { @end_child - @next_child }
+pub inline fn Batch.has_children(self) -> Bool { @children_left() > 0 }
 
-pub inline fn Batch.is_full(self) -> Bool { @size > capacity - lanes }
-pub inline fn Batch.has_children(self) -> Bool { @next_child < @end_child }
-
-pub fn Batch.push(edit self, words: [u32]) {
-  for at, word in words { @columns[at][@size] = word }
+pub fn Batch.push(edit self, branch: layout.Branch) {
+  @places[@size] = branch.places
+  for word, counters in branch.counters { @counters[word][@size] = counters }
+  for word, sum in branch.sum { @sums[word][@size] = sum }
   @size += 1
 }
 
-// Adds the branches in these lanes. `word_of` is given a word's position and the lanes to take, in
-// order, and returns that word of those branches.
-pub inline fn Batch.push_lanes(edit self, kept: u16, word_of: fn(Size, Row) -> Row) {
-  order: Row = filters.compress_u32(row(k => u32(k)), u64(kept))
-  size = @size
-  for at, edit column in @columns { store(edit column, size, word_of(at, order)) }
-  @size = size + kept.count_ones()
+// Adds the children that are undecided, and returns whether any is a solution. They only have the
+// `live` words of their sums, and the rest are their parents'.
+pub simd fn Batch.keep(edit self, wave: [Children], parents: Batch, live: Size) -> Bool {
+  require @counters.size <= max_counter_words
+  require live <= @sums.size <= max_sum_words, parents.sums.size == @sums.size
+
+  simd512.enable()
+  var any_solved: u16 = 0, size: Position = @size
+  for children in wave {
+    solved = children.alive & lanes_where(k => children.unread[k] == 0)
+    any_solved |= solved
+    kept = children.alive & ~solved
+    order: Row = filters.compress_u32(row(k => u32(k)), u64(kept))
+    places = row(k => (children.unread[k] <<% left_over_bits) | children.left_over[k])
+    store(edit @places, size, pick(places, order))
+    for word, edit column in @counters {
+      store(edit column, size, pick(children.counters[word], order))
+    }
+
+    for word in 0..live {
+      store(edit @sums[word], size, pick(children.bounds[word].lower, order))
+    }
+
+    (first, kept_parents) = (children.first_parent, pick(children.parents, order))
+    for word in live..@sums.size {
+      store(edit @sums[word], size, pick(load(parents.sums[word], first), kept_parents))
+    }
+
+    size += kept.count_ones()
+  }
+
+  @size = size
+  any_solved != 0
 }
 
-pub simd fn Batch.seal(edit self, layout: Layout) {
+pub simd fn Batch.seal(edit self, shape: Layout) {
   require @size > 0
 
   // Copies of the last branch fill out its row, and don't change the least or the most.
   size = @size
-  last_places = @columns[0][size - 1]
-  store(edit @columns[0], size, row(_ => last_places))
+  last_places = @places[size - 1]
+  store(edit @places, size, row(_ => last_places))
 
-  free_mask = layout.guard() - 1
-  var least = row(_ => last_places), most = least, most_left_over = row(_ => 0), total: u32 = 0
+  free_mask = shape.guard() - 1
+  var least = row(_ => last_places), most = least, total: u32 = 0
   for at in 0..size by lanes {
-    places = load(@columns[0], at)
-    counters = load(@columns[1], at)
+    places = load(@places, at)
+    counters = load(@counters[0], at)
     least = row(k => min(least[k], places[k]))
     most = row(k => max(most[k], places[k]))
-    most_left_over = row(k => max(most_left_over[k], places[k] % (1 << left_over_bits)))
     ends = rows.running_totals(row(k => (counters[k] & free_mask) + 1))
     store(edit @starts, at + 1, row(k => total + ends[k]))
     total += ends[lanes - 1]
@@ -80,33 +105,29 @@ pub simd fn Batch.seal(edit self, layout: Layout) {
   total = @starts[size]
   store(edit @starts, size + 1, row(_ => total))
   (@parent, @next_child, @end_child) = (0, 0, total)
-  @most_left_over = most_left_over.max() else 0
-  @least_unread = (least.min() else 0) >> left_over_bits
-  @most_unread = (most.max() else 0) >> left_over_bits
+  @least_unread = ~greatest(row(k => ~least[k])) >> left_over_bits
+  @most_unread = greatest(most) >> left_over_bits
 }
 
-// Every branch has a child, so the next 16 children all come from the next 16 branches.
-pub inline fn Batch.children(self) -> Children {
+// Takes the next row of children, and sets their parents and the places that they take. Any lanes
+// after the last child repeat it, but aren't alive. After the last row, the batch is empty.
+pub inline fn Batch.next_children(edit self, edit children: Children) {
   require @has_children()
 
-  (first, last) = (@next_child, @end_child - 1)
-  numbers = row(k => min(first + u32(k), last))
-  starts = load(@starts, @parent)
+  // Every branch has a child, so the next 16 children all come from the next 16 branches.
+  (first, end) = (@next_child, min(@next_child + lanes, @end_child))
+  numbers = row(k => min(u32(first) + u32(k), u32(end - 1)))
+  (starts, ends) = (load(@starts, @parent), load(@starts, @parent + 1))
   parents = rows.last_at_most(starts, numbers)
   start = pick(starts, parents)
-  Children {
-    parents,
-    taken: row(k => numbers[k] - start[k]),
-    are_real: u16((2 << min(Int(last - first), lanes - 1)) - 1),
-  }
-}
+  children.first_parent = @parent
+  children.parents = parents
+  children.taken = row(k => numbers[k] - start[k])
+  children.alive = u16((1 << (end - first)) - 1)
 
-// Moves past the row that `children` returns. After the last one, the batch is empty.
-pub inline fn Batch.advance(edit self) {
-  @next_child += lanes
+  @next_child = end
   if @has_children() {
-    (next, ends) = (@next_child, load(@starts, @parent + 1))
-    @parent += lanes_where(k => ends[k] <= next).count_ones()
+    @parent += lanes_where(k => ends[k] <= u32(end)).count_ones()
   } else {
     @size = 0
   }
@@ -114,7 +135,7 @@ pub inline fn Batch.advance(edit self) {
 
 // Hands the later half of the children that are left to a copy, unless there's just one.
 pub fn Batch.split(edit self) -> Batch? {
-  if @next_child + 1 >= @end_child { return none }
+  if @children_left() < 2 { return none }
 
   middle = (@next_child + @end_child) / 2
   parent = @starts[1..=@size].partition_point(end => end <= middle)

@@ -1,11 +1,16 @@
 import ./model
 
-// Each branch has only the words that a batch looks at: its places and its first counters.
+fn long_layout() -> Layout {
+  Layout.of(model.powers(3, 127)) else panic("it has a layout")
+}
+
+// Each branch has only the words that sealing looks at: its places and its first counters.
 fn sealed(frees: [u8]) -> Batch {
-  shape = Layout.of(model.powers(3, 127)) else panic("it has a layout")
-  var batch = Batch(2)
+  shape = long_layout()
+  var batch = Batch(shape)
   for at, free in frees {
-    batch.push([u32(((at + 1) << left_over_bits) + free % 128), shape.guard() + free % 128])
+    places = u32(((at + 1) << left_over_bits) + free % 128)
+    batch.push(layout.Branch { places, counters: [shape.guard() + free % 128], sum: [] })
   }
 
   batch.seal(shape)
@@ -14,14 +19,12 @@ fn sealed(frees: [u8]) -> Batch {
 
 // Empties the batch, and returns each child's parent and the places that it takes.
 fn Batch.listed(edit self) -> List<(Int, Int)> {
-  var all = List<(Int, Int)>()
+  var all = List<(Int, Int)>(), next = Children {}
   while @has_children() {
-    next = @children()
-    for k in 0..next.are_real.count_ones() {
-      all.push((@parent + next.parents[k], Int(next.taken[k])))
+    @next_children(edit next)
+    for k in 0..next.alive.count_ones() {
+      all.push((next.first_parent + next.parents[k], Int(next.taken[k])))
     }
-
-    @advance()
   }
 
   all
@@ -50,7 +53,7 @@ test "a full batch of only children" {
 
 test "sealing finds the range of the branches' places" {
   batch = sealed([3, 70, 0])
-  expect (batch.most_left_over, batch.least_unread, batch.most_unread) == (70, 1, 3)
+  expect (batch.least_unread, batch.most_unread) == (1, 3)
 }
 
 test "a split loses and repeats no child" (frees: [u8; 3]) {
@@ -60,11 +63,13 @@ test "a split loses and repeats no child" (frees: [u8; 3]) {
   expect batch.listed() + later.listed() == every_child(frees)
 }
 
-test "only the lanes that are kept are added" {
-  var batch = Batch(2)
-  for kept in [u16(0b1010), 0x8000] {
-    batch.push_lanes(kept, (word, order) => row(k => u32(100 * word) + order[k]))
-  }
+test "only the lanes that are alive and unsolved are kept, with their parents' other words" {
+  var parents = Batch(long_layout()), batch = Batch(long_layout())
+  parents.push(layout.Branch { places: 0, counters: [], sum: [5, 77] })
+  var children = Children { alive: 0x800b, unread: row(k => u32(k)) }
+  children.bounds[0].lower = rows.row_of<Word>(0, k => u32(100 + k))
 
-  expect batch.size == 3 and batch.columns[1][..3] == [101, 103, 115]
+  expect batch.keep([children, Children { ..children, alive: 0b100 }], parents, 1)
+  expect batch.size == 4 and batch.places[..4] == [0x100, 0x300, 0xf00, 0x200]
+  expect batch.sums[0][..4] == [101, 103, 115, 102] and batch.sums[1][..4] == [77; 4]
 }

@@ -31,8 +31,18 @@ pub const wide = 6
 
 pub inline fn word_bits(digit_bits: Int) -> Int { 31 / digit_bits * digit_bits }
 
+pub data Branch { places: u32, counters: List<u32>, sum: List<Word> }
+
 // Where a counter is kept, among the counters' words.
 pub data Counter { word: Size, shift: Int where 0 <= it < 32 }
+
+pub const max_blocks = max_length / block_size + 1
+
+// One word of what a sum gains, as each count of places goes from the last rank to another.
+pub type Multiples = [[Word; block_size]; max_blocks]
+
+// What each digit adds to one word of the counters. See `Layout.readings`.
+pub type Readings = [[u32; block_size]; max_base / block_size]
 
 pub type Layout {
   pub readonly length: Length,
@@ -51,8 +61,7 @@ pub type Layout {
   pub readonly last_number: List<Word>,
   least_sum: List<Word>,
 
-  // For each rank and each word, a table by count. See `multiples_of`.
-  multiples: List<[Word; block_size]>,
+  multiples: List<Multiples>,  // By rank, and then by word.
   rank_of: List<Size>,
   packing: Packing,
 }
@@ -91,10 +100,9 @@ fn raised(packing: Packing, number: Integer, words: Size) -> List<Word> {
   packing.pack(number, words).map(word => Word(word + packing.gaps()))
 }
 
-fn multiples_table(ranking: Ranking, packing: Packing, words: Size) -> List<[Word; block_size]> {
-  blocks = blocks_up_to(ranking.length)
+fn multiples_table(ranking: Ranking, packing: Packing, words: Size) -> List<Multiples> {
   least = ranking.values[ranking.base() - 1]
-  var table = List<[Word; block_size]>.filled(ranking.base() * words * blocks, [0; block_size])
+  var table = List<Multiples>.filled(ranking.base() * words, [[0; block_size]; max_blocks])
   for rank, value in ranking.values {
     one = packing.pack(value.sub(least), words)
     var multiple = List.filled(words, u64(0))
@@ -102,7 +110,7 @@ fn multiples_table(ranking: Ranking, packing: Packing, words: Size) -> List<[Wor
       var carry: u64 = 0
       for word in 0..words {
         multiple[word] = packing.add(multiple[word], one[word], edit carry)
-        edit block = table[(rank * words + word) * blocks + count / block_size]
+        edit block = table[rank * words + word][count / block_size]
         block[count % block_size] = u32(multiple[word])
       }
     }
@@ -111,24 +119,10 @@ fn multiples_table(ranking: Ranking, packing: Packing, words: Size) -> List<[Wor
   table
 }
 
-// How many blocks a table needs for the indexes from 0 to `last`.
-pub inline fn blocks_up_to(last: Size) -> Size { last / block_size + 1 }
-
-// One word of what a sum gains, as some count of places goes from the last rank to this one. It has
-// the first `blocks` blocks of counts.
-pub inline fn Layout.multiples_of(
-  self,
-  rank: Size,
-  word: Size,
-  blocks: Size,
-) -> [[Word; block_size]] {
-  start = (rank * @sum_words + word) * blocks_up_to(@length)
-  @multiples[start..start + blocks]
+// By word.
+pub inline fn Layout.multiples_of(self, rank: Size) -> [Multiples] {
+  @multiples[rank * @sum_words..(rank + 1) * @sum_words]
 }
-
-// How many words a branch has, and which of them is the first of its sum.
-pub inline fn Layout.words(self) -> Size { @sum_start() + @sum_words }
-pub inline fn Layout.sum_start(self) -> Size { 1 + @counter_words }
 
 // A counter that has just its guard bit stands for 0.
 pub inline fn Layout.guard(self) -> u32 { u32(1) << (@counter_bits - 1) }
@@ -138,14 +132,12 @@ pub fn Layout.counter_of(self, rank: Size) -> Counter {
   Counter { word: (rank + 1) / per_word, shift: (rank + 1) % per_word * @counter_bits }
 }
 
-// The words of the branch that has no counts yet.
-pub fn Layout.root(self) -> List<u32> {
+// The branch that has no counts yet.
+pub fn Layout.root(self) -> Branch {
   var counters = @guards(@base - 2)
   counters[0] += u32(@length)
-  var words: List<u32> = [u32(((@length * @digit_bits) << left_over_bits) + @length)]
-  words.extend(counters)
-  for word in @least_sum { words.push(word) }
-  words
+  places = u32(((@length * @digit_bits) << left_over_bits) + @length)
+  Branch { places, counters, sum: @least_sum }
 }
 
 // The guard bits of the counters that mustn't go below 0, once this rank has a count.
@@ -165,10 +157,10 @@ pub fn Layout.guards(self, rank: Size) -> List<u32> {
 //
 // The sweep takes a free place for every digit that it reads. If the digit has a count, and so has
 // a place of its own, this gives the free one back.
-pub fn Layout.readings(self, rank: Size, word: Size) -> List<[u32; block_size]> {
+pub fn Layout.readings(self, rank: Size, word: Size) -> Readings {
   digits = 1 << @digit_bits
   blank = Int(@blanks) % digits
-  var table = List.filled(blocks_up_to(digits - 1), [u32(0); block_size])
+  var table: Readings = [[0; block_size]; max_base / block_size]
   for digit, digit_rank in @rank_of {
     counter = @counter_of(digit_rank)
     used = if counter.word == word and digit_rank < @base - 1 { 1 << counter.shift } else { 0 }
@@ -181,7 +173,7 @@ pub fn Layout.readings(self, rank: Size, word: Size) -> List<[u32; block_size]> 
 }
 
 // The digits of a raised sum that has the puzzle's length.
-pub fn Layout.digits(self, sum: [u32]) -> Digits {
+pub fn Layout.digits(self, sum: [Word]) -> Digits {
   plain = sum.map(word => u64(word - @gaps))
   List.filled_by(@length, at => @packing.digit(plain, @packing.place(@length - 1 - at)))
 }

@@ -4,18 +4,19 @@ fn laid_out(asked: Puzzle) -> Layout { Layout.of(asked) else panic("it has a lay
 
 test "the root has every place free and unread, and the least sum" {
   // 12 bits are unread, the counters have 4 bits each, and the sum is 10,000 raised by 6s.
-  expect laid_out(model.powers(10, 3)).root() == [0xc03, 0x8888_888b, 0x88, 0x667_6666]
+  expect laid_out(model.powers(10, 3)).root()
+    == Branch { places: 0xc03, counters: [0x8888_888b, 0x88], sum: [0x667_6666] }
 }
 
 test "the multiples of a value are packed decimal" {
-  table = laid_out(model.powers(10, 3)).multiples_of(0, 0, 1)
+  table = laid_out(model.powers(10, 3)).multiples_of(0)[0]
   expect table[0][..4] == [0, 0x729, 0x1458, 0x2187]
 }
 
 test "multiples start from the least value, and go on into later blocks and words" {
   layout = laid_out(model.listed([-1, 0, 0, 0, 0, 0, 0, 0, 0, 999_998], 40))
-  expect layout.multiples_of(0, 0, 2)[1][8] == 0x999_9960
-  expect layout.multiples_of(0, 1, 2)[1][8] == 0x3
+  expect layout.multiples_of(0)[0][1][8] == 0x999_9960
+  expect layout.multiples_of(0)[1][1][8] == 0x3
 }
 
 test "reading a digit uses its counter, and frees a place if the digit has a count" {
@@ -32,7 +33,7 @@ test "only the free places and the ranks that have counts are guarded" {
 test "a raised sum's digits read back" {
   base = each(2, 10, 16, 17, 36, 64)
   layout = laid_out(model.powers(base, 12))
-  expect layout.digits(layout.last_number.map(word => u32(word))) == List.filled(12, base - 1)
+  expect layout.digits(layout.last_number) == List.filled(12, base - 1)
 }
 
 test "a large base, a long number or a huge value has no layout" {

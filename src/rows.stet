@@ -11,8 +11,11 @@ pub type Words = [Word; lanes]
 // The most entries that one instruction can look up. A longer table is a list of blocks.
 pub const block_size = 32
 
-pub inline fn row(item: fn(Lane16) -> u32) -> Row {
-  var made = [u32(0); lanes]
+pub inline fn row(item: fn(Lane16) -> u32) -> Row { row_of<u32>(0, item) }
+
+// The compiler knows the range of a row's type, and so needs no guards on its arithmetic.
+pub inline fn row_of<T: Plain>(zero: T, item: fn(Lane16) -> T) -> [T; lanes] {
+  var made = [zero; lanes]
   for k in 0..lanes { made[k] = item(k) }
   made
 }
@@ -20,24 +23,30 @@ pub inline fn row(item: fn(Lane16) -> u32) -> Row {
 // The lanes that pass a test, as bits.
 pub inline fn lanes_where(passes: fn(Lane16) -> Bool) -> u16 { masks.bitmask_x16(passes) }
 
-pub inline fn load(column: [u32], at: Size) -> Row {
+pub inline fn load<T: Plain>(column: [T], at: Size) -> [T; lanes] {
   part = column[at..at + lanes]
-  row(k => part[k])
+  row_of(part[0], k => part[k])
 }
 
-pub inline fn store(edit column: [u32], at: Size, items: Row) {
+pub inline fn store<T: Plain>(edit column: [T], at: Size, items: [T; lanes]) {
   edit part = column[at..at + lanes]
   for k in 0..lanes { part[k] = items[k] }
 }
 
 // Gives each lane the item that the low four bits of its index name.
-pub inline fn pick(items: Row, indexes: Row) -> Row { row(k => items[Int(indexes[k] & 15)]) }
+pub inline fn pick<T: Plain>(items: [T; lanes], indexes: Row) -> [T; lanes] {
+  row_of(items[0], k => items[Int(indexes[k] & 15)])
+}
 
-// Every index has to be in the table.
-pub inline fn look_up<T: Plain>(table: [[T; block_size]], indexes: Row) -> [T; lanes] {
+// Every index has to be in the table's first `blocks` blocks.
+pub inline fn look_up<T: Plain, n>(
+  table: [[T; block_size]; n],
+  blocks: Size,
+  indexes: Row,
+) -> [T; lanes] {
   var found = [table[0][0]; lanes]
   for k in 0..lanes { found[k] = table[0][Int(indexes[k] % block_size)] }
-  for block in 1..table.size {
+  for block in 1..blocks {
     start = u32(block * block_size)
     var later = [table[block][0]; lanes]
     for k in 0..lanes { later[k] = table[block][Int(indexes[k] % block_size)] }
@@ -71,4 +80,10 @@ inline fn stepped(found: Row, step: u32, rising: Row, targets: Row) -> Row {
   further = row(k => found[k] | step)
   there = pick(rising, further)
   row(k => if there[k] <= targets[k] { further[k] } else { found[k] })
+}
+
+pub inline fn greatest(items: Row) -> u32 {
+  var most: u32 = 0
+  for k in 0..lanes { most = max(most, items[k]) }
+  most
 }

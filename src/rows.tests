@@ -5,9 +5,9 @@ test "a row is stored and loaded at any position" {
 }
 
 test "a lookup reaches every block of a table" (indexes: [u8; lanes]) {
-  var table = List.filled(8, [0; block_size])
+  var table = [[0; block_size]; 8]
   for at in 0..256 { table[at / block_size][at % block_size] = 1000 - at }
-  found = look_up(table, row(k => indexes[k]))
+  found = look_up(table, 8, row(k => indexes[k]))
   for k in 0..lanes { expect found[k] == 1000 - Int(indexes[k]) }
 }
 

@@ -6,6 +6,7 @@ import ./batch { Batch }
 import ./layout { Layout }
 import ./level { Level }
 import ./puzzle { Digits }
+import ./wave { Children, Wave, wave_rows }
 
 // All that sweepers share.
 pub type Course { shape: Layout, levels: List<Level> }
@@ -35,7 +36,7 @@ pub fn Sweeper.new(course: Course) -> Sweeper {
 
 // A sweeper with nothing to do.
 pub fn Sweeper.idle(course: Course) -> Sweeper {
-  batches = List.filled_by(course.shape.base, _ => Batch(course.shape.words()))
+  batches = List.filled_by(course.shape.base, _ => Batch(course.shape))
   Sweeper { batches, top: course.shape.base - 1 }
 }
 
@@ -44,11 +45,17 @@ pub fn Sweeper.is_finished(self) -> Bool { @top == @batches.size - 1 }
 
 // Sweeps until it's finished or has taken at least `steps_wanted`, and returns how many it took.
 pub fn Sweeper.sweep(edit self, course: Course, steps_wanted: Int) -> Int {
-  var steps = 0
+  var steps = 0, scratch: Wave = [Children {}; wave_rows]
   while steps < steps_wanted and not @is_finished() {
     rank = @rank
     level = course.levels[rank]
-    steps += level.expand(course.shape, edit @batches[rank], edit @batches[rank + 1], edit @found)
+    steps += level.expand(
+      course.shape,
+      edit scratch,
+      edit @batches[rank],
+      edit @batches[rank + 1],
+      edit @found,
+    )
     @move_on(course)
   }
 

@@ -1,0 +1,40 @@
+// The children that are being examined. They go through each pass a *wave* of rows at a time, which
+// keeps the loops short and their jumps predictable.
+import ./layout { max_counter_words, max_sum_words }
+import ./rows { Row, Words, lanes, load, pick }
+
+pub const wave_rows = 16
+pub type Wave = [Children; wave_rows]
+
+// The most branches that a batch holds.
+pub const capacity = 512
+pub type Position = Int where 0 <= it <= capacity
+
+// One word of each branch in a batch. A row can be loaded or stored at any position.
+pub type Column<T> = [T; capacity + lanes]
+
+// One word of the bounds. The upper sum is only wanted for where it starts to differ from the
+// lower. So `unshared` has the two xored, and is only right down to the first digit that differs.
+pub data Bounds { lower: Words = [0; lanes], unshared: Row = [0; lanes] }
+
+// Sixteen children, one in each lane.
+pub data Children {
+  parents: Row = [0; lanes],  // Counted from `first_parent`.
+  taken: Row = [0; lanes],    // How many free places the new count takes.
+  count: Row = [0; lanes],
+  left_over: Row = [0; lanes],
+  unread: Row = [0; lanes],  // In bits.
+
+  // All ones if the bounds aren't both of the right length, so that no digit can be read yet.
+  blind: Row = [0; lanes],
+  counters: [Row; max_counter_words] = [[0; lanes]; max_counter_words],
+  bounds: [Bounds; max_sum_words] = [Bounds {}; max_sum_words],
+  first_parent: Position = 0,
+  alive: u16 = 0,               // The lanes that have a child which hasn't been dropped.
+  padding: [u8; 54] = [0; 54],  // It keeps each row in a cache line of its own.
+}
+
+// One word of each child's parent.
+pub inline fn Children.inherit<T: Plain>(self, column: Column<T>) -> [T; lanes] {
+  pick(load(column, @first_parent), @parents)
+}
