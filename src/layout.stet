@@ -22,34 +22,36 @@ pub const max_counter_words = 16
 // The places word has the places left over in its low bits, and the unread bits above them.
 pub const left_over_bits = 8
 
-// At most this many digits are read before the counters are tested.
-pub const max_digits_read = 7
-
 // Bases up to 16 have 7 narrow digits to a word, and the others have 5 wide ones.
 pub const narrow = 4
 pub const wide = 6
+
+// How many digits a tally can count. It has half of a counter's bits, or more.
+pub inline fn most_tallied(digit_bits: Int) -> Int {
+  if digit_bits == narrow { 7 } else { 3 }
+}
 
 pub inline fn word_bits(digit_bits: Int) -> Int { 31 / digit_bits * digit_bits }
 
 pub data Branch { places: u32, counters: List<u32>, sum: List<Word> }
 
 // Where a counter is kept, among the counters' words.
-pub data Counter { word: Size, shift: Int where 0 <= it < 32 }
+pub data Counter { word: Int where 0 <= it < max_counter_words, shift: Int where 0 <= it < 32 }
 
 pub const max_blocks = max_length / block_size + 1
 
 // One word of what a sum gains, as each count of places goes from the last rank to another.
 pub type Multiples = [[Word; block_size]; max_blocks]
 
-// What each digit adds to one word of the counters. See `Layout.readings`.
-pub type Readings = [[u32; block_size]; max_base / block_size]
+// What each digit adds to a tally. See `Layout.tallies`.
+pub type Tallies = [[u32; block_size]; max_base / block_size]
 
 pub type Layout {
   pub readonly length: Length,
   pub readonly base: Size,
   pub readonly digit_bits: Int where it == narrow or it == wide,
   pub readonly counter_bits: Int where 4 <= it <= 8,
-  pub readonly counter_words: Int where 1 <= it <= max_counter_words,
+  pub readonly counter_words: Int where 2 <= it <= max_counter_words,  // They come in pairs.
   pub readonly sum_words: Int where 1 <= it <= max_sum_words,
   pub readonly gaps: Word,  // A word in which every digit is a raised 0.
 
@@ -76,14 +78,14 @@ pub fn Layout.of(puzzle: Puzzle) -> Layout? {
   sum_words = packing.words_for(ranking.sum_digits)
   if sum_words > max_sum_words { return none }
 
-  counter_bits = u64(max(length, max_digits_read)).bit_width() + 1
+  counter_bits = max(u64(length).bit_width() + 1, 2 * u64(most_tallied(digit_bits)).bit_width())
   last_digit = ranking.rank_of.find(base - 1) else panic("every rank has a digit")
   Layout {
     length,
     base,
     digit_bits,
     counter_bits,
-    counter_words: base.ceil_div(32 / counter_bits),
+    counter_words: base.ceil_div(32 / counter_bits).round_up(2),
     sum_words,
     gaps: u32(packing.gaps()),
     blanks: u32(packing.gaps() + packing.repeated(last_digit)),
@@ -134,17 +136,16 @@ pub fn Layout.counter_of(self, rank: Size) -> Counter {
 
 // The branch that has no counts yet.
 pub fn Layout.root(self) -> Branch {
-  var counters = @guards(@base - 2)
-  counters[0] += u32(@length)
+  var counters = @guards(@base - 1)
+  counters[0] += @guard() + u32(@length)
   places = u32(((@length * @digit_bits) << left_over_bits) + @length)
   Branch { places, counters, sum: @least_sum }
 }
 
-// The guard bits of the counters that mustn't go below 0, once this rank has a count.
+// The guard bits of the ranks before this one, by word.
 pub fn Layout.guards(self, rank: Size) -> List<u32> {
   var guards = List.filled(@counter_words, u32(0))
-  guards[0] = @guard()
-  for counted in 0..=rank {
+  for counted in 0..rank {
     counter = @counter_of(counted)
     guards[counter.word] |= @guard() << counter.shift
   }
@@ -152,24 +153,40 @@ pub fn Layout.guards(self, rank: Size) -> List<u32> {
   guards
 }
 
-// What reading a shared digit adds to one word of the counters, modulo 2^32, once this rank has a
-// count. The index is the raised digit, xored with the blank one, so an index of 0 adds nothing.
+// A *tally* counts how much a few shared digits take from a pair of the counters' words. The first
+// word's share is in the low half of each counter's bits, and the second's is in the high half.
 //
-// The sweep takes a free place for every digit that it reads. If the digit has a count, and so has
-// a place of its own, this gives the free one back.
-pub fn Layout.readings(self, rank: Size, word: Size) -> Readings {
+// This is what each digit adds to one pair's tally, once this rank has a count. A digit with no
+// count takes a free place too. The index is the raised digit, xored with the blank one.
+pub fn Layout.tallies(self, rank: Size, pair: Size) -> Tallies {
   digits = 1 << @digit_bits
   blank = Int(@blanks) % digits
-  var table: Readings = [[0; block_size]; max_base / block_size]
+  var table: Tallies = [[0; block_size]; max_base / block_size]
   for digit, digit_rank in @rank_of {
-    counter = @counter_of(digit_rank)
-    used = if counter.word == word and digit_rank < @base - 1 { 1 << counter.shift } else { 0 }
-    freed = Int(word == 0 and digit_rank <= rank)
+    var own = 0
+    if digit_rank < @base - 1 {
+      Counter { word, shift } = @counter_of(digit_rank)
+      if word / 2 == pair { own = 1 << (shift + word % 2 * @half_bits()) }
+    }
+
+    free = Int(pair == 0 and digit_rank > rank)
     index = (digit + digits - @base) ^ blank
-    table[index / block_size][index % block_size] = u32.wrap(freed - used)
+    table[index / block_size][index % block_size] = u32(own + free)
   }
 
   table
+}
+
+pub inline fn Layout.half_bits(self) -> Int { @counter_bits / 2 }
+
+// The low half of every counter in a word.
+pub fn Layout.low_halves(self) -> u32 {
+  var halves: u32 = 0
+  for at in 0..32 / @counter_bits {
+    halves |= ((u32(1) << @half_bits()) - 1) << (at * @counter_bits)
+  }
+
+  halves
 }
 
 // The digits of a raised sum that has the puzzle's length.

@@ -3,9 +3,9 @@ import ./model
 fn laid_out(asked: Puzzle) -> Layout { Layout.of(asked) else panic("it has a layout") }
 
 test "the root has every place free and unread, and the least sum" {
-  // 12 bits are unread, the counters have 4 bits each, and the sum is 10,000 raised by 6s.
+  // 12 bits are unread, the counters have 6 bits each, and the sum is 10,000 raised by 6s.
   expect laid_out(model.powers(10, 3)).root()
-    == Branch { places: 0xc03, counters: [0x8888_888b, 0x88], sum: [0x667_6666] }
+    == Branch { places: 0xc03, counters: [0x2082_0823, 0x2082_0820], sum: [0x667_6666] }
 }
 
 test "the multiples of a value are packed decimal" {
@@ -19,15 +19,16 @@ test "multiples start from the least value, and go on into later blocks and word
   expect layout.multiples_of(0)[1][1][8] == 0x3
 }
 
-test "reading a digit uses its counter, and frees a place if the digit has a count" {
-  table = laid_out(model.powers(10, 3)).readings(0, 0)[0]
-  expect table[(9 + 6) ^ 6] == u32.wrap(1 - 0x10)
-  expect table[(8 + 6) ^ 6] == u32.wrap(-0x100)
-  expect table[(1 + 6) ^ 6] == 0 and table[0] == 0
+test "a digit is tallied for its own counter, and for the free places if it has no count" {
+  table = laid_out(model.powers(10, 3)).tallies(0, 0)[0]
+  expect table[(9 + 6) ^ 6] == 1 << 6
+  expect table[(8 + 6) ^ 6] == (1 << 12) + 1
+  expect table[(5 + 6) ^ 6] == (1 << 3) + 1  // Its counter starts the second word.
+  expect table[0] == 1
 }
 
-test "only the free places and the ranks that have counts are guarded" {
-  expect laid_out(model.powers(10, 3)).guards(1) == [0x888, 0]
+test "only the earlier ranks are guarded" {
+  expect laid_out(model.powers(10, 3)).guards(2) == [(32 << 6) + (32 << 12), 0]
 }
 
 test "a raised sum's digits read back" {

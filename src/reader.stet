@@ -1,25 +1,48 @@
 // Reads the digits that the bounds of a wave of children share, and drops the children that have no
 // place for one. It reads a few digits in every lane, and comes back to any row that has more.
+import arrays
 import cpu/simd512
 import ./layout {
-  Counter, Layout, Readings, max_counter_words, max_sum_words, narrow, wide, word_bits,
+  Counter, Layout, Tallies, max_counter_words, max_sum_words, narrow, wide, word_bits,
 }
-import ./rows { Row, lanes, lanes_where, load, look_up, pick, row }
+import ./rows { Row, Word, lanes_where, load, look_up, pick, row }
 import ./wave { Children, Column, wave_rows }
+
+// How many whole wide digits there are in some bits, and how many bits those have.
+const wide_digits: [u32; 32] = arrays.filled_by(bits => u32(bits / wide))
+const wide_bits: [u32; 32] = arrays.filled_by(bits => u32(bits.round_down(wide)))
 
 // The tables for the children that have just been given one rank's count.
 pub type Reader {
-  counter: Counter,   // That rank's.
-  guards: List<u32>,  // By word of the counters.
-  readings: List<Readings>,
-}
+  own: Counter,  // That rank's.
+  guard: u32,
+  own_guard: u32,
+  blanks: Word,
+  half_bits: Int where 2 <= it <= 4,
+  low_halves: u32,
+  pairs: List<Pair>,
+} where pairs.size <= max_counter_words / 2
+
+// For a pair of the counters' words: their tally, and the guard bits of the earlier ranks.
+type Pair { tallies: Tallies, guards: [u32; 2] }
 
 // The words of the sum that the parents' highest unread digits are in.
 pub data Span { low: Size, top: Size } where low <= top < max_sum_words
 
 pub fn Reader.new(shape: Layout, rank: Size) -> Reader {
-  readings = List.filled_by(shape.counter_words, word => shape.readings(rank, word))
-  Reader { counter: shape.counter_of(rank), guards: shape.guards(rank), readings }
+  guards = shape.guards(rank)
+  Reader {
+    own: shape.counter_of(rank),
+    guard: shape.guard(),
+    own_guard: shape.guard() << shape.counter_of(rank).shift,
+    blanks: shape.blanks,
+    half_bits: shape.half_bits(),
+    low_halves: shape.low_halves(),
+    pairs: List.filled_by(shape.counter_words / 2, pair => Pair {
+      tallies: shape.tallies(rank, pair),
+      guards: [guards[2 * pair], guards[2 * pair + 1]],
+    }),
+  }
 }
 
 // `counters` has the parents' counters.
@@ -34,11 +57,11 @@ pub simd fn Reader.read(
 
   // Each call is compiled for its own constants. A step shares fewer digits in a larger base.
   if shape.digit_bits == wide {
-    @read_as(wide, 3, shape, counters, span, edit wave)
+    @read_as(wide, 3, counters, span, edit wave)
   } else if shape.base > 13 {
-    @read_as(narrow, 5, shape, counters, span, edit wave)
+    @read_as(narrow, 5, counters, span, edit wave)
   } else {
-    @read_as(narrow, 7, shape, counters, span, edit wave)
+    @read_as(narrow, 7, counters, span, edit wave)
   }
 }
 
@@ -46,53 +69,124 @@ inline fn Reader.read_as(
   self,
   digit_bits: Int,
   at_once: Int,
-  shape: Layout,
   counters: [Column<u32>],
   span: Span,
   edit wave: [Children],
 ) {
-  require 0 < counters.size <= max_counter_words, wave.size <= wave_rows
+  require at_once <= layout.most_tallied(digit_bits)
+  require counters.size == 2 * @pairs.size, wave.size <= wave_rows
 
-  Counter { word: own_word, shift } = @counter
+  // Finding the digits is one long chain of instructions, and the processor can only overlap the
+  // rows' chains if that's a loop of its own.
+  var unfinished = 0  // A bit for each row.
   for edit children in wave {
-    for word, column in counters { children.counters[word] = children.inherit(column) }
-    own = children.counters[own_word]
-    children.counters[own_word] = row(k => own[k] +% (children.count[k] <<% shift))
-    free = children.counters[0]
-    children.counters[0] = row(k => free[k] -% children.taken[k])
+    @take_digits(digit_bits, at_once, span.low, span.top, edit children)
   }
 
-  blanks = shape.blanks << (32 - word_bits(digit_bits))
-  (readings, guards) = (@readings[..counters.size], @guards[..counters.size])
-  var unfinished = (1 << wave.size) - 1, low = span.low
+  for index, edit children in wave {
+    @use_places(digit_bits, at_once, true, counters, edit children)
+    unfinished |= Int(children.alive & children.have_more != 0) << index
+  }
+
+  var low = span.low
   while unfinished != 0 {
-    var rest = replace(edit unfinished, 0)
-    while rest != 0 {
-      index = rest.trailing_zeros()
-      rest &= rest - 1
+    low = max(low - 1, 0)
+    indexes = replace(edit unfinished, 0)
+    each_bit(indexes, index => @take_digits(digit_bits, at_once, low, span.top, edit wave[index]))
+    each_bit(indexes, index => {
       edit children = wave[index]
-      (lower, unshared) = window(children, digit_bits, low, span.top)
-      shared = row(k => u32((unshared[k] | children.blind[k]).leading_zeros()))
-      digits = row(k => min(shared[k] / u32(digit_bits), u32(at_once)))
-      bits = row(k => digits[k] * u32(digit_bits))
-      read = row(k => shifted_down(lower[k] ^ blanks, 32 - bits[k]))
-      children.alive &= use_places(
-        edit children,
-        digit_bits,
-        at_once,
-        readings,
-        guards,
-        read,
-        digits,
-      )
-      unread = children.unread
-      children.unread = row(k => unread[k] - bits[k])
-      have_more = children.alive & lanes_where(k => shared[k] >= (at_once + 1) * digit_bits)
-      unfinished |= Int(have_more != 0) << index
+      @use_places(digit_bits, at_once, false, counters, edit children)
+      unfinished |= Int(children.alive & children.have_more != 0) << index
+    })
+  }
+}
+
+inline fn each_bit(bits: Int, visit: fn(Size)) {
+  var rest = bits
+  while rest != 0 {
+    visit(rest.trailing_zeros())
+    rest &= rest - 1
+  }
+}
+
+// Takes up to `at_once` shared digits from each child. One that has fewer is padded with blanks.
+inline fn Reader.take_digits(
+  self,
+  digit_bits: Int,
+  at_once: Int,
+  low: Size,
+  top: Size,
+  edit children: Children,
+) {
+  (lower, unshared) = window(children, digit_bits, low, top)
+  shared = row(k => u32((unshared[k] | children.blind[k]).leading_zeros()))
+  children.have_more = lanes_where(k => shared[k] >= (at_once + 1) * digit_bits)
+
+  // The processor can't divide a row, so wide digits are counted by a table.
+  capped = row(k => min(shared[k], u32(at_once * digit_bits)))
+  digits =
+    row(k => if digit_bits == narrow { capped[k] / narrow } else { wide_digits[Int(capped[k])] })
+  bits = row(k => if digit_bits == narrow { digits[k] * narrow } else { wide_bits[Int(capped[k])] })
+  unread = children.unread
+  children.unread = row(k => unread[k] - bits[k])
+  children.blanks = row(k => u32(at_once) - digits[k])
+  blanks = @blanks << (32 - word_bits(digit_bits))
+  children.digits = row(k => shifted_down(lower[k] ^ blanks, 32 - bits[k]))
+}
+
+// Gives a place to each digit that was taken, and drops the children that have too few. The first
+// time, it takes their counters from their parents', and adds the new count.
+//
+// The counters of a word are added to together, modulo 2^32.
+inline fn Reader.use_places(
+  self,
+  digit_bits: Int,
+  at_once: Int,
+  is_first: Bool,
+  parents: [Column<u32>],
+  edit children: Children,
+) {
+  var overdrawn = row(_ => 0)
+  for at, pair in @pairs {
+    tally = tally_of(digit_bits, at_once, pair.tallies, children.digits)
+    for half in 0..2 {
+      word = 2 * at + half
+      before = if is_first { children.inherit(parents[word]) } else { children.counters[word] }
+      after = row(k => before[k] -% ((tally[k] >> (half * @half_bits)) & @low_halves))
+      children.counters[word] = after
+      overdrawn = row(k => overdrawn[k] | (pair.guards[half] & ~after[k]))
+    }
+  }
+
+  var own = children.counters[@own.word]
+  if is_first {
+    own = row(k => own[k] +% (children.count[k] <<% @own.shift))
+    children.counters[@own.word] = own
+  }
+
+  // The padding was tallied as taking free places, so it gives them back.
+  var free = row(k => children.counters[0][k] +% children.blanks[k])
+  if is_first { free = row(k => free[k] -% children.taken[k]) }
+  children.counters[0] = free
+
+  overdrawn = row(k => overdrawn[k] | (@own_guard & ~own[k]) | (@guard & ~free[k]))
+  children.alive &= lanes_where(k => overdrawn[k] == 0)
+}
+
+inline fn tally_of(digit_bits: Int, digits: Int, table: Tallies, read: Row) -> Row {
+  var tally = row(_ => 0)
+  for at in 0..digits {
+    digit = row(k => read[k] >> (at * digit_bits))
+    one = if digit_bits == narrow {
+      pick(load(table[0], 0), digit)
+    } else {
+      look_up(table, 2, row(k => digit[k] % (1 << wide)))
     }
 
-    low = max(low - 1, 0)
+    tally = row(k => tally[k] +% one[k])
   }
+
+  tally
 }
 
 // Returns the highest 32 unread bits of each child's `lower` and `unshared`. They start in one of
@@ -136,40 +230,4 @@ inline fn shifted_up(word: u32, bits: u32) -> u32 {
 
 inline fn shifted_down(word: u32, bits: u32) -> u32 {
   if bits < 32 { word >> Int(bits) } else { 0 }
-}
-
-// Gives each digit that was read a place, and returns the lanes in which there was one for each.
-// The counters of a word are added to together, modulo 2^32.
-inline fn use_places(
-  edit children: Children,
-  digit_bits: Int,
-  at_once: Int,
-  readings: [Readings],
-  guards: [u32],
-  read: Row,
-  digits: Row,
-) -> u16 {
-  free = children.counters[0]
-  children.counters[0] = row(k => free[k] -% digits[k])
-
-  var overdrawn = row(_ => 0)
-  for word, table in readings {
-    var counters = children.counters[word]
-    for at in 0..at_once {
-      digit = row(k => read[k] >> (at * digit_bits))
-      change = if digit_bits == narrow {
-        pick(load(table[0], 0), digit)
-      } else {
-        look_up(table, 2, row(k => digit[k] % (1 << wide)))
-      }
-
-      counters = row(k => counters[k] +% change[k])
-    }
-
-    children.counters[word] = counters
-    guard = guards[word]
-    overdrawn = row(k => overdrawn[k] | (guard & ~counters[k]))
-  }
-
-  lanes_where(k => overdrawn[k] == 0)
 }

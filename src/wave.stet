@@ -3,11 +3,11 @@
 import ./layout { max_counter_words, max_sum_words }
 import ./rows { Row, Words, lanes, load, pick }
 
-pub const wave_rows = 16
+pub const wave_rows = 8
 pub type Wave = [Children; wave_rows]
 
 // The most branches that a batch holds.
-pub const capacity = 512
+pub const capacity = 256
 pub type Position = Int where 0 <= it <= capacity
 
 // One word of each branch in a batch. A row can be loaded or stored at any position.
@@ -27,11 +27,16 @@ pub data Children {
 
   // All ones if the bounds aren't both of the right length, so that no digit can be read yet.
   blind: Row = [0; lanes],
+
+  // The shared digits that are being read, xored with blanks, and how many blanks pad them.
+  digits: Row = [0; lanes],
+  blanks: Row = [0; lanes],
   counters: [Row; max_counter_words] = [[0; lanes]; max_counter_words],
   bounds: [Bounds; max_sum_words] = [Bounds {}; max_sum_words],
   first_parent: Position = 0,
   alive: u16 = 0,               // The lanes that have a child which hasn't been dropped.
-  padding: [u8; 54] = [0; 54],  // It keeps each row in a cache line of its own.
+  have_more: u16 = 0,           // The lanes that share more digits than these.
+  padding: [u8; 52] = [0; 52],  // It keeps each row in a cache line of its own.
 }
 
 // One word of each child's parent.
