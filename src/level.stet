@@ -7,7 +7,7 @@ import ./layout { Counter, Layout, left_over_bits, word_bits }
 import ./puzzle { Digits }
 import ./reader { Reader, Span }
 import ./rows { greatest, lanes, row }
-import ./wave { Children, Wave, wave_rows }
+import ./wave { Children, wave_rows }
 
 pub type Level { rank: Size, counter: Counter, reader: Reader }
 
@@ -19,7 +19,7 @@ pub fn Level.new(shape: Layout, rank: Size) -> Level {
 pub fn Level.expand(
   self,
   shape: Layout,
-  edit scratch: Wave,
+  edit scratch: [Children],
   edit parents: Batch,
   edit undecided: Batch,
   edit found: List<Digits>,
@@ -48,7 +48,12 @@ pub fn Level.expand(
 
 // Starts a wave with the next children, and returns how many it has. Each gives this rank the
 // places that it's owed, and the free ones that it takes.
-simd fn Level.choose(self, shape: Layout, edit parents: Batch, edit wave: Wave) -> (Size, Most) {
+simd fn Level.choose(
+  self,
+  shape: Layout,
+  edit parents: Batch,
+  edit wave: [Children],
+) -> (Size, Most) {
   simd512.enable()
   Counter { word, shift } = @counter
   guard = shape.guard()

@@ -5,7 +5,7 @@ import ./layout { Layout }
 import ./puzzle { Digits, Puzzle }
 import ./sweeper { Course, Sweeper }
 
-const steps_per_turn = 1 << 15
+const steps_per_turn = 1 << 14
 
 pub data Swept { found: List<Digits>, steps: Int where it >= 0 }
 
@@ -52,7 +52,9 @@ fn Agenda.next_turn(edit self, course: Course, steps: Int) -> Turn? {
     @put_back(other)
   }
 
-  Turn { sweeper, steps }
+  // A sweeper that's still without work gets another chance soon.
+  is_anyone_idle = @unmade > 0 or not @idle.is_empty()
+  Turn { sweeper, steps: if is_anyone_idle { steps.ceil_div(16) } else { steps } }
 }
 
 // A turn starts with the steps that it should take, and ends with those that it took.

@@ -6,7 +6,7 @@ import ./batch { Batch }
 import ./layout { Layout }
 import ./level { Level }
 import ./puzzle { Digits }
-import ./wave { Children, Wave, wave_rows }
+import ./wave { Children, wave_rows }
 
 // All that sweepers share.
 pub type Course { shape: Layout, levels: List<Level> }
@@ -20,6 +20,7 @@ pub fn Course.new(take shape: Layout) -> Course {
 // rest are being filled.
 pub type Sweeper {
   batches: List<Batch>,  // By the rank that's to be chosen next.
+  scratch: List<Children> = List.filled(wave_rows, Children {}),
   top: Size,
   rank: Size = 0,
   pub readonly found: List<Digits> = [],
@@ -45,13 +46,13 @@ pub fn Sweeper.is_finished(self) -> Bool { @top == @batches.size - 1 }
 
 // Sweeps until it's finished or has taken at least `steps_wanted`, and returns how many it took.
 pub fn Sweeper.sweep(edit self, course: Course, steps_wanted: Int) -> Int {
-  var steps = 0, scratch: Wave = [Children {}; wave_rows]
+  var steps = 0
   while steps < steps_wanted and not @is_finished() {
     rank = @rank
     level = course.levels[rank]
     steps += level.expand(
       course.shape,
-      edit scratch,
+      edit @scratch,
       edit @batches[rank],
       edit @batches[rank + 1],
       edit @found,

@@ -4,7 +4,6 @@ import ./layout { max_counter_words, max_sum_words }
 import ./rows { Row, Words, lanes, load, pick }
 
 pub const wave_rows = 8
-pub type Wave = [Children; wave_rows]
 
 // The most branches that a batch holds.
 pub const capacity = 256
