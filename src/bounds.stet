@@ -88,11 +88,13 @@ inline fn add(
   row_of<Word>(0, k => (sum[k] + ((carries[k] - (carries[k] >> digit_bits)) & gaps)) & all)
 }
 
-// Drops the children whose sums are all too small or too large, and blinds those that have some
-// which are. It needs every word of the bounds. Returns how many of them a walker wouldn't examine.
+// Drops the children whose sums are all too small or too large. If only some of a child's are, its
+// leading digit is marked as unshared, so that none is read. It needs every word of the bounds.
+// Returns how many of the children a walker wouldn't have examined.
 pub simd fn compare_with_edges(shape: Layout, rank: Size, edit wave: [Children]) -> Size {
   simd512.enable()
   all_unread = u32(shape.length * shape.digit_bits)
+  leading_word = (all_unread - 1) / word_bits(shape.digit_bits)
   var skipped: Size = 0
   for edit children in wave {
     if lanes_where(k => children.unread[k] == all_unread) == 0 { continue }
@@ -106,7 +108,10 @@ pub simd fn compare_with_edges(shape: Layout, rank: Size, edit wave: [Children])
     }
 
     across = lower_is.below | upper_is.above
-    children.blind = row(k => if (across >> k) & 1 == 1 { 0xffff_ffff } else { 0 })
+    edit unshared = children.bounds[leading_word].unshared
+    for k in 0..lanes {
+      unshared[k] = if (across >> k) & 1 == 1 { u32.max_value() } else { unshared[k] }
+    }
 
     // A walker gives up at the first child that's too small. If there's any, the one whose count is
     // 0 is too small as well, so that one can stand for it.

@@ -59,8 +59,9 @@ simd fn Level.choose(
   guard = shape.guard()
   size = min(parents.children_left(), wave_rows * lanes)
   var most_count = row(_ => 0), most_left_over = row(_ => 0)
-  for edit children in wave[..size.ceil_div(lanes)] {
-    parents.next_children(edit children)
+  edit used = wave[..size.ceil_div(lanes)]
+  for edit children in used { parents.next_children(edit children) }
+  for edit children in used {
     (places, counters) =
       (children.inherit(parents.places), children.inherit(parents.counters[word]))
 
@@ -70,7 +71,6 @@ simd fn Level.choose(
     children.count = count
     children.left_over = left_over
     children.unread = row(k => places[k] >> left_over_bits)
-    children.blind = row(_ => 0)
     most_count = row(k => max(most_count[k], count[k]))
     most_left_over = row(k => max(most_left_over[k], left_over[k]))
   }

@@ -119,7 +119,7 @@ inline fn Reader.take_digits(
   edit children: Children,
 ) {
   (lower, unshared) = window(children, digit_bits, low, top)
-  shared = row(k => u32((unshared[k] | children.blind[k]).leading_zeros()))
+  shared = row(k => u32(unshared[k].leading_zeros()))
   children.have_more = lanes_where(k => shared[k] >= (at_once + 1) * digit_bits)
 
   // The processor can't divide a row, so wide digits are counted by a table.

@@ -24,9 +24,6 @@ pub data Children {
   left_over: Row = [0; lanes],
   unread: Row = [0; lanes],  // In bits.
 
-  // All ones if the bounds aren't both of the right length, so that no digit can be read yet.
-  blind: Row = [0; lanes],
-
   // The shared digits that are being read, xored with blanks, and how many blanks pad them.
   digits: Row = [0; lanes],
   blanks: Row = [0; lanes],
