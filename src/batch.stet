@@ -133,13 +133,17 @@ pub inline fn Batch.next_children(edit self, edit children: Children) {
   }
 }
 
-// Hands the later half of the children that are left to a copy, unless there's just one.
-pub fn Batch.split(edit self) -> Batch? {
-  if @children_left() < 2 { return none }
+// Hands the later half of the children that are left to an empty batch, without allocating.
+pub fn Batch.split(edit self, edit other: Batch) {
+  require @children_left() >= 2, other.size == 0
 
   middle = (@next_child + @end_child) / 2
-  parent = @starts[1..=@size].partition_point(end => end <= middle)
-  other = Batch { ..self, parent, next_child: middle }
+  other.places = @places
+  other.counters.copy_from(@counters)
+  other.sums.copy_from(@sums)
+  other.starts = @starts
+  (other.size, other.least_unread, other.most_unread) = (@size, @least_unread, @most_unread)
+  other.parent = @starts[1..=@size].partition_point(end => end <= middle)
+  (other.next_child, other.end_child) = (middle, @end_child)
   @end_child = middle
-  other
 }

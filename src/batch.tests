@@ -57,8 +57,8 @@ test "sealing finds the range of the branches' places" {
 }
 
 test "a split loses and repeats no child" (frees: [u8; 3]) {
-  var batch = sealed(frees)
-  var later = batch.split() else return
+  var batch = sealed(frees), later = Batch(long_layout())
+  batch.split(edit later)
   expect batch.has_children() and later.has_children()
   expect batch.listed() + later.listed() == every_child(frees)
 }

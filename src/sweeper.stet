@@ -84,8 +84,8 @@ pub fn Sweeper.share_with(edit self, edit other: Sweeper) {
   require other.is_finished()
 
   for rank in @top..=@rank {
-    if @batches[rank].split() is some(half) {
-      other.batches[rank] = half
+    if @batches[rank].children_left() >= 2 {
+      @batches[rank].split(edit other.batches[rank])
       (other.top, other.rank) = (rank, rank)
       return
     }
