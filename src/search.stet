@@ -13,6 +13,9 @@ import ./puzzle { Digits, Puzzle }
 import ./sweep
 import ./walker { Walker }
 
+// A search with no more choices than this is walked sooner than a sweep's tables could be made.
+const few_choices = 4096
+
 const max_walkers = 64
 const steps_per_turn = 4096
 
@@ -37,11 +40,14 @@ pub fn run(puzzle: Puzzle, limit: Steps, core_count: Int) -> Outcome {
   // It only gives up when its limit is spent.
   claim result.is_complete() or result.steps == limit
 
+  all_choices = choices.count(puzzle.length, puzzle.base())
+  if all_choices.compare(Integer.from_int(few_choices)) <= 0 { return walk(puzzle, limit) }
+
   swept = sweep.run(puzzle, limit, core_count) else return walk(puzzle, limit)
   Outcome {
     numbers: puzzle.confirm(swept.found),
     steps: swept.steps,
-    choices: choices.count(puzzle.length, puzzle.base()),
+    choices: all_choices,
     choices_left: Integer.from_int(0),
   }
 }

@@ -52,7 +52,7 @@ test "many walkers at once keep to one limit, and don't hide what they left" {
 }
 
 test "a search gives just what the walkers would, at any limit, on any number of cores" {
-  (base, length) = each((10, 11), (20, 4), (70, 2))
+  (base, length) = each((10, 11), (20, 4), (70, 3))
   asked = model.powers(base, length)
   steps = walk(asked, Int.max_value()).steps
   limit = each(1, steps / 2, steps - 1, steps, steps + 1)
