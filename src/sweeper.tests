@@ -17,7 +17,8 @@ fn expect_same_as_walker(asked: Puzzle) {
 }
 
 test "powers take a walker's steps, and give its numbers" {
-  (base, length) = each((2, 1), (10, 1), (3, 33), (5, 70), (10, 11), (16, 6), (17, 5), (36, 4))
+  (base, length) =
+    each((2, 1), (10, 1), (3, 33), (5, 70), (10, 11), (14, 6), (16, 6), (17, 5), (36, 4))
   expect_same_as_walker(model.powers(base, length))
 }
 
@@ -37,21 +38,25 @@ test "so do long numbers with a planted solution, whose counts need every block"
   expect_same_as_walker(model.planted(edit rng, base, length).0)
 }
 
-test "so do wide digits, over several words" (seed: u64) {
+test "so do wide digits, over several words and blocks" (seed: u64) {
   var rng = random.new(seed)
   base = 17 + rng.below(48)
-  length = 6 + rng.below(10)
+  length = 6 + rng.below(40)
 
-  // Values that fall steeply keep the search small.
-  var values = List.filled_by(base, _ => Integer.from_int(0))
-  for digits in 1..length {
-    values[rng.below(base)] = Integer.from_int(base).pow(digits - 1).mul_int(rng.below(base * base))
+  // Only three digits have a value, which keeps the search small.
+  var values = List.filled(base, Integer.from_int(0))
+  for digits in [length, length - 1 - rng.below(3), length / 2] {
+    most = Integer.from_int(base - 1).pow(digits)
+    values[rng.below(base)] = most.sub(Integer.from_int(3).pow(rng.below(digits)))
   }
 
-  asked = Puzzle { values, length }
-  prepared = Plan(asked)
-  var plain = Walker(prepared)
-  if plain.walk(prepared, 20_000) < 20_000 { expect_same_as_walker(asked) }
+  expect_same_as_walker(Puzzle { values, length })
+}
+
+test "so do sums that share nearly all their digits, and so owe most of their places" {
+  (length, exponent) = each((45, 51), (60, 68), (110, 127))
+  most = Integer.from_int(7).pow(exponent)
+  expect_same_as_walker(Puzzle { values: List.filled_by(10, d => most.add_int(d * d)), length })
 }
 
 test "so do sums at the very first and last numbers of a length" {

@@ -26,6 +26,28 @@ grep '^[0-9]' out | awk '{ print length }' | uniq -c | awk '{ print $2 ":" $1 }'
 printf '%s\n' 1:10 3:4 4:3 5:3 6:1 7:4 8:3 9:4 10:1 11:8 14:1 16:2 17:3 19:4 20:1 21:2 23:5 24:3 \
   25:5 27:5 29:4 31:3 32:1 33:2 34:1 35:2 37:1 38:1 39:2 | diff - by_length
 
+# A sweep takes just the steps that the walkers did before there was one, however its cores share
+# them. One branch that's wrongly dropped or kept would change these figures.
+expect_work() {
+  expected="Complete: $1 numbers .*"
+  work="Work: $2 steps .*"
+  shift 2
+  expect_exit 0 "$@"
+  expect_line "$expected"
+  expect_line "$work"
+}
+
+expect_work 0 9,014,776 62 --base 12
+expect_work 16 11,906,310 21 --base 16
+expect_work 2 5,121,141 8 --base 36
+for cores in 1 2 7; do
+  export STET_CORES=$cores
+  expect_work 89 13,010,333 1..60 --limit 13010333
+  expect_exit 1 39 --limit 500000
+  expect_line 'Work: 500,000 steps settled 1,602,574,063 .*'
+done
+unset STET_CORES
+
 expect_exit 1 60 --base 16 --limit 1000000
 expect_line 'Stopped by the work limit at length 60: .*, and there may be more.'
 expect_line 'Work: 1,000,000 steps .*'
