@@ -60,7 +60,7 @@ pub simd fn Batch.keep(edit self, wave: [Children], parents: Batch, live: Size) 
     any_solved |= solved
     kept = children.alive & ~solved
     order: Row = filters.compress_u32(row(k => u32(k)), u64(kept))
-    places = row(k => (children.unread[k] <<% left_over_bits) | children.left_over[k])
+    places = row(k => (children.unread[k] << left_over_bits) | children.left_over[k])
     store(edit @places, size, pick(places, order))
     for word, edit column in @counters {
       store(edit column, size, pick(children.counters[word], order))

@@ -56,7 +56,7 @@ inline fn add_up_as(
 
   for edit children in wave {
     (first, parents) = (children.first_parent, load(children.parents, 0))
-    (count, left_over) = (load(children.count, 0), load(children.left_over, 0))
+    (count, left_over) = (row(k => children.count[k]), load(children.left_over, 0))
     var lower_carry: [Carry; lanes] = [0; lanes], upper_carry: [Carry; lanes] = [0; lanes]
     for word, column in sums {
       gain = look_up(gains[word], count_blocks, count)

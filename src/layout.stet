@@ -15,7 +15,7 @@ import ./rows { Word, block_size }
 
 // A puzzle that's beyond any of these has no layout, and is left to the walkers.
 const max_base = 64
-const max_length = 127
+pub const max_length = 127
 pub const max_sum_words = 24
 pub const max_counter_words = 16
 
@@ -36,7 +36,7 @@ pub inline fn word_bits(digit_bits: Int) -> Int { 31 / digit_bits * digit_bits }
 pub data Branch { places: u32, counters: List<u32>, sum: List<Word> }
 
 // Where a counter is kept, among the counters' words.
-pub data Counter { word: Int where 0 <= it < max_counter_words, shift: Int where 0 <= it < 32 }
+pub data Counter { word: Int where 0 <= it < max_counter_words, shift: Int where 0 <= it <= 25 }
 
 pub const max_blocks = max_length / block_size + 1
 
@@ -44,13 +44,14 @@ pub const max_blocks = max_length / block_size + 1
 pub type Multiples = [[Word; block_size]; max_blocks]
 
 // What each digit adds to a tally. See `Layout.tallies`.
-pub type Tallies = [[u32; block_size]; max_base / block_size]
+pub type Mark = u32 where it < 1 << 29
+pub type Tallies = [[Mark; block_size]; max_base / block_size]
 
 pub type Layout {
   pub readonly length: Length,
   pub readonly base: Size,
   pub readonly digit_bits: Int where it == narrow or it == wide,
-  pub readonly counter_bits: Int where 4 <= it <= 8,
+  pub readonly counter_bits: Int where 5 <= it <= 8,
   pub readonly counter_words: Int where 2 <= it <= max_counter_words,  // They come in pairs.
   pub readonly sum_words: Int where 1 <= it <= max_sum_words,
   pub readonly gaps: Word,  // A word in which every digit is a raised 0.
@@ -78,7 +79,8 @@ pub fn Layout.of(puzzle: Puzzle) -> Layout? {
   sum_words = packing.words_for(ranking.sum_digits)
   if sum_words > max_sum_words { return none }
 
-  counter_bits = max(u64(length).bit_width() + 1, 2 * u64(most_tallied(digit_bits)).bit_width())
+  // A counter has room for the length and its guard bit, and for two tallies.
+  counter_bits = max(u64(length).bit_width() + 1, if digit_bits == narrow { 6 } else { 5 })
   last_digit = ranking.rank_of.find(base - 1) else panic("every rank has a digit")
   Layout {
     length,

@@ -6,8 +6,8 @@ import ./bounds { Most }
 import ./layout { Counter, Layout, left_over_bits, word_bits }
 import ./puzzle { Digits }
 import ./reader { Reader, Span }
-import ./rows { greatest, lanes, row }
-import ./wave { Children, wave_rows }
+import ./rows { greatest, lanes, row, row_of }
+import ./wave { Children, Count, wave_rows }
 
 pub type Level { rank: Size, counter: Counter, reader: Reader }
 
@@ -66,7 +66,7 @@ simd fn Level.choose(
       (children.inherit(parents.places), children.inherit(parents.counters[word]))
 
     // This rank's counter is minus what it's owed, modulo its guard bit.
-    count = row(k => (children.taken[k] -% (counters[k] >> shift)) & (guard - 1))
+    count = row_of<Count>(0, k => (children.taken[k] -% (counters[k] >> shift)) & (guard - 1))
     left_over = row(k => places[k] % (1 << left_over_bits) - count[k])
     children.count = count
     children.left_over = left_over

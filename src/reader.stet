@@ -3,9 +3,9 @@
 import arrays
 import cpu/simd512
 import ./layout {
-  Counter, Layout, Tallies, max_counter_words, max_sum_words, narrow, wide, word_bits,
+  Counter, Layout, Mark, Tallies, max_counter_words, max_sum_words, narrow, wide, word_bits,
 }
-import ./rows { Row, Word, lanes_where, load, look_up, pick, row }
+import ./rows { Row, Word, lanes, lanes_where, load, look_up, pick, row }
 import ./wave { Children, Column, wave_rows }
 
 // How many whole wide digits there are in some bits, and how many bits those have.
@@ -136,8 +136,6 @@ inline fn Reader.take_digits(
 
 // Gives a place to each digit that was taken, and drops the children that have too few. The first
 // time, it takes their counters from their parents', and adds the new count.
-//
-// The counters of a word are added to together, modulo 2^32.
 inline fn Reader.use_places(
   self,
   digit_bits: Int,
@@ -152,7 +150,7 @@ inline fn Reader.use_places(
     for half in 0..2 {
       word = 2 * at + half
       before = if is_first { children.inherit(parents[word]) } else { children.counters[word] }
-      after = row(k => before[k] -% ((tally[k] >> (half * @half_bits)) & @low_halves))
+      after = row(k => before[k] - ((tally[k] >> (half * @half_bits)) & @low_halves))
       children.counters[word] = after
       overdrawn = row(k => overdrawn[k] | (pair.guards[half] & ~after[k]))
     }
@@ -160,33 +158,41 @@ inline fn Reader.use_places(
 
   var own = children.counters[@own.word]
   if is_first {
-    own = row(k => own[k] +% (children.count[k] <<% @own.shift))
+    own = row(k => own[k] + (children.count[k] << @own.shift))
     children.counters[@own.word] = own
   }
 
   // The padding was tallied as taking free places, so it gives them back.
-  var free = row(k => children.counters[0][k] +% children.blanks[k])
-  if is_first { free = row(k => free[k] -% children.taken[k]) }
+  var free = row(k => children.counters[0][k] + children.blanks[k])
+  if is_first { free = row(k => free[k] - children.taken[k]) }
   children.counters[0] = free
 
   overdrawn = row(k => overdrawn[k] | (@own_guard & ~own[k]) | (@guard & ~free[k]))
   children.alive &= lanes_where(k => overdrawn[k] == 0)
 }
 
+// It's written out, so that the compiler can see that the sum fits.
 inline fn tally_of(digit_bits: Int, digits: Int, table: Tallies, read: Row) -> Row {
-  var tally = row(_ => 0)
-  for at in 0..digits {
-    digit = row(k => read[k] >> (at * digit_bits))
-    one = if digit_bits == narrow {
-      pick(load(table[0], 0), digit)
-    } else {
-      look_up(table, 2, row(k => digit[k] % (1 << wide)))
-    }
+  a = marks(digit_bits, digits, table, read, 0)
+  b = marks(digit_bits, digits, table, read, 1)
+  c = marks(digit_bits, digits, table, read, 2)
+  d = marks(digit_bits, digits, table, read, 3)
+  e = marks(digit_bits, digits, table, read, 4)
+  f = marks(digit_bits, digits, table, read, 5)
+  g = marks(digit_bits, digits, table, read, 6)
+  row(k => a[k] + b[k] + c[k] + d[k] + e[k] + f[k] + g[k])
+}
 
-    tally = row(k => tally[k] +% one[k])
+// What the digit at one position adds to the tally, if that's among the first `digits`.
+inline fn marks(digit_bits: Int, digits: Int, table: Tallies, read: Row, at: Int) -> [Mark; lanes] {
+  if at >= digits { return [0; lanes] }
+
+  digit = row(k => read[k] >> (at * digit_bits))
+  if digit_bits == narrow {
+    pick(load(table[0], 0), digit)
+  } else {
+    look_up(table, 2, row(k => digit[k] % (1 << wide)))
   }
-
-  tally
 }
 
 // Returns the highest 32 unread bits of each child's `lower` and `unshared`. They start in one of

@@ -1,6 +1,6 @@
 // The children that are being examined. They go through each pass a *wave* of rows at a time, which
 // keeps the loops short and their jumps predictable.
-import ./layout { max_counter_words, max_sum_words }
+import ./layout { max_counter_words, max_length, max_sum_words }
 import ./rows { Row, Words, lanes, load, pick }
 
 pub const wave_rows = 8
@@ -16,11 +16,13 @@ pub type Column<T> = [T; capacity + lanes]
 // lower. So `unshared` has the two xored, and is only right down to the first digit that differs.
 pub data Bounds { lower: Words = [0; lanes], unshared: Row = [0; lanes] }
 
+pub type Count = u32 where it <= max_length
+
 // Sixteen children, one in each lane.
 pub data Children {
   parents: Row = [0; lanes],  // Counted from `first_parent`.
   taken: Row = [0; lanes],    // How many free places the new count takes.
-  count: Row = [0; lanes],
+  count: [Count; lanes] = [0; lanes],
   left_over: Row = [0; lanes],
   unread: Row = [0; lanes],  // In bits.
 
