@@ -2,6 +2,7 @@
 
 ## Open questions
 SPEC.md leaves these open. Each has the answer that the program gives today.
+- Does the limit count an attempt that's thrown away? No. A length is first swept, in an order that depends on timing. If the sweep reaches the limit, it's discarded, and the length is searched again in a fixed order, so that a stopped search always prints the same thing. A stopped length thus examines about twice its limit of branches, and reports only the second search's.
 - Is 0 a number of one digit? Yes, so it's listed when the digit 0 is worth 0. No longer number begins with 0.
 - May a digit's value be negative? Yes. A value is any whole number, of any size.
 - Does "packed decimal" hold in other bases? The sums are packed in the base of the search, since its digits are the ones that are compared. In base 10 that is four bits to a digit.
@@ -12,7 +13,7 @@ SPEC.md leaves these open. Each has the answer that the program gives today.
 2. No number is printed twice.
 3. A list that's called complete misses no number: a branch is dropped only when no completion could succeed.
 4. A search that its work limit stopped says so, and never calls its list complete.
-5. A search takes no more steps than its limit, and never counts work that it didn't reach as saved.
+5. A search takes no more steps than its limit, not counting a discarded sweep (see above), and never counts work that it didn't reach as saved.
 
 ## Other rules
 - In a formula, 0^0 is 1. To have it be 0, list the values.

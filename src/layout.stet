@@ -33,6 +33,7 @@ pub inline fn most_tallied(digit_bits: Int) -> Int {
 
 pub inline fn word_bits(digit_bits: Int) -> Int { 31 / digit_bits * digit_bits }
 
+// One branch's words.
 pub data Branch { places: u32, counters: List<u32>, sum: List<Word> }
 
 // Where a counter is kept, among the counters' words.
