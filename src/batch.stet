@@ -3,8 +3,6 @@
 //
 // A batch is filled, then sealed, and then emptied. Sealing numbers all the children in order. A
 // branch has one child for each number of its free places that the next rank can take, from 0 up.
-import cpu/filters
-import cpu/simd512
 import ./layout { Layout, left_over_bits, max_counter_words, max_sum_words }
 import ./rows { Row, Word, greatest, lanes, lanes_where, load, pick, row, store }
 import ./wave { Children, Column, Position, capacity, wave_rows }
@@ -53,13 +51,12 @@ pub simd fn Batch.keep(edit self, wave: [Children], parents: Batch, live: Size) 
   require @counters.size <= max_counter_words
   require live <= @sums.size <= max_sum_words, parents.sums.size == @sums.size
 
-  simd512.enable()
   var any_solved: u16 = 0, size: Position = @size
   for children in wave {
     solved = children.alive & lanes_where(k => children.unread[k] == 0)
     any_solved |= solved
     kept = children.alive & ~solved
-    order: Row = filters.compress_u32(row(k => u32(k)), u64(kept))
+    order = rows.positions_of(kept)
     places = row(k => (children.unread[k] << left_over_bits) | children.left_over[k])
     store(edit @places, size, pick(places, order))
     for word, edit column in @counters {

@@ -1,5 +1,4 @@
 // Works out the bounds of a wave of children, and compares them with the edges of the length.
-import cpu/simd512
 import ./layout { Layout, Multiples, max_blocks, max_sum_words, narrow, wide, word_bits }
 import ./rows { Row, Word, Words, block_size, lanes, lanes_where, load, look_up, pick, row, row_of }
 import ./wave { Children, Column }
@@ -18,7 +17,6 @@ pub simd fn add_up(
   most: Most,
   edit wave: [Children],
 ) {
-  simd512.enable()
   gains = shape.multiples_of(rank)[..sums.size]
   spreads = shape.multiples_of(rank + 1)[..sums.size]
   is_short = max(most.count, most.left_over) < block_size
@@ -92,7 +90,6 @@ inline fn add(
 // leading digit is marked as unshared, so that none is read. It needs every word of the bounds.
 // Returns how many of the children a walker wouldn't have examined.
 pub simd fn compare_with_edges(shape: Layout, rank: Size, edit wave: [Children]) -> Size {
-  simd512.enable()
   all_unread = u32(shape.length * shape.digit_bits)
   leading_word = (all_unread - 1) / word_bits(shape.digit_bits)
   var skipped: Size = 0

@@ -1,6 +1,5 @@
 // Chooses one rank's count for a batch of branches, and examines the children 16 at a time. Each
 // gets the verdict that a walker would give it, for the reasons in walker.stet.
-import cpu/simd512
 import ./batch { Batch }
 import ./bounds { Most }
 import ./layout { Counter, Layout, left_over_bits, word_bits }
@@ -54,7 +53,6 @@ simd fn Level.choose(
   edit parents: Batch,
   edit wave: [Children],
 ) -> (Size, Most) {
-  simd512.enable()
   Counter { word, shift } = @counter
   guard = shape.guard()
   size = min(parents.children_left(), wave_rows * lanes)

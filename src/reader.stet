@@ -1,7 +1,5 @@
 // Reads the digits that the bounds of a wave of children share, and drops the children that have no
 // place for one. It reads a few digits in every lane, and comes back to any row that has more.
-import arrays
-import cpu/simd512
 import ./layout {
   Counter, Layout, Mark, Tallies, max_counter_words, max_sum_words, narrow, wide, word_bits,
 }
@@ -9,8 +7,14 @@ import ./rows { Row, Word, lanes, lanes_where, load, look_up, pick, row }
 import ./wave { Children, Column, wave_rows }
 
 // How many whole wide digits there are in some bits, and how many bits those have.
-const wide_digits: [u32; 32] = arrays.filled_by(bits => u32(bits / wide))
-const wide_bits: [u32; 32] = arrays.filled_by(bits => u32(bits.round_down(wide)))
+const wide_digits: [u32; 32] = per_wide_digit(1)
+const wide_bits: [u32; 32] = per_wide_digit(wide)
+
+fn per_wide_digit(amount: Int) -> [u32; 32] {
+  var table = [u32(0); 32]
+  for bits in 0..32 { table[bits] = u32(bits / wide * amount) }
+  table
+}
 
 // The tables for the children that have just been given one rank's count.
 pub type Reader {
@@ -53,8 +57,6 @@ pub simd fn Reader.read(
   span: Span,
   edit wave: [Children],
 ) {
-  simd512.enable()
-
   // Each call is compiled for its own constants. A step shares fewer digits in a larger base.
   if shape.digit_bits == wide {
     @read_as(wide, 3, counters, span, edit wave)

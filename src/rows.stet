@@ -58,6 +58,29 @@ pub inline fn look_up<T: Plain, n>(
   found
 }
 
+// The positions of each byte's set bits, lowest first, in four bits apiece.
+const bit_positions: [u32; 256] = bit_positions_table()
+
+fn bit_positions_table() -> [u32; 256] {
+  var table = [u32(0); 256]
+  for byte in 1..256 {
+    table[byte] = (table[byte & (byte - 1)] << 4) | u32(byte.trailing_zeros())
+  }
+
+  table
+}
+
+// The indexes with which `pick` moves the chosen lanes to the front, in order.
+pub inline fn positions_of(chosen: u16) -> Row {
+  (low, high) = (Int(chosen % 256), Int(chosen / 256))
+  later = u64(bit_positions[high] | 0x8888_8888)
+  packed = u64(bit_positions[low]) | (later << (4 * u8(low).count_ones()))
+  halves = [u32.wrap(packed), u32(packed >> 32)]
+  both = row(k => if k < 8 { halves[0] } else { halves[1] })
+  shifts = row(k => u32(k % 8 * 4))
+  row(k => both[k] >> Int(shifts[k] % 32))
+}
+
 // The sum of the lanes up to and including each one.
 pub inline fn running_totals(items: Row) -> Row {
   plus_earlier(plus_earlier(plus_earlier(plus_earlier(items, 1), 2), 4), 8)

@@ -23,3 +23,10 @@ test "each target finds the last lane that isn't above it" (steps: [u8; lanes], 
     expect found[k] == (rising.find_last_where(item => item <= targets[k]) else 0)
   }
 }
+
+test "the chosen lanes move to the front, in order" (bits: u16) {
+  for chosen in [bits, ~bits, bits.reverse_bits()] {
+    expected = List.filled_by(lanes, k => u32(k)).filter(k => (chosen >> Int(k)) & 1 == 1)
+    expect pick(row(k => u32(k)), positions_of(chosen))[..expected.size] == expected
+  }
+}
