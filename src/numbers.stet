@@ -1,0 +1,73 @@
+// Facts about whole numbers and their digits, for the proofs. Nothing here is compiled.
+import big { is_congruent, power }
+
+// The units are at position 0.
+pub spec fn digit_at(number: Int, base: Int, position: Int) -> Int {
+  if base <= 0 { 0 } else { number / power(base, position) % base }
+}
+
+pub proof fn splits(number: Int, radix: Int, low: Int, high: Int) {
+  require 0 <= low < radix, high >= 0, number == low + radix * high
+  claim number % radix == low and number / radix == high
+
+  big.division_is_unique(number, radix, high, low)
+}
+
+pub proof fn scaled(a: Int, b: Int, factor: Int) {
+  require a <= b, factor >= 0
+  claim a * factor <= b * factor
+}
+
+pub proof fn quotients_grow(a: Int, b: Int, divisor: Int) {
+  require 0 <= a <= b, divisor > 0
+  claim a / divisor <= b / divisor
+}
+
+pub proof fn powers_multiply(base: Int, m: Int, n: Int) {
+  require m >= 0, n >= 0
+  decreases n
+  claim power(power(base, m), n) == power(base, m * n)
+
+  if n > 0 {
+    powers_multiply(base, m, n - 1)
+    big.exponents_add(base, m, m * (n - 1))
+  }
+}
+
+pub proof fn powers_grow(base: Int, m: Int, n: Int) {
+  require base >= 1, 0 <= m <= n
+  claim power(base, m) <= power(base, n)
+
+  big.exponents_add(base, m, n - m)
+}
+
+pub proof fn congruent_in_range(a: Int, b: Int, range: Int) {
+  require is_congruent(a, b, range), 0 <= a < range, 0 <= b < range
+  claim a == b
+
+  big.difference_is_multiple(a, b, range)
+}
+
+pub proof fn digit_of_quotient(number: Int, base: Int, dropped: Int, position: Int) {
+  require number >= 0, base > 0, dropped >= 0, position >= 0
+  claim digit_at(number / power(base, dropped), base, position)
+    == digit_at(number, base, dropped + position)
+
+  big.exponents_add(base, dropped, position)
+  big.division_by_product(number, power(base, dropped), power(base, position))
+}
+
+// What's added above a digit doesn't change it.
+pub proof fn low_digit(low: Int, high: Int, base: Int, width: Int, position: Int) {
+  spec unit = power(base, position)
+  spec above = high * power(base, width - position - 1)
+
+  require low >= 0, high >= 0, base > 0, 0 <= position < width
+
+  claim digit_at(low + high * power(base, width), base, position) == digit_at(low, base, position)
+
+  big.exponents_add(base, position, width - position)
+  prove power(base, width) == unit * base * power(base, width - position - 1)
+  splits(low + high * power(base, width), unit, low % unit, low / unit + base * above)
+  splits(low / unit + base * above, base, low / unit % base, low / unit / base + above)
+}
