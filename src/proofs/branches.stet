@@ -1,0 +1,105 @@
+// Why a solution lies between the bounds of each of its branches.
+part of ranking
+
+// A solution's sum, with its extra 1.
+spec fn Ranking.sum(self, number: [Size]) -> Int { @origin.value() + spelled(number, @values.size) }
+
+proof fn spelled_fits(digits: [Size], base: Int) {
+  require base >= 2, every digit in digits { digit < base }
+  decreases digits.size
+  claim 0 <= spelled(digits, base) < power(base, digits.size)
+  claim if digits.size > 0 and digits[0] != 0 {
+    spelled(digits, base) >= power(base, digits.size - 1)
+  }
+
+  if digits.size > 0 {
+    before = spelled(digits[..digits.size - 1], base)
+    spelled_fits(digits[..digits.size - 1], base)
+    numbers.scaled(before + 1, power(base, digits.size - 1), base)
+    if digits.size > 1 and digits[0] != 0 {
+      numbers.scaled(power(base, digits.size - 2), before, base)
+    }
+  }
+}
+
+proof fn spelled_digit(digits: [Size], base: Int, position: Int) {
+  require base >= 2, 0 <= position < digits.size, every digit in digits { digit < base }
+  decreases position
+  claim digit_at(spelled(digits, base), base, position) == digits[digits.size - 1 - position]
+
+  before = digits[..digits.size - 1]
+  spelled_fits(before, base)
+  numbers.splits(spelled(digits, base), base, digits[digits.size - 1], spelled(before, base))
+  if position > 0 {
+    spelled_digit(before, base, position - 1)
+    numbers.digit_of_quotient(spelled(digits, base), base, 1, position - 1)
+  }
+}
+
+proof fn has_its_length(ranking: Ranking, number: [Size]) {
+  require ranking.solves(number)
+  claim ranking.first() <= ranking.sum(number) <= ranking.last()
+
+  spelled_fits(number, ranking.values.size)
+}
+
+proof fn narrows_from(ranking: Ranking, number: [Size], from: Int, depth: Int) {
+  require 0 <= from <= depth < ranking.values.size
+  decreases depth
+  claim ranking.lower(number, from) <= ranking.lower(number, depth)
+  claim ranking.upper(number, depth) <= ranking.upper(number, from)
+
+  if from < depth {
+    narrows_from(ranking, number, from, depth - 1)
+    left_splits(ranking, number, depth - 1)
+    gains_fall(ranking, depth - 1)
+    numbers.scaled(ranking.gain(depth), ranking.gain(depth - 1), ranking.left(number, depth))
+  }
+}
+
+// One more digit adds its gain to the lower sum, once its rank has a count.
+proof fn lower_grows(ranking: Ranking, digits: [Size], digit: Size, depth: Int) {
+  require depth >= 0
+  decreases depth
+  claim ranking.lower(digits + [digit], depth)
+    == ranking.lower(digits, depth)
+      + if ranking.rank(digit) < depth { ranking.gain(ranking.rank(digit)) } else { 0 }
+
+  if depth > 0 {
+    lower_grows(ranking, digits, digit, depth - 1)
+    prove ranking.uses(digits + [digit], depth - 1)
+      == ranking.uses(digits, depth - 1) + Int(ranking.rank(digit) == depth - 1)
+  }
+}
+
+// At the last depth, the lower sum is the digit sum itself.
+proof fn ends_at_sum(ranking: Ranking, digits: [Size]) {
+  spec last = ranking.values.size - 1
+
+  require every digit in digits { digit <= last }
+  decreases digits.size
+
+  claim ranking.lower(digits, last)
+    == ranking.least() + ranking.puzzle.digit_sum(digits) - digits.size * ranking.worth(last)
+
+  if digits.last() is some(digit) {
+    prove digits == digits[..digits.size - 1] + [digit]
+    ends_at_sum(ranking, digits[..digits.size - 1])
+    lower_grows(ranking, digits[..digits.size - 1], digit, last)
+  } else {
+    has_no_digits(ranking, digits, last)
+  }
+}
+
+proof fn has_no_digits(ranking: Ranking, digits: [Size], depth: Int) {
+  require digits.size == 0
+  claim ranking.lower(digits, depth) == ranking.least()
+}
+
+proof fn lies_between(ranking: Ranking, number: [Size], depth: Int) {
+  require ranking.solves(number), 0 <= depth < ranking.values.size
+  claim ranking.lower(number, depth) <= ranking.sum(number) <= ranking.upper(number, depth)
+
+  ends_at_sum(ranking, number)
+  narrows_from(ranking, number, depth, ranking.values.size - 1)
+}
