@@ -48,6 +48,15 @@ pub proof fn congruent_in_range(a: Int, b: Int, range: Int) {
   big.difference_is_multiple(a, b, range)
 }
 
+pub proof fn congruent_sums(a: Int, b: Int, c: Int, d: Int, range: Int) {
+  require is_congruent(a, b, range), is_congruent(c, d, range)
+  claim is_congruent(a + c, b + d, range)
+
+  big.difference_is_multiple(a, b, range)
+  big.difference_is_multiple(c, d, range)
+  big.congruent_by_multiple(a + c, b + d, (a - b) / range + (c - d) / range, range)
+}
+
 pub proof fn digit_of_quotient(number: Int, base: Int, dropped: Int, position: Int) {
   require number >= 0, base > 0, dropped >= 0, position >= 0
   claim digit_at(number / power(base, dropped), base, position)

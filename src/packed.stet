@@ -68,10 +68,23 @@ pub spec fn Packing.value(self, words: [u64]) -> Int {
 
 // The words have the number's lowest digits, or its complement's if it's negative.
 pub spec fn Packing.holds(self, words: [u64], number: Int) -> Bool {
+  opaque
   @is_packed(words) and is_congruent(@value(words), number, @range(words.size))
 }
 
+// The first `count` words of `sum` are those of a + b, with this carry out of them.
+pub spec fn Packing.is_sum(self, sum: [u64], a: [u64], b: [u64], count: Int, carry: Int) -> Bool {
+  opaque
+  if count <= 0 { return carry == 0 }
+  count <= min(sum.size, min(a.size, b.size))
+    and @is_packed(sum[..count])
+    and 0 <= carry <= 1
+    and @value(sum[..count]) + carry * @range(count) == @value(a[..count]) + @value(b[..count])
+}
+
 pub fn Packing.new(base: Base) -> Packing {
+  claim result.base == base
+
   digit_bits = u64(base - 1).bit_width()
   Packing.shaped(base, digit_bits, 63 / digit_bits)
 }

@@ -197,6 +197,68 @@ pub proof fn held_exactly(packing: Packing, words: [u64], number: Int) {
   numbers.congruent_in_range(packing.value(words), number, packing.range(words.size))
 }
 
+pub proof fn holds_own_value(packing: Packing, words: [u64], number: Int) {
+  require packing.holds(words, number)
+  claim packing.is_packed(words) and packing.holds(words, packing.value(words))
+}
+
+pub proof fn holds_zero(packing: Packing, words: [u64]) {
+  require every word in words { word == 0 }
+  decreases words.size
+  claim packing.holds(words, 0) and packing.value(words) == 0
+
+  zero_has_digits(packing, packing.digits_per_word)
+  if words.size > 0 { holds_zero(packing, words[..words.size - 1]) }
+}
+
+proof fn zero_has_digits(packing: Packing, count: Int) {
+  claim packing.has_digits(0, count) and packing.digits_value(0, count) == 0
+}
+
+// Adding the next word of each number goes on with their sum.
+pub proof fn sum_goes_on(
+  packing: Packing,
+  before: [u64],
+  sum: [u64],
+  a: [u64],
+  b: [u64],
+  word: Int,
+  carry_in: Int,
+  carry: Int,
+) {
+  require 0 <= word < sum.size, a.size == sum.size, b.size == sum.size, before.size == sum.size
+  require packing.is_sum(before, a, b, word, carry_in), sum[..word] == before[..word]
+  require packing.is_word(sum[word]), 0 <= carry <= 1
+  require packing.word_value(sum[word]) + carry * packing.range(1)
+    == packing.word_value(a[word]) + packing.word_value(b[word]) + carry_in
+  claim packing.is_sum(sum, a, b, word + 1, carry)
+
+  prove sum[..word + 1][..word] == sum[..word]
+  prove a[..word + 1][..word] == a[..word] and b[..word + 1][..word] == b[..word]
+  prove packing.range(word + 1) == packing.range(1) * packing.range(word)
+
+  big.multiply_both_sides(
+    packing.range(word),
+    packing.word_value(sum[word]) + carry * packing.range(1),
+    packing.word_value(a[word]) + packing.word_value(b[word]) + carry_in,
+  )
+}
+
+// The last carry is dropped, which is what lets a complement subtract.
+pub proof fn holds_sum(packing: Packing, sum: [u64], a: [u64], b: [u64], x: Int, y: Int) {
+  require packing.holds(a, x), packing.holds(b, y), a.size == sum.size, b.size == sum.size
+  require packing.is_sum(sum, a, b, sum.size, 0) or packing.is_sum(sum, a, b, sum.size, 1)
+  claim packing.holds(sum, x + y)
+
+  range = packing.range(sum.size)
+  total = packing.value(a) + packing.value(b)
+  carry = Int(not packing.is_sum(sum, a, b, sum.size, 0))
+  prove packing.is_packed(sum) and packing.value(sum) + carry * range == total
+  numbers.congruent_sums(packing.value(a), x, packing.value(b), y, range)
+  big.congruent_by_multiple(packing.value(sum), total, -carry, range)
+  big.congruence_is_transitive(packing.value(sum), total, x + y, range)
+}
+
 proof fn digits_compare(packing: Packing, a: Int, b: Int, count: Int) {
   spec radix = 1 << packing.digit_bits
 
