@@ -1,20 +1,71 @@
 // Counts choices of digit counts, which are what a search with no pruning would try one by one.
 import big { Integer }
 
-// The ways to share out `places` among this many different digits: places + digits - 1 choose
-// places. There's no way to share out fewer than none.
+// The ways to share out `places` among this many different digits: the first gets either none, or
+// at least one. There's no way to share out fewer than none.
+pub spec fn ways(places: Int, digits: Int) -> Int {
+  decreases max(places + 1, 0) + max(digits, 0)
+  claim if places < 0 { result == 0 } else { result >= 1 }
+
+  if places < 0 { return 0 }
+  if digits <= 1 { 1 } else { ways(places, digits - 1) + ways(places - 1, digits) }
+}
+
+// The ways to share out any number of places from `fewest` to `most`.
+pub spec fn ways_between(fewest: Int, most: Int, digits: Int) -> Int {
+  decreases most - fewest + 1
+  claim result >= 0 and if 0 <= fewest <= most { result >= 1 }
+
+  if most < fewest { 0 } else { ways_between(fewest, most - 1, digits) + ways(most, digits) }
+}
+
+// Works out `ways` as places + digits - 1 choose places.
 pub fn count(places: Int, digits: Int) -> Integer {
   require digits >= 1
+  claim result.value() == ways(places, digits)
 
   if places < 0 { return Integer.from_int(0) }
 
-  var ways = Integer.from_int(1)
-  for factor in 1..=min(places, digits - 1) {
-    division = ways.mul_int(places + digits - factor).div_rem_floor(Integer.from_int(factor))
-    ways = division?.quotient else panic("the factors start at 1")
+  var product = Integer.from_int(1)
+  for factor in 1..min(places, digits - 1) + 1 {
+    invariant product.value() == ways(factor - 1, places + digits - factor + 1)
+
+    proof one_more_place(factor - 1, places + digits - factor)
+    division = product.mul_int(places + digits - factor).div_rem_floor(Integer.from_int(factor))
+    product = division?.quotient else panic("the factors start at 1")
   }
 
-  ways
+  proof is_symmetric(places, digits)
+  product
+}
+
+// Sharing out at most n places is sharing n among one more digit.
+pub proof fn ways_add_up(fewest: Int, most: Int, digits: Int) {
+  require digits >= 1, fewest <= most + 1
+  decreases most - fewest + 1
+  claim ways_between(fewest, most, digits) == ways(most, digits + 1) - ways(fewest - 1, digits + 1)
+
+  if fewest <= most { ways_add_up(fewest, most - 1, digits) }
+}
+
+proof fn one_more_place(places: Int, digits: Int) {
+  require places >= -1, digits >= 1
+  decreases places + digits
+  claim (places + 1) * ways(places + 1, digits) == digits * ways(places, digits + 1)
+
+  if places >= 0 {
+    one_more_place(places - 1, digits)
+    if digits > 1 { one_more_place(places, digits - 1) }
+  }
+}
+
+proof fn is_symmetric(places: Int, digits: Int) {
+  require places >= 0, digits >= 1
+  decreases places + digits
+  claim ways(places, digits) == ways(digits - 1, places + 1)
+
+  if places > 0 { is_symmetric(places - 1, digits) }
+  if digits > 1 { is_symmetric(places, digits - 1) }
 }
 
 expect count(3, 10).to_int() == 220

@@ -65,11 +65,19 @@ pub spec fn Puzzle.is_right_list(self, numbers: [Digits]) -> Bool {
   }
 }
 
+// No solution is missing.
+pub spec fn Puzzle.is_whole_list(self, numbers: [Digits]) -> Bool {
+  every number: Digits {
+    if @is_solution(number) { numbers.has(number) }
+  }
+}
+
 // Sorts the numbers that a search proposes. A wrong or repeated one is a bug in the search, so it
 // ends the program before it can be printed.
 pub fn Puzzle.confirm(self, proposed: [Digits]) -> List<Digits> {
   claim @is_right_list(result)
   claim is_permutation(result, proposed)
+  claim if @is_whole_list(proposed) { @is_whole_list(result) }
 
   numbers = proposed.sorted()
   for at, number in numbers {

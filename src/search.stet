@@ -33,6 +33,14 @@ pub fn Outcome.is_complete(self) -> Bool { @choices_left.is_zero() }
 // A walker, and the steps that it took in the latest round.
 type Turn { walker: Walker, steps: Steps = 0 }
 
+spec fn are_ready(turns: [Turn], plan: Plan) -> Bool {
+  every turn in turns { turn.walker.is_ready(plan) }
+}
+
+spec fn cover(turns: [Turn], plan: Plan, number: Digits) -> Bool {
+  any turn in turns { turn.walker.covers(plan, number) }
+}
+
 pub fn run(puzzle: Puzzle, limit: Steps, core_count: Int) -> Outcome {
   claim puzzle.is_right_list(result.numbers)
   claim result.steps <= limit
@@ -55,6 +63,7 @@ pub fn run(puzzle: Puzzle, limit: Steps, core_count: Int) -> Outcome {
 fn walk(puzzle: Puzzle, limit: Steps, turn_size: Steps = steps_per_turn) -> Outcome {
   require turn_size > 0
   claim puzzle.is_right_list(result.numbers)
+  claim if result.is_complete() { puzzle.is_whole_list(result.numbers) }
   claim result.steps <= limit
   claim result.is_complete() or result.steps == limit
 
@@ -62,17 +71,25 @@ fn walk(puzzle: Puzzle, limit: Steps, turn_size: Steps = steps_per_turn) -> Outc
   var turns: List<Turn> = [Turn { walker: Walker(plan) }]
   var found = List<Digits>(), steps: Steps = 0
   while steps < limit and not turns.is_empty() {
-    steps += run_round(edit turns, plan, limit - steps, turn_size)
-    for turn in turns {
-      if turn.walker.is_finished() { found.extend(turn.walker.found) }
+    invariant are_ready(turns, plan) and steps <= limit
+    invariant every number: Digits {
+      if puzzle.is_solution(number) { found.has(number) or cover(turns, plan, number) }
     }
 
-    turns.retain(turn => not turn.walker.is_finished())
+    steps += run_round(edit turns, plan, limit - steps, turn_size)
+    retire_finished(edit turns, plan, edit found)
     add_walkers(edit turns, plan)
   }
 
   var choices_left = Integer.from_int(0)
-  for turn in turns {
+  for at, turn in turns {
+    invariant choices_left.value() >= 0
+    invariant every number: Digits {
+      if puzzle.is_solution(number) and choices_left.value() == 0 {
+        found.has(number) or cover(turns[at..], plan, number)
+      }
+    }
+
     found.extend(turn.walker.found)
     choices_left = choices_left.add(turn.walker.choices_left(plan))
   }
@@ -88,16 +105,65 @@ fn walk(puzzle: Puzzle, limit: Steps, turn_size: Steps = steps_per_turn) -> Outc
 // Returns how many steps the walkers took in all.
 fn run_round(edit turns: [Turn], plan: Plan, max_steps: Steps, turn_size: Steps) -> Steps {
   require turns.size > 0, max_steps > 0
-  claim result <= max_steps
+  proved require are_ready(turns, plan)
+  claim result <= max_steps and are_ready(turns, plan)
+  claim every number: Digits {
+    if cover(old turns, plan, number) { cover(turns, plan, number) }
+  }
 
   active = min(turns.size, max_steps)
   share = min(turn_size, max_steps / active)
-  turns[..active].parallel_each((_, edit turn) => { turn.steps = turn.walker.walk(plan, share) })
+  turns[..active].parallel_each((at, edit turn) => {
+    invariant are_ready(turns, plan) and every done in 0..at { turns[done].steps <= share }
+    invariant every number: Digits {
+      every other in 0..turns.size {
+        if (old turns)[other].walker.covers(plan, number) {
+          turns[other].walker.covers(plan, number)
+        }
+      }
+    }
+
+    turn.steps = turn.walker.walk(plan, share)
+  })
+
   turns[..active].sum(turn => turn.steps)
 }
 
+fn retire_finished(edit turns: List<Turn>, plan: Plan, edit found: List<Digits>) {
+  proved require are_ready(turns, plan)
+  claim are_ready(turns, plan)
+  claim every number: Digits {
+    if (old found).has(number) or cover(old turns, plan, number) {
+      found.has(number) or cover(turns, plan, number)
+    }
+  }
+
+  for at, turn in turns {
+    invariant every number: Digits {
+      (if (old found).has(number) { found.has(number) }) and every done in turns[..at] {
+        if done.walker.is_finished() and done.walker.found.has(number) { found.has(number) }
+      }
+    }
+
+    if turn.walker.is_finished() { found.extend(turn.walker.found) }
+  }
+
+  turns.retain(turn => not turn.walker.is_finished())
+}
+
 fn add_walkers(edit turns: List<Turn>, plan: Plan) {
+  proved require are_ready(turns, plan)
+  claim are_ready(turns, plan)
+  claim every number: Digits {
+    if cover(old turns, plan, number) { cover(turns, plan, number) }
+  }
+
   for at in 0..turns.size {
+    invariant are_ready(turns, plan)
+    invariant every number: Digits {
+      if cover(old turns, plan, number) { cover(turns, plan, number) }
+    }
+
     if turns.size == max_walkers { return }
     if turns[at].walker.split(plan) is some(walker) { turns.push(Turn { walker }) }
   }
