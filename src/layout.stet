@@ -7,10 +7,15 @@
 //   owed to a shared digit. Each has a guard bit above it, which is clear once it's below 0.
 // - The sum is packed with the lowest word first. Its digits are *raised* by the packing's gap, so
 //   that a binary addition carries just when a digit reaches the base.
+part proofs/layout
+
 import big { Integer }
+import ./fields { field }
+import ./numbers
 import ./packed { Packing }
+import ./raised { gap, is_plain, is_raised, is_short, repeats, width }
 import ./puzzle { Digits, Length, Puzzle }
-import ./ranking { Ranking }
+import ./ranking { Ranking, gains_fall, sums_fit }
 import ./rows { Word, block_size }
 
 // A puzzle that's beyond any of these has no layout, and is left to the walkers.
@@ -65,12 +70,59 @@ pub type Layout {
   pub readonly last_number: List<Word>,
   least_sum: List<Word>,
 
-  multiples: List<Multiples>,  // By rank, and then by word.
+  multiples: List<List<Multiples>>,  // By rank, and then by word.
   rank_of: List<Size>,
-  packing: Packing,
+  pub readonly packing: Packing,
+  pub readonly ranking: ProofOnly<Ranking>,
+}
+  claim @length == @ranking.length and @rank_of == @ranking.rank_of and @base == @rank_of.size
+  claim is_short(@packing) and @packing.base == @base and @packing.digit_bits == @digit_bits
+  claim @ranking.sum_digits <= @sum_words * @packing.digits_per_word
+  claim @length <= max_length and @length < 1 << (@counter_bits - 1)
+  claim @digit_bits == wide or @counter_bits >= 6
+  claim @base <= @counter_words * (32 / @counter_bits) and @counter_words % 2 == 0
+  claim repeats(@gaps, width(@packing), gap(@packing))
+  claim is_blank(@ranking, @packing, @blanks)
+  claim @first_number.size == @sum_words and are_raised(@packing, @first_number, @ranking.first())
+  claim @last_number.size == @sum_words and are_raised(@packing, @last_number, @ranking.last())
+  claim @least_sum.size == @sum_words and are_raised(@packing, @least_sum, @ranking.least())
+  claim @multiples.size == @base
+  claim every rank, table in @multiples {
+    table.size == @sum_words and has_multiples(@packing, table, @ranking.gain(rank), @length)
+  }
+
+pub spec fn are_raised(packing: Packing, words: [Word], number: Int) -> Bool {
+  every index, word in words { is_raised(packing, word, number, index) }
+}
+
+pub spec fn entry(table: Multiples, count: Int) -> u32 {
+  if 0 <= count <= max_length { table[count / block_size][count % block_size] } else { 0 }
+}
+
+// The table has each word of `gain` times each count up to `most`.
+pub spec fn has_multiples(packing: Packing, table: [Multiples], gain: Int, most: Int) -> Bool {
+  every index in 0..table.size {
+    every count in 0..most + 1 {
+      is_plain(packing, entry(table[index], count), count * gain, index)
+    }
+  }
+}
+
+// The digit that's repeated in a word of blanks.
+pub spec fn blank_digit(packing: Packing, blanks: u32) -> Int {
+  blanks % (1 << width(packing)) - gap(packing)
+}
+
+pub spec fn is_blank(ranked: Ranking, packing: Packing, blanks: u32) -> Bool {
+  digit = blank_digit(packing, blanks)
+  repeats(blanks, width(packing), digit + gap(packing))
+    and 0 <= digit < ranked.rank_of.size
+    and ranked.rank_of[digit] == ranked.rank_of.size - 1
 }
 
 pub fn Layout.of(puzzle: Puzzle) -> Layout? {
+  claim if result is some(shape) { shape.ranking.puzzle == puzzle }
+
   (base, length) = (puzzle.base(), puzzle.length)
   if base > max_base or length > max_length { return none }
 
@@ -83,6 +135,11 @@ pub fn Layout.of(puzzle: Puzzle) -> Layout? {
   // A counter has room for the length and its guard bit, and for two tallies.
   counter_bits = max(u64(length).bit_width() + 1, if digit_bits == narrow { 6 } else { 5 })
   last_digit = ranking.rank_of.find(base - 1) else panic("every rank has a digit")
+  proof {
+    sums_fit(ranking, 0)
+    sums_fit(ranking, base - 1)
+  }
+
   Layout {
     length,
     base,
@@ -90,34 +147,90 @@ pub fn Layout.of(puzzle: Puzzle) -> Layout? {
     counter_bits,
     counter_words: base.ceil_div(32 / counter_bits).round_up(2),
     sum_words,
-    gaps: u32(packing.gaps()),
-    blanks: u32(packing.gaps() + packing.repeated(last_digit)),
-    first_number: raised(packing, ranking.first_number(), sum_words),
-    last_number: raised(packing, ranking.last_number(), sum_words),
-    least_sum: raised(packing, ranking.sum_of_all(base - 1), sum_words),
-    multiples: multiples_table(ranking, packing, sum_words),
+    gaps: all_raised(packing, 0),
+    blanks: all_raised(packing, last_digit),
+    first_number: raise(packing, ranking.first_number(), sum_words),
+    last_number: raise(packing, ranking.last_number(), sum_words),
+    least_sum: raise(packing, ranking.sum_of_all(base - 1), sum_words),
+    multiples: List.filled_by(base, rank => multiples_table(ranking, rank, packing, sum_words)),
     rank_of: ranking.rank_of,
     packing,
+    ranking: proof_only(ranking),
   }
 }
 
-fn raised(packing: Packing, number: Integer, words: Size) -> List<Word> {
-  packing.pack(number, words).map(word => Word(word + packing.gaps()))
+// A word in which every digit is this one, raised.
+fn all_raised(packing: Packing, digit: Size) -> Word {
+  proved require is_short(packing) and digit < packing.base
+  claim repeats(result, width(packing), digit + gap(packing))
+  claim blank_digit(packing, result) == digit
+
+  word = Word(packing.gaps() + packing.repeated(digit))
+  prove packing.repeated(1) == if packing.digit_bits == narrow { 0x111_1111 } else { 0x104_1041 }
+  prove word % (1 << width(packing)) == digit + gap(packing) by {
+    cases packing.digit_bits == narrow
+  }
+
+  word
 }
 
-fn multiples_table(ranking: Ranking, packing: Packing, words: Size) -> List<Multiples> {
-  least = ranking.values[ranking.base() - 1]
-  var table = List<Multiples>.filled(ranking.base() * words, [[0; block_size]; max_blocks])
-  for rank, value in ranking.values {
-    one = packing.pack(value.sub(least), words)
-    var multiple = List.filled(words, u64(0))
-    for count in 1..=ranking.length {
-      var carry: u64 = 0
-      for word in 0..words {
-        multiple[word] = packing.add(multiple[word], one[word], edit carry)
-        edit block = table[rank * words + word][count / block_size]
-        block[count % block_size] = u32(multiple[word])
+fn raise(packing: Packing, number: Integer, words: Size) -> List<Word> {
+  proved require is_short(packing) and 0 <= number.value() < packing.range(words)
+  claim result.size == words and are_raised(packing, result, number.value())
+
+  plain = packing.pack(number, words)
+  prove repeats(u32(packing.gaps()), width(packing), gap(packing))
+  prove every index, word in plain {
+    word + packing.gaps() < 1 << 30
+      and is_raised(packing, u32(word + packing.gaps()), number.value(), index)
+  } by {
+    raised.packed_is_plain(packing, plain, number.value(), index)
+    raised.plain_is_raised(packing, u32(word), u32(packing.gaps()), number.value(), index)
+  }
+
+  plain.map(word => Word(word + packing.gaps()))
+}
+
+// By word.
+fn multiples_table(ranking: Ranking, rank: Size, packing: Packing, words: Size) -> List<Multiples> {
+  spec gain = ranking.gain(rank)
+  proved require is_short(packing) and ranking.ceiling() <= packing.range(words)
+  proved require ranking.length <= max_length
+  claim result.size == words and has_multiples(packing, result, gain, ranking.length)
+
+  one = packing.pack(ranking.values[rank].sub(ranking.values[ranking.base() - 1]), words)
+  var table = List<Multiples>.filled(words, [[0; block_size]; max_blocks])
+  var multiple = List.filled(words, u64(0))
+  proof packed.holds_zero(packing, multiple)
+  prove every index in 0..words { is_plain(packing, 0, 0, index) } by {
+    raised.zero_is_plain(packing, index)
+  }
+
+  for count in 1..ranking.length + 1 {
+    invariant multiple.size == words and packing.holds(multiple, (count - 1) * gain)
+    invariant table.size == words and has_multiples(packing, table, gain, count - 1)
+
+    spec earlier_multiple = multiple
+    packing.add_all(edit multiple, one)
+    proof {
+      packed.holds_own_value(packing, earlier_multiple, (count - 1) * gain)
+      packed.holds_own_value(packing, one, gain)
+      packed.holds_sum(packing, multiple, earlier_multiple, one, (count - 1) * gain, gain)
+      multiple_is_plain(ranking, rank, packing, multiple, count)
+    }
+
+    spec before = table
+    for index, word in multiple {
+      invariant table.size == words
+      invariant every other in 0..words {
+        every earlier in 0..count {
+          entry(table[other], earlier) == entry(before[other], earlier)
+        }
       }
+
+      invariant every done in 0..index { entry(table[done], count) == multiple[done] }
+
+      table[index][count / block_size][count % block_size] = u32(word)
     }
   }
 
@@ -126,7 +239,9 @@ fn multiples_table(ranking: Ranking, packing: Packing, words: Size) -> List<Mult
 
 // By word.
 pub inline fn Layout.multiples_of(self, rank: Size) -> [Multiples] {
-  @multiples[rank * @sum_words..(rank + 1) * @sum_words]
+  claim result.size == @sum_words and has_multiples(@packing, result, @ranking.gain(rank), @length)
+
+  @multiples[rank]
 }
 
 // A counter that has just its guard bit stands for 0.

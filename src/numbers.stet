@@ -3,6 +3,8 @@ import big { is_congruent, power }
 
 // The units are at position 0.
 pub spec fn digit_at(number: Int, base: Int, position: Int) -> Int {
+  claim if number >= 0 and base > 0 { 0 <= result < base }
+
   if base <= 0 { 0 } else { number / power(base, position) % base }
 }
 

@@ -91,6 +91,9 @@ pub fn Packing.new(base: Base) -> Packing {
 
 // A packing whose digits may be wider than they need be, or whose words are shorter.
 pub fn Packing.shaped(base: Base, digit_bits: Shift, digits_per_word: Int) -> Packing {
+  claim result.base == base and result.digit_bits == digit_bits
+  claim result.digits_per_word == digits_per_word
+
   var ones: u64 = 0
   for digit in 0..digits_per_word {
     invariant ones == ones_of(digit_bits, digit)
@@ -138,7 +141,7 @@ pub inline fn Packing.digit(self, number: [u64], place: Place) -> Int {
       result == digit_at(@value(number), @base, position)
     }
   } by {
-    digit_is_read(self, number, place, position)
+    digit_is_in_word(self, number, place.word, position % @digits_per_word)
   }
 
   Int((number[place.word] >> place.shift) & low_bits(@digit_bits))
@@ -199,6 +202,27 @@ pub inline fn Packing.add(self, a: u64, b: u64, edit carry: u64) -> u64 {
   no_carries = ~((raised ^ b ^ sum) >> @digit_bits) & @ones
   carry = sum >> @word_bits
   (sum - no_carries * @gap) & low_bits(@word_bits)
+}
+
+// Adds one number to another of as many words, and drops the last carry.
+pub fn Packing.add_all(self, edit sum: [u64], added: [u64]) {
+  require sum.size == added.size
+  claim if @is_packed(old sum) and @is_packed(added) {
+    @is_sum(sum, old sum, added, sum.size, 0) or @is_sum(sum, old sum, added, sum.size, 1)
+  }
+
+  spec is_packed = @is_packed(sum) and @is_packed(added)
+  var carry: u64 = 0
+  for word in 0..sum.size {
+    invariant every at in word..sum.size { sum[at] == (old sum)[at] }
+    invariant if is_packed { carry <= 1 and @is_sum(sum, old sum, added, word, carry) }
+
+    spec (before, carry_in) = (sum, carry)
+    sum[word] = @add(sum[word], added[word], edit carry)
+    proof if is_packed {
+      sum_goes_on(self, before, sum, old sum, added, word, carry_in, carry)
+    }
+  }
 }
 
 inline fn low_bits(count: Shift) -> u64 { (u64(1) << count) - 1 }

@@ -357,20 +357,27 @@ proof fn digit_of_words(packing: Packing, words: [u64], word: Int, at: Int) {
   }
 }
 
-proof fn digit_is_read(packing: Packing, words: [u64], place: Place, position: Size) {
-  claim if packing.is_packed(words)
-      and packing.is_place(place, position)
-      and place.word < words.size {
-    (words[place.word] >> place.shift) & ((u64(1) << packing.digit_bits) - 1)
-      == digit_at(packing.value(words), packing.base, position)
-  }
+pub proof fn word_fits(packing: Packing, word: u64) {
+  require packing.is_word(word)
+  claim word < 1 << (packing.digits_per_word * packing.digit_bits)
 
-  if packing.is_packed(words) and packing.is_place(place, position) and place.word < words.size {
-    at = position % packing.digits_per_word
-    digit_of_words(packing, words, place.word, at)
-    digit_of_word(packing, words[place.word], packing.digits_per_word, at)
-    shift_of_product(packing.digit_bits, at)
-    shift_divides(words[place.word], place.shift)
-    shift_divides(words[place.word] >> place.shift, packing.digit_bits)
-  }
+  digits_fit(packing, word, packing.digits_per_word)
+  shift_of_product(packing.digit_bits, packing.digits_per_word)
+}
+
+pub proof fn digit_is_in_word(packing: Packing, words: [u64], word: Int, at: Int) {
+  spec shift = at * packing.digit_bits
+
+  require packing.is_packed(words), 0 <= word < words.size, 0 <= at < packing.digits_per_word
+
+  claim 0 <= shift < 64
+  claim (words[word] >> shift) & ((u64(1) << packing.digit_bits) - 1)
+    == digit_at(packing.value(words), packing.base, word * packing.digits_per_word + at)
+
+  numbers.scaled(at, packing.digits_per_word, packing.digit_bits)
+  digit_of_words(packing, words, word, at)
+  digit_of_word(packing, words[word], packing.digits_per_word, at)
+  shift_of_product(packing.digit_bits, at)
+  shift_divides(words[word], shift)
+  shift_divides(words[word] >> shift, packing.digit_bits)
 }

@@ -1,0 +1,46 @@
+// Facts about 32-bit words that hold several small numbers side by side, for the sweep's proofs.
+// Nothing here is compiled.
+
+pub type Width = Int where 4 <= it <= 8
+
+// The lowest field is at 0. One that the word has no room for is 0.
+pub spec fn field(word: u32, bits: Width, at: Int) -> u32 {
+  opaque
+  if 0 <= at < 8 and (at + 1) * bits <= 32 {
+    (word >> (at * bits)) & ((u32(1) << bits) - 1)
+  } else {
+    0
+  }
+}
+
+pub proof fn field_fits(word: u32, bits: Width, at: Int) {
+  about field(word, bits, at)
+  claim field(word, bits, at) < 1 << bits
+  claim if word == 0 or at < 0 or at >= 32 / bits { field(word, bits, at) == 0 }
+
+  cases bits
+}
+
+pub proof fn fields_add(a: u32, b: u32, bits: Width) {
+  require every at in 0..8 { field(a, bits, at) + field(b, bits, at) < 1 << bits }
+  claim every at in 0..8 {
+    field(a +% b, bits, at) == field(a, bits, at) + field(b, bits, at)
+  } by bits
+}
+
+pub proof fn fields_subtract(a: u32, b: u32, bits: Width) {
+  require every at in 0..8 { field(b, bits, at) <= field(a, bits, at) }
+  claim every at in 0..8 {
+    field(a -% b, bits, at) == field(a, bits, at) - field(b, bits, at)
+  } by bits
+}
+
+// A number that's shifted into one field leaves the others 0.
+pub proof fn one_field(number: u32, bits: Width, own: Int) {
+  require number < 1 << bits, 0 <= own < 8, (own + 1) * bits <= 32
+  claim every at in 0..8 {
+    field(number <<% (own * bits), bits, at) == if at == own { number } else { 0 }
+  } by bits
+
+  claim number <<% (own * bits) == number * (1 << (own * bits)) by { cases bits, own }
+}

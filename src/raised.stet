@@ -1,0 +1,117 @@
+// What a sweep's words say about the exact numbers that they stand for. Nothing here is compiled.
+import ./fields { Width, field }
+import ./numbers { digit_at }
+import ./packed { Packing }
+
+// A sweep's packing has 7 digits of 4 bits to a word, or 5 of 6.
+pub spec fn is_short(packing: Packing) -> Bool {
+  (packing.digit_bits == 4 and packing.digits_per_word == 7 and packing.base <= 16)
+    or (packing.digit_bits == 6 and packing.digits_per_word == 5 and packing.base <= 64)
+}
+
+pub spec fn width(packing: Packing) -> Width {
+  if packing.digit_bits == 4 { 4 } else { 6 }
+}
+
+// How much a digit is raised by.
+pub spec fn gap(packing: Packing) -> Int { (1 << width(packing)) - packing.base }
+
+// Every digit of the word is this one.
+pub spec fn repeats(word: u32, bits: Width, digit: Int) -> Bool {
+  0 <= digit < 1 << bits and word == digit * if bits == 4 { 0x111_1111 } else { 0x104_1041 }
+}
+
+// It's the word of `number` that has this index, with `raise` added to each digit.
+pub spec fn is_word_of(packing: Packing, word: u32, number: Int, index: Int, raise: Int) -> Bool {
+  opaque
+  first = index * packing.digits_per_word
+  word < 1 << (if packing.digit_bits == 4 { 28 } else { 30 })
+    and every at in 0..packing.digits_per_word {
+      field(word, width(packing), at) == digit_at(number, packing.base, first + at) + raise
+    }
+}
+
+pub spec fn is_plain(packing: Packing, word: u32, number: Int, index: Int) -> Bool {
+  is_word_of(packing, word, number, index, 0)
+}
+
+pub spec fn is_raised(packing: Packing, word: u32, number: Int, index: Int) -> Bool {
+  is_word_of(packing, word, number, index, gap(packing))
+}
+
+pub proof fn repeated_fields(word: u32, bits: Width, digit: Int) {
+  require bits == 4 or bits == 6, repeats(word, bits, digit)
+  claim every at in 0..8 {
+    field(word, bits, at) == if at < (if bits == 4 { 7 } else { 5 }) { digit } else { 0 }
+  } by bits
+}
+
+proof fn field_of_long_word(word: u64, bits: Width, at: Int) {
+  require word < 1 << 30, 0 <= at < 8, (at + 1) * bits <= 32
+  claim field(u32(word), bits, at) == (word >> (at * bits)) & ((u64(1) << bits) - 1) by bits
+}
+
+pub proof fn packed_is_plain(packing: Packing, words: [u64], number: Int, index: Int) {
+  require is_short(packing), packing.holds(words, number), 0 <= index < words.size
+  require 0 <= number < packing.range(words.size)
+  claim words[index] < 1 << 30 and is_plain(packing, u32(words[index]), number, index)
+
+  packed.holds_own_value(packing, words, number)
+  packed.held_exactly(packing, words, number)
+  packed.word_fits(packing, words[index])
+  prove words[index] < 1 << (if packing.digit_bits == 4 { 28 } else { 30 })
+  prove every at in 0..packing.digits_per_word {
+    field(u32(words[index]), width(packing), at)
+      == digit_at(number, packing.base, index * packing.digits_per_word + at)
+  } by {
+    packed.digit_is_in_word(packing, words, index, at)
+    field_of_long_word(words[index], width(packing), at)
+  }
+}
+
+proof fn raising_fits(word: u32, gaps: u32, bits: Width) {
+  spec limit = u32(1) << (if bits == 4 { 28 } else { 30 })
+
+  require bits == 4 or bits == 6, word < limit, gaps < limit
+  require every at in 0..8 { field(word, bits, at) + field(gaps, bits, at) < 1 << bits }
+
+  claim word + gaps < limit by bits
+}
+
+pub proof fn plain_is_raised(packing: Packing, word: u32, gaps: u32, number: Int, index: Int) {
+  require is_short(packing), is_plain(packing, word, number, index), number >= 0
+  require repeats(gaps, width(packing), gap(packing))
+  claim word + gaps < 1 << 30 and is_raised(packing, word +% gaps, number, index)
+
+  unfold is_word_of(packing, word, number, index, 0)
+  repeated_fields(gaps, width(packing), gap(packing))
+  fields.fields_add(word, gaps, width(packing))
+  raising_fits(word, gaps, width(packing))
+}
+
+pub proof fn zero_is_plain(packing: Packing, index: Int) { claim is_plain(packing, 0, 0, index) }
+
+// What's left once the gaps are taken off has the number's digit.
+pub proof fn lowered_digit(
+  packing: Packing,
+  word: u32,
+  gaps: u32,
+  number: Int,
+  index: Int,
+  at: Int,
+) {
+  spec bits = packing.digit_bits
+
+  require is_short(packing), is_raised(packing, word, number, index), number >= 0
+  require repeats(gaps, width(packing), gap(packing)),
+    0 <= at < packing.digits_per_word,
+    word >= gaps
+
+  claim (u64(word -% gaps) >> (at * bits)) & ((u64(1) << bits) - 1)
+    == digit_at(number, packing.base, index * packing.digits_per_word + at)
+
+  unfold is_word_of(packing, word, number, index, gap(packing))
+  repeated_fields(gaps, width(packing), gap(packing))
+  fields.fields_subtract(word, gaps, width(packing))
+  field_of_long_word(u64(word -% gaps), width(packing), at)
+}
