@@ -34,6 +34,11 @@ pub spec fn Ranking.last(self) -> Int { @origin.value() + power(@values.size, @l
 // Every sum is below this.
 pub spec fn Ranking.ceiling(self) -> Int { power(@values.size, @sum_digits) }
 
+// A solution's sum, with its extra 1.
+pub spec fn Ranking.sum(self, number: [Size]) -> Int {
+  @origin.value() + spelled(number, @values.size)
+}
+
 // The bounds of the number's branch at this depth.
 pub spec fn Ranking.lower(self, number: [Size], depth: Int) -> Int {
   decreases depth
@@ -114,9 +119,19 @@ pub proof fn shares_own_digit(ranking: Ranking, number: [Size], depth: Int, unre
   prove lower / unit == upper / unit
   numbers.quotients_grow(lower, sum, unit)
   numbers.quotients_grow(sum, upper, unit)
+  sum_has_digit(ranking, number, unread - 1)
+}
+
+pub proof fn sum_has_digit(ranking: Ranking, number: [Size], position: Int) {
+  spec base = ranking.values.size
+
+  require ranking.solves(number), 0 <= position < ranking.length
+
+  claim digit_at(ranking.sum(number), base, position) == number[ranking.length - 1 - position]
+
   spelled_fits(number, base)
-  numbers.low_digit(spelled(number, base), 1, base, ranking.sum_digits - 1, unread - 1)
-  spelled_digit(number, base, unread - 1)
+  numbers.low_digit(spelled(number, base), 1, base, ranking.sum_digits - 1, position)
+  spelled_digit(number, base, position)
 }
 
 // What a branch's bounds share, its child's do too.

@@ -44,3 +44,21 @@ pub proof fn one_field(number: u32, bits: Width, own: Int) {
 
   claim number <<% (own * bits) == number * (1 << (own * bits)) by { cases bits, own }
 }
+
+// It has no bits above its last field.
+pub spec fn is_whole(word: u32, bits: Width) -> Bool {
+  word < if bits == 5 or bits == 6 { 1 << 30 } else if bits == 7 { 1 << 28 } else { 1 << 32 }
+}
+
+pub proof fn fields_join(a: u32, b: u32, bits: Width) {
+  claim every at in 0..8 {
+    field(a | b, bits, at) == field(a, bits, at) | field(b, bits, at)
+  } by bits
+
+  claim if is_whole(a, bits) and is_whole(b, bits) { is_whole(a | b, bits) } by bits
+}
+
+pub proof fn one_field_is_whole(number: u32, bits: Width, own: Int) {
+  require number < 1 << bits, 0 <= own < 8, (own + 1) * bits <= 32
+  claim is_whole(number <<% (own * bits), bits) by bits
+}

@@ -7,7 +7,7 @@
 //   owed to a shared digit. Each has a guard bit above it, which is clear once it's below 0.
 // - The sum is packed with the lowest word first. Its digits are *raised* by the packing's gap, so
 //   that a binary addition carries just when a digit reaches the base.
-part proofs/layout
+part counters, proofs/layout
 
 import big { Integer }
 import ./fields { field }
@@ -15,7 +15,7 @@ import ./numbers
 import ./packed { Packing }
 import ./raised { gap, is_plain, is_raised, is_short, repeats, width }
 import ./puzzle { Digits, Length, Puzzle }
-import ./ranking { Ranking, gains_fall, sums_fit }
+import ./ranking { Ranking, gains_fall, sum_has_digit, sums_fit }
 import ./rows { Word, block_size }
 
 // A puzzle that's beyond any of these has no layout, and is left to the walkers.
@@ -248,23 +248,58 @@ pub inline fn Layout.multiples_of(self, rank: Size) -> [Multiples] {
 pub inline fn Layout.guard(self) -> u32 { u32(1) << (@counter_bits - 1) }
 
 pub fn Layout.counter_of(self, rank: Size) -> Counter {
+  claim result.word == (rank + 1) / @slots_per_word()
+  claim result.shift == (rank + 1) % @slots_per_word() * @counter_bits
+
   per_word = 32 / @counter_bits
   Counter { word: (rank + 1) / per_word, shift: (rank + 1) % per_word * @counter_bits }
 }
 
 // The branch that has no counts yet.
 pub fn Layout.root(self) -> Branch {
+  claim every number: Digits {
+    if @ranking.solves(number) {
+      @leads_to(
+        Kept { places: result.places, counters: result.counters, sum: result.sum },
+        number,
+        0,
+      )
+    }
+  }
+
   var counters = @guards(@base - 1)
+  spec guards = counters
   counters[0] += @guard() + u32(@length)
   places = u32(((@length * @digit_bits) << left_over_bits) + @length)
+  prove every number: Digits {
+    if @ranking.solves(number) {
+      @leads_to(Kept { places, counters, sum: @least_sum }, number, 0)
+    }
+  } by {
+    is_root(self, Kept { places, counters, sum: @least_sum }, guards, number)
+  }
+
   Branch { places, counters, sum: @least_sum }
 }
 
 // The guard bits of the ranks before this one, by word.
 pub fn Layout.guards(self, rank: Size) -> List<u32> {
+  claim result.size == @counter_words
+  claim every word, guards in result { @has_guards(guards, word, 1, rank) }
+
   var guards = List.filled(@counter_words, u32(0))
   for counted in 0..rank {
+    invariant guards.size == @counter_words
+    invariant every word in 0..guards.size { @has_guards(guards[word], word, 1, counted) }
+
     counter = @counter_of(counted)
+    prove every word in 0..guards.size {
+      added = if word == counter.word { @guard() <<% counter.shift } else { 0 }
+      @has_guards(guards[word] | added, word, 1, counted + 1)
+    } by {
+      guard_is_added(self, guards[word], word, counted + 1)
+    }
+
     guards[counter.word] |= @guard() << counter.shift
   }
 
@@ -277,38 +312,98 @@ pub fn Layout.guards(self, rank: Size) -> List<u32> {
 // This is what each digit adds to one pair's tally, once this rank has a count. A digit with no
 // count takes a free place too. The index is the raised digit, xored with the blank one.
 pub fn Layout.tallies(self, rank: Size, pair: Size) -> Tallies {
+  claim @has_marks(result, rank + 1, pair)
+
   digits = 1 << @digit_bits
-  blank = Int(@blanks) % digits
+  blank = u32(Int(@blanks) % digits)
   var table: Tallies = [[0; block_size]; max_base / block_size]
-  for digit, digit_rank in @rank_of {
-    var own = 0
-    if digit_rank < @base - 1 {
-      Counter { word, shift } = @counter_of(digit_rank)
-      if word / 2 == pair { own = 1 << (shift + word % 2 * @half_bits()) }
+  for digit in 0..@base {
+    invariant every done in 0..digit {
+      @is_mark(mark_at(table, @index_of(done)), done, rank + 1, pair)
     }
 
-    free = Int(pair == 0 and digit_rank > rank)
-    index = (digit + digits - @base) ^ blank
-    table[index / block_size][index % block_size] = u32(own + free)
+    index = u32(digit + digits - @base) ^ blank
+    prove index == @index_of(digit)
+    prove every done in 0..digit { @index_of(done) != index } by {
+      indexes_differ(self, done, digit)
+    }
+
+    table[index / block_size][index % block_size] = @mark(digit, rank, pair)
   }
 
   table
+}
+
+fn Layout.mark(self, digit: Size, rank: Size, pair: Size) -> u32 {
+  claim @is_mark(result, digit, rank + 1, pair)
+
+  digit_rank = @rank_of[digit]
+  var own: u32 = 0
+  if digit_rank < @base - 1 {
+    Counter { word, shift } = @counter_of(digit_rank)
+    if word / 2 == pair { own = u32(1) << (shift + word % 2 * @half_bits()) }
+  }
+
+  free = u32(Int(pair == 0 and digit_rank > rank))
+  proof is_marked(self, own, free, digit, rank + 1, pair)
+  own + free
 }
 
 pub inline fn Layout.half_bits(self) -> Int { @counter_bits / 2 }
 
 // The low half of every counter in a word.
 pub fn Layout.low_halves(self) -> u32 {
-  var halves: u32 = 0
-  for at in 0..32 / @counter_bits {
-    halves |= ((u32(1) << @half_bits()) - 1) << (at * @counter_bits)
+  claim @are_low_halves(result)
+
+  ones: u32 = match @counter_bits {
+    5 => 0x210_8421
+    6 => 0x104_1041
+    7 => 0x20_4081
+    else => 0x101_0101
   }
 
-  halves
+  ones * ((u32(1) << @half_bits()) - 1)
 }
 
 // The digits of a raised sum that has the puzzle's length.
 pub fn Layout.digits(self, sum: [Word]) -> Digits {
+  claim every number: Digits {
+    if @is_solved(sum, number) { result == number }
+  }
+
   plain = sum.map(word => u64(word - @gaps))
-  List.filled_by(@length, at => @packing.digit(plain, @packing.place(@length - 1 - at)))
+  var digits: Digits = []
+  for at in 0..@length {
+    invariant digits.size == at and every number: Digits {
+      if @is_solved(sum, number) { digits == number[..at] }
+    }
+
+    place = @packing.place(@length - 1 - at)
+    digit = @packing.digit(plain, place)
+    prove every number: Digits {
+      if @is_solved(sum, number) { digit == number[at] }
+    } by {
+      position = @length - 1 - at
+      raised.lowered_digit(
+        @packing,
+        sum[place.word],
+        @gaps,
+        @ranking.sum(number),
+        place.word,
+        position % @packing.digits_per_word,
+      )
+      sum_has_digit(@ranking, number, position)
+    }
+
+    digits.push(digit)
+  }
+
+  digits
+}
+
+// The words are a solution's own sum.
+pub spec fn Layout.is_solved(self, sum: [Word], number: [Size]) -> Bool {
+  @ranking.solves(number)
+    and @ranking.sum(number) >= 0
+    and are_raised(@packing, sum, @ranking.sum(number))
 }

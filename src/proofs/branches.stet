@@ -1,9 +1,6 @@
 // Why a solution lies between the bounds of each of its branches.
 part of ranking
 
-// A solution's sum, with its extra 1.
-spec fn Ranking.sum(self, number: [Size]) -> Int { @origin.value() + spelled(number, @values.size) }
-
 proof fn spelled_fits(digits: [Size], base: Int) {
   require base >= 2, every digit in digits { digit < base }
   decreases digits.size
