@@ -27,6 +27,11 @@ pub spec fn Layout.spare(self, number: [Size], depth: Int, unread: Int, slot: In
   given - @taken_by(leading(number, unread), depth, slot)
 }
 
+// How many free places the next rank takes, in the child that the number is in.
+pub spec fn Layout.taken(self, number: [Size], depth: Int, unread: Int) -> Int {
+  @ranking.uses(number, depth) - @ranking.uses(leading(number, unread), depth)
+}
+
 pub spec fn Layout.has_counters(
   self,
   counters: u32,
@@ -119,4 +124,21 @@ pub spec fn Layout.has_marks(self, table: Tallies, depth: Int, pair: Int) -> Boo
 
 pub spec fn Layout.are_low_halves(self, mask: u32) -> Bool {
   every at in 0..@slots_per_word() { field(mask, @counter_bits, at) == @halves(0, 1) - 1 }
+}
+
+// The digits that have been read are among the number's, so no counter of its branch overflows.
+pub proof fn read_digits_fit(shape: Layout, number: [Size], unread: Int, rank: Int) {
+  spec ranked = shape.ranking
+  spec read = leading(number, unread)
+
+  require 0 <= unread <= number.size
+
+  claim 0 <= ranked.uses(read, rank) <= ranked.uses(number, rank) <= number.size
+  claim 0 <= ranked.left(read, rank) <= ranked.left(number, rank) <= number.size
+  claim ranked.left(read, rank) == ranked.uses(read, rank) + ranked.left(read, rank + 1)
+  claim ranked.left(number, rank) == ranked.uses(number, rank) + ranked.left(number, rank + 1)
+
+  prove number == read + number[number.size - unread..]
+  left_splits(ranked, read, rank)
+  left_splits(ranked, number, rank)
 }

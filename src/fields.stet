@@ -62,3 +62,12 @@ pub proof fn one_field_is_whole(number: u32, bits: Width, own: Int) {
   require number < 1 << bits, 0 <= own < 8, (own + 1) * bits <= 32
   claim is_whole(number <<% (own * bits), bits) by bits
 }
+
+// A first field that has its top bit, which is its guard, has its value in the bits below.
+pub proof fn below_guard(word: u32, bits: Width) {
+  spec guard = u32(1) << (bits - 1)
+
+  require field(word, bits, 0) >= guard
+
+  claim word & (guard - 1) == field(word, bits, 0) - guard by bits
+}

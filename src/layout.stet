@@ -15,7 +15,7 @@ import ./numbers
 import ./packed { Packing }
 import ./raised { gap, is_plain, is_raised, is_short, repeats, width }
 import ./puzzle { Digits, Length, Puzzle }
-import ./ranking { Ranking, gains_fall, sum_has_digit, sums_fit }
+import ./ranking { Ranking, gains_fall, left_splits, sum_has_digit, sums_fit }
 import ./rows { Word, block_size }
 
 // A puzzle that's beyond any of these has no layout, and is left to the walkers.

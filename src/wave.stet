@@ -1,7 +1,7 @@
 // The children that are being examined. They go through each pass a *wave* of rows at a time, which
 // keeps the loops short and their jumps predictable.
 import ./layout { max_counter_words, max_length, max_sum_words }
-import ./rows { Row, Words, lanes, load, pick }
+import ./rows { Row, Words, has_lane, lanes, load, pick }
 
 pub const wave_rows = 8
 
@@ -37,7 +37,19 @@ pub data Children {
   padding: [u8; 52] = [0; 52],  // It keeps each row in a cache line of its own.
 }
 
+// Where the parent of the child in lane `k` is in its batch.
+pub spec fn Children.parent(self, k: Int) -> Int {
+  claim 0 <= result < capacity + lanes
+
+  if 0 <= k < lanes { @first_parent + @parents[k] % lanes } else { 0 }
+}
+
+pub spec fn Children.is_solved(self, k: Int) -> Bool { has_lane(@alive, k) and @unread[k] == 0 }
+pub spec fn Children.is_undecided(self, k: Int) -> Bool { has_lane(@alive, k) and @unread[k] > 0 }
+
 // One word of each child's parent.
 pub inline fn Children.inherit<T: Plain>(self, column: Column<T>) -> [T; lanes] {
+  claim every k in 0..lanes { identical(result[k], column[@parent(k)]) }
+
   pick(load(column, @first_parent), @parents)
 }

@@ -58,3 +58,30 @@ proof fn halves_join(chosen: u16, packed: u64, k: Lane16) {
   at = if k < 8 { bits_before(low, k) } else { bits_before(high, k - 8) }
   nibbles_join(bit_positions[low], bit_positions[high], low.count_ones(), at)
 }
+
+pub proof fn lanes_meet(a: u16, b: u16) {
+  claim every k in 0..lanes { has_lane(a & b, k) == (has_lane(a, k) and has_lane(b, k)) }
+  claim every k in 0..lanes { has_lane(a | b, k) == (has_lane(a, k) or has_lane(b, k)) }
+  claim every k in 0..lanes {
+    has_lane(a & ~b, k) == (has_lane(a, k) and not has_lane(b, k))
+  }
+
+  claim if a != 0 or b != 0 { a | b != 0 }
+  claim every k in 0..lanes {
+    if has_lane(b, k) { b != 0 }
+  }
+}
+
+pub proof fn first_lanes(chosen: u16, count: Int) {
+  require 0 <= count <= lanes, chosen == (1 << count) - 1
+  claim every k in 0..count { has_lane(chosen, k) } by { cases count }
+}
+
+// If the chosen lanes all come before the others, counting them finds where they end.
+pub proof fn count_is_end(chosen: u16) {
+  require every k in 1..lanes { not has_lane(chosen, k) or has_lane(chosen, k - 1) }
+  claim every k in 0..lanes { has_lane(chosen, k) == (k < chosen.count_ones()) }
+
+  prove every k in 1..16 { (chosen >> k) & 1 == 0 or (chosen >> (k - 1)) & 1 == 1 }
+  prove every k in 0..16 { ((chosen >> k) & 1 == 1) == (k < chosen.count_ones()) } by bits
+}
