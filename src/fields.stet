@@ -71,3 +71,30 @@ pub proof fn below_guard(word: u32, bits: Width) {
 
   claim word & (guard - 1) == field(word, bits, 0) - guard by bits
 }
+
+pub proof fn fields_differ(a: u32, b: u32, bits: Width) {
+  claim every at in 0..8 {
+    field(a ^ b, bits, at) == field(a, bits, at) ^ field(b, bits, at)
+  } by bits
+
+  claim every at in 0..8 {
+    (field(a ^ b, bits, at) == 0) == (field(a, bits, at) == field(b, bits, at))
+  } by bits
+}
+
+// The word, without any field from `count` up.
+pub spec fn low_fields(word: u32, bits: Width, count: Int) -> u32 {
+  if 0 <= count < 8 and count * bits < 32 { word & ((u32(1) << (count * bits)) - 1) } else { word }
+}
+
+pub proof fn higher_field_decides(a: u32, b: u32, bits: Width, at: Int) {
+  spec x = field(a, bits, at)
+  spec y = field(b, bits, at)
+
+  require 0 <= at < 7, (at + 1) * bits < 32
+
+  claim (low_fields(a, bits, at + 1) < low_fields(b, bits, at + 1))
+    == (x < y or (x == y and low_fields(a, bits, at) < low_fields(b, bits, at))) by bits
+  claim (low_fields(a, bits, at + 1) == low_fields(b, bits, at + 1))
+    == (x == y and low_fields(a, bits, at) == low_fields(b, bits, at)) by bits
+}

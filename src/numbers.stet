@@ -8,6 +8,20 @@ pub spec fn digit_at(number: Int, base: Int, position: Int) -> Int {
   if base <= 0 { 0 } else { number / power(base, position) % base }
 }
 
+// The number that its last `count` digits spell.
+pub spec fn last_digits(number: Int, base: Int, count: Int) -> Int {
+  if base <= 0 { 0 } else { number % power(base, count) }
+}
+
+// What's carried into this position as the two are added.
+pub spec fn carry_into(a: Int, b: Int, base: Int, position: Int) -> Int {
+  opaque
+
+  claim 0 <= result <= 1
+
+  Int(last_digits(a, base, position) + last_digits(b, base, position) >= power(base, position))
+}
+
 pub proof fn splits(number: Int, radix: Int, low: Int, high: Int) {
   require 0 <= low < radix, high >= 0, number == low + radix * high
   claim number % radix == low and number / radix == high
@@ -81,4 +95,61 @@ pub proof fn low_digit(low: Int, high: Int, base: Int, width: Int, position: Int
   prove power(base, width) == unit * base * power(base, width - position - 1)
   splits(low + high * power(base, width), unit, low % unit, low / unit + base * above)
   splits(low / unit + base * above, base, low / unit % base, low / unit / base + above)
+}
+
+pub proof fn one_more_digit(number: Int, base: Int, count: Int) {
+  spec unit = power(base, count)
+
+  require number >= 0, base > 0, count >= 0
+
+  claim 0 <= last_digits(number, base, count) < unit
+  claim last_digits(number, base, count + 1)
+    == last_digits(number, base, count) + digit_at(number, base, count) * unit
+  claim number / unit == number / power(base, count + 1) * base + digit_at(number, base, count)
+
+  big.division_by_product(number, unit, base)
+}
+
+pub proof fn carries_nothing(a: Int, b: Int, base: Int) { claim carry_into(a, b, base, 0) == 0 }
+
+pub proof fn quotients_add(a: Int, b: Int, base: Int, position: Int) {
+  spec unit = power(base, position)
+  spec carry = carry_into(a, b, base, position)
+
+  require a >= 0, b >= 0, base > 0
+
+  claim (a + b) / unit == a / unit + b / unit + carry
+
+  unfold carry_into(a, b, base, position)
+  splits(a + b, unit, a % unit + b % unit - carry * unit, a / unit + b / unit + carry)
+}
+
+// One column of a written addition.
+pub proof fn column_adds(a: Int, b: Int, base: Int, position: Int) {
+  require a >= 0, b >= 0, base > 0, position >= 0
+  claim digit_at(a, base, position) + digit_at(b, base, position) + carry_into(a, b, base, position)
+    == digit_at(a + b, base, position)
+      + if carry_into(a, b, base, position + 1) == 1 { base } else { 0 }
+
+  quotients_add(a, b, base, position)
+  quotients_add(a, b, base, position + 1)
+  one_more_digit(a, base, position)
+  one_more_digit(b, base, position)
+  one_more_digit(a + b, base, position)
+}
+
+// A higher digit decides which is less, unless it's the same in both.
+pub proof fn higher_digit_decides(a: Int, b: Int, base: Int, position: Int) {
+  spec x = digit_at(a, base, position)
+  spec y = digit_at(b, base, position)
+
+  require a >= 0, b >= 0, base > 0, position >= 0
+
+  claim (last_digits(a, base, position + 1) < last_digits(b, base, position + 1))
+    == (x < y or (x == y and last_digits(a, base, position) < last_digits(b, base, position)))
+
+  one_more_digit(a, base, position)
+  one_more_digit(b, base, position)
+  if x < y { scaled(x + 1, y, power(base, position)) }
+  if y < x { scaled(y + 1, x, power(base, position)) }
 }

@@ -1,4 +1,5 @@
 // What a sweep's words say about the exact numbers that they stand for. Nothing here is compiled.
+import big { power }
 import ./fields { Width, field }
 import ./numbers { digit_at }
 import ./packed { Packing }
@@ -37,6 +38,24 @@ pub spec fn is_plain(packing: Packing, word: u32, number: Int, index: Int) -> Bo
 
 pub spec fn is_raised(packing: Packing, word: u32, number: Int, index: Int) -> Bool {
   is_word_of(packing, word, number, index, gap(packing))
+}
+
+// A digit of the word is 0 only if the two sums have the same one there, or differ above it.
+pub spec fn marks_changes(
+  packing: Packing,
+  unshared: u32,
+  lower: Int,
+  upper: Int,
+  index: Int,
+) -> Bool {
+  opaque
+  every at in 0..packing.digits_per_word {
+    position = index * packing.digits_per_word + at
+    above = power(packing.base, position + 1)
+    field(unshared, width(packing), at) != 0
+      or lower / above != upper / above
+      or digit_at(lower, packing.base, position) == digit_at(upper, packing.base, position)
+  }
 }
 
 pub proof fn repeated_fields(word: u32, bits: Width, digit: Int) {

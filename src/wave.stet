@@ -1,6 +1,9 @@
 // The children that are being examined. They go through each pass a *wave* of rows at a time, which
 // keeps the loops short and their jumps predictable.
-import ./layout { max_counter_words, max_length, max_sum_words }
+import masks { Lane16 }
+import ./fields { Width, field }
+import ./raised { is_raised, marks_changes, width }
+import ./layout { Layout, max_counter_words, max_length, max_sum_words }
 import ./rows { Row, Words, has_lane, lanes, load, pick }
 
 pub const wave_rows = 8
@@ -46,6 +49,68 @@ pub spec fn Children.parent(self, k: Int) -> Int {
 
 pub spec fn Children.is_solved(self, k: Int) -> Bool { has_lane(@alive, k) and @unread[k] == 0 }
 pub spec fn Children.is_undecided(self, k: Int) -> Bool { has_lane(@alive, k) and @unread[k] > 0 }
+
+// The child in lane `k` has a solution's count for this rank.
+pub spec fn Children.has_count(self, shape: Layout, k: Lane16, number: [Size], rank: Int) -> Bool {
+  shape.ranking.solves(number)
+    and 0 <= rank < shape.base - 1
+    and has_lane(@alive, k)
+    and @count[k] == shape.ranking.uses(number, rank)
+    and @left_over[k] == shape.ranking.left(number, rank + 1)
+}
+
+// In lane `k`, it's this word of the bounds of the number's branch.
+pub spec fn Bounds.is_word(
+  self,
+  shape: Layout,
+  k: Lane16,
+  number: [Size],
+  depth: Int,
+  word: Int,
+) -> Bool {
+  (lower, upper) = (shape.ranking.lower(number, depth), shape.ranking.upper(number, depth))
+  is_raised(shape.packing, @lower[k], lower, word)
+    and marks_changes(shape.packing, @unshared[k], lower, upper, word)
+}
+
+pub spec fn has_bounds(
+  shape: Layout,
+  bounds: [Bounds],
+  k: Lane16,
+  number: [Size],
+  depth: Int,
+  live: Int,
+) -> Bool {
+  opaque
+  live <= bounds.size
+    and every word in 0..live { bounds[word].is_word(shape, k, number, depth, word) }
+}
+
+// One digit of a lane's bounds. Nothing is shared below the units.
+pub spec fn lower_digit(bounds: [Bounds], k: Lane16, bits: Width, position: Int) -> u32 {
+  per_word = if bits == 4 { 7 } else { 5 }
+  if not (0 <= position < bounds.size * per_word) { return 0 }
+  field(bounds[position / per_word].lower[k], bits, position % per_word)
+}
+
+pub spec fn is_shared(bounds: [Bounds], k: Lane16, bits: Width, position: Int) -> Bool {
+  per_word = if bits == 4 { 7 } else { 5 }
+  0 <= position < bounds.size * per_word
+    and field(bounds[position / per_word].unshared[k], bits, position % per_word) == 0
+}
+
+// Digits are only read once both bounds are numbers of the right length.
+pub spec fn may_start(
+  shape: Layout,
+  bounds: [Bounds],
+  k: Lane16,
+  number: [Size],
+  depth: Int,
+  unread: Int,
+) -> Bool {
+  shape.ranking.agrees(number, depth, unread)
+    or (unread == shape.length and not is_shared(bounds, k, width(shape.packing), unread - 1))
+}
 
 // One word of each child's parent.
 pub inline fn Children.inherit<T: Plain>(self, column: Column<T>) -> [T; lanes] {
