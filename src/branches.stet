@@ -172,3 +172,35 @@ pub proof fn sums_fit(ranking: Ranking, rank: Int) {
   numbers.scaled(2, ranking.values.size, ranking.origin.value())
   numbers.powers_grow(ranking.values.size, ranking.length, ranking.sum_digits - 1)
 }
+
+// Where a branch's bounds agree, every sum between them has the same digits.
+pub proof fn keeps_digit(ranking: Ranking, number: [Size], depth: Int, unread: Int, position: Int) {
+  spec base = ranking.values.size
+  spec lower = ranking.lower(number, depth)
+
+  require ranking.solves(number),
+    0 <= depth < base,
+    ranking.agrees(number, depth, unread),
+    unread <= position
+
+  claim digit_at(ranking.sum(number), base, position) == digit_at(lower, base, position)
+
+  unit = power(base, unread)
+  unfold ranking.agrees(number, depth, unread)
+  is_in_reach(ranking, number, depth)
+  lies_between(ranking, number, depth)
+  numbers.quotients_grow(lower, ranking.sum(number), unit)
+  numbers.quotients_grow(ranking.sum(number), ranking.upper(number, depth), unit)
+  numbers.digit_of_quotient(lower, base, unread, position - unread)
+  numbers.digit_of_quotient(ranking.sum(number), base, unread, position - unread)
+}
+
+// Bounds that share every digit are the solution's own sum.
+pub proof fn bounds_meet(ranking: Ranking, number: [Size], depth: Int) {
+  require ranking.solves(number), 0 <= depth < ranking.values.size, ranking.agrees(number, depth, 0)
+  claim ranking.lower(number, depth) == ranking.sum(number) and ranking.sum(number) >= 0
+
+  unfold ranking.agrees(number, depth, 0)
+  is_in_reach(ranking, number, depth)
+  lies_between(ranking, number, depth)
+}

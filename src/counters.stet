@@ -142,3 +142,13 @@ pub proof fn read_digits_fit(shape: Layout, number: [Size], unread: Int, rank: I
   left_splits(ranked, read, rank)
   left_splits(ranked, number, rank)
 }
+
+pub proof fn one_guard(shape: Layout, slot: Size) {
+  spec own = slot % shape.slots_per_word()
+  spec guard = shape.guard() <<% (own * shape.counter_bits)
+  claim shape.has_guards(guard, slot / shape.slots_per_word(), slot, slot)
+
+  fields.one_field(shape.guard(), shape.counter_bits, own)
+  fields.one_field_is_whole(shape.guard(), shape.counter_bits, own)
+  cases shape.counter_bits
+}

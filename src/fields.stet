@@ -98,3 +98,48 @@ pub proof fn higher_field_decides(a: u32, b: u32, bits: Width, at: Int) {
   claim (low_fields(a, bits, at + 1) == low_fields(b, bits, at + 1))
     == (x == y and low_fields(a, bits, at) == low_fields(b, bits, at)) by bits
 }
+
+// Each guard bit is that of a field which isn't below 0.
+pub proof fn guards_hold(guards: u32, word: u32, bits: Width) {
+  spec guard = u32(1) << (bits - 1)
+
+  require is_whole(guards, bits)
+  require every at in 0..8 {
+    field(guards, bits, at) == 0
+      or (field(guards, bits, at) == guard and field(word, bits, at) >= guard)
+  }
+
+  claim guards & ~word == 0 by bits
+}
+
+pub proof fn fields_mask(word: u32, mask: u32, bits: Width, shift: Int) {
+  spec half = bits / 2
+
+  require shift == 0 or shift == half
+  require every at in 0..8 {
+    (at + 1) * bits > 32 or field(mask, bits, at) == (1 << half) - 1
+  }
+
+  claim every at in 0..8 {
+    field((word >> shift) & mask, bits, at)
+      == (field(word, bits, at) >> shift) & ((u32(1) << half) - 1)
+  } by {
+    if (at + 1) * bits <= 32 {
+      prove field((word >> shift) & mask, bits, at)
+        == field(word >> shift, bits, at) & field(mask, bits, at) by bits
+      prove field(mask, bits, at) == (u32(1) << half) - 1
+      prove field(word >> shift, bits, at) & ((u32(1) << half) - 1)
+        == (field(word, bits, at) >> shift) & ((u32(1) << half) - 1) by bits
+    }
+  }
+}
+
+// Taking a counter from a number, modulo its guard bit, leaves out that bit and all above it.
+pub proof fn less_counter(number: u32, word: u32, bits: Width, at: Int, difference: Int) {
+  spec guard = u32(1) << (bits - 1)
+
+  require 0 <= at < 8, (at + 1) * bits <= 32, 0 <= difference < guard, number < guard
+  require number + guard - field(word, bits, at) == difference
+
+  claim (number -% (word >> (at * bits))) & (guard - 1) == difference by { cases bits, at }
+}

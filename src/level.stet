@@ -1,16 +1,34 @@
 // Chooses one rank's count for a batch of branches, and examines the children 16 at a time. Each
 // gets the verdict that a walker would give it, for the reasons in walker.stet.
+part proofs/level
+
+import masks { Lane16 }
 import ./batch { Batch }
 import ./bounds { Most }
-import ./layout { Counter, Layout, left_over_bits, word_bits }
+import ./fields { field }
+import ./raised { is_raised, is_word_of, gap }
+import ./numbers { digit_at }
+import ./ranking
+import ./layout { Counter, Kept, Layout, left_over_bits, word_bits }
 import ./puzzle { Digits }
 import ./reader { Reader, Span }
-import ./rows { greatest, lanes, row, row_of }
-import ./wave { Children, Count, wave_rows }
+import ./rows { Word, greatest, has_lane, lanes, row, row_of }
+import ./wave { Children, Count, has_bounds, may_start, wave_rows }
 
-pub type Level { rank: Size, counter: Counter, reader: Reader }
+pub type Level { pub readonly rank: Size, counter: Counter, reader: Reader }
+
+pub spec fn Level.is_for(self, shape: Layout, rank: Int) -> Bool {
+  @rank == rank
+    and @counter.word == (rank + 1) / shape.slots_per_word()
+    and @counter.shift == (rank + 1) % shape.slots_per_word() * shape.counter_bits
+    and @reader.is_for(shape)
+    and @reader.rank == rank
+}
 
 pub fn Level.new(shape: Layout, rank: Size) -> Level {
+  proved require rank < shape.base - 1
+  claim result.is_for(shape, rank)
+
   Level { rank, counter: shape.counter_of(rank), reader: Reader(shape, rank) }
 }
 
@@ -23,26 +41,154 @@ pub fn Level.expand(
   edit undecided: Batch,
   edit found: List<Digits>,
 ) -> Size {
+  proved require @can_expand(shape, parents, undecided)
+  claim @can_expand(shape, parents, undecided)
+
+  // No solution is dropped.
+  claim every number: Digits {
+    if @covers(shape, old parents, old undecided, old found, number) {
+      @covers(shape, parents, undecided, found, number)
+    }
+  }
+
   bits = word_bits(shape.digit_bits)
   span = Span { low: (parents.least_unread - 1) / bits, top: (parents.most_unread - 1) / bits }
 
   // A branch that has shared a digit lies within the edges, and only its *live* words can change.
-  is_near_edge = parents.most_unread == shape.length * shape.digit_bits
+  is_near_edge = parents.most_unread >= shape.length * shape.digit_bits
   live = if is_near_edge { shape.sum_words } else { span.top + 1 }
 
   var steps: Size = 0
   while parents.has_children() and not undecided.is_full() {
+    invariant @can_expand(shape, parents, undecided)
+      and is_planned(shape, parents, span, live, is_near_edge)
+    invariant every number: Digits {
+      if @covers(shape, old parents, old undecided, old found, number) {
+        @covers(shape, parents, undecided, found, number)
+      }
+    }
+
     (children, most) = @choose(shape, edit parents, edit scratch)
     edit wave = scratch[..children.ceil_div(lanes)]
-    steps += children
-    bounds.add_up(shape, @rank, parents.sums[..live], most, edit wave)
-    if is_near_edge { steps -= bounds.compare_with_edges(shape, @rank, edit wave) }
-    @reader.read(shape, parents.counters, span, edit wave)
-    has_solution = undecided.keep(wave, parents, live)
-    if has_solution { found.append(solutions(shape, wave, parents, live)) }
+    steps += children - @examine(shape, parents, most, span, live, is_near_edge, edit wave)
+    @keep(shape, wave, parents, live, edit undecided, edit found)
   }
 
   steps
+}
+
+pub spec fn Level.can_expand(self, shape: Layout, parents: Batch, undecided: Batch) -> Bool {
+  @is_for(shape, @rank)
+    and parents.fits(shape)
+    and (parents.has_children() or parents.size == 0)
+    and undecided.fits(shape)
+    and not undecided.has_children()
+}
+
+pub spec fn Level.covers(
+  self,
+  shape: Layout,
+  parents: Batch,
+  undecided: Batch,
+  found: [Digits],
+  number: Digits,
+) -> Bool {
+  parents.covers(shape, number, @rank)
+    or undecided.covers(shape, number, @rank + 1)
+    or found.has(number)
+}
+
+// Gives each child its verdict. Returns how many of them a walker wouldn't have examined.
+inline fn Level.examine(
+  self,
+  shape: Layout,
+  parents: Batch,
+  most: Most,
+  span: Span,
+  live: Size,
+  is_near_edge: Bool,
+  edit wave: [Children],
+) -> Size {
+  proved require @is_for(shape, @rank)
+    and parents.fits(shape)
+    and is_planned(shape, parents, span, live, is_near_edge)
+  claim every number: Digits {
+    if has_chosen(shape, @rank, parents, most, old wave, number) {
+      has_judged(shape, @rank, parents, live, wave, number)
+    }
+  }
+
+  bounds.add_up(shape, @rank, parents.sums[..live], most, edit wave)
+  spec added = wave
+  skipped = if is_near_edge { bounds.compare_with_edges(shape, @rank, edit wave) } else { 0 }
+  spec compared = wave
+  @reader.read(shape, parents.counters, span, edit wave)
+  prove every number: Digits {
+    every at in 0..wave.size {
+      every k in 0..lanes {
+        if is_chosen(shape, @rank, parents, most, (old wave)[at], k, number) {
+          is_judged(shape, @rank, parents, live, wave[at], k, number)
+        }
+      }
+    }
+  } by {
+    passes = Passes {
+      chosen: (old wave)[at],
+      added: added[at],
+      compared: compared[at],
+      read: wave[at],
+    }
+
+    child_survives(self, shape, parents, most, span, live, is_near_edge, passes, k, number)
+  }
+
+  skipped
+}
+
+// Adds the undecided children to their batch, and the solutions to `found`.
+inline fn Level.keep(
+  self,
+  shape: Layout,
+  wave: [Children],
+  parents: Batch,
+  live: Size,
+  edit undecided: Batch,
+  edit found: List<Digits>,
+) {
+  proved require parents.fits(shape) and undecided.fits(shape) and not undecided.has_children()
+  claim undecided.fits(shape) and not undecided.has_children()
+  claim every number: Digits {
+    if has_judged(shape, @rank, parents, live, wave, number)
+        or (old undecided).covers(shape, number, @rank + 1)
+        or (old found).has(number) {
+      undecided.covers(shape, number, @rank + 1) or found.has(number)
+    }
+  }
+
+  has_solution = undecided.keep(wave, parents, live)
+  prove every number: Digits {
+    if (old undecided).covers(shape, number, @rank + 1) {
+      undecided.covers(shape, number, @rank + 1)
+    }
+  } by {
+    unfold (old undecided).covers(shape, number, @rank + 1)
+    unfold undecided.covers(shape, number, @rank + 1)
+  }
+
+  prove every number: Digits {
+    every children in wave {
+      every k in 0..lanes {
+        if children.is_undecided(k)
+            and shape.leads_to(parents.child(children, k, live), number, @rank + 1) {
+          undecided.covers(shape, number, @rank + 1)
+        }
+      }
+    }
+  } by {
+    unfold undecided.covers(shape, number, @rank + 1)
+  }
+
+  if has_solution { found.append(solutions(shape, wave, parents, live)) }
 }
 
 // Starts a wave with the next children, and returns how many it has. Each gives this rank the
@@ -53,13 +199,39 @@ simd fn Level.choose(
   edit parents: Batch,
   edit wave: [Children],
 ) -> (Size, Most) {
+  proved require @is_for(shape, @rank) and parents.fits(shape) and parents.has_children()
+  claim parents.goes_on_from(old parents) and 0 < result.0 <= wave_rows * lanes
+  claim result.0.ceil_div(lanes) <= wave.size and every number: Digits {
+    if (old parents).covers(shape, number, @rank) {
+      parents.covers(shape, number, @rank)
+        or has_chosen(shape, @rank, parents, result.1, wave[..result.0.ceil_div(lanes)], number)
+    }
+  }
+
   Counter { word, shift } = @counter
   guard = shape.guard()
+  spec first = parents.next_child
   size = min(parents.children_left(), wave_rows * lanes)
   var most_count = row(_ => 0), most_left_over = row(_ => 0)
   edit used = wave[..size.ceil_div(lanes)]
-  for edit children in used { parents.next_children(edit children) }
-  for edit children in used {
+  for at, edit children in used {
+    invariant parents.goes_on_from(old parents)
+      and parents.next_child == min(first + at * lanes, parents.end_child)
+    invariant every done in 0..at { is_row(old parents, used[done], done) }
+
+    parents.next_children(edit children)
+  }
+
+  for at, edit children in used {
+    invariant every other in 0..used.size { is_row(old parents, used[other], other) }
+    invariant every done in 0..at {
+      every k in 0..lanes {
+        @is_counted(shape, parents, used[done], k)
+          and used[done].count[k] <= most_count[k]
+          and used[done].left_over[k] <= most_left_over[k]
+      }
+    }
+
     (places, counters) =
       (children.inherit(parents.places), children.inherit(parents.counters[word]))
 
@@ -73,18 +245,44 @@ simd fn Level.choose(
     most_left_over = row(k => max(most_left_over[k], left_over[k]))
   }
 
-  (size, Most { count: greatest(most_count), left_over: greatest(most_left_over) })
+  most = Most { count: greatest(most_count), left_over: greatest(most_left_over) }
+  prove every number: Digits {
+    if (old parents).covers(shape, number, @rank) {
+      parents.covers(shape, number, @rank) or has_chosen(shape, @rank, parents, most, used, number)
+    }
+  } by {
+    child_is_chosen(self, shape, old parents, parents, most, used, number)
+  }
+
+  (size, most)
 }
 
 // The children that have found a place for every one of their digits.
 fn solutions(shape: Layout, wave: [Children], parents: Batch, live: Size) -> List<Digits> {
+  proved require parents.fits(shape)
+  claim every children in wave { is_listed(shape, parents, live, children, lanes, result) }
+
   var found = List<Digits>()
-  for children in wave {
+  for at, children in wave {
+    invariant every done in 0..at { is_listed(shape, parents, live, wave[done], lanes, found) }
+
     for k in 0..lanes {
+      invariant every done in 0..at { is_listed(shape, parents, live, wave[done], lanes, found) }
+      invariant is_listed(shape, parents, live, children, k, found)
+
       if (children.alive >> k) & 1 == 0 or children.unread[k] > 0 { continue }
 
-      var sum = parents.sums.map(column => column[children.first_parent + children.parents[k]])
-      for word in 0..live { sum[word] = children.bounds[word].lower[k] }
+      parent = children.first_parent + children.parents[k] % lanes
+      sum = List<Word>.filled_by(shape.sum_words, word => if word < live {
+        children.bounds[word].lower[k]
+      } else {
+        parents.sums[word][parent]
+      })
+
+      prove sum == parents.child(children, k, live).sum by {
+        unfold parents.child(children, k, live)
+      }
+
       found.push(shape.digits(sum))
     }
   }

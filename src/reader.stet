@@ -1,10 +1,18 @@
 // Reads the digits that the bounds of a wave of children share, and drops the children that have no
 // place for one. It reads a few digits in every lane, and comes back to any row that has more.
+part proofs/shared_digits, proofs/places
+
+import masks { Lane16 }
+import ./fields { Width, field }
+import ./puzzle { Digits }
+import ./raised { gap, is_word_of, marks_changes, repeats, width }
+import ./ranking
 import ./layout {
-  Counter, Layout, Mark, Tallies, max_counter_words, max_sum_words, narrow, wide, word_bits,
+  Counter, Layout, Mark, Tallies, blank_digit, leading, mark_at, max_counter_words, max_sum_words,
+  narrow, wide, word_bits,
 }
-import ./rows { Row, Word, lanes, lanes_where, load, look_up, pick, row }
-import ./wave { Children, Column, wave_rows }
+import ./rows { Row, Word, has_lane, lanes, lanes_where, load, look_up, pick, row }
+import ./wave { Bounds, Children, Column, has_bounds, is_shared, lower_digit, may_start, wave_rows }
 
 // How many whole wide digits there are in some bits, and how many bits those have.
 const wide_digits: [u32; 32] = per_wide_digit(1)
@@ -25,6 +33,7 @@ pub type Reader {
   half_bits: Int where 2 <= it <= 4,
   low_halves: u32,
   pairs: List<Pair>,
+  pub readonly rank: ProofOnly<Size>,
 } where pairs.size <= max_counter_words / 2
 
 // For a pair of the counters' words: their tally, and the guard bits of the earlier ranks.
@@ -33,7 +42,79 @@ type Pair { tallies: Tallies, guards: [u32; 2] }
 // The words of the sum that the parents' highest unread digits are in.
 pub data Span { low: Size, top: Size } where low <= top < max_sum_words
 
+pub spec fn Reader.is_for(self, shape: Layout) -> Bool {
+  @rank < shape.base - 1
+    and @own.word == (@rank + 1) / shape.slots_per_word()
+    and @own.shift == (@rank + 1) % shape.slots_per_word() * shape.counter_bits
+    and @guard == shape.guard()
+    and @own_guard == @guard <<% @own.shift
+    and @blanks == shape.blanks
+    and @half_bits == shape.half_bits()
+    and shape.are_low_halves(@low_halves)
+    and 2 * @pairs.size == shape.counter_words
+    and every at, pair in @pairs {
+      shape.has_marks(pair.tallies, @rank + 1, at)
+        and shape.has_guards(pair.guards[0], 2 * at, 1, @rank)
+        and shape.has_guards(pair.guards[1], 2 * at + 1, 1, @rank)
+    }
+}
+
+// The child in lane `k` is a solution's, with the bounds that it should have, and with its parent's
+// unread digits and counters.
+pub spec fn Reader.can_read(
+  self,
+  shape: Layout,
+  counters: [Column<u32>],
+  span: Span,
+  children: Children,
+  k: Lane16,
+  number: [Size],
+) -> Bool {
+  opaque
+  unread = shape.in_digits(children.unread[k])
+  is_reading(shape, children, k, number, @rank + 1, span.low, span.top)
+    and inherits(shape, counters, children, k, number, @rank, unread)
+}
+
+// The child in lane `k` has the counters of the number's branch, for the digits that it has read.
+pub spec fn has_read(
+  shape: Layout,
+  children: Children,
+  k: Lane16,
+  number: [Size],
+  depth: Int,
+) -> Bool {
+  unread = shape.in_digits(children.unread[k])
+  has_lane(children.alive, k)
+    and children.unread[k] == shape.in_bits(unread)
+    and unread <= shape.length
+    and shape.ranking.may_read(number, depth, unread)
+    and has_own_counters(shape, children.counters, k, number, depth, unread)
+}
+
+// No solution's child has been dropped.
+pub spec fn Reader.is_read(
+  self,
+  shape: Layout,
+  counters: [Column<u32>],
+  span: Span,
+  before: Children,
+  after: Children,
+) -> Bool {
+  opaque
+  is_same_child(before, after) and every k in 0..lanes {
+    every number: Digits {
+      if @can_read(shape, counters, span, before, k, number) {
+        has_read(shape, after, k, number, @rank + 1)
+      }
+    }
+  }
+}
+
 pub fn Reader.new(shape: Layout, rank: Size) -> Reader {
+  proved require rank < shape.base - 1
+  claim result.is_for(shape) and result.rank == rank
+
   guards = shape.guards(rank)
   Reader {
     own: shape.counter_of(rank),
@@ -46,6 +127,7 @@ pub fn Reader.new(shape: Layout, rank: Size) -> Reader {
       tallies: shape.tallies(rank, pair),
       guards: [guards[2 * pair], guards[2 * pair + 1]],
     }),
+    rank: proof_only(rank),
   }
 }
 
@@ -57,13 +139,16 @@ pub simd fn Reader.read(
   span: Span,
   edit wave: [Children],
 ) {
+  proved require @is_for(shape)
+  claim every at in 0..wave.size { @is_read(shape, counters, span, (old wave)[at], wave[at]) }
+
   // Each call is compiled for its own constants. A step shares fewer digits in a larger base.
   if shape.digit_bits == wide {
-    @read_as(wide, 3, counters, span, edit wave)
+    @read_as(wide, 3, shape, counters, span, edit wave)
   } else if shape.base > 13 {
-    @read_as(narrow, 5, counters, span, edit wave)
+    @read_as(narrow, 5, shape, counters, span, edit wave)
   } else {
-    @read_as(narrow, 7, counters, span, edit wave)
+    @read_as(narrow, 7, shape, counters, span, edit wave)
   }
 }
 
@@ -71,43 +156,92 @@ inline fn Reader.read_as(
   self,
   digit_bits: Int,
   at_once: Int,
+  shape: Layout,
   counters: [Column<u32>],
   span: Span,
   edit wave: [Children],
 ) {
   require at_once <= layout.most_tallied(digit_bits)
   require counters.size == 2 * @pairs.size, wave.size <= wave_rows
+  proved require @is_for(shape) and digit_bits == shape.digit_bits and at_once >= 0
+  claim every at in 0..wave.size { @is_read(shape, counters, span, (old wave)[at], wave[at]) }
 
   // Finding the digits is one long chain of instructions, and the processor can only overlap the
   // rows' chains if that's a loop of its own.
-  var unfinished = 0  // A bit for each row.
-  for edit children in wave {
-    @take_digits(digit_bits, at_once, span.low, span.top, edit children)
+  spec task = Task { shape, counters, span, at_once }
+  var unfinished: u16 = 0  // A bit for each row.
+  for index, edit children in wave {
+    invariant every at in 0..index { @has_taken(task, (old wave)[at], wave[at], span.low, true) }
+    invariant every at in index..wave.size { identical(wave[at], (old wave)[at]) }
+
+    spec before = children
+    @take_digits(digit_bits, at_once, shape, span.low, span.top, edit children)
+    proof first_digits_are_taken(self, task, before, children)
   }
 
   for index, edit children in wave {
-    @use_places(digit_bits, at_once, true, counters, edit children)
-    unfinished |= Int(children.alive & children.have_more != 0) << index
+    invariant every at in 0..index { @has_placed(task, (old wave)[at], wave[at], span.low) }
+    invariant every at in index..wave.size {
+      @has_taken(task, (old wave)[at], wave[at], span.low, true)
+    }
+
+    spec before = children
+    @use_places(digit_bits, at_once, true, shape, counters, edit children)
+    proof places_are_used(self, task, (old wave)[index], before, children, span.low, true)
+    unfinished |= u16(Int(children.alive & children.have_more != 0)) << index
   }
 
   var low = span.low
   while unfinished != 0 {
-    low = max(low - 1, 0)
-    indexes = replace(edit unfinished, 0)
-    each_bit(indexes, index => @take_digits(digit_bits, at_once, low, span.top, edit wave[index]))
-    each_bit(indexes, index => {
-      edit children = wave[index]
-      @use_places(digit_bits, at_once, false, counters, edit children)
-      unfinished |= Int(children.alive & children.have_more != 0) << index
-    })
-  }
-}
+    invariant every at in 0..wave.size { @has_placed(task, (old wave)[at], wave[at], low) }
 
-inline fn each_bit(bits: Int, visit: fn(Size)) {
-  var rest = bits
-  while rest != 0 {
-    visit(rest.trailing_zeros())
-    rest &= rest - 1
+    spec was = low
+    low = max(low - 1, 0)
+    prove every at in 0..wave.size { @has_placed(task, (old wave)[at], wave[at], low) } by {
+      stays_placed(self, task, (old wave)[at], wave[at], was)
+    }
+
+    chosen = replace(edit unfinished, 0)
+    var rest = chosen
+    while rest != 0 {
+      invariant every at in 0..wave.size {
+        if has_lane(rest, at) {
+          has_lane(chosen, at) and @has_placed(task, (old wave)[at], wave[at], was)
+        } else if has_lane(chosen, at) {
+          @has_taken(task, (old wave)[at], wave[at], low, false)
+        } else {
+          @has_placed(task, (old wave)[at], wave[at], low)
+        }
+      }
+
+      index = rows.take_lane(edit rest)
+      edit children = wave[index]
+      spec before = children
+      @take_digits(digit_bits, at_once, shape, low, span.top, edit children)
+      proof more_digits_are_taken(self, task, (old wave)[index], before, children, was)
+    }
+
+    rest = chosen
+    while rest != 0 {
+      invariant every at in 0..wave.size {
+        if has_lane(rest, at) {
+          @has_taken(task, (old wave)[at], wave[at], low, false)
+        } else {
+          @has_placed(task, (old wave)[at], wave[at], low)
+        }
+      }
+
+      index = rows.take_lane(edit rest)
+      edit children = wave[index]
+      spec before = children
+      @use_places(digit_bits, at_once, false, shape, counters, edit children)
+      proof places_are_used(self, task, (old wave)[index], before, children, low, false)
+      unfinished |= u16(Int(children.alive & children.have_more != 0)) << index
+    }
+  }
+
+  prove every at in 0..wave.size { @is_read(shape, counters, span, (old wave)[at], wave[at]) } by {
+    reading_ends(self, task, (old wave)[at], wave[at], low)
   }
 }
 
@@ -116,10 +250,15 @@ inline fn Reader.take_digits(
   self,
   digit_bits: Int,
   at_once: Int,
+  shape: Layout,
   low: Size,
   top: Size,
   edit children: Children,
 ) {
+  proved require @is_for(shape) and digit_bits == shape.digit_bits
+  proved require 0 <= at_once <= layout.most_tallied(digit_bits)
+  claim took_digits(shape, @rank + 1, at_once, low, top, old children, children)
+
   (lower, unshared) = window(children, digit_bits, low, top)
   shared = row(k => u32(unshared[k].leading_zeros()))
   children.have_more = lanes_where(k => shared[k] >= (at_once + 1) * digit_bits)
@@ -134,6 +273,33 @@ inline fn Reader.take_digits(
   children.blanks = row(k => u32(at_once) - digits[k])
   blanks = @blanks << (32 - word_bits(digit_bits))
   children.digits = row(k => shifted_down(lower[k] ^ blanks, 32 - bits[k]))
+  prove every k in 0..lanes {
+    every number: Digits {
+      if is_reading(shape, old children, k, number, @rank + 1, low, top) {
+        has_taken_lane(shape, @rank + 1, at_once, low, top, old children, children, k, number)
+      }
+    }
+  } by {
+    count = Int(digits[k])
+    prove count == shape.in_digits(capped[k]) and bits[k] == shape.in_bits(count) by {
+      cases capped[k]
+    }
+
+    digits_are_taken(
+      shape,
+      old children,
+      children,
+      k,
+      number,
+      @rank + 1,
+      at_once,
+      lower[k],
+      unshared[k],
+      count,
+    )
+  }
+
+  proof unfold took_digits(shape, @rank + 1, at_once, low, top, old children, children)
 }
 
 // Gives a place to each digit that was taken, and drops the children that have too few. The first
@@ -143,21 +309,18 @@ inline fn Reader.use_places(
   digit_bits: Int,
   at_once: Int,
   is_first: Bool,
+  shape: Layout,
   parents: [Column<u32>],
   edit children: Children,
 ) {
-  var overdrawn = row(_ => 0)
-  for at, pair in @pairs {
-    tally = tally_of(digit_bits, at_once, pair.tallies, children.digits)
-    for half in 0..2 {
-      word = 2 * at + half
-      before = if is_first { children.inherit(parents[word]) } else { children.counters[word] }
-      after = row(k => before[k] - ((tally[k] >> (half * @half_bits)) & @low_halves))
-      children.counters[word] = after
-      overdrawn = row(k => overdrawn[k] | (pair.guards[half] & ~after[k]))
-    }
-  }
+  proved require @is_for(shape)
+    and digit_bits == shape.digit_bits
+    and parents.size == 2 * @pairs.size
+  proved require 0 <= at_once <= layout.most_tallied(digit_bits)
+  claim used_places(shape, parents, @rank, at_once, is_first, old children, children)
 
+  var overdrawn = @pay_tallies(digit_bits, at_once, is_first, parents, edit children)
+  spec (paid, earlier_overdrawn) = (children.counters, overdrawn)
   var own = children.counters[@own.word]
   if is_first {
     own = row(k => own[k] + (children.count[k] << @own.shift))
@@ -170,11 +333,117 @@ inline fn Reader.use_places(
   children.counters[0] = free
 
   overdrawn = row(k => overdrawn[k] | (@own_guard & ~own[k]) | (@guard & ~free[k]))
-  children.alive &= lanes_where(k => overdrawn[k] == 0)
+  solvent = lanes_where(k => overdrawn[k] == 0)
+  proof rows.lanes_meet(children.alive, solvent)
+  children.alive &= solvent
+  prove every k in 0..lanes {
+    every number: Digits {
+      if can_place(shape, parents, @rank, at_once, is_first, old children, k, number) {
+        overdrawn[k] == 0
+          and has_own_counters(
+            shape,
+            children.counters,
+            k,
+            number,
+            @rank + 1,
+            shape.in_digits(children.unread[k]),
+          )
+      }
+    }
+  } by {
+    counters_are_right(
+      self,
+      shape,
+      parents,
+      at_once,
+      is_first,
+      old children,
+      paid,
+      children.counters,
+      k,
+      number,
+      own[k],
+    )
+    prove earlier_overdrawn[k] == 0
+  }
+
+  proof unfold used_places(shape, parents, @rank, at_once, is_first, old children, children)
+}
+
+// Takes the digits' tallies from every counter. A lane of the result isn't 0 if that leaves an
+// earlier rank short of places.
+inline fn Reader.pay_tallies(
+  self,
+  digit_bits: Int,
+  at_once: Int,
+  is_first: Bool,
+  parents: [Column<u32>],
+  edit children: Children,
+) -> Row {
+  proved require (digit_bits == narrow or digit_bits == wide) and parents.size == 2 * @pairs.size
+  proved require 0 <= at_once <= layout.most_tallied(digit_bits)
+  claim @has_paid(
+    digit_bits,
+    at_once,
+    is_first,
+    parents,
+    old children,
+    children,
+    result,
+    parents.size,
+  )
+
+  var overdrawn = row(_ => 0)
+  for at, pair in @pairs {
+    invariant @has_paid(
+      digit_bits,
+      at_once,
+      is_first,
+      parents,
+      old children,
+      children,
+      overdrawn,
+      2 * at,
+    )
+
+    tallied = tally_of(digit_bits, at_once, pair.tallies, children.digits)
+    for half in 0..2 {
+      invariant @has_paid(
+        digit_bits,
+        at_once,
+        is_first,
+        parents,
+        old children,
+        children,
+        overdrawn,
+        2 * at + half,
+      )
+
+      word = 2 * at + half
+      before = if is_first { children.inherit(parents[word]) } else { children.counters[word] }
+      after = row(k => before[k] - ((tallied[k] >> (half * @half_bits)) & @low_halves))
+      prove every k in 0..lanes {
+        after[k] == @paid(digit_bits, at_once, is_first, parents, old children, k, word)
+      } by {
+        unfold @paid(digit_bits, at_once, is_first, parents, old children, k, word)
+      }
+
+      children.counters[word] = after
+      overdrawn = row(k => overdrawn[k] | (pair.guards[half] & ~after[k]))
+    }
+  }
+
+  overdrawn
 }
 
 // It's written out, so that the compiler can see that the sum fits.
 inline fn tally_of(digit_bits: Int, digits: Int, table: Tallies, read: Row) -> Row {
+  proved require (digit_bits == narrow or digit_bits == wide)
+    and 0 <= digits <= layout.most_tallied(digit_bits)
+  claim every k in 0..lanes { result[k] == tally(table, read[k], digit_bits, digits) } by {
+    cases digits
+  }
+
   a = marks(digit_bits, digits, table, read, 0)
   b = marks(digit_bits, digits, table, read, 1)
   c = marks(digit_bits, digits, table, read, 2)
@@ -187,6 +456,13 @@ inline fn tally_of(digit_bits: Int, digits: Int, table: Tallies, read: Row) -> R
 
 // What the digit at one position adds to the tally, if that's among the first `digits`.
 inline fn marks(digit_bits: Int, digits: Int, table: Tallies, read: Row, at: Int) -> [Mark; lanes] {
+  proved require (digit_bits == narrow or digit_bits == wide)
+    and 0 <= at
+    and digits <= layout.most_tallied(digit_bits)
+  claim every k in 0..lanes {
+    result[k] == if at < digits { mark_at(table, field(read[k], digit_bits, at)) } else { 0 }
+  }
+
   if at >= digits { return [0; lanes] }
 
   digit = row(k => read[k] >> (at * digit_bits))
@@ -200,6 +476,13 @@ inline fn marks(digit_bits: Int, digits: Int, table: Tallies, read: Row, at: Int
 // Returns the highest 32 unread bits of each child's `lower` and `unshared`. They start in one of
 // the words from `low` to `top`.
 inline fn window(children: Children, digit_bits: Int, low: Size, top: Size) -> (Row, Row) {
+  proved require digit_bits == narrow or digit_bits == wide
+  claim every k in 0..lanes {
+    if is_in_span(children.unread[k], digit_bits, low, top) {
+      is_window(children.bounds, k, digit_bits, children.unread[k], result.0[k], result.1[k])
+    }
+  }
+
   size = u32(word_bits(digit_bits))
   var lower = row(k => children.bounds[low].lower[k]), unshared = children.bounds[low].unshared
 
@@ -211,7 +494,16 @@ inline fn window(children: Children, digit_bits: Int, low: Size, top: Size) -> (
   }
 
   var bits = row(k => children.unread[k] - u32(low) * size)
-  for word in low + 1..=top {
+  for word in low + 1..top + 1 {
+    invariant word <= max_sum_words and every k in 0..lanes {
+      if is_in_span(children.unread[k], digit_bits, low, top) {
+        at = min(word - 1, word_of(children.unread[k], digit_bits))
+        bits[k] == children.unread[k] - bits_in(at, digit_bits)
+          and are_words(children.bounds, k, at, lower[k], unshared[k])
+          and are_words(children.bounds, k, at - 1, lower_below[k], unshared_below[k])
+      }
+    }
+
     lower_above = load(children.bounds[word].lower, 0)
     unshared_above = load(children.bounds[word].unshared, 0)
     lower_below = row(k => if bits[k] > size { lower[k] } else { lower_below[k] })
@@ -219,6 +511,32 @@ inline fn window(children: Children, digit_bits: Int, low: Size, top: Size) -> (
     lower = row(k => if bits[k] > size { lower_above[k] } else { lower[k] })
     unshared = row(k => if bits[k] > size { unshared_above[k] } else { unshared[k] })
     bits = row(k => if bits[k] > size { bits[k] - size } else { bits[k] })
+  }
+
+  prove every k in 0..lanes {
+    if is_in_span(children.unread[k], digit_bits, low, top) {
+      is_window(
+        children.bounds,
+        k,
+        digit_bits,
+        children.unread[k],
+        joined(lower[k], lower_below[k], bits[k], size),
+        joined(unshared[k], unshared_below[k], bits[k], size),
+      )
+    }
+  } by {
+    words_are_joined(
+      children.bounds,
+      k,
+      digit_bits,
+      children.unread[k],
+      lower[k],
+      lower_below[k],
+      unshared[k],
+      unshared_below[k],
+      bits[k],
+      size,
+    )
   }
 
   (

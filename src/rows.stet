@@ -38,6 +38,21 @@ pub inline fn lanes_where(passes: fn(Lane16) -> Bool) -> u16 {
   masks.bitmask_x16(passes)
 }
 
+// Removes the first of the chosen lanes, and returns it.
+pub inline fn take_lane(edit chosen: u16) -> Lane16 {
+  require chosen != 0
+  claim has_lane(old chosen, result)
+  claim every k in 0..lanes {
+    has_lane(chosen, k) == (has_lane(old chosen, k) and k != result)
+  } by {
+    cases k
+  }
+
+  first = chosen.trailing_zeros()
+  chosen &= chosen - 1
+  first
+}
+
 pub inline fn load<T: Plain>(column: [T], at: Size) -> [T; lanes] {
   claim at + lanes <= column.size and every k in 0..lanes { identical(result[k], column[at + k]) }
 

@@ -30,7 +30,7 @@ pub fn run(puzzle: Puzzle, limit: Int, core_count: Int, turn_size: Int = steps_p
     agenda = parallel.work_through(
       agenda,
       at_once: core_count,
-      next: (edit rest) => rest.next_turn(min(turn_size, limit - rest.steps)),
+      next: (edit rest) => rest.next_turn(course, min(turn_size, limit - rest.steps)),
       run: (take turn) => take_turn(turn, course),
       finish: (edit rest, take turn) => rest.end_turn(turn),
     )
@@ -41,13 +41,13 @@ pub fn run(puzzle: Puzzle, limit: Int, core_count: Int, turn_size: Int = steps_p
   Swept { found: agenda.idle.flat_map(sweeper => sweeper.found), steps: agenda.steps }
 }
 
-fn Agenda.next_turn(edit self, steps: Int) -> Turn? {
+fn Agenda.next_turn(edit self, course: Course, steps: Int) -> Turn? {
   if steps <= 0 { return none }
 
   var sweeper = try @waiting.pop()
   if @idle.pop() is some(idle) {
     var other = take idle
-    sweeper.share_with(edit other)
+    sweeper.share_with(edit other, course)
     @put_back(other)
   }
 

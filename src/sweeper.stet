@@ -9,9 +9,13 @@ import ./puzzle { Digits }
 import ./wave { Children, wave_rows }
 
 // All that sweepers share.
-pub type Course { shape: Layout, levels: List<Level> }
+pub type Course { pub readonly shape: Layout, levels: List<Level> }
+  claim @levels.size == @shape.base - 1
+    and every rank, level in @levels { level.is_for(@shape, rank) }
 
 pub fn Course.new(take shape: Layout) -> Course {
+  claim identical(result.shape, shape)
+
   levels = List.filled_by(shape.base - 1, rank => Level(shape, rank))
   Course { shape, levels }
 }
@@ -26,10 +30,43 @@ pub type Sweeper {
   pub readonly found: List<Digits> = [],
 }
 
+pub spec fn Sweeper.is_ready(self, shape: Layout) -> Bool {
+  last = shape.base - 1
+  @batches.size == shape.base
+    and @top <= last
+    and (@top == last or @top <= @rank < last)
+    and every rank, batch in @batches {
+      batch.fits(shape)
+        and if rank < @top or @top == last {
+          batch.size == 0 and not batch.has_children()
+        } else if rank <= @rank {
+          batch.size == 0 or batch.has_children()
+        } else {
+          not batch.has_children()
+        }
+    }
+}
+
+// It has found this number, or it's a solution in a branch that the sweep has yet to reach.
+pub spec fn Sweeper.covers(self, shape: Layout, number: Digits) -> Bool {
+  @found.has(number) or any rank in 0..@batches.size { @batches[rank].covers(shape, number, rank) }
+}
+
 // A sweeper with the whole search ahead of it.
 pub fn Sweeper.new(course: Course) -> Sweeper {
+  claim result.is_ready(course.shape)
+  claim every number: Digits {
+    if course.shape.ranking.solves(number) { result.covers(course.shape, number) }
+  }
+
   var sweeper = Sweeper.idle(course)
   sweeper.batches[0].push(course.shape.root())
+  prove every number: Digits {
+    if course.shape.ranking.solves(number) { sweeper.batches[0].covers(course.shape, number, 0) }
+  } by {
+    unfold sweeper.batches[0].covers(course.shape, number, 0)
+  }
+
   sweeper.batches[0].seal(course.shape)
   sweeper.top = 0
   sweeper
@@ -37,19 +74,42 @@ pub fn Sweeper.new(course: Course) -> Sweeper {
 
 // A sweeper with nothing to do.
 pub fn Sweeper.idle(course: Course) -> Sweeper {
+  claim result.is_ready(course.shape) and result.is_finished() and result.rank == 0
+
   batches = List.filled_by(course.shape.base, _ => Batch(course.shape))
   Sweeper { batches, top: course.shape.base - 1 }
 }
 
-// The bounds meet once every rank but the last has a count, so the last batch stays empty.
 pub fn Sweeper.is_finished(self) -> Bool { @top == @batches.size - 1 }
+
+// A sweeper only says that it's finished when it has no branch left.
+pub proof fn has_found_all(sweeper: Sweeper, shape: Layout, number: Digits) {
+  require sweeper.is_ready(shape), sweeper.is_finished(), sweeper.covers(shape, number)
+  claim sweeper.found.has(number)
+
+  prove every rank, batch in sweeper.batches { not batch.covers(shape, number, rank) } by {
+    unfold batch.covers(shape, number, rank)
+  }
+}
 
 // Sweeps until it's finished or has taken at least `steps_wanted`, and returns how many it took.
 pub fn Sweeper.sweep(edit self, course: Course, steps_wanted: Int) -> Int {
+  proved require @is_ready(course.shape)
+  claim @is_ready(course.shape)
+  claim every number: Digits {
+    if (old self).covers(course.shape, number) { @covers(course.shape, number) }
+  }
+
   var steps = 0
   while steps < steps_wanted and not @is_finished() {
+    invariant @is_ready(course.shape)
+    invariant every number: Digits {
+      if (old self).covers(course.shape, number) { @covers(course.shape, number) }
+    }
+
     rank = @rank
     level = course.levels[rank]
+    spec before = self
     steps += level.expand(
       course.shape,
       edit @scratch,
@@ -57,6 +117,20 @@ pub fn Sweeper.sweep(edit self, course: Course, steps_wanted: Int) -> Int {
       edit @batches[rank + 1],
       edit @found,
     )
+    prove every number: Digits {
+      if before.covers(course.shape, number) { @covers(course.shape, number) }
+    } by {
+      if level.covers(
+        course.shape,
+        before.batches[rank],
+        before.batches[rank + 1],
+        before.found,
+        number,
+      ) {
+        prove level.covers(course.shape, @batches[rank], @batches[rank + 1], @found, number)
+      }
+    }
+
     @move_on(course)
   }
 
@@ -65,7 +139,18 @@ pub fn Sweeper.sweep(edit self, course: Course, steps_wanted: Int) -> Int {
 
 // Goes to the next batch that has children to examine, and room below it for them.
 fn Sweeper.move_on(edit self, course: Course) {
+  proved require @is_ready(course.shape)
+  claim @is_ready(course.shape)
+  claim every number: Digits {
+    if (old self).covers(course.shape, number) { @covers(course.shape, number) }
+  }
+
   while not @is_finished() {
+    invariant @is_ready(course.shape)
+    invariant every number: Digits {
+      if (old self).covers(course.shape, number) { @covers(course.shape, number) }
+    }
+
     if @batches[@rank + 1].is_full() {
       @descend(course)
     } else if @batches[@rank].has_children() {
@@ -80,19 +165,33 @@ fn Sweeper.move_on(edit self, course: Course) {
 }
 
 // Hands half of the children nearest the root to a finished sweeper, if there are any to share.
-pub fn Sweeper.share_with(edit self, edit other: Sweeper) {
+pub fn Sweeper.share_with(edit self, edit other: Sweeper, course: Course) {
   require other.is_finished()
-
-  for rank in @top..=@rank {
-    if @batches[rank].children_left() >= 2 {
-      @batches[rank].split(edit other.batches[rank])
-      (other.top, other.rank) = (rank, rank)
-      return
+  proved require @is_ready(course.shape) and other.is_ready(course.shape)
+  claim @is_ready(course.shape) and other.is_ready(course.shape)
+  claim every number: Digits {
+    if (old self).covers(course.shape, number) or (old other).covers(course.shape, number) {
+      @covers(course.shape, number) or other.covers(course.shape, number)
     }
   }
+
+  prove every number: Digits {
+    if other.covers(course.shape, number) { other.found.has(number) }
+  } by {
+    has_found_all(other, course.shape, number)
+  }
+
+  rank = @top + (@batches[@top..].find_where(batch => batch.children_left() >= 2) else return)
+  @batches[rank].split(edit other.batches[rank])
+  (other.top, other.rank) = (rank, rank)
 }
 
-fn Sweeper.descend(edit self, course: Course) {
+// Goes down to the next batch, and seals it.
+inline fn Sweeper.descend(edit self, course: Course) {
   @rank += 1
-  if @batches[@rank].size > 0 { @batches[@rank].seal(course.shape) }
+  if @batches[@rank].size == 0 { return }
+
+  // The bounds meet once every rank but the last has a count, so the last batch stays empty.
+  if @rank == @batches.size - 1 { panic("a branch with every count chosen was left undecided") }
+  @batches[@rank].seal(course.shape)
 }

@@ -80,8 +80,8 @@ test "sharing at any pause loses and repeats no step or number" {
   turn_size = each(1, 700, 5000)
   while not (first.is_finished() and second.is_finished()) {
     steps += first.sweep(course, turn_size) + second.sweep(course, 2 * turn_size)
-    if second.is_finished() { first.share_with(edit second) }
-    if first.is_finished() { second.share_with(edit first) }
+    if second.is_finished() { first.share_with(edit second, course) }
+    if first.is_finished() { second.share_with(edit first, course) }
   }
 
   expect alone.sweep(course, Int.max_value()) == steps

@@ -1,0 +1,390 @@
+// Why the child that a solution is in comes through every pass of a wave.
+part of level
+
+spec fn is_planned(
+  shape: Layout,
+  parents: Batch,
+  span: Span,
+  live: Int,
+  is_near_edge: Bool,
+) -> Bool {
+  size = if shape.digit_bits == layout.narrow { 28 } else { 30 }
+  span.low == max(parents.least_unread - 1, 0) / size
+    and span.top == max(parents.most_unread - 1, 0) / size
+    and is_near_edge == (parents.most_unread >= shape.in_bits(shape.length))
+    and live == if is_near_edge { shape.sum_words } else { span.top + 1 }
+}
+
+// It's this row of the children that the batch has left.
+spec fn is_row(parents: Batch, children: Children, index: Int) -> Bool {
+  first = parents.next_child + index * lanes
+  parents.is_listed(children, first, min(first + lanes, parents.end_child))
+}
+
+spec fn Level.is_counted(
+  self,
+  shape: Layout,
+  parents: Batch,
+  children: Children,
+  k: Lane16,
+) -> Bool {
+  places = parents.places[children.parent(k)]
+  @counter.word < parents.counters.size
+    and children.count[k]
+      == (
+        children.taken[k] -% (parents.counters[@counter.word][children.parent(k)] >> @counter.shift)
+      ) & (shape.guard() - 1)
+    and children.left_over[k] == places % (1 << left_over_bits) - children.count[k]
+    and children.unread[k] == places / (1 << left_over_bits)
+}
+
+// Lane `k` has the child that the number is in, and it's about to be examined.
+spec fn is_chosen(
+  shape: Layout,
+  rank: Int,
+  parents: Batch,
+  most: Most,
+  children: Children,
+  k: Lane16,
+  number: [Size],
+) -> Bool {
+  opaque
+  parent = parents.branch(children.parent(k))
+  shape.leads_to(parent, number, rank)
+    and children.has_count(shape, k, number, rank)
+    and children.taken[k] == shape.taken(number, rank, shape.unread(parent))
+    and children.unread[k] == shape.in_bits(shape.unread(parent))
+    and parents.least_unread <= children.unread[k] <= parents.most_unread
+    and children.count[k] <= most.count
+    and children.left_over[k] <= most.left_over
+}
+
+spec fn has_chosen(
+  shape: Layout,
+  rank: Int,
+  parents: Batch,
+  most: Most,
+  wave: [Children],
+  number: [Size],
+) -> Bool {
+  any at in 0..wave.size {
+    any k in 0..lanes { is_chosen(shape, rank, parents, most, wave[at], k, number) }
+  }
+}
+
+// It has been examined, and is either the number itself or its next branch.
+spec fn is_judged(
+  shape: Layout,
+  rank: Int,
+  parents: Batch,
+  live: Int,
+  children: Children,
+  k: Lane16,
+  number: [Size],
+) -> Bool {
+  child = parents.child(children, k, live)
+  (children.is_undecided(k) and shape.leads_to(child, number, rank + 1))
+    or (children.is_solved(k) and shape.is_solved(child.sum, number))
+}
+
+spec fn has_judged(
+  shape: Layout,
+  rank: Int,
+  parents: Batch,
+  live: Int,
+  wave: [Children],
+  number: [Size],
+) -> Bool {
+  any at in 0..wave.size {
+    any k in 0..lanes { is_judged(shape, rank, parents, live, wave[at], k, number) }
+  }
+}
+
+// `found` has the solutions in the first `count` lanes.
+spec fn is_listed(
+  shape: Layout,
+  parents: Batch,
+  live: Int,
+  children: Children,
+  count: Int,
+  found: [Digits],
+) -> Bool {
+  every k in 0..min(count, lanes) {
+    every number: Digits {
+      if children.is_solved(k) and shape.is_solved(parents.child(children, k, live).sum, number) {
+        found.has(number)
+      }
+    }
+  }
+}
+
+proof fn count_is_own(
+  level: Level,
+  shape: Layout,
+  parents: Batch,
+  most: Most,
+  children: Children,
+  k: Lane16,
+  number: [Size],
+) {
+  spec parent = parents.branch(children.parent(k))
+  spec unread = shape.unread(parent)
+
+  require level.is_for(shape, level.rank),
+    shape.leads_to(parent, number, level.rank),
+    has_lane(children.alive, k)
+  require children.taken[k] == shape.taken(number, level.rank, unread),
+    level.is_counted(shape, parents, children, k)
+  require parents.least_unread <= children.unread[k] <= parents.most_unread
+  require children.count[k] <= most.count, children.left_over[k] <= most.left_over
+
+  claim is_chosen(shape, level.rank, parents, most, children, k, number)
+
+  counters = parents.counters[level.counter.word][children.parent(k)]
+  at = (level.rank + 1) % shape.slots_per_word()
+  unfold shape.leads_to(parent, number, level.rank)
+  unfold parents.branch(children.parent(k))
+  prove parent.counters[level.counter.word] == counters
+  prove shape.has_counters(counters, level.counter.word, number, level.rank, unread)
+  unfold shape.has_counters(counters, level.counter.word, number, level.rank, unread)
+  layout.read_digits_fit(shape, number, unread, level.rank)
+  prove shape.slot(level.counter.word, at) == level.rank + 1
+  prove field(counters, shape.counter_bits, at)
+    == shape.guard() + shape.spare(number, level.rank, unread, level.rank + 1)
+  fields.less_counter(
+    children.taken[k],
+    counters,
+    shape.counter_bits,
+    at,
+    shape.ranking.uses(number, level.rank),
+  )
+  prove children.count[k] == shape.ranking.uses(number, level.rank)
+  unfold is_chosen(shape, level.rank, parents, most, children, k, number)
+}
+
+proof fn child_is_chosen(
+  level: Level,
+  shape: Layout,
+  before: Batch,
+  after: Batch,
+  most: Most,
+  wave: [Children],
+  number: [Size],
+) {
+  require level.is_for(shape, level.rank),
+    before.has_children(),
+    before.covers(shape, number, level.rank)
+  require after.goes_on_from(before),
+    after.next_child == min(before.next_child + wave.size * lanes, before.end_child)
+  require every index, children in wave {
+    is_row(before, children, index) and every k in 0..lanes {
+      level.is_counted(shape, after, children, k)
+        and children.count[k] <= most.count
+        and children.left_over[k] <= most.left_over
+    }
+  }
+
+  claim after.covers(shape, number, level.rank)
+    or has_chosen(shape, level.rank, after, most, wave, number)
+
+  unfold before.covers(shape, number, level.rank)
+  batch.same_branches(before, after)
+  prove every at in 0..before.size {
+    child = before.child_of(shape, at, number, level.rank)
+    if before.is_parent(shape, at, number, level.rank)
+        and before.next_child <= child < before.end_child {
+      after.covers(shape, number, level.rank)
+        or has_chosen(shape, level.rank, after, most, wave, number)
+    }
+  } by {
+    child = before.child_of(shape, at, number, level.rank)
+    if child >= after.next_child {
+      prove after.is_parent(shape, at, number, level.rank)
+      unfold after.covers(shape, number, level.rank)
+    } else {
+      (index, k) = ((child - before.next_child) / lanes, (child - before.next_child) % lanes)
+      prove is_row(before, wave[index], index) and child == before.next_child + index * lanes + k
+      prove wave[index].parent(k) == at
+        and wave[index].taken[k] == child - before.starts[at]
+        and has_lane(wave[index].alive, k)
+      count_is_own(level, shape, after, most, wave[index], k, number)
+    }
+  }
+}
+
+// One row, after each pass.
+spec data Passes { chosen: Children, added: Children, compared: Children, read: Children }
+
+// The words that aren't live are the parent's, since the digits that it shared can't change.
+proof fn word_is_inherited(
+  shape: Layout,
+  word: u32,
+  index: Int,
+  number: [Size],
+  rank: Int,
+  unread: Int,
+) {
+  spec first = index * shape.packing.digits_per_word
+
+  require shape.ranking.solves(number),
+    0 <= rank < shape.base - 1,
+    0 <= unread < shape.length,
+    unread <= first
+  require shape.ranking.may_read(number, rank, unread),
+    is_raised(shape.packing, word, shape.ranking.lower(number, rank), index)
+
+  claim is_raised(shape.packing, word, shape.ranking.lower(number, rank + 1), index)
+
+  ranking.child_may_read(shape.ranking, number, rank, unread)
+  unfold is_word_of(
+    shape.packing,
+    word,
+    shape.ranking.lower(number, rank),
+    index,
+    gap(shape.packing),
+  )
+  prove every at in 0..shape.packing.digits_per_word {
+    digit_at(shape.ranking.lower(number, rank), shape.base, first + at)
+      == digit_at(shape.ranking.lower(number, rank + 1), shape.base, first + at)
+  } by {
+    ranking.keeps_digit(shape.ranking, number, rank, unread, first + at)
+    ranking.keeps_digit(shape.ranking, number, rank + 1, unread, first + at)
+  }
+
+  unfold is_word_of(
+    shape.packing,
+    word,
+    shape.ranking.lower(number, rank + 1),
+    index,
+    gap(shape.packing),
+  )
+}
+
+// Once every digit is shared, the lower sum is the solution's own.
+proof fn sum_is_solved(shape: Layout, sum: [Word], number: [Size], depth: Int) {
+  spec lower = shape.ranking.lower(number, depth)
+
+  require shape.ranking.solves(number),
+    0 <= depth < shape.base,
+    shape.ranking.agrees(number, depth, 0)
+  require layout.are_raised(shape.packing, sum, lower)
+
+  claim shape.is_solved(sum, number)
+
+  ranking.bounds_meet(shape.ranking, number, depth)
+}
+
+proof fn child_is_kept(
+  shape: Layout,
+  rank: Int,
+  parents: Batch,
+  live: Int,
+  children: Children,
+  k: Lane16,
+  number: [Size],
+) {
+  spec parent = parents.branch(children.parent(k))
+
+  require parents.fits(shape),
+    shape.leads_to(parent, number, rank),
+    children.has_count(shape, k, number, rank)
+  require reader.has_read(shape, children, k, number, rank + 1),
+    has_bounds(shape, children.bounds, k, number, rank + 1, live)
+  require live >= shape.sum_words
+    or shape.unread(parent) <= min(live * shape.packing.digits_per_word, shape.length - 1)
+
+  claim is_judged(shape, rank, parents, live, children, k, number)
+
+  child = parents.child(children, k, live)
+  unread = shape.in_digits(children.unread[k])
+  unfold shape.leads_to(parent, number, rank)
+  unfold parents.branch(children.parent(k))
+  unfold parents.child(children, k, live)
+  unfold has_bounds(shape, children.bounds, k, number, rank + 1, live)
+  unfold reader.has_own_counters(shape, children.counters, k, number, rank + 1, unread)
+  prove every index, word in child.sum {
+    is_raised(shape.packing, word, shape.ranking.lower(number, rank + 1), index)
+  } by {
+    if index < live {
+      prove children.bounds[index].is_word(shape, k, number, rank + 1, index)
+    } else {
+      prove word == parent.sum[index]
+      word_is_inherited(shape, word, index, number, rank, shape.unread(parent))
+    }
+  }
+
+  if unread == 0 {
+    sum_is_solved(shape, child.sum, number, rank + 1)
+  } else {
+    prove children.left_over[k] < 128 and children.unread[k] < 1024
+    prove child.places == (children.unread[k] << left_over_bits) + children.left_over[k]
+    prove shape.unread(child) == unread
+    prove shape.leads_to(child, number, rank + 1) by {
+      unfold shape.leads_to(child, number, rank + 1)
+    }
+  }
+}
+
+proof fn child_survives(
+  level: Level,
+  shape: Layout,
+  parents: Batch,
+  most: Most,
+  span: Span,
+  live: Size,
+  is_near_edge: Bool,
+  passes: Passes,
+  k: Lane16,
+  number: [Size],
+) {
+  spec rank = level.rank
+
+  require level.is_for(shape, rank),
+    parents.fits(shape),
+    is_planned(shape, parents, span, live, is_near_edge),
+    live <= shape.sum_words
+  require is_chosen(shape, rank, parents, most, passes.chosen, k, number)
+  require bounds.is_added_up(shape, rank, parents.sums[..live], most, passes.chosen, passes.added)
+  require if is_near_edge {
+    bounds.is_compared(shape, rank, passes.added, passes.compared)
+  } else {
+    identical(passes.added, passes.compared)
+  }
+
+  require level.reader.is_read(shape, parents.counters, span, passes.compared, passes.read)
+
+  claim is_judged(shape, rank, parents, live, passes.read, k, number)
+
+  at = passes.chosen.parent(k)
+  unread = shape.unread(parents.branch(at))
+  unfold is_chosen(shape, rank, parents, most, passes.chosen, k, number)
+  unfold shape.leads_to(parents.branch(at), number, rank)
+  prove parents.branch(at).sum == parents.sums.map(column => column[at])
+      and parents.branch(at).counters == parents.counters.map(column => column[at]) by {
+    unfold parents.branch(at)
+  }
+
+  prove bounds.can_add_up(shape, rank, parents.sums[..live], most, passes.chosen, k, number)
+  unfold bounds.is_added_up(shape, rank, parents.sums[..live], most, passes.chosen, passes.added)
+  prove has_bounds(shape, passes.added.bounds, k, number, rank + 1, live)
+  ranking.child_may_read(shape.ranking, number, rank, unread)
+  if is_near_edge {
+    prove bounds.can_compare(shape, rank, passes.added, k, number)
+    unfold bounds.is_compared(shape, rank, passes.added, passes.compared)
+  }
+
+  prove passes.compared.has_count(shape, k, number, rank) and passes.compared.parent(k) == at
+  prove has_bounds(shape, passes.compared.bounds, k, number, rank + 1, live)
+  prove may_start(shape, passes.compared.bounds, k, number, rank + 1, unread)
+  prove unread <= live * shape.packing.digits_per_word
+    and shape.in_digits(passes.compared.unread[k]) == unread
+  reader.bounds_are_readable(shape, passes.compared.bounds, k, number, rank + 1, live, unread)
+  prove reader.is_in_span(passes.compared.unread[k], shape.digit_bits, span.low, span.top)
+  prove reader.inherits(shape, parents.counters, passes.compared, k, number, rank, unread)
+  prove level.reader.can_read(shape, parents.counters, span, passes.compared, k, number) by {
+    unfold level.reader.can_read(shape, parents.counters, span, passes.compared, k, number)
+  }
+
+  unfold level.reader.is_read(shape, parents.counters, span, passes.compared, passes.read)
+  child_is_kept(shape, rank, parents, live, passes.read, k, number)
+}
