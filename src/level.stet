@@ -15,6 +15,9 @@ import ./reader { Reader, Span }
 import ./rows { Word, greatest, has_lane, lanes, row, row_of }
 import ./wave { Children, Count, has_bounds, may_start, wave_rows }
 
+// A wave is examined whole, so it can take this many more steps than were wanted.
+pub const max_overshoot = wave_rows * lanes - 1
+
 pub type Level { pub readonly rank: Size, counter: Counter, reader: Reader }
 
 pub spec fn Level.is_for(self, shape: Layout, rank: Int) -> Bool {
@@ -32,7 +35,8 @@ pub fn Level.new(shape: Layout, rank: Size) -> Level {
   Level { rank, counter: shape.counter_of(rank), reader: Reader(shape, rank) }
 }
 
-// Examines the children of `parents` until they run out or `undecided` is full. Returns the steps.
+// Examines the children of `parents` until they run out, `undecided` is full, or it has taken the
+// steps that are wanted. Returns the steps.
 pub fn Level.expand(
   self,
   shape: Layout,
@@ -40,8 +44,10 @@ pub fn Level.expand(
   edit parents: Batch,
   edit undecided: Batch,
   edit found: List<Digits>,
+  steps_wanted: Int,
 ) -> Size {
-  proved require @can_expand(shape, parents, undecided)
+  proved require @can_expand(shape, parents, undecided) and steps_wanted > 0
+  claim result <= steps_wanted + max_overshoot
   claim @can_expand(shape, parents, undecided)
 
   // No solution is dropped.
@@ -59,7 +65,8 @@ pub fn Level.expand(
   live = if is_near_edge { shape.sum_words } else { span.top + 1 }
 
   var steps: Size = 0
-  while parents.has_children() and not undecided.is_full() {
+  while parents.has_children() and not undecided.is_full() and steps < steps_wanted {
+    invariant steps <= steps_wanted + max_overshoot
     invariant @can_expand(shape, parents, undecided)
       and is_planned(shape, parents, span, live, is_near_edge)
     invariant every number: Digits {

@@ -33,6 +33,13 @@ pub fn Outcome.is_complete(self) -> Bool { @choices_left.is_zero() }
 // A walker, and the steps that it took in the latest round.
 type Turn { walker: Walker, steps: Steps = 0 }
 
+// What the proofs suppose of `parallel.work_through`. See `Swept`.
+pub spec fn got_turns_back() -> Bool {
+  every sweep.run returned swept {
+    if swept is some(whole) { whole.got_turns_back }
+  }
+}
+
 spec fn are_ready(turns: [Turn], plan: Plan) -> Bool {
   every turn in turns { turn.walker.is_ready(plan) }
 }
@@ -42,8 +49,13 @@ spec fn cover(turns: [Turn], plan: Plan, number: Digits) -> Bool {
 }
 
 pub fn run(puzzle: Puzzle, limit: Steps, core_count: Int) -> Outcome {
+  require core_count > 0
   claim puzzle.is_right_list(result.numbers)
   claim result.steps <= limit
+
+  // A list that's called complete misses no number.
+  claim if result.is_complete() and got_turns_back() { puzzle.is_whole_list(result.numbers) }
+  claim core_count > 1 or got_turns_back()
 
   // It only gives up when its limit is spent.
   claim result.is_complete() or result.steps == limit

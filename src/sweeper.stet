@@ -4,7 +4,7 @@
 // it's empty, so nearly every batch is full when it's expanded.
 import ./batch { Batch }
 import ./layout { Layout }
-import ./level { Level }
+import ./level { Level, max_overshoot }
 import ./puzzle { Digits }
 import ./wave { Children, wave_rows }
 
@@ -52,6 +52,17 @@ pub spec fn Sweeper.covers(self, shape: Layout, number: Digits) -> Bool {
   @found.has(number) or any rank in 0..@batches.size { @batches[rank].covers(shape, number, rank) }
 }
 
+// If it's ready for any layout, this says whether it's ready for this one too.
+pub fn Sweeper.fits(self, shape: Layout) -> Bool {
+  claim every other: Layout {
+    if @is_ready(other) { result == @is_ready(shape) }
+  }
+
+  @batches.size == shape.base
+    and @batches[0].counters.size == shape.counter_words
+    and @batches[0].sums.size == shape.sum_words
+}
+
 // A sweeper with the whole search ahead of it.
 pub fn Sweeper.new(course: Course) -> Sweeper {
   claim result.is_ready(course.shape)
@@ -94,7 +105,9 @@ pub proof fn has_found_all(sweeper: Sweeper, shape: Layout, number: Digits) {
 
 // Sweeps until it's finished or has taken at least `steps_wanted`, and returns how many it took.
 pub fn Sweeper.sweep(edit self, course: Course, steps_wanted: Int) -> Int {
+  require steps_wanted >= 0
   proved require @is_ready(course.shape)
+  claim 0 <= result <= steps_wanted + max_overshoot
   claim @is_ready(course.shape)
   claim every number: Digits {
     if (old self).covers(course.shape, number) { @covers(course.shape, number) }
@@ -102,6 +115,7 @@ pub fn Sweeper.sweep(edit self, course: Course, steps_wanted: Int) -> Int {
 
   var steps = 0
   while steps < steps_wanted and not @is_finished() {
+    invariant 0 <= steps <= steps_wanted + max_overshoot
     invariant @is_ready(course.shape)
     invariant every number: Digits {
       if (old self).covers(course.shape, number) { @covers(course.shape, number) }
@@ -116,6 +130,7 @@ pub fn Sweeper.sweep(edit self, course: Course, steps_wanted: Int) -> Int {
       edit @batches[rank],
       edit @batches[rank + 1],
       edit @found,
+      steps_wanted - steps,
     )
     prove every number: Digits {
       if before.covers(course.shape, number) { @covers(course.shape, number) }
