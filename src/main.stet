@@ -1,8 +1,9 @@
 // digitsum LENGTH [--base BASE] [--values VALUES] [--limit STEPS]
 import cli
 import cores
-import ./puzzle { Base }
-import ./report { Lengths, Report, numeral }
+import io
+import ./puzzle { Base, Digits, spelled }
+import ./report { Lengths, Report, numeral, written }
 import ./search { Steps }
 import ./values { Values }
 
@@ -27,6 +28,23 @@ fn main() -> u8 {
     every search.run returned outcome { outcome.is_complete() }
   }
 
+  // It searches once, for what the command line asks.
+  claim print_numbers.calls.size <= 1
+  claim before print_numbers(base, lengths, digit_values, limit) {
+    any cli.read<Options>(_, _, _, _, _) returned options {
+      base == options.base
+        and limit == options.limit
+        and Lengths.parse(options.lengths) == lengths
+        and Values.parse(options.values) == digit_values
+    }
+  }
+
+  // It prints that search's numbers and its summary, and nothing else.
+  claim every print_numbers(base, _, _, _) returned totals {
+    io.printed() == listing(totals.listed, base) + totals.summary() + "\n"
+      and (result == 0) == totals.is_complete()
+  }
+
   options = cli.read<Options>("digitsum") catch e { return cli.report(e) }
   lengths = Lengths.parse(options.lengths)
     else return refuse("LENGTH has to be 1 or more, or a rising range such as 1..39")
@@ -44,15 +62,67 @@ fn main() -> u8 {
 
 fn refuse(reason: LogLine) -> u8 { cli.report(cli.invalid("digitsum", reason)) }
 
+spec fn listing(numbers: [Digits], base: Int) -> [u8] {
+  numbers.flat_map(number => written(number, base) + "\n")
+}
+
+// Shorter numbers come first, and then smaller ones, so none comes twice.
+spec fn is_rising(numbers: [Digits], base: Int) -> Bool {
+  every i in 0..numbers.size {
+    every j in 0..i {
+      numbers[j].size < numbers[i].size
+        or (numbers[j].size == numbers[i].size
+          and spelled(numbers[j], base) < spelled(numbers[i], base))
+    }
+  }
+}
+
 // Searches one length after another, with one limit for them all.
 fn print_numbers(base: Base, lengths: Lengths, digit_values: Values, limit: Steps) -> Report {
   claim result.steps <= limit
   claim result.is_complete() == every search.run returned outcome { outcome.is_complete() }
 
+  // Every number that's printed is one that was asked for, and is printed and counted once.
+  claim io.printed() == listing(result.listed, base)
+  claim is_rising(result.listed, base) and every number in result.listed {
+    lengths.first <= number.size <= lengths.last and digit_values.is_answer(number, base)
+  }
+
+  // No number is missing from a length that was searched to its end. If the list is complete,
+  // that's all of them.
+  claim result.is_complete() == (result.next_length > lengths.last)
+  claim every number: Digits {
+    if search.got_turns_back()
+        and lengths.first <= number.size < result.next_length
+        and digit_values.is_answer(number, base) {
+      result.listed.has(number)
+    }
+  }
+
   var totals = Report(base, lengths)
-  for length in lengths.first..=lengths.last {
+  for length in lengths.first..lengths.last + 1 {
+    invariant totals.next_length == length and totals.lengths == lengths and totals.steps <= limit
+    invariant every search.run returned outcome { outcome.is_complete() }
+    invariant io.printed() == listing(totals.listed, base)
+    invariant is_rising(totals.listed, base) and every number in totals.listed {
+      lengths.first <= number.size < length and digit_values.is_answer(number, base)
+    }
+
+    invariant every number: Digits {
+      if search.got_turns_back()
+          and lengths.first <= number.size < length
+          and digit_values.is_answer(number, base) {
+        totals.listed.has(number)
+      }
+    }
+
     outcome = search.run(digit_values.puzzle(base, length), limit - totals.steps, cores.count())
-    for number in outcome.numbers { Console.print(numeral(number, base)) }
+    for at, number in outcome.numbers {
+      invariant io.printed() == listing(totals.listed + outcome.numbers[..at], base)
+
+      Console.print(numeral(number, base))
+    }
+
     totals.add(outcome)
     if not outcome.is_complete() { break }
   }

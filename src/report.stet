@@ -7,6 +7,15 @@ pub data Lengths { first: Length, last: Length } where first <= last
 
 // Reads "7" or "1..39".
 pub fn Lengths.parse(text: Str) -> Lengths? {
+  claim if result is some(lengths) {
+    (parsed_int(text) == lengths.first and lengths.last == lengths.first)
+      or any cut in 0..text.size - 1 {
+        text[cut..cut + 2] == ".."
+          and parsed_int(text[..cut]) == lengths.first
+          and parsed_int(text[cut + 2..]) == lengths.last
+      }
+  }
+
   (start, end) = text.cut_text("..")
   first = try Length.of(try start.to_int())
   last = try Length.of(try (end else start).to_int())
@@ -19,9 +28,11 @@ pub type Report {
   pub readonly next_length: Int,  // The first length that hasn't been searched to its end.
   pub readonly steps: Steps = 0,
   numbers: Int = 0,
-  choices_settled: Integer = Integer.from_int(0),
+  pub readonly listed: ProofOnly<List<Digits>> = proof_only([]),  // The numbers themselves.
+  pub readonly choices_settled: Integer = Integer.from_int(0),
   choices_left: Integer = Integer.from_int(0),  // At `next_length`.
 }
+  claim @numbers == @listed.size
 
 pub fn Report.new(base: Base, lengths: Lengths) -> Report {
   claim not result.is_complete()
@@ -34,10 +45,16 @@ pub fn Report.is_complete(self) -> Bool { @next_length > @lengths.last }
 // Adds the search of `next_length`.
 pub fn Report.add(edit self, outcome: Outcome) {
   claim @next_length == old @next_length + Int(outcome.is_complete())
+  claim @listed == old @listed + outcome.numbers and @steps == old @steps + outcome.steps
+
+  // What the search didn't reach isn't counted as settled.
+  claim @choices_settled.value()
+    == (old @choices_settled).value() + outcome.choices.value() - outcome.choices_left.value()
 
   if outcome.is_complete() { @next_length += 1 }
   @steps += outcome.steps
   @numbers += outcome.numbers.size
+  @listed = proof_only(@listed + outcome.numbers)
   @choices_settled = @choices_settled.add(outcome.choices).sub(outcome.choices_left)
   @choices_left = outcome.choices_left
 }
@@ -92,10 +109,31 @@ fn counted(number: Integer, noun: Str) -> Text {
 fn with_commas(number: Integer) -> Text { number.decimal().with_commas() }
 
 // Up to base 36, the digits after 9 are letters. Above that, they're decimals between colons.
-pub fn numeral(digits: Digits, base: Base) -> Text {
-  if base <= 36 {
-    digits.map(digit => digit.to_radix(base)).join("")
-  } else {
-    digits.map(digit => "{digit}").join(":")
+pub spec fn written(digits: [Size], base: Int) -> [u8] {
+  last = digits.last() else return []
+  before = written(digits[..digits.size - 1], base)
+  if base > 36 {
+    return before + (if digits.size > 1 { ":".bytes } else { [] }) + signed_decimal(last)
   }
+
+  before + [u8(if last < 10 { '0' + last } else if last < 36 { 'a' + last - 10 } else { '?' })]
+}
+
+pub fn numeral(digits: Digits, base: Base) -> Text {
+  require digits.all(digit => digit < base)
+  claim result == written(digits, base)
+
+  var text = ""
+  for at, digit in digits {
+    invariant text == written(digits[..at], base)
+
+    if base <= 36 {
+      text.push("0123456789abcdefghijklmnopqrstuvwxyz"[digit])
+    } else {
+      if at > 0 { text.push(':') }
+      text.add_int(digit)
+    }
+  }
+
+  text
 }

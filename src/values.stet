@@ -1,9 +1,40 @@
 // The ways to give each digit a value: a list, or a formula in the digit d and the length n.
-import big { Integer }
-import ./puzzle { Base, Length, Puzzle }
+import big { Integer, power }
+import ./puzzle { Base, Digits, Length, Puzzle, spelled }
 
 pub type Term = digit | length | number(Size)
 pub type Values = listed(List<Integer>) | power(Term, Term) | factorial
+
+// What a digit is worth in a number of this length.
+pub spec fn Values.worth(self, digit: Int, length: Int) -> Int {
+  match self {
+    :listed(listed) => if 0 <= digit < listed.size { listed[digit].value() } else { 0 }
+    :power(root, exponent) =>
+      power(root.stands_for(digit, length), exponent.stands_for(digit, length))
+    :factorial => product_up_to(digit)
+  }
+}
+
+spec fn Term.stands_for(self, digit: Int, length: Int) -> Int {
+  match self {
+    :digit => digit
+    :length => length
+    :number(number) => number
+  }
+}
+
+spec fn product_up_to(last: Int) -> Int {
+  if last <= 0 { 1 } else { product_up_to(last - 1) * last }
+}
+
+// These are the digits of a number that equals the sum of their values.
+pub spec fn Values.is_answer(self, number: [Size], base: Int) -> Bool {
+  opaque
+  number.size >= 1
+    and (number.size == 1 or number[0] != 0)
+    and number.all(digit => digit < base)
+    and spelled(number, base) == number.sum(digit => @worth(digit, number.size))
+}
 
 // Reads "d^n", "d^3", "4^d", "d^d", "d!" or a list such as "0,1,8,27".
 pub fn Values.parse(text: Str) -> Values? {
@@ -36,10 +67,28 @@ pub fn Values.suits(self, base: Base) -> Bool {
 pub fn Values.puzzle(self, base: Base, length: Length) -> Puzzle {
   require @suits(base)
 
-  Puzzle { values: List.filled_by(base, digit => @value_of(digit, length)), length }
+  // The puzzle is the one that was asked for.
+  claim result.base() == base and result.length == length
+  claim every number: Digits {
+    result.is_solution(number) == (number.size == length and @is_answer(number, base))
+  }
+
+  asked = Puzzle { values: List.filled_by(base, digit => @value_of(digit, length)), length }
+  prove every number: Digits {
+    asked.is_solution(number) == (number.size == length and @is_answer(number, base))
+  } by {
+    unfold @is_answer(number, base)
+    if number.all(digit => digit < base) {
+      prove asked.digit_sum(number) == number.sum(digit => @worth(digit, length))
+    }
+  }
+
+  asked
 }
 
 fn Values.value_of(self, digit: Size, length: Length) -> Integer {
+  claim result.value() == @worth(digit, length)
+
   match self {
     :listed(listed) => listed[digit]
     :power(root, exponent) =>
@@ -57,7 +106,14 @@ fn Term.at(self, digit: Size, length: Length) -> Size {
 }
 
 fn factorial(number: Size) -> Integer {
+  claim result.value() == product_up_to(number)
+
   var product = Integer.from_int(1)
-  for factor in 1..=number { product = product.mul_int(factor) }
+  for factor in 1..number + 1 {
+    invariant product.value() == product_up_to(factor - 1)
+
+    product = product.mul_int(factor)
+  }
+
   product
 }
