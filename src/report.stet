@@ -59,7 +59,11 @@ pub fn Report.add(edit self, outcome: Outcome) {
   @choices_left = outcome.choices_left
 }
 
-pub fn Report.summary(self) -> Text { "{@verdict()}\n{@work()}\n{@saving()}" }
+pub fn Report.summary(self) -> Text {
+  claim result.starts_with(if @is_complete() { "Complete" } else { "Stopped by the work limit" })
+
+  "{@verdict()}\n{@work()}\n{@saving()}"
+}
 
 fn Report.verdict(self) -> Text {
   claim result.starts_with(if @is_complete() { "Complete" } else { "Stopped by the work limit" })
@@ -136,4 +140,38 @@ pub fn numeral(digits: Digits, base: Base) -> Text {
   }
 
   text
+}
+
+// Different numbers are never written alike, so a list with no repeats is printed with none.
+pub proof fn numerals_differ(a: [Size], b: [Size], base: Base) {
+  require every digit in a { digit < base }, every digit in b { digit < base }
+  require written(a, base) == written(b, base)
+  decreases a.size
+  claim a == b
+
+  if a.last() is some(x) and b.last() is some(y) {
+    (p, q) = (a[..a.size - 1], b[..b.size - 1])
+    if base > 36 {
+      last_parts_match(
+        written(p, base) + if a.size > 1 { ":".bytes } else { [] },
+        written(q, base) + if b.size > 1 { ":".bytes } else { [] },
+        signed_decimal(x),
+        signed_decimal(y),
+      )
+      prove parsed_int(signed_decimal(x)) == x and parsed_int(signed_decimal(y)) == y
+    }
+
+    prove x == y and written(p, base) == written(q, base)
+    numerals_differ(p, q, base)
+  }
+}
+
+proof fn last_parts_match(p: [u8], q: [u8], x: [u8], y: [u8]) {
+  require p + x == q + y, not x.has(':'), not y.has(':')
+  require p.size == 0 or p[p.size - 1] == ':', q.size == 0 or q[q.size - 1] == ':'
+  claim p == q and x == y
+
+  prove p.size == 0 or (q + y)[p.size - 1] == ':'
+  prove q.size == 0 or (p + x)[q.size - 1] == ':'
+  prove p.size == q.size
 }

@@ -36,8 +36,37 @@ pub spec fn Values.is_answer(self, number: [Size], base: Int) -> Bool {
     and spelled(number, base) == number.sum(digit => @worth(digit, number.size))
 }
 
+// Of an item in a list, this only covers the plain way to write a number, with no + or leading 0.
+spec fn Values.is_written(self, text: Str) -> Bool {
+  match self {
+    :factorial => text.trim() == "d!"
+    :power(root, exponent) => text.cut('^') is (left, some(right))
+      and root.is_written(left.trim())
+      and exponent.is_written(right.trim())
+    :listed(listed) => are_written(listed, text.parts(','))
+  }
+}
+
+spec fn Term.is_written(self, text: [u8]) -> Bool {
+  match self {
+    :digit => text == "d"
+    :length => text == "n"
+    :number(number) => parsed_int(text) == number
+  }
+}
+
+spec fn are_written(values: [Integer], items: [[u8]]) -> Bool {
+  values.size == items.size and every at, item in items {
+    every value: Integer {
+      if item.trim() == signed_decimal(value.value()) { values[at] == value }
+    }
+  }
+}
+
 // Reads "d^n", "d^3", "4^d", "d^d", "d!" or a list such as "0,1,8,27".
 pub fn Values.parse(text: Str) -> Values? {
+  claim if result is some(values) { values.is_written(text) }
+
   if text.trim() == "d!" { return :factorial }
   if text.cut('^') is (root, some(exponent)) {
     return :power(try Term.parse(root.trim()), try Term.parse(exponent.trim()))
@@ -45,6 +74,10 @@ pub fn Values.parse(text: Str) -> Values? {
 
   var listed = List<Integer>()
   for item in text.split(',') {
+    invariant listed.size <= text.parts(',').size
+      and _rest.remaining() == text.parts(',')[listed.size..]
+    invariant are_written(listed, text.parts(',')[..listed.size])
+
     listed.push(try Integer.parse_decimal(item.trim(), item.size))
   }
 

@@ -28,3 +28,8 @@ test "a list only suits the base that it has values for" {
   expect Values.parse("1,2,3")?.suits(3) == true
   expect Values.parse("1,2,3")?.suits(each(2, 4)) == false
 }
+
+test "any list reads back" (first: Int, rest: List<Int>) {
+  listed = ([first] + rest).map(value => Integer.from_int(value).mul_int(value).mul_int(value))
+  expect Values.parse(listed.map(value => "{value}").join(each(",", " , "))) == :listed(listed)
+}
