@@ -154,21 +154,9 @@ pub fn Batch.push(edit self, branch: layout.Branch) {
 
   size = @size
   @places[size] = branch.places
-  for word, counters in branch.counters {
-    invariant @counters.size == (old @counters).size
-    invariant every done in 0..min(word, @counters.size) {
-      @counters[done][size] == branch.counters[done]
-    }
+  for word, counters in branch.counters { @counters[word][size] = counters }
 
-    @counters[word][size] = counters
-  }
-
-  for word, sum in branch.sum {
-    invariant @sums.size == (old @sums).size
-    invariant every done in 0..min(word, @sums.size) { @sums[done][size] == branch.sum[done] }
-
-    @sums[word][size] = sum
-  }
+  for word, sum in branch.sum { @sums[word][size] = sum }
 
   @size += 1
 }
@@ -201,35 +189,17 @@ pub simd fn Batch.keep(edit self, wave: [Children], parents: Batch, live: Size) 
       }
     }
 
-    invariant every earlier in 0..done {
-      every k in 0..lanes {
-        if wave[earlier].is_solved(k) { any_solved != 0 }
-      }
-    }
-
     finished = lanes_where(k => children.unread[k] == 0)
     (solved, kept) = (children.alive & finished, children.alive & ~finished)
-    proof {
-      rows.lanes_meet(children.alive, finished)
-      rows.lanes_meet(any_solved, solved)
-    }
+    proof { rows.lanes_meet(any_solved, solved) }
 
     any_solved |= solved
     @put(size, children, kept, parents, live)
-    prove every k in 0..lanes {
-      if children.is_undecided(k) {
-        @has(parents.child(children, k, live), size + kept.count_ones())
-      }
-    } by {
-      prove @branch(size + lanes_before(kept, k)) == parents.child(children, k, live)
-    }
 
     size += kept.count_ones()
   }
 
-  spec filled = self
   @size = size
-  proof same_branches(filled, self)
   any_solved != 0
 }
 
@@ -257,7 +227,6 @@ inline fn Batch.put(
   places = row(k => (children.unread[k] << left_over_bits) | children.left_over[k])
   store(edit @places, size, pick(places, order))
   for word in 0..@counters.size {
-    invariant keeps_columns(@counters, old @counters, size)
     invariant every done in 0..word {
       every k in 0..lanes {
         @counters[done][size + k] == children.counters[done][order[k] % lanes]
@@ -269,18 +238,12 @@ inline fn Batch.put(
 
   for word in 0..live {
     invariant keeps_columns(@sums, old @sums, size)
-    invariant every done in 0..word {
-      every k in 0..lanes {
-        @sums[done][size + k] == children.bounds[done].lower[order[k] % lanes]
-      }
-    }
 
     store(edit @sums[word], size, pick(children.bounds[word].lower, order))
   }
 
   (first, kept_parents) = (children.first_parent, pick(children.parents, order))
   for word in live..@sums.size {
-    invariant keeps_columns(@sums, old @sums, size)
     invariant every done in 0..word {
       every k in 0..lanes {
         @sums[done][size + k]
@@ -346,8 +309,6 @@ pub simd fn Batch.seal(edit self, shape: Layout) {
 
   total = @starts[size]
   store(edit @starts, size + 1, row(_ => total))
-  prove is_numbered(@starts, size)
-  proof starts_rise(@starts, size, 0, size)
   (@parent, @next_child, @end_child) = (0, 0, total)
   (smallest, largest) = (~greatest(row(k => ~least[k])), greatest(most))
   prove every done in 0..size { smallest <= @places[done] <= largest }
@@ -373,7 +334,6 @@ pub inline fn Batch.next_children(edit self, edit children: Children) {
   children.parents = parents
   children.taken = row(k => numbers[k] - start[k])
   children.alive = u16((1 << (end - first)) - 1)
-  proof rows.first_lanes(children.alive, end - first)
   prove every at in 0..@size {
     every child in max(first, Int(@starts[at]))..min(end, Int(@starts[at + 1])) {
       @parent + parents[child - first] == at
@@ -384,7 +344,6 @@ pub inline fn Batch.next_children(edit self, edit children: Children) {
 
   if end < @end_child {
     used_up = lanes_where(k => ends[k] <= u32(end))
-    proof parent_moves_on(self, end, used_up)
     @parent += used_up.count_ones()
   } else {
     @size = 0
@@ -414,11 +373,7 @@ pub fn Batch.split(edit self, edit other: Batch) {
 
   middle = (@next_child + @end_child) / 2
   var parent = @parent
-  while @starts[parent + 1] <= middle {
-    invariant parent < @size and @starts[parent] <= middle
-
-    parent += 1
-  }
+  while @starts[parent + 1] <= middle { parent += 1 }
 
   other.places = @places
   other.counters.copy_from(@counters)

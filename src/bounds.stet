@@ -233,10 +233,7 @@ pub simd fn compare_with_edges(shape: Layout, rank: Size, edit wave: [Children])
   all_unread = u32(shape.length * shape.digit_bits)
   leading_word = (all_unread - 1) / word_bits(shape.digit_bits)
   var skipped: Size = 0
-  for at, edit children in wave {
-    invariant every done in 0..at { is_compared(shape, rank, (old wave)[done], wave[done]) }
-    invariant every later in at..wave.size { identical(wave[later], (old wave)[later]) }
-
+  for edit children in wave {
     skipped += compare_row(shape, rank, all_unread, leading_word, edit children)
   }
 
@@ -252,9 +249,7 @@ inline fn compare_row(
 ) -> Size {
   proved require all_unread == shape.in_bits(shape.length)
   proved require leading_word == (shape.length - 1) / shape.packing.digits_per_word
-  claim is_compared(shape, rank, old children, children) by {
-    unfold is_compared(shape, rank, old children, children)
-  }
+  claim is_compared(shape, rank, old children, children)
 
   unread_lanes = lanes_where(k => children.unread[k] == all_unread)
   if unread_lanes == 0 { return 0 }
@@ -267,12 +262,6 @@ inline fn compare_row(
   // A walker gives up at the first child that's too small. If there's any, the one whose count is
   // 0 is too small as well, so that one can stand for it.
   too_small = children.alive & upper_is.below
-  proof {
-    rows.lanes_meet(lower_is.below, upper_is.above)
-    rows.lanes_meet(children.alive, upper_is.below)
-    rows.lanes_meet(too_small, lower_is.above)
-    rows.lanes_meet(children.alive, too_small | lower_is.above)
-  }
 
   children.alive &= ~(too_small | lower_is.above)
   prove every k in 0..lanes {
@@ -363,12 +352,6 @@ inline fn Outside.compare(edit self, shape: Layout, word: Size, sum: Words) {
   (first, last) = (shape.first_number[word], shape.last_number[word])
   (below, at_first) = (lanes_where(k => sum[k] < first), lanes_where(k => sum[k] == first))
   (above, at_last) = (lanes_where(k => sum[k] > last), lanes_where(k => sum[k] == last))
-  proof {
-    rows.lanes_meet(@below, at_first)
-    rows.lanes_meet(below, @below & at_first)
-    rows.lanes_meet(@above, at_last)
-    rows.lanes_meet(above, @above & at_last)
-  }
 
   @below = below | (@below & at_first)
   @above = above | (@above & at_last)

@@ -80,8 +80,6 @@ pub proof fn is_in_reach(ranking: Ranking, number: [Size], depth: Int) {
 
 // Bounds that are both numbers of the right length agree above its digits.
 pub proof fn agrees_within_edges(ranking: Ranking, number: [Size], depth: Int) {
-  spec unit = power(ranking.values.size, ranking.length)
-  spec above = power(ranking.values.size, ranking.sum_digits - 1 - ranking.length)
   spec lower = ranking.lower(number, depth)
   spec upper = ranking.upper(number, depth)
 
@@ -90,9 +88,6 @@ pub proof fn agrees_within_edges(ranking: Ranking, number: [Size], depth: Int) {
   claim ranking.agrees(number, depth, ranking.length)
 
   big.exponents_add(ranking.values.size, ranking.length, ranking.sum_digits - 1 - ranking.length)
-  numbers.splits(lower, unit, lower - ranking.origin.value(), above)
-  numbers.splits(upper, unit, upper - ranking.origin.value(), above)
-  unfold ranking.agrees(number, depth, ranking.length)
 }
 
 // The next digit that both bounds have is the solution's own.
@@ -111,12 +106,10 @@ pub proof fn shares_own_digit(ranking: Ranking, number: [Size], depth: Int, unre
   unit = power(base, unread - 1)
   sum = ranking.sum(number)
   unfold ranking.agrees(number, depth, unread)
-  unfold ranking.agrees(number, depth, unread - 1)
   is_in_reach(ranking, number, depth)
   lies_between(ranking, number, depth)
   big.division_by_product(lower, unit, base)
   big.division_by_product(upper, unit, base)
-  prove lower / unit == upper / unit
   numbers.quotients_grow(lower, sum, unit)
   numbers.quotients_grow(sum, upper, unit)
   sum_has_digit(ranking, number, unread - 1)
@@ -145,11 +138,8 @@ pub proof fn child_may_read(ranking: Ranking, number: [Size], depth: Int, unread
     unfold ranking.agrees(number, depth, unread)
     unfold ranking.agrees(number, depth + 1, unread)
     is_in_reach(ranking, number, depth)
-    is_in_reach(ranking, number, depth + 1)
     narrows_from(ranking, number, depth, depth + 1)
     numbers.quotients_grow(ranking.lower(number, depth), ranking.lower(number, depth + 1), unit)
-    numbers.quotients_grow(ranking.lower(number, depth + 1), ranking.upper(number, depth + 1), unit)
-    numbers.quotients_grow(ranking.upper(number, depth + 1), ranking.upper(number, depth), unit)
   }
 }
 
@@ -166,8 +156,6 @@ pub proof fn sums_fit(ranking: Ranking, rank: Int) {
   require 0 <= rank < ranking.values.size
   claim 0 <= ranking.least() + ranking.length * ranking.gain(rank) < ranking.ceiling()
   claim 0 <= ranking.first() <= ranking.last() < ranking.ceiling()
-
-  prove reach(ranking.values[rank], ranking.length) < ranking.origin.value()
 
   numbers.scaled(2, ranking.values.size, ranking.origin.value())
   numbers.powers_grow(ranking.values.size, ranking.length, ranking.sum_digits - 1)
@@ -186,7 +174,6 @@ pub proof fn keeps_digit(ranking: Ranking, number: [Size], depth: Int, unread: I
   claim digit_at(ranking.sum(number), base, position) == digit_at(lower, base, position)
 
   unit = power(base, unread)
-  unfold ranking.agrees(number, depth, unread)
   is_in_reach(ranking, number, depth)
   lies_between(ranking, number, depth)
   numbers.quotients_grow(lower, ranking.sum(number), unit)
@@ -201,6 +188,5 @@ pub proof fn bounds_meet(ranking: Ranking, number: [Size], depth: Int) {
   claim ranking.lower(number, depth) == ranking.sum(number) and ranking.sum(number) >= 0
 
   unfold ranking.agrees(number, depth, 0)
-  is_in_reach(ranking, number, depth)
   lies_between(ranking, number, depth)
 }

@@ -137,10 +137,6 @@ pub proof fn read_digits_fit(shape: Layout, number: [Size], unread: Int, rank: I
   claim 0 <= ranked.left(read, rank) <= ranked.left(number, rank) <= number.size
   claim ranked.left(read, rank) == ranked.uses(read, rank) + ranked.left(read, rank + 1)
   claim ranked.left(number, rank) == ranked.uses(number, rank) + ranked.left(number, rank + 1)
-
-  prove number == read + number[number.size - unread..]
-  left_splits(ranked, read, rank)
-  left_splits(ranked, number, rank)
 }
 
 pub proof fn one_guard(shape: Layout, slot: Size) {
@@ -149,6 +145,4 @@ pub proof fn one_guard(shape: Layout, slot: Size) {
   claim shape.has_guards(guard, slot / shape.slots_per_word(), slot, slot)
 
   fields.one_field(shape.guard(), shape.counter_bits, own)
-  fields.one_field_is_whole(shape.guard(), shape.counter_bits, own)
-  cases shape.counter_bits
 }

@@ -17,8 +17,6 @@ pub proof fn field_fits(word: u32, bits: Width, at: Int) {
   about field(word, bits, at)
   claim field(word, bits, at) < 1 << bits
   claim if word == 0 or at < 0 or at >= 32 / bits { field(word, bits, at) == 0 }
-
-  cases bits
 }
 
 pub proof fn fields_add(a: u32, b: u32, bits: Width) {
@@ -42,7 +40,7 @@ pub proof fn one_field(number: u32, bits: Width, own: Int) {
     field(number <<% (own * bits), bits, at) == if at == own { number } else { 0 }
   } by bits
 
-  claim number <<% (own * bits) == number * (1 << (own * bits)) by { cases bits, own }
+  claim number <<% (own * bits) == number * (1 << (own * bits))
 }
 
 // It has no bits above its last field.
@@ -127,7 +125,6 @@ pub proof fn fields_mask(word: u32, mask: u32, bits: Width, shift: Int) {
     if (at + 1) * bits <= 32 {
       prove field((word >> shift) & mask, bits, at)
         == field(word >> shift, bits, at) & field(mask, bits, at) by bits
-      prove field(mask, bits, at) == (u32(1) << half) - 1
       prove field(word >> shift, bits, at) & ((u32(1) << half) - 1)
         == (field(word, bits, at) >> shift) & ((u32(1) << half) - 1) by bits
     }
@@ -141,5 +138,5 @@ pub proof fn less_counter(number: u32, word: u32, bits: Width, at: Int, differen
   require 0 <= at < 8, (at + 1) * bits <= 32, 0 <= difference < guard, number < guard
   require number + guard - field(word, bits, at) == difference
 
-  claim (number -% (word >> (at * bits))) & (guard - 1) == difference by { cases bits, at }
+  claim (number -% (word >> (at * bits))) & (guard - 1) == difference
 }

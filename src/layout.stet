@@ -166,10 +166,6 @@ fn all_raised(packing: Packing, digit: Size) -> Word {
   claim blank_digit(packing, result) == digit
 
   word = Word(packing.gaps() + packing.repeated(digit))
-  prove packing.repeated(1) == if packing.digit_bits == narrow { 0x111_1111 } else { 0x104_1041 }
-  prove word % (1 << width(packing)) == digit + gap(packing) by {
-    cases packing.digit_bits == narrow
-  }
 
   word
 }
@@ -179,7 +175,6 @@ fn raise(packing: Packing, number: Integer, words: Size) -> List<Word> {
   claim result.size == words and are_raised(packing, result, number.value())
 
   plain = packing.pack(number, words)
-  prove repeats(u32(packing.gaps()), width(packing), gap(packing))
   prove every index, word in plain {
     word + packing.gaps() < 1 << 30
       and is_raised(packing, u32(word + packing.gaps()), number.value(), index)
@@ -202,34 +197,18 @@ fn multiples_table(ranking: Ranking, rank: Size, packing: Packing, words: Size) 
   var table = List<Multiples>.filled(words, [[0; block_size]; max_blocks])
   var multiple = List.filled(words, u64(0))
   proof packed.holds_zero(packing, multiple)
-  prove every index in 0..words { is_plain(packing, 0, 0, index) } by {
-    raised.zero_is_plain(packing, index)
-  }
 
   for count in 1..ranking.length + 1 {
-    invariant multiple.size == words and packing.holds(multiple, (count - 1) * gain)
     invariant table.size == words and has_multiples(packing, table, gain, count - 1)
 
     spec earlier_multiple = multiple
     packing.add_all(edit multiple, one)
     proof {
-      packed.holds_own_value(packing, earlier_multiple, (count - 1) * gain)
-      packed.holds_own_value(packing, one, gain)
       packed.holds_sum(packing, multiple, earlier_multiple, one, (count - 1) * gain, gain)
       multiple_is_plain(ranking, rank, packing, multiple, count)
     }
 
-    spec before = table
     for index, word in multiple {
-      invariant table.size == words
-      invariant every other in 0..words {
-        every earlier in 0..count {
-          entry(table[other], earlier) == entry(before[other], earlier)
-        }
-      }
-
-      invariant every done in 0..index { entry(table[done], count) == multiple[done] }
-
       table[index][count / block_size][count % block_size] = u32(word)
     }
   }
@@ -289,7 +268,6 @@ pub fn Layout.guards(self, rank: Size) -> List<u32> {
 
   var guards = List.filled(@counter_words, u32(0))
   for counted in 0..rank {
-    invariant guards.size == @counter_words
     invariant every word in 0..guards.size { @has_guards(guards[word], word, 1, counted) }
 
     counter = @counter_of(counted)

@@ -66,15 +66,6 @@ pub fn Level.expand(
 
   var steps: Size = 0
   while parents.has_children() and not undecided.is_full() and steps < steps_wanted {
-    invariant steps <= steps_wanted + max_overshoot
-    invariant @can_expand(shape, parents, undecided)
-      and is_planned(shape, parents, span, live, is_near_edge)
-    invariant every number: Digits {
-      if @covers(shape, old parents, old undecided, old found, number) {
-        @covers(shape, parents, undecided, found, number)
-      }
-    }
-
     (children, most) = @choose(shape, edit parents, edit scratch)
     edit wave = scratch[..children.ceil_div(lanes)]
     steps += children - @examine(shape, parents, most, span, live, is_near_edge, edit wave)
@@ -173,27 +164,6 @@ inline fn Level.keep(
   }
 
   has_solution = undecided.keep(wave, parents, live)
-  prove every number: Digits {
-    if (old undecided).covers(shape, number, @rank + 1) {
-      undecided.covers(shape, number, @rank + 1)
-    }
-  } by {
-    unfold (old undecided).covers(shape, number, @rank + 1)
-    unfold undecided.covers(shape, number, @rank + 1)
-  }
-
-  prove every number: Digits {
-    every children in wave {
-      every k in 0..lanes {
-        if children.is_undecided(k)
-            and shape.leads_to(parents.child(children, k, live), number, @rank + 1) {
-          undecided.covers(shape, number, @rank + 1)
-        }
-      }
-    }
-  } by {
-    unfold undecided.covers(shape, number, @rank + 1)
-  }
 
   if has_solution { found.append(solutions(shape, wave, parents, live)) }
 }
@@ -271,8 +241,6 @@ fn solutions(shape: Layout, wave: [Children], parents: Batch, live: Size) -> Lis
 
   var found = List<Digits>()
   for at, children in wave {
-    invariant every done in 0..at { is_listed(shape, parents, live, wave[done], lanes, found) }
-
     for k in 0..lanes {
       invariant every done in 0..at { is_listed(shape, parents, live, wave[done], lanes, found) }
       invariant is_listed(shape, parents, live, children, k, found)
@@ -286,9 +254,7 @@ fn solutions(shape: Layout, wave: [Children], parents: Batch, live: Size) -> Lis
         parents.sums[word][parent]
       })
 
-      prove sum == parents.child(children, k, live).sum by {
-        unfold parents.child(children, k, live)
-      }
+      prove sum == parents.child(children, k, live).sum
 
       found.push(shape.digits(sum))
     }

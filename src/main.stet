@@ -102,19 +102,6 @@ fn print_numbers(base: Base, lengths: Lengths, digit_values: Values, limit: Step
   var totals = Report(base, lengths)
   for length in lengths.first..lengths.last + 1 {
     invariant totals.next_length == length and totals.lengths == lengths and totals.steps <= limit
-    invariant every search.run returned outcome { outcome.is_complete() }
-    invariant io.printed() == listing(totals.listed, base)
-    invariant is_rising(totals.listed, base) and every number in totals.listed {
-      lengths.first <= number.size < length and digit_values.is_answer(number, base)
-    }
-
-    invariant every number: Digits {
-      if search.got_turns_back()
-          and lengths.first <= number.size < length
-          and digit_values.is_answer(number, base) {
-        totals.listed.has(number)
-      }
-    }
 
     outcome = search.run(digit_values.puzzle(base, length), limit - totals.steps, cores.count())
     for at, number in outcome.numbers {

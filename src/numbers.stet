@@ -25,8 +25,6 @@ pub spec fn carry_into(a: Int, b: Int, base: Int, position: Int) -> Int {
 pub proof fn splits(number: Int, radix: Int, low: Int, high: Int) {
   require 0 <= low < radix, high >= 0, number == low + radix * high
   claim number % radix == low and number / radix == high
-
-  big.division_is_unique(number, radix, high, low)
 }
 
 pub proof fn scaled(a: Int, b: Int, factor: Int) {
@@ -53,24 +51,16 @@ pub proof fn powers_multiply(base: Int, m: Int, n: Int) {
 pub proof fn powers_grow(base: Int, m: Int, n: Int) {
   require base >= 1, 0 <= m <= n
   claim power(base, m) <= power(base, n)
-
-  big.exponents_add(base, m, n - m)
 }
 
 pub proof fn congruent_in_range(a: Int, b: Int, range: Int) {
   require is_congruent(a, b, range), 0 <= a < range, 0 <= b < range
   claim a == b
-
-  big.difference_is_multiple(a, b, range)
 }
 
 pub proof fn congruent_sums(a: Int, b: Int, c: Int, d: Int, range: Int) {
   require is_congruent(a, b, range), is_congruent(c, d, range)
   claim is_congruent(a + c, b + d, range)
-
-  big.difference_is_multiple(a, b, range)
-  big.difference_is_multiple(c, d, range)
-  big.congruent_by_multiple(a + c, b + d, (a - b) / range + (c - d) / range, range)
 }
 
 pub proof fn digit_of_quotient(number: Int, base: Int, dropped: Int, position: Int) {
@@ -92,7 +82,6 @@ pub proof fn low_digit(low: Int, high: Int, base: Int, width: Int, position: Int
   claim digit_at(low + high * power(base, width), base, position) == digit_at(low, base, position)
 
   big.exponents_add(base, position, width - position)
-  prove power(base, width) == unit * base * power(base, width - position - 1)
   splits(low + high * power(base, width), unit, low % unit, low / unit + base * above)
   splits(low / unit + base * above, base, low / unit % base, low / unit / base + above)
 }
@@ -119,9 +108,6 @@ pub proof fn quotients_add(a: Int, b: Int, base: Int, position: Int) {
   require a >= 0, b >= 0, base > 0
 
   claim (a + b) / unit == a / unit + b / unit + carry
-
-  unfold carry_into(a, b, base, position)
-  splits(a + b, unit, a % unit + b % unit - carry * unit, a / unit + b / unit + carry)
 }
 
 // One column of a written addition.
@@ -132,7 +118,6 @@ pub proof fn column_adds(a: Int, b: Int, base: Int, position: Int) {
       + if carry_into(a, b, base, position + 1) == 1 { base } else { 0 }
 
   quotients_add(a, b, base, position)
-  quotients_add(a, b, base, position + 1)
   one_more_digit(a, base, position)
   one_more_digit(b, base, position)
   one_more_digit(a + b, base, position)

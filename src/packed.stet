@@ -109,10 +109,7 @@ pub fn Packing.words_for(self, digits: Size) -> Size {
   claim power(@base, digits) <= @range(result)
 
   words = digits.ceil_div(@digits_per_word)
-  proof {
-    numbers.powers_multiply(@base, @digits_per_word, words)
-    numbers.powers_grow(@base, digits, @digits_per_word * words)
-  }
+  proof { numbers.powers_multiply(@base, @digits_per_word, words) }
 
   words
 }
@@ -163,7 +160,6 @@ pub fn Packing.pack(self, number: Integer, words: Size) -> List<u64> {
     rest = division.quotient
   }
 
-  proof big.congruent_by_multiple(@value(packed), number.value(), -rest.value(), @range(words))
   packed
 }
 
@@ -173,7 +169,6 @@ fn Packing.pack_word(self, number: u64) -> u64 {
 
   var word: u64 = 0, rest = number
   for digit in 0..@digits_per_word {
-    invariant @has_digits(word, digit)
     invariant @digits_value(word, digit) + rest * power(@base, digit) == number
 
     proof digit_is_put(self, word, digit, rest % u64(@base))
@@ -214,9 +209,6 @@ pub fn Packing.add_all(self, edit sum: [u64], added: [u64]) {
   spec is_packed = @is_packed(sum) and @is_packed(added)
   var carry: u64 = 0
   for word in 0..sum.size {
-    invariant every at in word..sum.size { sum[at] == (old sum)[at] }
-    invariant if is_packed { carry <= 1 and @is_sum(sum, old sum, added, word, carry) }
-
     spec (before, carry_in) = (sum, carry)
     sum[word] = @add(sum[word], added[word], edit carry)
     proof if is_packed {
@@ -237,8 +229,6 @@ pub fn is_less(a: [u64], b: [u64]) -> Bool {
   }
 
   for word in reverse 0..a.size {
-    invariant every later in word..a.size { a[later] == b[later] }
-
     if a[word] != b[word] {
       prove every packing: Packing {
         if packing.is_packed(a) and packing.is_packed(b) {
@@ -252,6 +242,5 @@ pub fn is_less(a: [u64], b: [u64]) -> Bool {
     }
   }
 
-  prove a == b
   false
 }

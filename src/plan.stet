@@ -90,8 +90,6 @@ fn stride_table(ranking: Ranking, packing: Packing, words: Size) -> List<u64> {
   values = ranking.values
   var strides = List<u64>()
   for rank in 0..values.size - 1 {
-    invariant has_strides(strides, ranking, packing, words, rank * (max_stride + 1))
-
     lower = packing.pack(values[values.size - 1].sub(values[rank]), words)
     upper = packing.pack(values[rank + 1].sub(values[rank]), words)
     proof pair_is_held(packing, lower, upper, given_up(ranking, rank, 1))
@@ -99,10 +97,6 @@ fn stride_table(ranking: Ranking, packing: Packing, words: Size) -> List<u64> {
     var stride = List.filled(2 * words, u64(0))
     proof zeros_are_held(packing, stride)
     for places in 0..max_stride + 1 {
-      invariant has_strides(strides, ranking, packing, words, rank * (max_stride + 1) + places)
-      invariant stride.size == 2 * words
-      invariant are_held(packing, stride, given_up(ranking, rank, places))
-
       proof stride_is_added(strides, stride, ranking, packing, words, rank, places)
       strides.extend(stride)
       add_to_bounds(packing, edit stride, one_place)

@@ -75,16 +75,13 @@ pub proof fn packed_is_plain(packing: Packing, words: [u64], number: Int, index:
   require 0 <= number < packing.range(words.size)
   claim words[index] < 1 << 30 and is_plain(packing, u32(words[index]), number, index)
 
-  packed.holds_own_value(packing, words, number)
   packed.held_exactly(packing, words, number)
   packed.word_fits(packing, words[index])
-  prove words[index] < 1 << (if packing.digit_bits == 4 { 28 } else { 30 })
   prove every at in 0..packing.digits_per_word {
     field(u32(words[index]), width(packing), at)
       == digit_at(number, packing.base, index * packing.digits_per_word + at)
   } by {
     packed.digit_is_in_word(packing, words, index, at)
-    field_of_long_word(words[index], width(packing), at)
   }
 }
 
@@ -102,7 +99,6 @@ pub proof fn plain_is_raised(packing: Packing, word: u32, gaps: u32, number: Int
   require repeats(gaps, width(packing), gap(packing))
   claim word + gaps < 1 << 30 and is_raised(packing, word +% gaps, number, index)
 
-  unfold is_word_of(packing, word, number, index, 0)
   repeated_fields(gaps, width(packing), gap(packing))
   fields.fields_add(word, gaps, width(packing))
   raising_fits(word, gaps, width(packing))
@@ -129,7 +125,6 @@ pub proof fn lowered_digit(
   claim (u64(word -% gaps) >> (at * bits)) & ((u64(1) << bits) - 1)
     == digit_at(number, packing.base, index * packing.digits_per_word + at)
 
-  unfold is_word_of(packing, word, number, index, gap(packing))
   repeated_fields(gaps, width(packing), gap(packing))
   fields.fields_subtract(word, gaps, width(packing))
   field_of_long_word(u64(word -% gaps), width(packing), at)

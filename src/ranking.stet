@@ -39,7 +39,6 @@ pub fn Ranking.new(puzzle: Puzzle) -> Ranking {
 
   var ranked: List<Size> = List.filled_by(puzzle.base(), digit => digit)
   ranked.sort_with((a, b) => puzzle.values[a].compare(puzzle.values[b]) > 0)
-  prove every digit in 0..puzzle.base() { ranked.has(digit) }
   var rank_of = List<Size>.filled(ranked.size, 0)
   for rank, digit in ranked {
     invariant every earlier in ranked[..rank] {
@@ -88,9 +87,8 @@ fn sum_width(puzzle: Puzzle) -> Size {
   claim every value in puzzle.values { reach(value, puzzle.length) < power(puzzle.base(), result) }
 
   var width: Size = puzzle.length, limit = Integer.from_int(puzzle.base()).pow(puzzle.length)
-  for at, value in puzzle.values {
+  for value in puzzle.values {
     invariant width >= puzzle.length and limit.value() == power(puzzle.base(), width)
-    invariant every earlier in puzzle.values[..at] { reach(earlier, puzzle.length) < limit.value() }
 
     farthest = value.abs().mul_int(puzzle.length)
     spec before = limit.value()

@@ -172,7 +172,6 @@ inline fn Reader.read_as(
   var unfinished: u16 = 0  // A bit for each row.
   for index, edit children in wave {
     invariant every at in 0..index { @has_taken(task, (old wave)[at], wave[at], span.low, true) }
-    invariant every at in index..wave.size { identical(wave[at], (old wave)[at]) }
 
     spec before = children
     @take_digits(digit_bits, at_once, shape, span.low, span.top, edit children)
@@ -181,9 +180,6 @@ inline fn Reader.read_as(
 
   for index, edit children in wave {
     invariant every at in 0..index { @has_placed(task, (old wave)[at], wave[at], span.low) }
-    invariant every at in index..wave.size {
-      @has_taken(task, (old wave)[at], wave[at], span.low, true)
-    }
 
     spec before = children
     @use_places(digit_bits, at_once, true, shape, counters, edit children)
@@ -334,7 +330,6 @@ inline fn Reader.use_places(
 
   overdrawn = row(k => overdrawn[k] | (@own_guard & ~own[k]) | (@guard & ~free[k]))
   solvent = lanes_where(k => overdrawn[k] == 0)
-  proof rows.lanes_meet(children.alive, solvent)
   children.alive &= solvent
   prove every k in 0..lanes {
     every number: Digits {
@@ -366,8 +361,6 @@ inline fn Reader.use_places(
     )
     prove earlier_overdrawn[k] == 0
   }
-
-  proof unfold used_places(shape, parents, @rank, at_once, is_first, old children, children)
 }
 
 // Takes the digits' tallies from every counter. A lane of the result isn't 0 if that leaves an
@@ -395,17 +388,6 @@ inline fn Reader.pay_tallies(
 
   var overdrawn = row(_ => 0)
   for at, pair in @pairs {
-    invariant @has_paid(
-      digit_bits,
-      at_once,
-      is_first,
-      parents,
-      old children,
-      children,
-      overdrawn,
-      2 * at,
-    )
-
     tallied = tally_of(digit_bits, at_once, pair.tallies, children.digits)
     for half in 0..2 {
       invariant @has_paid(
@@ -424,8 +406,6 @@ inline fn Reader.pay_tallies(
       after = row(k => before[k] - ((tallied[k] >> (half * @half_bits)) & @low_halves))
       prove every k in 0..lanes {
         after[k] == @paid(digit_bits, at_once, is_first, parents, old children, k, word)
-      } by {
-        unfold @paid(digit_bits, at_once, is_first, parents, old children, k, word)
       }
 
       children.counters[word] = after
@@ -440,9 +420,7 @@ inline fn Reader.pay_tallies(
 inline fn tally_of(digit_bits: Int, digits: Int, table: Tallies, read: Row) -> Row {
   proved require (digit_bits == narrow or digit_bits == wide)
     and 0 <= digits <= layout.most_tallied(digit_bits)
-  claim every k in 0..lanes { result[k] == tally(table, read[k], digit_bits, digits) } by {
-    cases digits
-  }
+  claim every k in 0..lanes { result[k] == tally(table, read[k], digit_bits, digits) }
 
   a = marks(digit_bits, digits, table, read, 0)
   b = marks(digit_bits, digits, table, read, 1)

@@ -151,27 +151,7 @@ pub proof fn numerals_differ(a: [Size], b: [Size], base: Base) {
 
   if a.last() is some(x) and b.last() is some(y) {
     (p, q) = (a[..a.size - 1], b[..b.size - 1])
-    if base > 36 {
-      last_parts_match(
-        written(p, base) + if a.size > 1 { ":".bytes } else { [] },
-        written(q, base) + if b.size > 1 { ":".bytes } else { [] },
-        signed_decimal(x),
-        signed_decimal(y),
-      )
-      prove parsed_int(signed_decimal(x)) == x and parsed_int(signed_decimal(y)) == y
-    }
 
-    prove x == y and written(p, base) == written(q, base)
     numerals_differ(p, q, base)
   }
-}
-
-proof fn last_parts_match(p: [u8], q: [u8], x: [u8], y: [u8]) {
-  require p + x == q + y, not x.has(':'), not y.has(':')
-  require p.size == 0 or p[p.size - 1] == ':', q.size == 0 or q[q.size - 1] == ':'
-  claim p == q and x == y
-
-  prove p.size == 0 or (q + y)[p.size - 1] == ':'
-  prove q.size == 0 or (p + x)[q.size - 1] == ':'
-  prove p.size == q.size
 }

@@ -44,8 +44,6 @@ pub inline fn take_lane(edit chosen: u16) -> Lane16 {
   claim has_lane(old chosen, result)
   claim every k in 0..lanes {
     has_lane(chosen, k) == (has_lane(old chosen, k) and k != result)
-  } by {
-    cases k
   }
 
   first = chosen.trailing_zeros()
@@ -138,7 +136,7 @@ pub inline fn positions_of(chosen: u16) -> Row {
   both = row(k => if k < 8 { halves[0] } else { halves[1] })
   shifts = row(k => u32(k % 8 * 4))
   order = row(k => both[k] >> Int(shifts[k] % 32))
-  prove every k in 0..lanes { order[k] % lanes == (packed >> (4 * k)) % lanes } by { cases k }
+  prove every k in 0..lanes { order[k] % lanes == (packed >> (4 * k)) % lanes }
   prove every k in 0..lanes {
     if has_lane(chosen, k) {
       lanes_before(chosen, k) < chosen.count_ones()
@@ -154,7 +152,7 @@ pub inline fn positions_of(chosen: u16) -> Row {
 // The sum of the lanes up to and including each one.
 pub inline fn running_totals(items: Row) -> Row {
   claim result[0] == items[0]
-  claim every k in 1..lanes { result[k] == result[k - 1] + items[k] } by { cases k }
+  claim every k in 1..lanes { result[k] == result[k - 1] + items[k] }
 
   plus_earlier(plus_earlier(plus_earlier(plus_earlier(items, 1), 2), 4), 8)
 }

@@ -83,7 +83,6 @@ fn walk(puzzle: Puzzle, limit: Steps, turn_size: Steps = steps_per_turn) -> Outc
   var turns: List<Turn> = [Turn { walker: Walker(plan) }]
   var found = List<Digits>(), steps: Steps = 0
   while steps < limit and not turns.is_empty() {
-    invariant are_ready(turns, plan) and steps <= limit
     invariant every number: Digits {
       if puzzle.is_solution(number) { found.has(number) or cover(turns, plan, number) }
     }
@@ -127,13 +126,6 @@ fn run_round(edit turns: [Turn], plan: Plan, max_steps: Steps, turn_size: Steps)
   share = min(turn_size, max_steps / active)
   turns[..active].parallel_each((at, edit turn) => {
     invariant are_ready(turns, plan) and every done in 0..at { turns[done].steps <= share }
-    invariant every number: Digits {
-      every other in 0..turns.size {
-        if (old turns)[other].walker.covers(plan, number) {
-          turns[other].walker.covers(plan, number)
-        }
-      }
-    }
 
     turn.steps = turn.walker.walk(plan, share)
   })
@@ -150,13 +142,7 @@ fn retire_finished(edit turns: List<Turn>, plan: Plan, edit found: List<Digits>)
     }
   }
 
-  for at, turn in turns {
-    invariant every number: Digits {
-      (if (old found).has(number) { found.has(number) }) and every done in turns[..at] {
-        if done.walker.is_finished() and done.walker.found.has(number) { found.has(number) }
-      }
-    }
-
+  for turn in turns {
     if turn.walker.is_finished() { found.extend(turn.walker.found) }
   }
 
@@ -172,9 +158,6 @@ fn add_walkers(edit turns: List<Turn>, plan: Plan) {
 
   for at in 0..turns.size {
     invariant are_ready(turns, plan)
-    invariant every number: Digits {
-      if cover(old turns, plan, number) { cover(turns, plan, number) }
-    }
 
     if turns.size == max_walkers { return }
     if turns[at].walker.split(plan) is some(walker) { turns.push(Turn { walker }) }

@@ -93,13 +93,8 @@ fn sweep(take start: Agenda, core_count: Int, turn_size: Int) -> Agenda {
   }
 
   // A small search is over in one turn, and needs no other cores.
-  spec first = start
   var agenda = start
   while agenda.next_turn(turn_size) is some(next) {
-    invariant agenda.lent.size == 0
-      and identical(agenda.course, first.course)
-      and agenda.limit == first.limit
-
     agenda.end_turn(take_turn(next))
     if core_count > 1 and not agenda.crew.waiting.is_empty() {
       return sweep_on_cores(agenda, core_count, turn_size)
@@ -233,6 +228,7 @@ fn Crew.found(self, shape: Layout) -> List<Digits> {
     if @covers(shape, number) { result.has(number) }
   }
 
+  // A finished sweeper has no branches, so whatever it covers, it has found.
   prove every number: Digits {
     every idle in @idle {
       if idle.covers(shape, number) { idle.found.has(number) }

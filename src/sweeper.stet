@@ -72,11 +72,6 @@ pub fn Sweeper.new(course: Course) -> Sweeper {
 
   var sweeper = Sweeper.idle(course)
   sweeper.batches[0].push(course.shape.root())
-  prove every number: Digits {
-    if course.shape.ranking.solves(number) { sweeper.batches[0].covers(course.shape, number, 0) }
-  } by {
-    unfold sweeper.batches[0].covers(course.shape, number, 0)
-  }
 
   sweeper.batches[0].seal(course.shape)
   sweeper.top = 0
@@ -97,10 +92,6 @@ pub fn Sweeper.is_finished(self) -> Bool { @top == @batches.size - 1 }
 pub proof fn has_found_all(sweeper: Sweeper, shape: Layout, number: Digits) {
   require sweeper.is_ready(shape), sweeper.is_finished(), sweeper.covers(shape, number)
   claim sweeper.found.has(number)
-
-  prove every rank, batch in sweeper.batches { not batch.covers(shape, number, rank) } by {
-    unfold batch.covers(shape, number, rank)
-  }
 }
 
 // Sweeps until it's finished or has taken at least `steps_wanted`, and returns how many it took.
@@ -115,15 +106,8 @@ pub fn Sweeper.sweep(edit self, course: Course, steps_wanted: Int) -> Int {
 
   var steps = 0
   while steps < steps_wanted and not @is_finished() {
-    invariant 0 <= steps <= steps_wanted + max_overshoot
-    invariant @is_ready(course.shape)
-    invariant every number: Digits {
-      if (old self).covers(course.shape, number) { @covers(course.shape, number) }
-    }
-
     rank = @rank
     level = course.levels[rank]
-    spec before = self
     steps += level.expand(
       course.shape,
       edit @scratch,
@@ -132,19 +116,6 @@ pub fn Sweeper.sweep(edit self, course: Course, steps_wanted: Int) -> Int {
       edit @found,
       steps_wanted - steps,
     )
-    prove every number: Digits {
-      if before.covers(course.shape, number) { @covers(course.shape, number) }
-    } by {
-      if level.covers(
-        course.shape,
-        before.batches[rank],
-        before.batches[rank + 1],
-        before.found,
-        number,
-      ) {
-        prove level.covers(course.shape, @batches[rank], @batches[rank + 1], @found, number)
-      }
-    }
 
     @move_on(course)
   }
@@ -162,9 +133,6 @@ fn Sweeper.move_on(edit self, course: Course) {
 
   while not @is_finished() {
     invariant @is_ready(course.shape)
-    invariant every number: Digits {
-      if (old self).covers(course.shape, number) { @covers(course.shape, number) }
-    }
 
     if @batches[@rank + 1].is_full() {
       @descend(course)
@@ -188,12 +156,6 @@ pub fn Sweeper.share_with(edit self, edit other: Sweeper, course: Course) {
     if (old self).covers(course.shape, number) or (old other).covers(course.shape, number) {
       @covers(course.shape, number) or other.covers(course.shape, number)
     }
-  }
-
-  prove every number: Digits {
-    if other.covers(course.shape, number) { other.found.has(number) }
-  } by {
-    has_found_all(other, course.shape, number)
   }
 
   rank = @top + (@batches[@top..].find_where(batch => batch.children_left() >= 2) else return)

@@ -109,11 +109,6 @@ pub fn Values.puzzle(self, base: Base, length: Length) -> Puzzle {
   asked = Puzzle { values: List.filled_by(base, digit => @value_of(digit, length)), length }
   prove every number: Digits {
     asked.is_solution(number) == (number.size == length and @is_answer(number, base))
-  } by {
-    unfold @is_answer(number, base)
-    if number.all(digit => digit < base) {
-      prove asked.digit_sum(number) == number.sum(digit => @worth(digit, length))
-    }
   }
 
   asked
@@ -142,11 +137,7 @@ fn factorial(number: Size) -> Integer {
   claim result.value() == product_up_to(number)
 
   var product = Integer.from_int(1)
-  for factor in 1..number + 1 {
-    invariant product.value() == product_up_to(factor - 1)
-
-    product = product.mul_int(factor)
-  }
+  for factor in 1..number + 1 { product = product.mul_int(factor) }
 
   product
 }

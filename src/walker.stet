@@ -94,8 +94,6 @@ pub fn Walker.choices_left(self, plan: Plan) -> Integer {
 
   var total = Integer.from_int(0)
   for rank, level in @levels {
-    invariant total.value() == @choices_ahead(plan, rank)
-
     fewest = if rank == @levels.size - 1 { level.left_over } else { level.left_over + 1 }
     most = level.left_over + level.count - level.least_count
     digits = plan.rank_of.size - rank
@@ -119,11 +117,6 @@ pub fn Walker.walk(edit self, plan: Plan, max_steps: Int) -> Int {
 
   var steps = 0
   while steps < max_steps and not @is_finished() {
-    invariant @is_ready(plan)
-    invariant every number: Digits {
-      if (old self).covers(plan, number) { @covers(plan, number) }
-    }
-
     @step(plan)
     steps += 1
   }
@@ -149,7 +142,6 @@ pub fn Walker.split(edit self, plan: Plan) -> Walker? {
   var other = Walker { ..self, found: [] }
   while other.levels.size > rank + 1 {
     invariant other.is_tallied(plan) and other.levels.size >= rank + 1
-    invariant other.keeps_levels(self, plan, rank + 1)
 
     other.ascend(plan)
   }
@@ -319,7 +311,6 @@ inline fn Walker.descend(edit self, plan: Plan, places: Int, owed: Int) {
   // If it kept every place, both of its bounds would be the parent's upper sum.
   start = 2 * plan.words * rank
   spec parents = (old self).parents_upper(plan)
-  proof has_words(plan)
   for word in 0..plan.words {
     invariant @bounds.size == (old @bounds).size and @bounds[..start] == (old @bounds)[..start]
     invariant word == 0 or start + plan.words + word <= @bounds.size
@@ -332,7 +323,6 @@ inline fn Walker.descend(edit self, plan: Plan, places: Int, owed: Int) {
     @bounds[start + plan.words + word] = upper
   }
 
-  prove rank < plan.rank_of.size - 1
   prove pair_at(@bounds, plan.words, rank) == parents + parents
   @give_up(plan, rank, left_over)
 }
@@ -356,7 +346,6 @@ inline fn Walker.next_branch(edit self, plan: Plan) {
   }
 
   while @levels.last() is some(last) and last.count == last.least_count {
-    invariant @is_tallied(plan) and @found == old @found
     invariant every number: Digits {
       if (old self).is_later(plan, number) { @is_later(plan, number) }
     }
@@ -376,7 +365,6 @@ inline fn Walker.next_branch(edit self, plan: Plan) {
   level.left_over += 1
   @spare[rank] -= 1
   @give_up(plan, rank, 1)
-  prove @is_ready(plan)
   proof all_stay_later(before, self, plan, rank)
   prove every number: Digits {
     if before.comes_later(plan, number, rank) { @is_at(plan, number) or @is_later(plan, number) }
@@ -394,7 +382,6 @@ inline fn Walker.take_back_digits(edit self, plan: Plan, unread: Int) {
   for at, digit in @digits[@unread..unread] {
     invariant @spare.size == plan.rank_of.size and @has_spare(plan, @unread + at)
 
-    proof first_is_tallied(plan.ranking, @digits, @unread + at)
     @spare[plan.rank_of[digit]] += 1
   }
 

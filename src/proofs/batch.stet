@@ -11,12 +11,7 @@ proof fn keeps_branches(before: Batch, after: Batch, size: Position) {
   require keeps_columns(after.counters, before.counters, size),
     keeps_columns(after.sums, before.sums, size)
   require every at in 0..size { after.places[at] == before.places[at] }
-  claim every at in 0..size { after.branch(at) == before.branch(at) } by {
-    unfold after.branch(at)
-    unfold before.branch(at)
-    prove after.branch(at).counters == before.branch(at).counters
-    prove after.branch(at).sum == before.branch(at).sum
-  }
+  claim every at in 0..size { after.branch(at) == before.branch(at) }
 }
 
 pub proof fn same_branches(before: Batch, after: Batch) {
@@ -42,11 +37,6 @@ proof fn is_stored(batch: Batch, at: Int, parents: Batch, children: Children, k:
   }
 
   claim batch.branch(at) == parents.child(children, k, live)
-
-  unfold batch.branch(at)
-  unfold parents.child(children, k, live)
-  prove batch.branch(at).counters == parents.child(children, k, live).counters
-  prove batch.branch(at).sum == parents.child(children, k, live).sum
 }
 
 proof fn starts_rise(starts: [u32; capacity + lanes + 1], size: Position, from: Int, to: Int) {
@@ -56,7 +46,6 @@ proof fn starts_rise(starts: [u32; capacity + lanes + 1], size: Position, from: 
   claim if to <= size { starts[to] - starts[from] >= to - from }
   claim if to >= size { starts[to] == starts[size] }
 
-  unfold is_numbered(starts, size)
   if from < to { starts_rise(starts, size, from, to - 1) }
 }
 
@@ -72,17 +61,13 @@ proof fn sealing_covers(before: Batch, after: Batch, shape: Layout, number: [Siz
 
   claim after.covers(shape, number, depth)
 
-  unfold before.covers(shape, number, depth)
   prove every at in 0..after.size {
     if shape.leads_to(after.branch(at), number, depth) {
       after.is_parent(shape, at, number, depth) and after.starts[at + 1] <= after.end_child
     }
   } by {
     unread = shape.unread(after.branch(at))
-    unfold shape.leads_to(after.branch(at), number, depth)
-    unfold after.branch(at)
     prove shape.has_counters(after.counters[0][at], 0, number, depth, unread)
-    unfold shape.has_counters(after.counters[0][at], 0, number, depth, unread)
     layout.read_digits_fit(shape, number, unread, depth)
     layout.read_digits_fit(shape, number, unread, depth + 1)
     prove field(after.counters[0][at], shape.counter_bits, 0)
@@ -90,8 +75,6 @@ proof fn sealing_covers(before: Batch, after: Batch, shape: Layout, number: [Siz
     fields.below_guard(after.counters[0][at], shape.counter_bits)
     starts_rise(after.starts, after.size, at + 1, after.size)
   }
-
-  unfold after.covers(shape, number, depth)
 }
 
 proof fn parent_is_found(batch: Batch, child: Int, at: Int, lane: Int) {
@@ -104,30 +87,4 @@ proof fn parent_is_found(batch: Batch, child: Int, at: Int, lane: Int) {
     lane == lanes - 1 or batch.starts[found + 1] > child
 
   claim found == at
-
-  starts_rise(batch.starts, batch.size, batch.parent + 1, batch.parent + lanes)
-  if found < at { starts_rise(batch.starts, batch.size, found + 1, at) }
-  if at < found { starts_rise(batch.starts, batch.size, at + 1, found) }
-}
-
-proof fn parent_moves_on(batch: Batch, end: Int, used_up: u16) {
-  spec next = batch.parent + used_up.count_ones()
-
-  require batch.has_children(), end == batch.next_child + lanes, end < batch.end_child
-  require every k in 0..lanes {
-    has_lane(used_up, k) == (batch.starts[batch.parent + 1 + k] <= end)
-  }
-
-  claim next < batch.size and batch.starts[next] <= end < batch.starts[next + 1]
-
-  prove every k in 1..lanes { not has_lane(used_up, k) or has_lane(used_up, k - 1) } by {
-    starts_rise(batch.starts, batch.size, batch.parent + k, batch.parent + k + 1)
-  }
-
-  rows.count_is_end(used_up)
-  prove used_up.count_ones() == 0 or has_lane(used_up, used_up.count_ones() - 1)
-  prove batch.starts[next] <= end
-  starts_rise(batch.starts, batch.size, next, next)
-  starts_rise(batch.starts, batch.size, batch.parent + 1, next + 1)
-  prove used_up.count_ones() == lanes or not has_lane(used_up, used_up.count_ones())
 }

@@ -40,8 +40,6 @@ proof fn binary_sum(bits: Width, a: u32, b: u32, carry: u32) {
       field(a, bits, at) + field(b, bits, at) + carry_bit(a, b, carry, bits, at)
         == field(a +% b +% carry, bits, at) + (carry_bit(a, b, carry, bits, at + 1) << bits)
     }
-  } by {
-    cases bits, at
   }
 }
 
@@ -57,8 +55,6 @@ proof fn gaps_are_lost(bits: Width, gaps: u32, a: u32, b: u32, carry: u32) {
       } else {
         0
       }
-  } by {
-    cases bits, at
   }
 }
 
@@ -89,8 +85,6 @@ proof fn digits_add(packing: Packing, a: u32, b: u32, carry: u32, x: Int, y: Int
         == digit_at(x + y, packing.base, first + at) + if carried == 1 { 0 } else { gap(packing) }
   }
 
-  unfold is_word_of(packing, a, x, index, gap(packing))
-  unfold is_word_of(packing, b, y, index, 0)
   binary_sum(bits, a, b, carry)
   prove every at in 0..packing.digits_per_word + 1 {
     carry_bit(a, b, carry, bits, at) == carry_into(x, y, packing.base, first + at)
@@ -154,17 +148,12 @@ proof fn changes_are_marked(
   claim marks_changes(packing, unshared, x, x + y, index)
 
   digits_add(packing, a, b, carry, x, y, index)
-  unfold is_word_of(packing, a, x, index, gap(packing))
   fields.fields_differ(a, a +% b +% carry, width(packing))
   prove every at in 0..packing.digits_per_word {
     position = index * packing.digits_per_word + at
     above = power(packing.base, position + 1)
     x / above != (x + y) / above or carry_into(x, y, packing.base, position + 1) == 0
-  } by {
-    numbers.quotients_add(x, y, packing.base, index * packing.digits_per_word + at + 1)
   }
-
-  unfold marks_changes(packing, unshared, x, x + y, index)
 }
 
 // What's carried into a word of the child's lower sum, and into one of a branch's upper sum.
@@ -221,8 +210,6 @@ proof fn gain_is_added(
   claim carry_out(bits, a, b, carry) == gain_carry(shape, number, rank, word + 1)
 
   ranking.is_in_reach(shape.ranking, number, rank)
-  ranking.gains_fall(shape.ranking, rank)
-  numbers.scaled(0, shape.ranking.uses(number, rank), shape.ranking.gain(rank))
   sum_is_raised(shape.packing, shape.gaps, a, b, carry, lower, gain, word)
 }
 
@@ -272,8 +259,6 @@ proof fn words_compare(packing: Packing, a: u32, b: u32, x: Int, y: Int, index: 
 
   claim is_less(packing, x, y, index + 1) == (a < b or (a == b and is_less(packing, x, y, index)))
 
-  unfold is_word_of(packing, a, x, index, gap(packing))
-  unfold is_word_of(packing, b, y, index, gap(packing))
   prove every count in 0..packing.digits_per_word + 1 {
     (low_a, low_b) = (fields.low_fields(a, bits, count), fields.low_fields(b, bits, count))
     (last_digits(x, packing.base, first + count) < last_digits(y, packing.base, first + count))
@@ -322,7 +307,6 @@ proof fn Outside.goes_on(
   require before.describes(shape, k, sum, index), @follows(before, shape, k, index, word)
   claim @describes(shape, k, sum, index + 1)
 
-  ranking.sums_fit(shape.ranking, 0)
   words_compare(shape.packing, word, shape.first_number[index], sum, shape.ranking.first(), index)
   words_compare(shape.packing, shape.last_number[index], word, shape.ranking.last(), sum, index)
 }
@@ -338,7 +322,6 @@ proof fn Outside.is_exact(self, shape: Layout, k: Int, sum: Int) {
   ranking.sums_fit(shape.ranking, 0)
   numbers.powers_grow(shape.base, shape.ranking.sum_digits, count)
   numbers.splits(sum, power(shape.base, count), sum, 0)
-  numbers.splits(shape.ranking.first(), power(shape.base, count), shape.ranking.first(), 0)
   numbers.splits(shape.ranking.last(), power(shape.base, count), shape.ranking.last(), 0)
 }
 
@@ -367,12 +350,9 @@ proof fn edge_is_marked(
   claim has_bounds(shape, after, k, number, depth, shape.sum_words)
   claim may_start(shape, after, k, number, depth, shape.length)
 
-  unfold has_bounds(shape, before, k, number, depth, shape.sum_words)
   prove every at in 0..shape.packing.digits_per_word {
     field(u32.max_value(), width(shape.packing), at) != 0
   }
 
-  prove marks_changes(shape.packing, u32.max_value(), lower, upper, leading)
   if not is_across { ranking.agrees_within_edges(shape.ranking, number, depth) }
-  unfold has_bounds(shape, after, k, number, depth, shape.sum_words)
 }

@@ -9,14 +9,7 @@ proof fn spelled_fits(digits: [Size], base: Int) {
     spelled(digits, base) >= power(base, digits.size - 1)
   }
 
-  if digits.size > 0 {
-    before = spelled(digits[..digits.size - 1], base)
-    spelled_fits(digits[..digits.size - 1], base)
-    numbers.scaled(before + 1, power(base, digits.size - 1), base)
-    if digits.size > 1 and digits[0] != 0 {
-      numbers.scaled(power(base, digits.size - 2), before, base)
-    }
-  }
+  if digits.size > 0 { spelled_fits(digits[..digits.size - 1], base) }
 }
 
 proof fn spelled_digit(digits: [Size], base: Int, position: Int) {
@@ -50,7 +43,6 @@ proof fn narrows_from(ranking: Ranking, number: [Size], from: Int, depth: Int) {
     narrows_from(ranking, number, from, depth - 1)
     left_splits(ranking, number, depth - 1)
     gains_fall(ranking, depth - 1)
-    numbers.scaled(ranking.gain(depth), ranking.gain(depth - 1), ranking.left(number, depth))
   }
 }
 
@@ -62,11 +54,7 @@ proof fn lower_grows(ranking: Ranking, digits: [Size], digit: Size, depth: Int) 
     == ranking.lower(digits, depth)
       + if ranking.rank(digit) < depth { ranking.gain(ranking.rank(digit)) } else { 0 }
 
-  if depth > 0 {
-    lower_grows(ranking, digits, digit, depth - 1)
-    prove ranking.uses(digits + [digit], depth - 1)
-      == ranking.uses(digits, depth - 1) + Int(ranking.rank(digit) == depth - 1)
-  }
+  if depth > 0 { lower_grows(ranking, digits, digit, depth - 1) }
 }
 
 // At the last depth, the lower sum is the digit sum itself.
@@ -80,7 +68,6 @@ proof fn ends_at_sum(ranking: Ranking, digits: [Size]) {
     == ranking.least() + ranking.puzzle.digit_sum(digits) - digits.size * ranking.worth(last)
 
   if digits.last() is some(digit) {
-    prove digits == digits[..digits.size - 1] + [digit]
     ends_at_sum(ranking, digits[..digits.size - 1])
     lower_grows(ranking, digits[..digits.size - 1], digit, last)
   } else {

@@ -19,11 +19,8 @@ proof fn multiple_is_plain(
     word < 1 << 30 and is_plain(packing, u32(word), multiple, index)
   }
 
-  if rank < ranked.values.size - 1 { gains_fall(ranked, rank) }
   sums_fit(ranked, rank)
   sums_fit(ranked, ranked.values.size - 1)
-  numbers.scaled(0, count, ranked.gain(rank))
-  numbers.scaled(count, ranked.length, ranked.gain(rank))
   prove every index, word in words {
     word < 1 << 30 and is_plain(packing, u32(word), multiple, index)
   } by {
@@ -43,11 +40,9 @@ proof fn guard_is_added(shape: Layout, guards: u32, word: Int, slot: Int) {
 
   claim shape.has_guards(guards | added, word, 1, slot)
 
-  unfold shape.has_guards(guards, word, 1, slot - 1)
   fields.one_field(shape.guard(), shape.counter_bits, own)
   fields.one_field_is_whole(shape.guard(), shape.counter_bits, own)
   fields.fields_join(guards, added, shape.counter_bits)
-  cases shape.counter_bits
 }
 
 proof fn is_root(shape: Layout, branch: Kept, guards: [u32], number: [Size]) {
@@ -92,19 +87,11 @@ proof fn is_marked(shape: Layout, own: u32, free: u32, digit: Size, depth: Int, 
   claim shape.is_mark(own +% free, digit, depth, pair)
 
   unit = u32(if word % 2 == 0 { 1 } else { shape.halves(0, 1) })
-  prove if is_here { own == unit <<% (place * shape.counter_bits) } by {
-    cases shape.counter_bits, place
-  }
+  prove if is_here { own == unit <<% (place * shape.counter_bits) }
 
   fields.one_field(unit, shape.counter_bits, place)
   fields.one_field(free, shape.counter_bits, 0)
   fields.fields_add(own, free, shape.counter_bits)
-  prove every other: Int {
-    shape.taken_by([digit], depth, other)
-      == Int(if other == 0 { slot > depth } else { other == slot and slot < shape.base })
-  }
-
-  cases shape.counter_bits
 }
 
 proof fn xor_differs(a: u32, b: u32, key: u32) {

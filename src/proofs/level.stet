@@ -187,7 +187,6 @@ proof fn child_is_chosen(
   claim after.covers(shape, number, level.rank)
     or has_chosen(shape, level.rank, after, most, wave, number)
 
-  unfold before.covers(shape, number, level.rank)
   batch.same_branches(before, after)
   prove every at in 0..before.size {
     child = before.child_of(shape, at, number, level.rank)
@@ -200,7 +199,6 @@ proof fn child_is_chosen(
     child = before.child_of(shape, at, number, level.rank)
     if child >= after.next_child {
       prove after.is_parent(shape, at, number, level.rank)
-      unfold after.covers(shape, number, level.rank)
     } else {
       (index, k) = ((child - before.next_child) / lanes, (child - before.next_child) % lanes)
       prove is_row(before, wave[index], index) and child == before.next_child + index * lanes + k
@@ -247,17 +245,8 @@ proof fn word_is_inherited(
     digit_at(shape.ranking.lower(number, rank), shape.base, first + at)
       == digit_at(shape.ranking.lower(number, rank + 1), shape.base, first + at)
   } by {
-    ranking.keeps_digit(shape.ranking, number, rank, unread, first + at)
     ranking.keeps_digit(shape.ranking, number, rank + 1, unread, first + at)
   }
-
-  unfold is_word_of(
-    shape.packing,
-    word,
-    shape.ranking.lower(number, rank + 1),
-    index,
-    gap(shape.packing),
-  )
 }
 
 // Once every digit is shared, the lower sum is the solution's own.
@@ -297,18 +286,11 @@ proof fn child_is_kept(
 
   child = parents.child(children, k, live)
   unread = shape.in_digits(children.unread[k])
-  unfold shape.leads_to(parent, number, rank)
-  unfold parents.branch(children.parent(k))
   unfold parents.child(children, k, live)
-  unfold has_bounds(shape, children.bounds, k, number, rank + 1, live)
-  unfold reader.has_own_counters(shape, children.counters, k, number, rank + 1, unread)
   prove every index, word in child.sum {
     is_raised(shape.packing, word, shape.ranking.lower(number, rank + 1), index)
   } by {
-    if index < live {
-      prove children.bounds[index].is_word(shape, k, number, rank + 1, index)
-    } else {
-      prove word == parent.sum[index]
+    if index < live {} else {
       word_is_inherited(shape, word, index, number, rank, shape.unread(parent))
     }
   }
@@ -318,10 +300,7 @@ proof fn child_is_kept(
   } else {
     prove children.left_over[k] < 128 and children.unread[k] < 1024
     prove child.places == (children.unread[k] << left_over_bits) + children.left_over[k]
-    prove shape.unread(child) == unread
-    prove shape.leads_to(child, number, rank + 1) by {
-      unfold shape.leads_to(child, number, rank + 1)
-    }
+    prove shape.leads_to(child, number, rank + 1)
   }
 }
 

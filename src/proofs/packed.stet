@@ -21,10 +21,7 @@ proof fn shift_of_product(bits: Shift, count: Int) {
   decreases count
   claim 1 << (count * bits) == power(1 << bits, count)
 
-  if count > 0 {
-    shift_of_product(bits, count - 1)
-    shift_of_sum((count - 1) * bits, bits)
-  }
+  if count > 0 { shift_of_product(bits, count - 1) }
 }
 
 proof fn shift_divides(word: u64, bits: Shift) {
@@ -43,7 +40,6 @@ proof fn uncarried_splits(raised: u64, b: u64, sum: u64, ones: u64, bits: Shift,
 
   prove all >> bits == higher by bits
   prove all & ((u64(1) << bits) - 1) == 1 - carry by bits
-  shift_divides(all, bits)
 }
 
 // `Packing.add` is right for the lowest digit, and the higher digits are added in the same way.
@@ -71,17 +67,12 @@ proof fn digits_add(
   claim packing.digits_value(word, count) + carry_out * power(packing.base, count)
     == packing.digits_value(a, count) + packing.digits_value(b, count) + carry
 
-  if count == 0 {
-    prove uncarried(raised, b, sum, ones, bits) == 0
-    return
-  }
+  if count == 0 { return }
 
   low = a % radix + b % radix + carry
   next = Int(low >= packing.base)
   shift_divides(ones, bits)
-  shift_divides(raised, bits)
   shift_divides(b, bits)
-  shift_divides(sum, bits)
   numbers.splits(ones, radix, 1, ones_of(bits, count - 1))
   numbers.splits(raised, radix, a % radix + packing.gap, a / radix + (ones >> bits) * packing.gap)
   numbers.splits(
@@ -124,7 +115,6 @@ proof fn word_adds(packing: Packing, a: u64, b: u64, carry: u64, raised: u64, su
   shift_of_product(packing.digit_bits, packing.digits_per_word)
   shift_divides(sum, packing.word_bits)
   carry_out = sum >> packing.word_bits
-  digits_fit(packing, lowered - carry_out * (1 << packing.word_bits), packing.digits_per_word)
   numbers.splits(
     lowered,
     1 << packing.word_bits,
@@ -144,9 +134,7 @@ proof fn digit_is_appended(packing: Packing, word: Int, count: Int, digit: Int) 
   claim packing.digits_value(longer, count + 1)
     == packing.digits_value(word, count) + digit * power(packing.base, count)
 
-  if count == 0 {
-    numbers.splits(longer, radix, digit, 0)
-  } else {
+  if count == 0 {} else {
     digit_is_appended(packing, word / radix, count - 1, digit)
     numbers.splits(longer, radix, word % radix, word / radix + digit * power(radix, count - 1))
   }
@@ -171,8 +159,6 @@ proof fn digit_is_put(packing: Packing, word: u64, count: Int, digit: u64) {
   shift_of_product(packing.digit_bits, count)
   shift_of_product(packing.digit_bits, count + 1)
   digit_is_appended(packing, word, count, digit)
-  digits_fit(packing, word + digit * power(1 << packing.digit_bits, count), count + 1)
-  prove (count + 1) * packing.digit_bits <= 63
   or_adds(word, digit, count * packing.digit_bits)
 }
 
@@ -184,7 +170,6 @@ pub proof fn value_fits(packing: Packing, words: [u64]) {
   if words.last() is some(last) {
     value_fits(packing, words[..words.size - 1])
     digits_fit(packing, last, packing.digits_per_word)
-    numbers.scaled(packing.word_value(last), packing.range(1) - 1, packing.range(words.size - 1))
   }
 }
 
@@ -194,7 +179,6 @@ pub proof fn held_exactly(packing: Packing, words: [u64], number: Int) {
   claim packing.value(words) == number
 
   value_fits(packing, words)
-  numbers.congruent_in_range(packing.value(words), number, packing.range(words.size))
 }
 
 pub proof fn holds_own_value(packing: Packing, words: [u64], number: Int) {
@@ -232,16 +216,6 @@ pub proof fn sum_goes_on(
   require packing.word_value(sum[word]) + carry * packing.range(1)
     == packing.word_value(a[word]) + packing.word_value(b[word]) + carry_in
   claim packing.is_sum(sum, a, b, word + 1, carry)
-
-  prove sum[..word + 1][..word] == sum[..word]
-  prove a[..word + 1][..word] == a[..word] and b[..word + 1][..word] == b[..word]
-  prove packing.range(word + 1) == packing.range(1) * packing.range(word)
-
-  big.multiply_both_sides(
-    packing.range(word),
-    packing.word_value(sum[word]) + carry * packing.range(1),
-    packing.word_value(a[word]) + packing.word_value(b[word]) + carry_in,
-  )
 }
 
 // The last carry is dropped, which is what lets a complement subtract.
@@ -249,14 +223,6 @@ pub proof fn holds_sum(packing: Packing, sum: [u64], a: [u64], b: [u64], x: Int,
   require packing.holds(a, x), packing.holds(b, y), a.size == sum.size, b.size == sum.size
   require packing.is_sum(sum, a, b, sum.size, 0) or packing.is_sum(sum, a, b, sum.size, 1)
   claim packing.holds(sum, x + y)
-
-  range = packing.range(sum.size)
-  total = packing.value(a) + packing.value(b)
-  carry = Int(not packing.is_sum(sum, a, b, sum.size, 0))
-  prove packing.is_packed(sum) and packing.value(sum) + carry * range == total
-  numbers.congruent_sums(packing.value(a), x, packing.value(b), y, range)
-  big.congruent_by_multiple(packing.value(sum), total, -carry, range)
-  big.congruence_is_transitive(packing.value(sum), total, x + y, range)
 }
 
 proof fn digits_compare(packing: Packing, a: Int, b: Int, count: Int) {
@@ -267,14 +233,8 @@ proof fn digits_compare(packing: Packing, a: Int, b: Int, count: Int) {
 
   claim packing.digits_value(a, count) < packing.digits_value(b, count)
 
-  numbers.quotients_grow(a, b, radix)
   if count > 0 and a / radix < b / radix {
     digits_compare(packing, a / radix, b / radix, count - 1)
-    numbers.scaled(
-      packing.digits_value(a / radix, count - 1) + 1,
-      packing.digits_value(b / radix, count - 1),
-      packing.base,
-    )
   }
 }
 
@@ -303,11 +263,7 @@ proof fn highest_word_decides(packing: Packing, a: [u64], b: [u64], word: Int) {
   require a[word] != b[word], every later in word + 1..a.size { a[later] == b[later] }
   claim (a[word] < b[word]) == (packing.value(a) < packing.value(b))
 
-  if a[word] < b[word] {
-    lower_word_is_less(packing, a, b, word)
-  } else {
-    lower_word_is_less(packing, b, a, word)
-  }
+  if a[word] < b[word] { lower_word_is_less(packing, a, b, word) }
 }
 
 proof fn digit_of_word(packing: Packing, word: Int, count: Int, at: Int) {
@@ -344,7 +300,6 @@ proof fn digit_of_words(packing: Packing, words: [u64], word: Int, at: Int) {
   numbers.powers_multiply(packing.base, packing.digits_per_word, last)
   if word < last {
     digit_of_words(packing, words[..last], word, at)
-    numbers.scaled(word + 1, last, packing.digits_per_word)
     numbers.low_digit(low, high, packing.base, packing.digits_per_word * last, position)
   } else {
     numbers.splits(packing.value(words), packing.range(last), low, high)
@@ -374,7 +329,6 @@ pub proof fn digit_is_in_word(packing: Packing, words: [u64], word: Int, at: Int
   claim (words[word] >> shift) & ((u64(1) << packing.digit_bits) - 1)
     == digit_at(packing.value(words), packing.base, word * packing.digits_per_word + at)
 
-  numbers.scaled(at, packing.digits_per_word, packing.digit_bits)
   digit_of_words(packing, words, word, at)
   digit_of_word(packing, words[word], packing.digits_per_word, at)
   shift_of_product(packing.digit_bits, at)

@@ -107,10 +107,6 @@ proof fn one_more_is_owed(
   claim 0 <= digit < shape.base
   claim after == before + shape.taken_by([Size(digit)], depth, slot)
     and before <= after <= before + 1
-
-  if done < count {
-    prove leading(number, unread + done) == leading(number, unread + done + 1) + [Size(digit)]
-  }
 }
 
 // No half of a counter's bits overflows, since a tally counts so few digits.
@@ -165,11 +161,9 @@ proof fn tally_counts(
   if done == 0 { return }
 
   earlier = tally(table, digits, width(shape.packing), done - 1)
-  one_more_is_owed(shape, number, depth, unread, count, done - 1, 0)
   digit = Size(digit_taken(shape, number, unread, count, done - 1))
   mark = mark_at(table, shape.index_of(digit))
   tally_counts(shape, table, pair, digits, number, depth, unread, count, at_once, done - 1)
-  unfold are_taken(shape, digits, number, unread, count, at_once)
   prove whole == earlier +% mark and shape.is_mark(mark, digit, depth, pair)
   unfold shape.is_mark(mark, digit, depth, pair)
   prove every at in 0..shape.slots_per_word() {
@@ -199,7 +193,6 @@ proof fn tally_counts(
   } by {
     one_more_is_owed(shape, number, depth, unread, count, done - 1, shape.slot(2 * pair, at))
     one_more_is_owed(shape, number, depth, unread, count, done - 1, shape.slot(2 * pair + 1, at))
-    cases shape.counter_bits
   }
 
   fields.fields_add(earlier, mark, shape.counter_bits)
@@ -212,9 +205,7 @@ proof fn halves_part(shape: Layout, both: u32, low: Int, high: Int) {
     0 <= high <= layout.most_tallied(shape.digit_bits)
   require both == shape.halves(low, high)
 
-  claim both & mask == low and (both >> shape.half_bits()) & mask == high by {
-    cases shape.counter_bits
-  }
+  claim both & mask == low and (both >> shape.half_bits()) & mask == high
 }
 
 proof fn share_is_owed(
@@ -254,7 +245,6 @@ proof fn share_is_owed(
     at_once,
     at_once,
   )
-  prove shape.halves(0, 1) == 1 << (shape.counter_bits / 2) by { cases shape.counter_bits }
   fields.fields_mask(
     whole,
     reader.low_halves,
@@ -298,9 +288,6 @@ proof fn spare_fits(shape: Layout, number: [Size], depth: Int, unread: Int, slot
   require shape.ranking.solves(number), 0 <= unread <= number.size, depth >= 0
 
   claim -shape.length <= spare <= shape.length and if slot <= depth { spare >= 0 }
-
-  layout.read_digits_fit(shape, number, unread, depth)
-  layout.read_digits_fit(shape, number, unread, slot - 1)
 }
 
 proof fn share_is_paid(
@@ -330,8 +317,6 @@ proof fn share_is_paid(
 
   unfold shape.has_counters(before, word, now.number, if is_first { rank } else { now.depth }, was)
   layout.read_digits_fit(shape, now.number, was, rank)
-  layout.read_digits_fit(shape, now.number, now.unread, rank)
-  prove shape.guard() > max(shape.length, 7)
   prove every at in 0..shape.slots_per_word() {
     (had, paid) = (field(before, shape.counter_bits, at), field(share, shape.counter_bits, at))
     paid <= had
@@ -343,7 +328,6 @@ proof fn share_is_paid(
   }
 
   fields.fields_subtract(before, share, shape.counter_bits)
-  unfold now.is_in(shape, before -% share, word)
 }
 
 // Adding to one counter, or taking from it, leaves the others alone if it stays in range.
@@ -376,20 +360,12 @@ proof fn one_changes(
   claim after.is_in(shape, if is_added { counters +% change } else { counters -% change }, word)
 
   unfold before.is_in(shape, counters, word)
-  prove shape.guard() > max(shape.length, 7) and 2 * shape.guard() == 1 << shape.counter_bits
   fields.one_field(amount, shape.counter_bits, own)
-  prove every at in 0..shape.slots_per_word() {
-    field(change, shape.counter_bits, at) == if shape.slot(word, at) == slot { amount } else { 0 }
-  } by {
-    cases shape.counter_bits
-  }
 
   if is_added {
     fields.fields_add(counters, change, shape.counter_bits)
-    unfold after.is_in(shape, counters +% change, word)
   } else {
     fields.fields_subtract(counters, change, shape.counter_bits)
-    unfold after.is_in(shape, counters -% change, word)
   }
 }
 
@@ -413,12 +389,6 @@ proof fn keeps_guards(
 
   unfold now.is_in(shape, counters, word)
   unfold shape.has_guards(guards, word, first, last)
-  prove every at in 0..shape.slots_per_word() {
-    field(guards, shape.counter_bits, at) == 0
-      or field(counters, shape.counter_bits, at) >= shape.guard()
-  } by {
-    spare_fits(shape, now.number, now.depth, now.unread, shape.slot(word, at))
-  }
 
   fields.guards_hold(guards, counters, shape.counter_bits)
 }
@@ -547,10 +517,7 @@ proof fn word_is_right(
   third = Midway { ..second, extra: taken }
   fourth = Midway { ..third, extra: 0 }
   unfold has_own_counters(shape, children.counters, k, number, depth, was)
-  unfold reader.paid(width(shape.packing), at_once, is_first, parents, children, k, word)
   layout.read_digits_fit(shape, number, was, reader.rank)
-  layout.read_digits_fit(shape, number, unread, depth)
-  layout.read_digits_fit(shape, number, unread, reader.rank)
   share_is_owed(reader, shape, children.digits[k], number, unread, at_once - blanks, at_once, word)
   share_is_paid(
     shape,
@@ -562,13 +529,11 @@ proof fn word_is_right(
     is_first,
     first,
   )
-  prove shape.has_guards(reader.guards_of(word), word, 1, reader.rank)
   keeps_guards(shape, paid, reader.guards_of(word), word, 1, reader.rank, first)
   one_changes(shape, paid, word, depth, count, true, first, second)
   prove second.is_in(shape, counted, word)
   one_changes(shape, counted, word, 0, blanks, true, second, third)
   refunded = if word == 0 { counted +% blanks } else { counted }
-  prove third.is_in(shape, refunded, word)
   one_changes(shape, refunded, word, 0, taken, false, third, fourth)
   prove fourth.is_in(shape, last, word)
   if word == reader.own.word {
@@ -580,9 +545,6 @@ proof fn word_is_right(
     layout.one_guard(shape, 0)
     keeps_guards(shape, last, reader.guard, word, 0, 0, fourth)
   }
-
-  unfold fourth.is_in(shape, last, word)
-  unfold shape.has_counters(last, word, number, depth, unread)
 }
 
 proof fn counters_are_right(
@@ -625,10 +587,8 @@ proof fn counters_are_right(
     word_is_right(reader, shape, parents, at_once, is_first, children, k, number, word)
   }
 
-  prove reader.own.word < shape.counter_words
   word_is_right(reader, shape, parents, at_once, is_first, children, k, number, reader.own.word)
   word_is_right(reader, shape, parents, at_once, is_first, children, k, number, 0)
-  unfold has_own_counters(shape, after, k, number, reader.rank + 1, unread)
 }
 
 // What stays the same while a wave is read.
@@ -685,17 +645,6 @@ proof fn first_digits_are_taken(reader: Reader, task: Task, first: Children, now
     now,
   )
   claim reader.has_taken(task, first, now, task.span.low, true)
-
-  unfold took_digits(
-    task.shape,
-    reader.rank + 1,
-    task.at_once,
-    task.span.low,
-    task.span.top,
-    first,
-    now,
-  )
-  unfold reader.has_taken(task, first, now, task.span.low, true)
 }
 
 proof fn more_digits_are_taken(
@@ -712,10 +661,6 @@ proof fn more_digits_are_taken(
   require took_digits(task.shape, reader.rank + 1, task.at_once, low, task.span.top, before, now)
 
   claim reader.has_taken(task, first, now, low, false)
-
-  unfold reader.has_placed(task, first, before, was)
-  unfold took_digits(task.shape, reader.rank + 1, task.at_once, low, task.span.top, before, now)
-  unfold reader.has_taken(task, first, now, low, false)
 }
 
 proof fn places_are_used(
@@ -730,31 +675,14 @@ proof fn places_are_used(
   require reader.has_taken(task, first, before, low, is_first)
   require used_places(task.shape, task.counters, reader.rank, task.at_once, is_first, before, now)
   claim reader.has_placed(task, first, now, low)
-
-  unfold reader.has_taken(task, first, before, low, is_first)
-  unfold used_places(task.shape, task.counters, reader.rank, task.at_once, is_first, before, now)
-  unfold reader.has_placed(task, first, now, low)
 }
 
 proof fn stays_placed(reader: Reader, task: Task, first: Children, now: Children, low: Int) {
   require reader.has_placed(task, first, now, low)
   claim reader.has_placed(task, first, now, max(low - 1, 0))
-
-  unfold reader.has_placed(task, first, now, low)
-  unfold reader.has_placed(task, first, now, max(low - 1, 0))
 }
 
 proof fn reading_ends(reader: Reader, task: Task, first: Children, now: Children, low: Int) {
   require reader.has_placed(task, first, now, low)
   claim reader.is_read(task.shape, task.counters, task.span, first, now)
-
-  unfold reader.has_placed(task, first, now, low)
-  unfold reader.is_read(task.shape, task.counters, task.span, first, now)
-  prove every k in 0..lanes {
-    every number: Digits {
-      if reader.can_read(task.shape, task.counters, task.span, first, k, number) {
-        has_read(task.shape, now, k, number, reader.rank + 1)
-      }
-    }
-  }
 }

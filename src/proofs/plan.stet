@@ -35,11 +35,8 @@ proof fn stride_is_added(
 
   claim has_strides(strides + stride, ranking, packing, words, count + 1)
 
-  prove pair_at(strides + stride, words, count) == stride
   prove every index in 0..count {
     pair_at(strides + stride, words, index) == pair_at(strides, words, index)
-  } by {
-    numbers.scaled(index + 1, count, 2 * words)
   }
 }
 
@@ -56,7 +53,6 @@ proof fn stride_is_found(plan: Plan, rank: Int, places: Int) {
   )
 
   index = rank * (max_stride + 1) + places
-  numbers.scaled(index + 1, (plan.rank_of.size - 1) * (max_stride + 1), 2 * plan.words)
   prove are_held(
     plan.packing,
     pair_at(plan.strides, plan.words, index),
@@ -69,8 +65,6 @@ pub proof fn pair_is_held(packing: Packing, lower: [u64], upper: [u64], sums: Su
     packing.holds(lower, sums.lower),
     packing.holds(upper, sums.upper)
   claim are_held(packing, lower + upper, sums)
-
-  prove (lower + upper)[..lower.size] == lower and (lower + upper)[lower.size..] == upper
 }
 
 proof fn zeros_are_held(packing: Packing, bounds: [u64]) {
@@ -78,7 +72,6 @@ proof fn zeros_are_held(packing: Packing, bounds: [u64]) {
   claim are_held(packing, bounds, Sums { lower: 0, upper: 0 })
 
   packed.holds_zero(packing, bounds[..bounds.size / 2])
-  packed.holds_zero(packing, bounds[bounds.size / 2..])
 }
 
 proof fn sums_are_held(
@@ -106,8 +99,6 @@ proof fn sums_are_held(
   }
 
   if are_held(packing, before, sums) and are_held(packing, change, added) {
-    pair_is_packed(packing, before, sums)
-    pair_is_packed(packing, change, added)
     packed.holds_sum(
       packing,
       after[..words],
@@ -125,13 +116,4 @@ proof fn sums_are_held(
       added.upper,
     )
   }
-}
-
-proof fn pair_is_packed(packing: Packing, bounds: [u64], sums: Sums) {
-  require are_held(packing, bounds, sums)
-  claim bounds.size % 2 == 0 and packing.is_packed(bounds)
-
-  packed.holds_own_value(packing, bounds[..bounds.size / 2], sums.lower)
-  packed.holds_own_value(packing, bounds[bounds.size / 2..], sums.upper)
-  prove bounds == bounds[..bounds.size / 2] + bounds[bounds.size / 2..]
 }

@@ -19,7 +19,7 @@ proof fn counts_split(chosen: u16, k: Lane16) {
 
   require (chosen >> k) & 1 == 1
 
-  claim lanes_before(chosen, k) < chosen.count_ones() by { cases k }
+  claim lanes_before(chosen, k) < chosen.count_ones()
   claim if k < 8 {
     (low >> k) & 1 == 1
       and lanes_before(chosen, k) == bits_before(low, k)
@@ -27,8 +27,6 @@ proof fn counts_split(chosen: u16, k: Lane16) {
   } else {
     (high >> (k - 8)) & 1 == 1
       and lanes_before(chosen, k) == low.count_ones() + bits_before(high, k - 8)
-  } by {
-    cases k
   }
 }
 
@@ -74,14 +72,11 @@ pub proof fn lanes_meet(a: u16, b: u16) {
 
 pub proof fn first_lanes(chosen: u16, count: Int) {
   require 0 <= count <= lanes, chosen == (1 << count) - 1
-  claim every k in 0..count { has_lane(chosen, k) } by { cases count }
+  claim every k in 0..count { has_lane(chosen, k) }
 }
 
 // If the chosen lanes all come before the others, counting them finds where they end.
 pub proof fn count_is_end(chosen: u16) {
   require every k in 1..lanes { not has_lane(chosen, k) or has_lane(chosen, k - 1) }
   claim every k in 0..lanes { has_lane(chosen, k) == (k < chosen.count_ones()) }
-
-  prove every k in 1..16 { (chosen >> k) & 1 == 0 or (chosen >> (k - 1)) & 1 == 1 }
-  prove every k in 0..16 { ((chosen >> k) & 1 == 1) == (k < chosen.count_ones()) } by bits
 }

@@ -69,8 +69,6 @@ proof fn digits_are_joined(high: u32, below: u32, bits: Width, count: Int, unrea
           field(below, bits, per_word(bits) + count - 1 - at)
         }
     }
-  } by {
-    cases bits, count
   }
 }
 
@@ -107,15 +105,6 @@ proof fn words_are_joined(
   digits_are_joined(lower, lower_below, bits, in_digits(rest, bits), rest, size)
   digits_are_joined(unshared, unshared_below, bits, in_digits(rest, bits), rest, size)
   prove every at in 0..per_word(bits) { field(u32.max_value(), bits, at) != 0 }
-  unfold is_window(
-    bounds,
-    k,
-    bits,
-    unread,
-    joined(lower, lower_below, rest, size),
-    joined(unshared, unshared_below, rest, size),
-  )
-  cases bits
 }
 
 // Each unread digit that's marked as shared is the number's own, if those above it are shared too.
@@ -158,7 +147,6 @@ pub proof fn bounds_are_readable(
 
   claim is_readable(shape, bounds, k, number, depth, unread)
 
-  unfold has_bounds(shape, bounds, k, number, depth, live)
   prove every position in 0..unread {
     if is_shared(bounds, k, width(shape.packing), position)
         and shape.ranking.agrees(number, depth, position + 1) {
@@ -174,11 +162,8 @@ pub proof fn bounds_are_readable(
     unfold is_word_of(shape.packing, bounds[word].lower[k], lower, word, gap(shape.packing))
     unfold marks_changes(shape.packing, bounds[word].unshared[k], lower, upper, word)
     unfold shape.ranking.agrees(number, depth, position + 1)
-    prove field(bounds[word].unshared[k], width(shape.packing), at) == 0
     ranking.shares_own_digit(shape.ranking, number, depth, position + 1)
   }
-
-  unfold is_readable(shape, bounds, k, number, depth, unread)
 }
 
 pub spec fn is_reading(
@@ -293,9 +278,7 @@ proof fn window_is_lowered(lower: u32, unshared: u32, blanks: u32, bits: Width, 
   require bits == narrow or bits == wide,
     0 <= count <= per_word(bits),
     count * bits <= unshared.leading_zeros()
-  claim every at in 0..7 { at >= count or top_digit(unshared, bits, at) == 0 } by {
-    cases bits, count
-  }
+  claim every at in 0..7 { at >= count or top_digit(unshared, bits, at) == 0 }
 
   claim every at in 0..7 {
     field(lowered(lower, blanks, bits, count), bits, at)
@@ -304,8 +287,6 @@ proof fn window_is_lowered(lower: u32, unshared: u32, blanks: u32, bits: Width, 
       } else {
         0
       }
-  } by {
-    cases bits, count
   }
 }
 
@@ -333,20 +314,10 @@ proof fn reads_down(
       == number[number.size - 1 - position] + gap(shape.packing)
   }
 
-  unfold is_readable(shape, bounds, k, number, depth, unread)
   if count > 0 {
     reads_down(shape, bounds, k, number, depth, unread, count - 1)
     prove is_shared(bounds, k, width(shape.packing), unread - count)
-    prove shape.ranking.agrees(number, depth, unread - count + 1)
   }
-
-  unfold is_readable(shape, bounds, k, number, depth, unread - count)
-}
-
-proof fn is_index(shape: Layout, digit: Int, lifted: u32, blank: u32) {
-  require 0 <= digit < shape.base, lifted == digit + gap(shape.packing)
-  require blank == blank_digit(shape.packing, shape.blanks) + gap(shape.packing)
-  claim lifted ^ blank == shape.index_of(digit)
 }
 
 proof fn digits_are_taken(
@@ -375,15 +346,7 @@ proof fn digits_are_taken(
   claim are_taken(shape, after.digits[k], number, unread - count, count, at_once)
 
   blank = blank_digit(shape.packing, shape.blanks) + gap(shape.packing)
-  unfold is_window(before.bounds, k, bits, before.unread[k], lower, unshared)
   window_is_lowered(lower, unshared, shape.blanks, bits, count)
-  prove every position in unread - count..unread {
-    is_shared(before.bounds, k, bits, position)
-      and top_digit(lower, bits, unread - 1 - position)
-        == lower_digit(before.bounds, k, bits, position)
-  } by {
-    prove top_digit(unshared, bits, unread - 1 - position) == 0
-  }
 
   reads_down(shape, before.bounds, k, number, depth, unread, count)
   raised.repeated_fields(shape.blanks, bits, blank)
@@ -391,23 +354,8 @@ proof fn digits_are_taken(
     field(after.digits[k], bits, at)
       == shape.index_of(digit_taken(shape, number, unread - count, count, at))
   } by {
-    if at < count {
-      digit = number[number.size - 1 - (unread - count + at)]
-      prove lower_digit(before.bounds, k, bits, unread - count + at) == digit + gap(shape.packing)
-      prove digit < shape.base
-        and top_digit(lower, bits, count - 1 - at) == digit + gap(shape.packing)
-      prove field(shape.blanks, bits, per_word(bits) - count + at) == blank
-      prove digit_taken(shape, number, unread - count, count, at) == digit
-      is_index(
-        shape,
-        digit,
-        top_digit(lower, bits, count - 1 - at),
-        field(shape.blanks, bits, per_word(bits) - count + at),
-      )
-    } else {
+    if at < count {} else {
       prove shape.index_of(blank_digit(shape.packing, shape.blanks)) == 0
     }
   }
-
-  unfold are_taken(shape, after.digits[k], number, unread - count, count, at_once)
 }

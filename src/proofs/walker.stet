@@ -134,9 +134,8 @@ proof fn stays_later(
   require rank < depth, before.comes_later(plan, number, rank)
   claim after.comes_later(plan, number, rank)
 
-  numbers.scaled(rank + 1, depth, 2 * plan.words)
-  numbers.scaled(depth, plan.rank_of.size - 1, 2 * plan.words)
   prove pair_at(after.bounds, plan.words, rank) == pair_at(before.bounds, plan.words, rank)
+
   unfold before.is_on_path(plan, number, rank)
   unfold after.is_on_path(plan, number, rank)
 }
@@ -154,12 +153,6 @@ proof fn all_stay_later(before: Walker, after: Walker, plan: Plan, depth: Int) {
   }
 }
 
-proof fn has_words(plan: Plan) {
-  claim plan.words >= 1
-
-  numbers.powers_grow(plan.rank_of.size, 1, plan.ranking.sum_digits)
-}
-
 spec fn is_exactly(plan: Plan, words: [u64], sum: Int) -> Bool {
   plan.packing.is_packed(words)
     and plan.packing.value(words) == sum
@@ -172,7 +165,6 @@ proof fn is_exact(plan: Plan, words: [u64], sum: Int) {
     0 <= sum < plan.ranking.ceiling()
   claim is_exactly(plan, words, sum)
 
-  packed.holds_own_value(plan.packing, words, sum)
   packed.held_exactly(plan.packing, words, sum)
 }
 
@@ -182,7 +174,6 @@ proof fn edges_are_exact(plan: Plan) {
 
   ranking.sums_fit(plan.ranking, 0)
   is_exact(plan, plan.first_number, plan.ranking.first())
-  is_exact(plan, plan.last_number, plan.ranking.last())
 }
 
 // These are the bounds of the number's branch, and they reach the numbers of its length.
@@ -224,7 +215,6 @@ proof fn branch_is_exact(walker: Walker, plan: Plan, number: [Size], lower: [u64
   own_child(plan.ranking, number, depth - 1)
   prove (lower + upper)[..plan.words] == lower and (lower + upper)[plan.words..] == upper
   is_exact(plan, lower, plan.ranking.lower(number, depth))
-  is_exact(plan, upper, plan.ranking.upper(number, depth))
 }
 
 // A smaller count has a smaller upper sum, so if that one reaches the first number, so does this.
@@ -240,13 +230,10 @@ proof fn later_is_smaller(walker: Walker, plan: Plan, number: [Size], upper: [u6
   ranked = plan.ranking
   left_over = walker.levels[rank].left_over
   step = ranked.gain(rank) - ranked.gain(rank + 1)
-  unfold walker.is_on_path(plan, number, rank)
   ranking.left_splits(ranked, number, rank)
-  ranking.gains_fall(ranked, rank)
   ranking.is_in_reach(ranked, number, rank)
   ranking.is_in_reach(ranked, number, rank + 1)
   own_child(ranked, number, rank)
-  numbers.scaled(0, left_over, step)
   numbers.scaled(left_over, ranked.left(number, rank + 1), step)
   is_exact(plan, upper, child_sums(ranked, number, rank, left_over).upper)
 }
@@ -262,8 +249,6 @@ proof fn first_is_tallied(ranked: Ranking, digits: [Size], at: Int) {
     ranked.left(digits[at..], rank)
       == ranked.left(digits[at + 1..], rank) + Int(ranked.rank(digits[at]) >= rank)
   }
-
-  prove digits[at..] == [digits[at]] + digits[at + 1..]
 }
 
 // The walker keeps its digits with the units first, which doesn't change how many there are.
@@ -277,11 +262,7 @@ proof fn tallies_match(ranked: Ranking, digits: [Size], number: [Size], unread: 
   claim ranked.uses(digits[unread..], rank) == ranked.uses(read, rank)
   claim ranked.left(digits[unread..], rank) == ranked.left(read, rank)
 
-  if unread < digits.size {
-    tallies_match(ranked, digits, number, unread + 1, rank)
-    first_is_tallied(ranked, digits, unread)
-    prove read == number[..number.size - unread - 1] + [digits[unread]]
-  }
+  if unread < digits.size { tallies_match(ranked, digits, number, unread + 1, rank) }
 }
 
 // The number's next digit is one more than those that have been read.
@@ -305,7 +286,6 @@ proof fn has_a_place(
 
   tallies_match(ranked, digits, number, unread, rank)
   tallies_match(ranked, digits, number, unread, depth)
-  prove number == number[..read] + [number[read]] + number[read + 1..]
 }
 
 proof fn digit_is_tallied(before: Walker, after: Walker, plan: Plan, digit: Size) {
@@ -351,13 +331,11 @@ proof fn goes_down(before: Walker, after: Walker, plan: Plan, number: [Size], pl
   claim after.is_at(plan, number) or after.comes_later(plan, number, rank)
 
   read = number.size - before.unread
-  sum = plan.ranking.upper(number, rank)
-  pair_is_held(plan.packing, upper, upper, Sums { lower: sum, upper: sum })
   tallies_match(plan.ranking, before.digits, number, before.unread, rank)
   tallies_match(plan.ranking, before.digits, number, before.unread, rank + 1)
   prove number == number[..read] + number[read..]
   ranking.left_splits(plan.ranking, number, rank)
-  prove after.is_on_path(plan, number, rank) by { unfold after.is_on_path(plan, number, rank) }
+  prove after.is_on_path(plan, number, rank)
 }
 
 // Lowering the last count by 1 doesn't pass the number's.
@@ -382,9 +360,7 @@ proof fn moves_on(before: Walker, after: Walker, plan: Plan, number: [Size]) {
 
   claim after.is_at(plan, number) or after.comes_later(plan, number, rank)
 
-  unfold before.is_on_path(plan, number, rank)
   sums = child_sums(plan.ranking, number, rank, before.levels[rank].left_over)
   prove sums.plus(given_up(plan.ranking, rank, 1))
     == child_sums(plan.ranking, number, rank, after.levels[rank].left_over)
-  prove after.is_on_path(plan, number, rank) by { unfold after.is_on_path(plan, number, rank) }
 }
