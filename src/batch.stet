@@ -6,8 +6,8 @@
 part proofs/batch
 
 import ./fields { field }
-import ./puzzle { Digits }
 import ./layout { Kept, Layout, left_over_bits, max_counter_words, max_sum_words }
+import ./puzzle { Digits }
 import ./rows {
   Row, Word, greatest, has_lane, lanes, lanes_before, lanes_where, load, pick, row, store,
 }

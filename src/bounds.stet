@@ -4,14 +4,14 @@ part proofs/bounds
 import big { power }
 import masks { Lane16 }
 import ./fields { Width, field }
+import ./layout {
+  Layout, Multiples, entry, has_multiples, max_blocks, max_sum_words, narrow, wide, word_bits,
+}
 import ./numbers { carry_into, digit_at, last_digits }
 import ./packed { Packing }
 import ./puzzle { Digits }
 import ./raised { gap, is_plain, is_raised, is_short, is_word_of, marks_changes, repeats, width }
 import ./ranking
-import ./layout {
-  Layout, Multiples, entry, has_multiples, max_blocks, max_sum_words, narrow, wide, word_bits,
-}
 import ./rows {
   Row, Word, Words, block_size, has_lane, lanes, lanes_where, load, look_up, pick, row, row_of,
 }

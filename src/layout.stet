@@ -13,8 +13,8 @@ import big { Integer }
 import ./fields { field }
 import ./numbers
 import ./packed { Packing }
-import ./raised { gap, is_plain, is_raised, is_short, repeats, width }
 import ./puzzle { Digits, Length, Puzzle }
+import ./raised { gap, is_plain, is_raised, is_short, repeats, width }
 import ./ranking { Ranking, gains_fall, left_splits, sum_has_digit, sums_fit }
 import ./rows { Word, block_size }
 
@@ -333,6 +333,7 @@ pub inline fn Layout.half_bits(self) -> Int { @counter_bits / 2 }
 pub fn Layout.low_halves(self) -> u32 {
   claim @are_low_halves(result)
 
+  // A word in which every counter is 1.
   ones: u32 = match @counter_bits {
     5 => 0x210_8421
     6 => 0x104_1041

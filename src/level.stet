@@ -6,11 +6,11 @@ import masks { Lane16 }
 import ./batch { Batch }
 import ./bounds { Most }
 import ./fields { field }
-import ./raised { is_raised, is_word_of, gap }
-import ./numbers { digit_at }
-import ./ranking
 import ./layout { Counter, Kept, Layout, left_over_bits, word_bits }
+import ./numbers { digit_at }
 import ./puzzle { Digits }
+import ./raised { gap, is_raised, is_word_of }
+import ./ranking
 import ./reader { Reader, Span }
 import ./rows { Word, greatest, has_lane, lanes, row, row_of }
 import ./wave { Children, Count, has_bounds, may_start, wave_rows }

@@ -4,13 +4,13 @@ part proofs/shared_digits, proofs/places
 
 import masks { Lane16 }
 import ./fields { Width, field }
-import ./puzzle { Digits }
-import ./raised { gap, is_word_of, marks_changes, repeats, width }
-import ./ranking
 import ./layout {
   Counter, Layout, Mark, Tallies, blank_digit, leading, mark_at, max_counter_words, max_sum_words,
   narrow, wide, word_bits,
 }
+import ./puzzle { Digits }
+import ./raised { gap, is_word_of, marks_changes, repeats, width }
+import ./ranking
 import ./rows { Row, Word, has_lane, lanes, lanes_where, load, look_up, pick, row }
 import ./wave { Bounds, Children, Column, has_bounds, is_shared, lower_digit, may_start, wave_rows }
 

@@ -2,8 +2,8 @@
 // keeps the loops short and their jumps predictable.
 import masks { Lane16 }
 import ./fields { Width, field }
-import ./raised { is_raised, marks_changes, width }
 import ./layout { Layout, max_counter_words, max_length, max_sum_words }
+import ./raised { is_raised, marks_changes, width }
 import ./rows { Row, Words, has_lane, lanes, load, pick }
 
 pub const wave_rows = 8
