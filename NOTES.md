@@ -2,11 +2,11 @@
 
 ## Open questions
 SPEC.md leaves these open. Each has the answer that the program gives today.
-- Does the limit count an attempt that's thrown away? No. A length is first swept, in an order that depends on timing. If the sweep reaches the limit, it's discarded, and the length is searched again in a fixed order, so that a stopped search always prints the same thing. A stopped length thus examines about twice its limit of branches, and reports only the second search's.
+- Does the limit count an attempt that's thrown away? No. A length is first swept, in an order that depends on timing. If the sweep reaches the limit, it's discarded, and the length is searched again in a fixed order, so that a stopped search always prints the same thing. A stopped length thus takes about twice its limit of steps, and reports only the second search's.
 - Is 0 a number of one digit? Yes, so it's listed when the digit 0 is worth 0. No longer number begins with 0.
 - May a digit's value be negative? Yes. A value is any whole number, of any size.
 - Does "packed decimal" hold in other bases? The sums are packed in the base of the search, since its digits are the ones that are compared. In base 10 that is four bits to a digit.
-- What is work, and what is it saved against? A step examines one branch. The saving is against one step for every choice of digit counts.
+- What is work, and what is it saved against? A step examines one branch. The saving is against one step for every choice of digit counts. A sweep counts just the steps that a walker would take, so it leaves out the branches that it examines beside one whose sums are already too small.
 
 ## Rules that must always hold
 1. Every number that's printed equals the sum of its digits' values, exactly.
@@ -14,6 +14,8 @@ SPEC.md leaves these open. Each has the answer that the program gives today.
 3. A list that's called complete misses no number: a branch is dropped only when no completion could succeed.
 4. A search that its work limit stopped says so, and never calls its list complete.
 5. A search takes no more steps than its limit, not counting a discarded sweep (see above), and never counts work that it didn't reach as saved.
+6. A discarded sweep stops within one wave of the limit, which is at most 127 steps past it.
+7. The puzzle that's searched is the one that the command line asks for.
 
 ## Other rules
 - In a formula, 0^0 is 1. To have it be 0, list the values.
