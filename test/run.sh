@@ -53,6 +53,22 @@ expect_line 'Stopped by the work limit at length 60: .*, and there may be more.'
 expect_line 'Work: 1,000,000 steps .*'
 if grep -i complete out; then exit 1; fi
 
+# The short lengths' numbers reach the file while the long ones are searched, which takes hours. So
+# a run that's killed keeps them, and has no summary.
+expect_exit 0 1..8 --base 16
+grep -v '^[A-Z]' out > short
+: > out
+timeout 60 "$PROGRAM" 1..100 --base 16 --limit 1000000000000000 > out &
+searching=$!
+for _ in $(seq 300); do
+  if grep -qx "$(tail -n 1 short)" out; then break; fi
+  sleep 0.1
+done
+kill "$searching"
+wait "$searching" 2> err || true
+head -n "$(wc -l < short)" out | cmp - short || { echo "a killed run lost its numbers"; exit 1; }
+if grep '^[A-Z]' out; then exit 1; fi
+
 # If only the digit 1 has a value, and that's 10^4999, then 10^4999 is the one solution.
 long=$(printf '1%04999d' 0)
 expect_exit 0 5000 --values "0,$long,0,0,0,0,0,0,0,0"
