@@ -2,6 +2,7 @@
 import cli
 import cores
 import io
+import system { Stdout }
 import ./puzzle { Base, Digits, spelled }
 import ./report { Lengths, Report, numeral, written }
 import ./search { Steps }
@@ -86,6 +87,11 @@ fn print_numbers(base: Base, lengths: Lengths, digit_values: Values, limit: Step
   claim io.printed() == listing(result.listed, base)
   claim is_rising(result.listed, base) and every number in result.listed {
     lengths.first <= number.size <= lengths.last and digit_values.is_answer(number, base)
+  }
+
+  // A search can take hours, and may be killed, so none starts with a number still in the buffer.
+  claim before search.run(_, _, _) {
+    after Console.print(_) returned _ { Stdout.flush called }
   }
 
   // No number is missing from a length that was searched to its end. If the list is complete,
