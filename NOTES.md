@@ -20,7 +20,7 @@ SPEC.md leaves these open. Each has the answer that the program gives today.
 ## Other rules
 - In a formula, 0^0 is 1. To have it be 0, list the values.
 - The numbers and the three lines of summary all go to standard output, so that a saved list keeps its verdict.
-- A length's numbers are printed when its search ends. A stopped length's numbers needn't be its smallest, and the later lengths aren't searched.
+- A length's numbers are printed when its search ends, even to a file or a pipe, so a run that's killed keeps them. It has no summary. A stopped length's numbers needn't be its smallest, and the later lengths aren't searched.
 - A search that ends on the very last step of its limit is complete.
 - The output is the same on every run and on any number of cores, even when the limit stops it.
 - The percentage saved is rounded down. A search that takes as many steps as it settles choices, or more, says that it saved nothing.

@@ -116,6 +116,7 @@ fn print_numbers(base: Base, lengths: Lengths, digit_values: Values, limit: Step
       Console.print(numeral(number, base))
     }
 
+    _ = Stdout.flush()  // If any output is lost, the exit code isn't 0.
     totals.add(outcome)
     if not outcome.is_complete() { break }
   }
