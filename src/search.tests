@@ -58,3 +58,9 @@ test "a search gives just what the walkers would, at any limit, on any number of
   limit = each(1, steps / 2, steps - 1, steps, steps + 1)
   expect run(asked, limit, each(1, 4)) == walk(asked, limit)
 }
+
+test "cubes are followed to a million digits, at one step for each length that they can't reach" {
+  cubes = List.filled_by(10, digit => digit.pow(3))
+  outcome = run(model.listed(cubes, each(5, 100, 10_000, 1_000_000)), 1, 4)
+  expect outcome.is_complete() and outcome.numbers.is_empty() and outcome.steps == 1
+}
