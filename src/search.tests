@@ -64,3 +64,19 @@ test "cubes are followed to a million digits, at one step for each length that t
   outcome = run(model.listed(cubes, each(5, 100, 10_000, 1_000_000)), 1, 4)
   expect outcome.is_complete() and outcome.numbers.is_empty() and outcome.steps == 1
 }
+
+// At these lengths, no sum of Ints has enough digits, in any base. The longest couldn't be stored.
+type Unreachable = puzzle.Length where it >= 128
+
+test "a search of one step or none costs no more for being long" (
+  lowest: [Int; 2],
+  others: List<Int>,
+  length: Unreachable,
+) {
+  asked = model.listed(lowest + others, length)
+  all_choices = choices.count(length, asked.base())
+  expect run(asked, 0, 4)
+    == Outcome { numbers: [], steps: 0, choices: all_choices, choices_left: all_choices }
+  expect run(asked, each(1, Int.max_value()), 4)
+    == Outcome { numbers: [], steps: 1, choices: all_choices, choices_left: Integer.from_int(0) }
+}
