@@ -1,5 +1,6 @@
 // What is asked, and what counts as an answer. Nothing here depends on how the search works.
-import big { Integer }
+import big { Integer, power }
+import ./numbers { powers_grow }
 
 pub type Base = Int where 2 <= it <= 1 << 56  // No list of values could be longer.
 pub type Length = Size where it >= 1
@@ -17,6 +18,17 @@ pub fn Puzzle.base(self) -> Base { @values.size }
 pub spec fn spelled(digits: [Size], base: Int) -> Int {
   last = digits.last() else return 0
   spelled(digits[..digits.size - 1], base) * base + last
+}
+
+pub proof fn spelled_fits(digits: [Size], base: Int) {
+  require base >= 2, every digit in digits { digit < base }
+  decreases digits.size
+  claim 0 <= spelled(digits, base) < power(base, digits.size)
+  claim if digits.size > 0 and digits[0] != 0 {
+    spelled(digits, base) >= power(base, digits.size - 1)
+  }
+
+  if digits.size > 0 { spelled_fits(digits[..digits.size - 1], base) }
 }
 
 pub spec fn Puzzle.digit_sum(self, digits: [Size]) -> Int {
@@ -54,6 +66,44 @@ fn Puzzle.spell(self, digits: [Size]) -> Integer {
   for digit in digits { number = number.mul_int(@base()).add_int(digit) }
 
   number
+}
+
+// Whether every sum is below the first number of this length, so that there's no solution.
+pub fn Puzzle.falls_short(self) -> Bool {
+  claim every number: Digits {
+    if result { not @is_solution(number) }
+  }
+
+  if @length == 1 { return false }
+
+  var greatest = Integer.from_int(0)
+  for at, value in @values {
+    invariant greatest.value() >= 0
+    invariant every earlier in @values[..at] { earlier.value() <= greatest.value() }
+
+    if value.compare(greatest) > 0 { greatest = value }
+  }
+
+  // A sum has no more digits than bits, so the first number needn't be written out beyond those.
+  greatest_sum = greatest.mul_int(@length)
+  zeros = min(@length - 1, greatest_sum.magnitude.bit_length())
+  proof powers_grow(@base(), zeros, @length - 1)
+  prove every number: Digits {
+    if @is_solution(number) { power(@base(), @length - 1) <= greatest_sum.value() }
+  } by {
+    spelled_fits(number, @base())
+    sum_is_at_most(self, number, greatest.value())
+  }
+
+  greatest_sum.compare(Integer.from_int(@base()).pow(zeros)) < 0
+}
+
+proof fn sum_is_at_most(puzzle: Puzzle, digits: [Size], greatest: Int) {
+  require greatest >= 0, every value in puzzle.values { value.value() <= greatest }
+  decreases digits.size
+  claim puzzle.digit_sum(digits) <= greatest * digits.size
+
+  if digits.size > 0 { sum_is_at_most(puzzle, digits[..digits.size - 1], greatest) }
 }
 
 // Every number is a solution, and is larger than all those before it, so none is repeated.

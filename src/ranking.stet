@@ -8,7 +8,7 @@ part branches, proofs/branches
 
 import big { Integer, power }
 import ./numbers { digit_at }
-import ./puzzle { Length, Puzzle, spelled }
+import ./puzzle { Length, Puzzle, spelled, spelled_fits }
 
 // Every sum has an extra 1, above all the digits that a sum can reach. That keeps negative sums in
 // order, below the others, and leaves the digits of the others as they are.

@@ -61,6 +61,22 @@ pub fn run(puzzle: Puzzle, limit: Steps, core_count: Int) -> Outcome {
   claim result.is_complete() or result.steps == limit
 
   all_choices = choices.count(puzzle.length, puzzle.base())
+
+  // Packing costs the square of the length, so it isn't done for no steps, or for a first step that
+  // would drop every choice. A long range has little else.
+  if limit == 0 {
+    return Outcome { numbers: [], steps: 0, choices: all_choices, choices_left: all_choices }
+  }
+
+  if puzzle.falls_short() {
+    return Outcome {
+      numbers: [],
+      steps: 1,
+      choices: all_choices,
+      choices_left: Integer.from_int(0),
+    }
+  }
+
   if all_choices.compare(Integer.from_int(few_choices)) <= 0 { return walk(puzzle, limit) }
 
   swept = sweep.run(puzzle, limit, core_count) else return walk(puzzle, limit)

@@ -80,3 +80,12 @@ test "a search of one step or none costs no more for being long" (
   expect run(asked, each(1, Int.max_value()), 4)
     == Outcome { numbers: [], steps: 1, choices: all_choices, choices_left: Integer.from_int(0) }
 }
+
+test "where the sums only just reach a length or miss it, a search gives what the walkers would" {
+  (base, length) =
+    each((2, 1), (2, 2), (2, 4), (2, 32), (3, 9), (10, 1), (10, 2), (10, 10), (70, 5))
+  greatest = base.pow(length - 1) / length + each(-1, 0, 1)
+  asked = model.listed(List.filled_by(base, digit => greatest - Int(digit != 1)), length)
+  limit = each(0, 1, 2, 1000)
+  expect run(asked, limit, 4) == walk(asked, limit)
+}

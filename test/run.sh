@@ -69,6 +69,9 @@ wait "$searching" 2> err || true
 head -n "$(wc -l < short)" out | cmp - short || { echo "a killed run lost its numbers"; exit 1; }
 if grep '^[A-Z]' out; then exit 1; fi
 
+# No sum of cubes reaches 5 digits, and each later length costs just a step.
+expect_work 6 100,378 1..100000 --values 'd^3'
+
 # If only the digit 1 has a value, and that's 10^4999, then 10^4999 is the one solution.
 long=$(printf '1%04999d' 0)
 expect_exit 0 5000 --values "0,$long,0,0,0,0,0,0,0,0"

@@ -1,17 +1,6 @@
 // Why a solution lies between the bounds of each of its branches.
 part of ranking
 
-proof fn spelled_fits(digits: [Size], base: Int) {
-  require base >= 2, every digit in digits { digit < base }
-  decreases digits.size
-  claim 0 <= spelled(digits, base) < power(base, digits.size)
-  claim if digits.size > 0 and digits[0] != 0 {
-    spelled(digits, base) >= power(base, digits.size - 1)
-  }
-
-  if digits.size > 0 { spelled_fits(digits[..digits.size - 1], base) }
-}
-
 proof fn spelled_digit(digits: [Size], base: Int, position: Int) {
   require base >= 2, 0 <= position < digits.size, every digit in digits { digit < base }
   decreases position
