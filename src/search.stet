@@ -33,7 +33,7 @@ pub fn Outcome.is_complete(self) -> Bool { @choices_left.is_zero() }
 // A walker, and the steps that it took in the latest round.
 type Turn { walker: Walker, steps: Steps = 0 }
 
-// What the proofs suppose of `parallel.work_through`. See `Swept`.
+// What the proofs suppose of `sweep_on_cores`. See `Swept`.
 pub spec fn got_turns_back() -> Bool {
   every sweep.run returned swept {
     if swept is some(whole) { whole.got_turns_back }
@@ -59,6 +59,13 @@ pub fn run(puzzle: Puzzle, limit: Steps, core_count: Int) -> Outcome {
 
   // It only gives up when its limit is spent.
   claim result.is_complete() or result.steps == limit
+
+  // At most one sweep is thrown away, and it has the same limit.
+  claim sweep.run.calls.size <= 1
+  claim before sweep.run(_, allowed, _, _) { allowed == limit }
+
+  // The work saved is measured against exactly the puzzle's choices.
+  claim result.choices.value() == choices.ways(puzzle.length, puzzle.base())
 
   all_choices = choices.count(puzzle.length, puzzle.base())
 
@@ -94,6 +101,7 @@ fn walk(puzzle: Puzzle, limit: Steps, turn_size: Steps = steps_per_turn) -> Outc
   claim if result.is_complete() { puzzle.is_whole_list(result.numbers) }
   claim result.steps <= limit
   claim result.is_complete() or result.steps == limit
+  claim result.choices.value() == choices.ways(puzzle.length, puzzle.base())
 
   plan = Plan(puzzle)
   var turns: List<Turn> = [Turn { walker: Walker(plan) }]

@@ -13,7 +13,7 @@ pub data Swept {
   steps: Int where it >= 0,
 
   // Every turn that was handed out came back to the same agenda. On several cores that's the job
-  // of `parallel.work_through`, which has no claims, so the proofs have to suppose it.
+  // of `sweep_on_cores`, which has no claims, so the proofs have to suppose it.
   got_turns_back: ProofOnly<Bool>,
 }
 
@@ -42,7 +42,7 @@ type Agenda {
   lent: ProofOnly<List<Sweeper>> = proof_only([]),
 }
   // Even a sweep that's thrown away stops within one wave of its limit.
-  claim @steps <= @limit + max_overshoot
+  claim @steps <= @limit + 127
 
   // Each solution has been found, or is still ahead of some sweeper.
   claim @crew.is_ready(@course.shape)
@@ -52,6 +52,11 @@ type Agenda {
         or any lent in @lent { lent.covers(@course.shape, number) }
     }
   }
+
+// It's the same sweep under the same limit, and no sweeper is away.
+spec fn Agenda.carries_on(self, start: Agenda) -> Bool {
+  @lent.size == 0 and identical(@course, start.course) and @limit == start.limit
+}
 
 spec fn Crew.is_ready(self, shape: Layout) -> Bool {
   (every waiting in @waiting { waiting.is_ready(shape) })
@@ -72,6 +77,9 @@ pub fn run(puzzle: Puzzle, limit: Int, core_count: Int, turn_size: Int = steps_p
       and if swept.got_turns_back { puzzle.is_whole_list(swept.found) }
   }
 
+  // The agenda's claim about its limit is about this one.
+  claim before sweep(start, _, _) { start.limit == limit }
+
   shape = try Layout.of(puzzle)
   spec laid_out = shape
   agenda = sweep(Agenda(Course(shape), limit), core_count, turn_size)
@@ -88,15 +96,17 @@ pub fn run(puzzle: Puzzle, limit: Int, core_count: Int, turn_size: Int = steps_p
 fn sweep(take start: Agenda, core_count: Int, turn_size: Int) -> Agenda {
   require core_count > 0, turn_size > 0
   proved require start.lent.size == 0
-  claim if core_count == 1 {
-    result.lent.size == 0 and identical(result.course, start.course) and result.limit == start.limit
-  }
+  claim before sweep_on_cores(given, _, _) { core_count > 1 and given.carries_on(start) }
+  claim every sweep_on_cores(_, _, _) returned ended { identical(result, ended) }
+  claim sweep_on_cores called or result.carries_on(start)
 
   // A small search is over in one turn, and needs no other cores.
   var agenda = start
   while agenda.next_turn(turn_size) is some(next) {
     agenda.end_turn(take_turn(next))
     if core_count > 1 and not agenda.crew.waiting.is_empty() {
+      // Each core has its own heap, so making them all here lets the next length reuse the memory.
+      agenda.hire(core_count - 1)
       return sweep_on_cores(agenda, core_count, turn_size)
     }
   }
@@ -104,13 +114,11 @@ fn sweep(take start: Agenda, core_count: Int, turn_size: Int) -> Agenda {
   agenda
 }
 
+// The proofs suppose that this brings every turn back, and leaves the course and the limit alone.
 fn sweep_on_cores(take start: Agenda, core_count: Int, turn_size: Int) -> Agenda {
-  // Each core has its own heap, so making them all here lets the next length reuse the memory.
-  var agenda = start
-  agenda.hire(core_count - 1)
-  sweepers = agenda.crew.size()
+  sweepers = start.crew.size()
   agenda = parallel.work_through(
-    agenda,
+    start,
     at_once: core_count,
     next: (edit rest) => rest.next_turn(turn_size),
     run: (take turn) => take_turn(turn),
