@@ -33,3 +33,11 @@ test "any list reads back" (first: Int, rest: List<Int>) {
   listed = ([first] + rest).map(value => Integer.from_int(value).mul_int(value).mul_int(value))
   expect Values.parse(listed.map(value => "{value}").join(each(",", " , "))) == :listed(listed)
 }
+
+// The claims leave these spellings out.
+test "a + or leading zeros don't change a value" (number: Size) {
+  zeros = "0".repeat(each(0, 1, 30))
+  value = Integer.from_int(number)
+  expect Values.parse("{zeros}{number},+{zeros}{number},-{zeros}{number}")
+    == :listed([value, value, value.neg()])
+}
