@@ -92,18 +92,9 @@ pub fn Puzzle.falls_short(self) -> Bool {
     if @is_solution(number) { power(@base(), @length - 1) <= greatest_sum.value() }
   } by {
     spelled_fits(number, @base())
-    sum_is_at_most(self, number, greatest.value())
   }
 
   greatest_sum.compare(Integer.from_int(@base()).pow(zeros)) < 0
-}
-
-proof fn sum_is_at_most(puzzle: Puzzle, digits: [Size], greatest: Int) {
-  require greatest >= 0, every value in puzzle.values { value.value() <= greatest }
-  decreases digits.size
-  claim puzzle.digit_sum(digits) <= greatest * digits.size
-
-  if digits.size > 0 { sum_is_at_most(puzzle, digits[..digits.size - 1], greatest) }
 }
 
 // Every number is a solution, and is larger than all those before it, so none is repeated.
