@@ -7,7 +7,7 @@ SPEC.md leaves these open. Each has the answer that the program gives today.
 - May a digit's value be negative? Yes. A value is any whole number, of any size.
 - Does "packed decimal" hold in other bases? The sums are packed in the base of the search, since its digits are the ones that are compared. In base 10 that is four bits to a digit.
 - What is work, and what is it saved against? A step examines one branch. The saving is against one step for every choice of digit counts. A sweep counts just the steps that a walker would take, so it leaves out the branches that it examines beside one whose sums are already too small. That's 985 beside the 13 million steps of `1..60`, but 4,123 beside the 152 of `1..127 --base 3`.
-- Should the limit bound time or memory too? It doesn't. Values are worked out and packed before a length's first step, so `3 --values d^1000000 --limit 1` is slow, and `2 --base 5000 --values 'd!'` takes 3 GB. A cap would refuse some puzzles that are answered today.
+- Should the limit bound time or memory too? It doesn't. Values are worked out and packed before a length's first step, so `3 --values d^1000000 --limit 1` takes nearly three minutes, and `2 --base 5000 --values 'd!'` takes 3 GB. A cap would refuse some puzzles that are answered today.
 
 ## Rules that must always hold
 1. Every number that's printed equals the sum of its digits' values, exactly.
