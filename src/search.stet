@@ -11,6 +11,7 @@ import ./choices
 import ./plan { Plan }
 import ./puzzle { Digits, Puzzle }
 import ./sweep
+import ./sweeper { Sweeper }
 import ./walker { Walker }
 
 // A search with no more choices than this is walked sooner than a sweep's tables could be made.
@@ -60,7 +61,10 @@ pub fn run(puzzle: Puzzle, limit: Steps, core_count: Int) -> Outcome {
   // It only gives up when its limit is spent.
   claim result.is_complete() or result.steps == limit
 
-  // At most one sweep is thrown away, and it has the same limit.
+  // It sets out from the root once, so no attempt is thrown away, and no branch is searched twice.
+  claim Sweeper.new.calls.size + Walker.new.calls.size <= 1
+
+  // There's at most one sweep, and it has the same limit.
   claim sweep.run.calls.size <= 1
   claim before sweep.run(_, allowed, _, _) { allowed == limit }
 

@@ -41,8 +41,8 @@ type Agenda {
   crew: Crew,
   lent: ProofOnly<List<Sweeper>> = proof_only([]),
 }
-  // Even a sweep that's thrown away stops within one wave of its limit.
-  claim @steps <= @limit + 127
+  // A sweep never takes more steps than its limit.
+  claim @steps <= @limit
 
   // Each solution has been found, or is still ahead of some sweeper.
   claim @crew.is_ready(@course.shape)
