@@ -352,9 +352,16 @@ pub inline fn Batch.next_children(edit self, edit children: Children) {
   @next_child = end
 }
 
-// Hands the later half of the children that are left to an empty batch, without allocating.
+// The children that are left have more than one parent.
+pub fn Batch.can_split(self) -> Bool { @has_children() and @starts[@parent + 1] < @end_child }
+
+// Hands about the later half of the children that are left to an empty batch, without allocating.
+//
+// It only cuts between two branches. A branch's last child has the same upper sum as the branch,
+// so it isn't too small, and is always a step. Its earlier ones may not be, and a batch with only
+// those would still have children when the search had taken its last step.
 pub fn Batch.split(edit self, edit other: Batch) {
-  require @children_left() >= 2, other.size == 0
+  require @can_split(), other.size == 0
   claim @has_children() and other.has_children()
   claim @counters.size == (old @counters).size and other.counters.size == @counters.size
   claim @sums.size == (old @sums).size and other.sums.size == @sums.size
@@ -372,14 +379,15 @@ pub fn Batch.split(edit self, edit other: Batch) {
   }
 
   middle = (@next_child + @end_child) / 2
-  var parent = @parent
+  var parent = @parent + 1
   while @starts[parent + 1] <= middle { parent += 1 }
 
+  cut = @starts[parent]
   other.places = @places
   other.counters.copy_from(@counters)
   other.sums.copy_from(@sums)
   other.starts = @starts
   (other.size, other.least_unread, other.most_unread) = (@size, @least_unread, @most_unread)
-  (other.parent, other.next_child, other.end_child) = (parent, middle, @end_child)
-  @end_child = middle
+  (other.parent, other.next_child, other.end_child) = (parent, cut, @end_child)
+  @end_child = cut
 }

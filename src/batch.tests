@@ -56,11 +56,16 @@ test "sealing finds the range of the branches' places" {
   expect (batch.least_unread, batch.most_unread) == (1, 3)
 }
 
-test "a split loses and repeats no child" (frees: [u8; 3]) {
+test "a split loses and repeats no child, and keeps each branch's together" (frees: [u8; 3]) {
   var batch = sealed(frees), later = Batch(long_layout())
   batch.split(edit later)
   expect batch.has_children() and later.has_children()
-  expect batch.listed() + later.listed() == every_child(frees)
+  (kept, given) = (batch.listed(), later.listed())
+  expect kept + given == every_child(frees) and given[0].1 == 0
+}
+
+test "one branch's children can't be split" {
+  expect not sealed([100]).can_split() and sealed([0, 0]).can_split()
 }
 
 test "only the lanes that are alive and unsolved are kept, with their parents' other words" {

@@ -147,7 +147,7 @@ fn Sweeper.move_on(edit self, course: Course) {
   }
 }
 
-// Hands half of the children nearest the root to a finished sweeper, if there are any to share.
+// Hands about half of the children nearest the root to a finished sweeper, if any can be shared.
 pub fn Sweeper.share_with(edit self, edit other: Sweeper, course: Course) {
   require other.is_finished()
   proved require @is_ready(course.shape) and other.is_ready(course.shape)
@@ -158,7 +158,7 @@ pub fn Sweeper.share_with(edit self, edit other: Sweeper, course: Course) {
     }
   }
 
-  rank = @top + (@batches[@top..].find_where(batch => batch.children_left() >= 2) else return)
+  rank = @top + (@batches[@top..].find_where(batch => batch.can_split()) else return)
   @batches[rank].split(edit other.batches[rank])
   (other.top, other.rank) = (rank, rank)
 }
