@@ -317,15 +317,15 @@ pub simd fn Batch.seal(edit self, shape: Layout) {
   proof keeps_branches(old self, self, size)
 }
 
-// Takes the next row of children, and sets their parents and the places that they take. Any lanes
-// after the last child repeat it, but aren't alive. After the last row, the batch is empty.
-pub inline fn Batch.next_children(edit self, edit children: Children) {
-  require @has_children()
-  claim @goes_on_from(old self) and @next_child == min(old @next_child + lanes, @end_child)
+// Takes the next row of the children before `stop`, and sets their parents and the places that they
+// take. Any lanes after the last one repeat it, but aren't alive. With no child left, it's empty.
+pub inline fn Batch.next_children(edit self, stop: Int, edit children: Children) {
+  require @next_child < stop <= @end_child
+  claim @goes_on_from(old self) and @next_child == min(old @next_child + lanes, stop)
   claim (old self).is_listed(children, old @next_child, @next_child)
 
   // Every branch has a child, so the next 16 children all come from the next 16 branches.
-  (first, end) = (@next_child, min(@next_child + lanes, @end_child))
+  (first, end) = (@next_child, min(@next_child + lanes, stop))
   numbers = row(k => min(u32(first) + u32(k), u32(end - 1)))
   (starts, ends) = (load(@starts, @parent), load(@starts, @parent + 1))
   parents = rows.last_at_most(starts, numbers)

@@ -18,10 +18,10 @@ fn sealed(frees: [u8]) -> Batch {
 }
 
 // Empties the batch, and returns each child's parent and the places that it takes.
-fn Batch.listed(edit self) -> List<(Int, Int)> {
+fn Batch.listed(edit self, per_row: Int = lanes) -> List<(Int, Int)> {
   var all = List<(Int, Int)>(), next = Children {}
   while @has_children() {
-    @next_children(edit next)
+    @next_children(min(@next_child + per_row, @end_child), edit next)
     for k in 0..next.alive.count_ones() {
       all.push((next.first_parent + next.parents[k], Int(next.taken[k])))
     }
@@ -43,6 +43,11 @@ test "every child comes once, in order" (first: u8, others: [u8; 40], size: u8) 
   frees: List<u8> = [first] + others[..size % 41].map(free => free % 5)
   var batch = sealed(frees)
   expect batch.listed() == every_child(frees) and batch.size == 0
+}
+
+test "so it does when the rows are cut short" (frees: [u8; 3]) {
+  var batch = sealed(frees)
+  expect batch.listed(per_row: each(1, 2, 15)) == every_child(frees) and batch.size == 0
 }
 
 test "a full batch of only children" {

@@ -15,9 +15,6 @@ import ./reader { Reader, Span }
 import ./rows { Word, greatest, has_lane, lanes, row, row_of }
 import ./wave { Children, Count, has_bounds, may_start, wave_rows }
 
-// A wave is examined whole, so it can take this many more steps than were wanted.
-pub const max_overshoot = wave_rows * lanes - 1
-
 pub type Level { pub readonly rank: Size, counter: Counter, reader: Reader }
 
 pub spec fn Level.is_for(self, shape: Layout, rank: Int) -> Bool {
@@ -35,8 +32,8 @@ pub fn Level.new(shape: Layout, rank: Size) -> Level {
   Level { rank, counter: shape.counter_of(rank), reader: Reader(shape, rank) }
 }
 
-// Examines the children of `parents` until they run out, `undecided` is full, or it has taken the
-// steps that are wanted. Returns the steps.
+// Examines the children of `parents` until they run out, `undecided` is full, or it has taken
+// `max_steps`. Returns the steps.
 pub fn Level.expand(
   self,
   shape: Layout,
@@ -44,10 +41,10 @@ pub fn Level.expand(
   edit parents: Batch,
   edit undecided: Batch,
   edit found: List<Digits>,
-  steps_wanted: Int,
+  max_steps: Int,
 ) -> Size {
-  proved require @can_expand(shape, parents, undecided) and steps_wanted > 0
-  claim result <= steps_wanted + max_overshoot
+  proved require @can_expand(shape, parents, undecided) and max_steps > 0
+  claim result <= max_steps
   claim @can_expand(shape, parents, undecided)
 
   // No solution is dropped.
@@ -65,8 +62,8 @@ pub fn Level.expand(
   live = if is_near_edge { shape.sum_words } else { span.top + 1 }
 
   var steps: Size = 0
-  while parents.has_children() and not undecided.is_full() and steps < steps_wanted {
-    (children, most) = @choose(shape, edit parents, edit scratch)
+  while parents.has_children() and not undecided.is_full() and steps < max_steps {
+    (children, most) = @choose(shape, max_steps - steps, edit parents, edit scratch)
     edit wave = scratch[..children.ceil_div(lanes)]
     steps += children - @examine(shape, parents, most, span, live, is_near_edge, edit wave)
     @keep(shape, wave, parents, live, edit undecided, edit found)
@@ -168,16 +165,18 @@ inline fn Level.keep(
   if has_solution { found.append(solutions(shape, wave, parents, live)) }
 }
 
-// Starts a wave with the next children, and returns how many it has. Each gives this rank the
-// places that it's owed, and the free ones that it takes.
+// Starts a wave with up to `max_children` of the next children, and returns how many it has. Each
+// gives this rank the places that it's owed, and the free ones that it takes.
 simd fn Level.choose(
   self,
   shape: Layout,
+  max_children: Int,
   edit parents: Batch,
   edit wave: [Children],
 ) -> (Size, Most) {
   proved require @is_for(shape, @rank) and parents.fits(shape) and parents.has_children()
-  claim parents.goes_on_from(old parents) and 0 < result.0 <= wave_rows * lanes
+  proved require max_children > 0
+  claim parents.goes_on_from(old parents) and 0 < result.0 <= min(max_children, wave_rows * lanes)
   claim result.0.ceil_div(lanes) <= wave.size and every number: Digits {
     if (old parents).covers(shape, number, @rank) {
       parents.covers(shape, number, @rank)
@@ -188,19 +187,20 @@ simd fn Level.choose(
   Counter { word, shift } = @counter
   guard = shape.guard()
   spec first = parents.next_child
-  size = min(parents.children_left(), wave_rows * lanes)
+  size = min(min(parents.children_left(), max_children), wave_rows * lanes)
+  stop = parents.next_child + size
   var most_count = row(_ => 0), most_left_over = row(_ => 0)
   edit used = wave[..size.ceil_div(lanes)]
   for at, edit children in used {
     invariant parents.goes_on_from(old parents)
-      and parents.next_child == min(first + at * lanes, parents.end_child)
-    invariant every done in 0..at { is_row(old parents, used[done], done) }
+      and parents.next_child == min(first + at * lanes, stop)
+    invariant every done in 0..at { is_row(old parents, stop, used[done], done) }
 
-    parents.next_children(edit children)
+    parents.next_children(stop, edit children)
   }
 
   for at, edit children in used {
-    invariant every other in 0..used.size { is_row(old parents, used[other], other) }
+    invariant every other in 0..used.size { is_row(old parents, stop, used[other], other) }
     invariant every done in 0..at {
       every k in 0..lanes {
         @is_counted(shape, parents, used[done], k)

@@ -2,7 +2,6 @@
 // turn, it shares its branches with any sweeper that has run out.
 import parallel
 import ./layout { Layout }
-import ./level { max_overshoot }
 import ./puzzle { Digits, Puzzle }
 import ./sweeper { Course, Sweeper, has_found_all }
 
@@ -83,7 +82,7 @@ pub fn run(puzzle: Puzzle, limit: Int, core_count: Int, turn_size: Int = steps_p
   shape = try Layout.of(puzzle)
   spec laid_out = shape
   agenda = sweep(Agenda(Course(shape), limit), core_count, turn_size)
-  if agenda.steps > limit or not agenda.crew.waiting.is_empty() { return none }
+  if not agenda.crew.waiting.is_empty() { return none }
 
   Swept {
     found: agenda.crew.found(agenda.course.shape),
@@ -160,7 +159,7 @@ fn Agenda.next_turn(edit self, turn_size: Int) -> Turn? {
 
   // A sweeper that's still without work gets another chance soon.
   longest = min(turn_size, @limit - @steps)
-  steps_left = max_overshoot + if @crew.idle.is_empty() { longest } else { longest.ceil_div(16) }
+  steps_left = if @crew.idle.is_empty() { longest } else { longest.ceil_div(16) }
   @steps += steps_left
   @lent = proof_only(@lent + [sweeper])
   Turn { course: @course, lent: proof_only(sweeper), sweeper, steps_left }
@@ -172,7 +171,7 @@ fn take_turn(take turn: Turn) -> Turn {
 
   Turn { course, sweeper: lent_sweeper, steps_left, lent } = take turn
   var sweeper = lent_sweeper
-  left = steps_left - sweeper.sweep(course, steps_left - max_overshoot)
+  left = steps_left - sweeper.sweep(course, steps_left)
   prove left >= 0  // It takes no more steps than the agenda has counted.
   Turn { course, sweeper, steps_left: left, lent }
 }

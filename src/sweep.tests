@@ -19,10 +19,10 @@ fn agenda_of(asked: Puzzle, limit: Int) -> Agenda {
   Agenda(Course(Layout.of(asked) else panic("it has a layout")), limit)
 }
 
-test "a sweep that's thrown away stops within a wave of its limit" {
+test "a sweep that's thrown away stops at its limit" {
   limit = each(0, 1, 500, 20_000)
   agenda = sweep(agenda_of(model.powers(16, 30), limit), each(1, 4), each(100, 16_384))
-  expect limit <= agenda.steps < limit + 128 and not agenda.crew.waiting.is_empty()
+  expect agenda.steps == limit and not agenda.crew.waiting.is_empty()
 }
 
 // A test's `work_through` ends each turn before it starts the next. This has up to four out at
@@ -57,5 +57,5 @@ test "turns that overlap keep to one limit" (seed: u64) {
   var rng = random.new(seed)
   limit = rng.below(5000)
   var agenda = agenda_of(model.powers(10, 30), limit)
-  expect limit <= overlap_turns(edit agenda, edit rng) < limit + 128
+  expect overlap_turns(edit agenda, edit rng) == limit
 }

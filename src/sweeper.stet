@@ -4,7 +4,7 @@
 // it's empty, so nearly every batch is full when it's expanded.
 import ./batch { Batch }
 import ./layout { Layout }
-import ./level { Level, max_overshoot }
+import ./level { Level }
 import ./puzzle { Digits }
 import ./wave { Children, wave_rows }
 
@@ -94,18 +94,18 @@ pub proof fn has_found_all(sweeper: Sweeper, shape: Layout, number: Digits) {
   claim sweeper.found.has(number)
 }
 
-// Sweeps until it's finished or has taken at least `steps_wanted`, and returns how many it took.
-pub fn Sweeper.sweep(edit self, course: Course, steps_wanted: Int) -> Int {
-  require steps_wanted >= 0
+// Sweeps until it's finished or has taken `max_steps`, and returns how many it took.
+pub fn Sweeper.sweep(edit self, course: Course, max_steps: Int) -> Int {
+  require max_steps >= 0
   proved require @is_ready(course.shape)
-  claim 0 <= result <= steps_wanted + max_overshoot
+  claim 0 <= result <= max_steps
   claim @is_ready(course.shape)
   claim every number: Digits {
     if (old self).covers(course.shape, number) { @covers(course.shape, number) }
   }
 
   var steps = 0
-  while steps < steps_wanted and not @is_finished() {
+  while steps < max_steps and not @is_finished() {
     rank = @rank
     level = course.levels[rank]
     steps += level.expand(
@@ -114,7 +114,7 @@ pub fn Sweeper.sweep(edit self, course: Course, steps_wanted: Int) -> Int {
       edit @batches[rank],
       edit @batches[rank + 1],
       edit @found,
-      steps_wanted - steps,
+      max_steps - steps,
     )
 
     @move_on(course)

@@ -66,12 +66,18 @@ test "so do sums at the very first and last numbers of a length" {
   expect_same_as_walker(model.listed([333; 10], 3))
 }
 
-test "a sweep that pauses after every batch finds the same numbers" {
+test "a sweep that pauses after every few steps takes just those, and finds the same numbers" {
   course = Course(Layout.of(model.powers(10, 11)) else panic("it has a layout"))
-  var whole = Sweeper(course), paused = Sweeper(course), steps = 0
-  while not paused.is_finished() { steps += paused.sweep(course, 1) }
-  expect whole.sweep(course, Int.max_value()) == steps
-  expect paused.found.size == 8 and paused.found == whole.found
+  var whole = Sweeper(course), paused = Sweeper(course)
+  var steps_left = whole.sweep(course, Int.max_value())
+  turn_size = each(1, 17, 129)
+  while steps_left > 0 {
+    expect not paused.is_finished()
+      and paused.sweep(course, turn_size) == min(turn_size, steps_left)
+    steps_left -= turn_size
+  }
+
+  expect paused.is_finished() and paused.found.size == 8 and paused.found == whole.found
 }
 
 test "sharing at any pause loses and repeats no step or number" {

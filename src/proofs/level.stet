@@ -15,10 +15,10 @@ spec fn is_planned(
     and live == if is_near_edge { shape.sum_words } else { span.top + 1 }
 }
 
-// It's this row of the children that the batch has left.
-spec fn is_row(parents: Batch, children: Children, index: Int) -> Bool {
+// It's this row of the children that the batch has left before `stop`.
+spec fn is_row(parents: Batch, stop: Int, children: Children, index: Int) -> Bool {
   first = parents.next_child + index * lanes
-  parents.is_listed(children, first, min(first + lanes, parents.end_child))
+  parents.is_listed(children, first, min(first + lanes, stop))
 }
 
 spec fn Level.is_counted(
@@ -175,9 +175,9 @@ proof fn child_is_chosen(
     before.has_children(),
     before.covers(shape, number, level.rank)
   require after.goes_on_from(before),
-    after.next_child == min(before.next_child + wave.size * lanes, before.end_child)
+    after.next_child <= min(before.next_child + wave.size * lanes, before.end_child)
   require every index, children in wave {
-    is_row(before, children, index) and every k in 0..lanes {
+    is_row(before, after.next_child, children, index) and every k in 0..lanes {
       level.is_counted(shape, after, children, k)
         and children.count[k] <= most.count
         and children.left_over[k] <= most.left_over
@@ -201,7 +201,8 @@ proof fn child_is_chosen(
       prove after.is_parent(shape, at, number, level.rank)
     } else {
       (index, k) = ((child - before.next_child) / lanes, (child - before.next_child) % lanes)
-      prove is_row(before, wave[index], index) and child == before.next_child + index * lanes + k
+      prove is_row(before, after.next_child, wave[index], index)
+        and child == before.next_child + index * lanes + k
       prove wave[index].parent(k) == at
         and wave[index].taken[k] == child - before.starts[at]
         and has_lane(wave[index].alive, k)
