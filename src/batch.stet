@@ -144,6 +144,15 @@ pub inline fn Batch.is_full(self) -> Bool { @size > capacity - wave_rows * lanes
 pub inline fn Batch.children_left(self) -> Int { @end_child - @next_child }
 pub inline fn Batch.has_children(self) -> Bool { @children_left() > 0 }
 
+// The free places that are taken by the first and the last of the children that this branch has yet
+// to hand out. If it has none, the first is above the last.
+pub fn Batch.children_ahead(self, shape: Layout, at: Position) -> (Int, Int) {
+  if not @has_children() { return (0, @counters[0][at] & (shape.guard() - 1)) }
+
+  start = Int(@starts[at])
+  (max(@next_child, start) - start, min(@end_child, Int(@starts[at + 1])) - 1 - start)
+}
+
 pub fn Batch.push(edit self, branch: layout.Branch) {
   proved require not @has_children()
   claim not @has_children() and @size == old @size + 1

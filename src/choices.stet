@@ -39,6 +39,43 @@ pub fn count(places: Int, digits: Int) -> Integer {
   product
 }
 
+// Has `ways` worked out in advance, for a search that has many branches to count.
+pub type Table { rows: List<List<Integer>> }  // By digits, and then by places, from -1 up.
+  claim every digits, row in @rows { is_row(row, digits) }
+
+spec fn is_row(row: [Integer], digits: Int) -> Bool {
+  every at, entry in row { entry.value() == ways(at - 1, digits) }
+}
+
+pub fn Table.new(most_places: Size, most_digits: Size) -> Table {
+  var rows = List<List<Integer>>()
+  for digits in 0..most_digits + 1 {
+    invariant rows.size == digits and every done, row in rows { is_row(row, done) }
+
+    var row: List<Integer> = [Integer.from_int(0)]
+    for at in 1..most_places + 2 {
+      invariant row.size == at and is_row(row, digits)
+
+      row.push(
+        if digits <= 1 { Integer.from_int(1) } else { rows[digits - 1][at].add(row[at - 1]) }
+      )
+    }
+
+    rows.push(row)
+  }
+
+  Table { rows }
+}
+
+pub fn Table.between(self, fewest: Size, most: Size, digits: Int) -> Integer {
+  require fewest <= most, digits >= 1
+  claim result.value() == ways_between(fewest, most, digits)
+
+  proof ways_add_up(fewest, most, digits)
+  row = @rows[digits + 1]
+  row[most + 1].sub(row[fewest])
+}
+
 // Sharing out at most n places is sharing n among one more digit.
 pub proof fn ways_add_up(fewest: Int, most: Int, digits: Int) {
   require digits >= 1, fewest <= most + 1
@@ -73,3 +110,10 @@ expect count(0, 10).to_int() == 1
 expect count(7, 1).to_int() == 1
 expect count(-1, 3).to_int() == 0
 expect "{count(50, 51)}" == "100891344545564193334812497256"
+
+test "a table has what counting gives" {
+  (places, digits) = (each(0, 1, 9), each(1, 2, 6))
+  counted = Table(9, 7)
+  expect counted.between(places, places, digits) == count(places, digits)
+  expect counted.between(0, places, digits) == count(places, digits + 1)
+}

@@ -2,9 +2,11 @@
 // gets the verdict that a walker would give it, for the reasons in walker.stet.
 part proofs/level
 
+import big { Integer }
 import masks { Lane16 }
 import ./batch { Batch }
 import ./bounds { Most }
+import ./choices
 import ./fields { field }
 import ./layout { Counter, Kept, Layout, left_over_bits, word_bits }
 import ./numbers { digit_at }
@@ -91,6 +93,42 @@ pub spec fn Level.covers(
   parents.covers(shape, number, @rank)
     or undecided.covers(shape, number, @rank + 1)
     or found.has(number)
+}
+
+// The choices of digit counts in the children that the first `size` parents have yet to hand out.
+pub spec fn Level.choices_ahead(self, shape: Layout, parents: Batch, size: Int) -> Int {
+  decreases size
+  claim result >= 0
+
+  if not (0 < size <= parents.size and @counter.word < parents.counters.size) { return 0 }
+  at = size - 1
+  owed = (0 -% (parents.counters[@counter.word][at] >> @counter.shift)) & (shape.guard() - 1)
+  unowed = parents.places[at] % (1 << left_over_bits) - owed
+  (first, last) = parents.children_ahead(shape, at)
+  @choices_ahead(shape, parents, at)
+    + choices.ways_between(unowed - last, unowed - first, shape.base - @rank - 1)
+}
+
+// Counts the choices that this rank's batch has yet to settle.
+pub fn Level.choices_left(self, shape: Layout, parents: Batch, table: choices.Table) -> Integer {
+  proved require @is_for(shape, @rank) and parents.fits(shape)
+  claim result.value() == @choices_ahead(shape, parents, parents.size)
+  claim (result.value() == 0) == (parents.size == 0)
+
+  var total = Integer.from_int(0)
+  for at in 0..parents.size {
+    invariant total.value() == @choices_ahead(shape, parents, at)
+
+    (first, last) = parents.children_ahead(shape, at)
+    if first > last { continue }
+
+    // A child leaves over the places that this rank isn't owed, less the free ones that it takes.
+    owed = (0 -% (parents.counters[@counter.word][at] >> @counter.shift)) & (shape.guard() - 1)
+    unowed: Int = parents.places[at] % (1 << left_over_bits) - owed
+    total = total.add(table.between(unowed - last, unowed - first, shape.base - @rank - 1))
+  }
+
+  total
 }
 
 // Gives each child its verdict. Returns how many of them a walker wouldn't have examined.

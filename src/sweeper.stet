@@ -2,7 +2,9 @@
 //
 // It has a batch for each rank. It goes down a rank whenever that batch fills up, and back up when
 // it's empty, so nearly every batch is full when it's expanded.
+import big { Integer }
 import ./batch { Batch }
+import ./choices
 import ./layout { Layout }
 import ./level { Level }
 import ./puzzle { Digits }
@@ -92,6 +94,35 @@ pub fn Sweeper.is_finished(self) -> Bool { @top == @batches.size - 1 }
 pub proof fn has_found_all(sweeper: Sweeper, shape: Layout, number: Digits) {
   require sweeper.is_ready(shape), sweeper.is_finished(), sweeper.covers(shape, number)
   claim sweeper.found.has(number)
+}
+
+// The choices of digit counts in the branches that the first `ranks` batches have yet to try.
+pub spec fn Sweeper.choices_ahead(self, course: Course, ranks: Int) -> Int {
+  decreases ranks
+  claim result >= 0
+
+  if not (0 < ranks <= min(course.levels.size, @batches.size)) { return 0 }
+  batch = @batches[ranks - 1]
+  @choices_ahead(course, ranks - 1)
+    + course.levels[ranks - 1].choices_ahead(course.shape, batch, batch.size)
+}
+
+// Counts the choices that the sweep has yet to settle.
+pub fn Sweeper.choices_left(self, course: Course, table: choices.Table) -> Integer {
+  proved require @is_ready(course.shape)
+  claim result.value() == @choices_ahead(course, course.shape.base - 1)
+  claim every number: Digits {
+    if result.value() == 0 and @covers(course.shape, number) { @found.has(number) }
+  }
+
+  var total = Integer.from_int(0)
+  for rank, level in course.levels {
+    invariant total.value() == @choices_ahead(course, rank)
+
+    total = total.add(level.choices_left(course.shape, @batches[rank], table))
+  }
+
+  total
 }
 
 // Sweeps until it's finished or has taken `max_steps`, and returns how many it took.

@@ -94,3 +94,53 @@ test "sharing at any pause loses and repeats no step or number" {
   expect not second.found.is_empty()
   expect (first.found + second.found).sorted() == alone.found.sorted()
 }
+
+fn Sweeper.left(self, course: Course) -> Integer {
+  @choices_left(course, choices.Table(course.shape.length, course.shape.base))
+}
+
+// No sum is too small here, since a walker's step settles all such siblings, and a sweep's just
+// one.
+test "each step settles as many choices as a walker's step for that branch" (seed: u64) {
+  var rng = random.new(seed)
+  (base, length) = [(2, 40), (3, 20), (4, 9), (7, 4), (10, 3), (18, 2)][rng.below(6)]
+  least = base.pow(length - 1).ceil_div(length)
+  asked = model.listed(List.filled_by(base, _ => least + rng.below(least * base)), length)
+
+  prepared = Plan(asked)
+  var plain = Walker(prepared), by_walker = List<Text>()
+  while not plain.is_finished() {
+    before = plain.choices_left(prepared)
+    _ = plain.walk(prepared, 1)
+    by_walker.push(before.sub(plain.choices_left(prepared)).decimal())
+  }
+
+  course = Course(Layout.of(asked) else panic("it has a layout"))
+  var sweeper = Sweeper(course), by_sweeper = List<Text>()
+  while not sweeper.is_finished() {
+    before = sweeper.left(course)
+    _ = sweeper.sweep(course, 1)
+    by_sweeper.push(before.sub(sweeper.left(course)).decimal())
+  }
+
+  expect by_sweeper.sorted() == by_walker.sorted()
+}
+
+test "the choices left fall from all to none, and sharing loses and repeats none" {
+  (base, length) = each((10, 11), (5, 70), (36, 4))
+  course = Course(Layout.of(model.powers(base, length)) else panic("it has a layout"))
+  var sweeper = Sweeper(course), left = choices.count(length, base)
+  expect sweeper.left(course) == left
+  while not sweeper.is_finished() {
+    expect left.sign() > 0
+    _ = sweeper.sweep(course, 997)
+    expect sweeper.left(course).compare(left) <= 0
+    left = sweeper.left(course)
+
+    var first = copy sweeper, second = Sweeper.idle(course)
+    first.share_with(edit second, course)
+    expect first.left(course).add(second.left(course)) == left
+  }
+
+  expect left.is_zero()
+}
