@@ -1,6 +1,5 @@
 // digitsum LENGTH [--base BASE] [--values VALUES] [--limit STEPS]
 import cli
-import cores
 import io
 import system { Stdout }
 import ./puzzle { Base, Digits, spelled }
@@ -90,7 +89,7 @@ fn print_numbers(base: Base, lengths: Lengths, digit_values: Values, limit: Step
   }
 
   // A search can take hours, and may be killed, so none starts with a number still in the buffer.
-  claim before search.run(_, _, _) {
+  claim before search.run(_, _) {
     after Console.print(_) returned _ { Stdout.flush called }
   }
 
@@ -98,9 +97,7 @@ fn print_numbers(base: Base, lengths: Lengths, digit_values: Values, limit: Step
   // that's all of them.
   claim result.is_complete() == (result.next_length > lengths.last)
   claim every number: Digits {
-    if search.got_turns_back()
-        and lengths.first <= number.size < result.next_length
-        and digit_values.is_answer(number, base) {
+    if lengths.first <= number.size < result.next_length and digit_values.is_answer(number, base) {
       result.listed.has(number)
     }
   }
@@ -109,7 +106,7 @@ fn print_numbers(base: Base, lengths: Lengths, digit_values: Values, limit: Step
   for length in lengths.first..lengths.last + 1 {
     invariant totals.next_length == length and totals.lengths == lengths and totals.steps <= limit
 
-    outcome = search.run(digit_values.puzzle(base, length), limit - totals.steps, cores.count())
+    outcome = search.run(digit_values.puzzle(base, length), limit - totals.steps)
     for at, number in outcome.numbers {
       invariant io.printed() == listing(totals.listed + outcome.numbers[..at], base)
 

@@ -1,11 +1,11 @@
 // Searches one puzzle, within a limit on its work.
 //
-// A sweep is by far the fastest way, but the order of its steps depends on timing, so it's only of
-// use if it finishes. Otherwise the search is left to walkers.
+// A sweep is by far the fastest way, but it's only of use if it finishes. Otherwise the search is
+// left to walkers.
 //
-// They go in rounds, in which several walkers each take a turn, on all cores. Between rounds,
-// finished walkers are replaced by splitting the others. Nothing in that depends on timing or on
-// the number of cores, so even a stopped search gives the same answer every time.
+// Either way it goes in rounds, in which several of them each take a turn, on all cores. Between
+// rounds, finished ones are replaced by splitting the others. Nothing in that depends on timing or
+// on the number of cores, so even a stopped search gives the same answer every time.
 import big { Integer }
 import ./choices
 import ./plan { Plan }
@@ -34,13 +34,6 @@ pub fn Outcome.is_complete(self) -> Bool { @choices_left.is_zero() }
 // A walker, and the steps that it took in the latest round.
 type Turn { walker: Walker, steps: Steps = 0 }
 
-// What the proofs suppose of `sweep_on_cores`. See `Swept`.
-pub spec fn got_turns_back() -> Bool {
-  every sweep.run returned swept {
-    if swept is some(whole) { whole.got_turns_back }
-  }
-}
-
 spec fn are_ready(turns: [Turn], plan: Plan) -> Bool {
   every turn in turns { turn.walker.is_ready(plan) }
 }
@@ -49,14 +42,13 @@ spec fn cover(turns: [Turn], plan: Plan, number: Digits) -> Bool {
   any turn in turns { turn.walker.covers(plan, number) }
 }
 
-pub fn run(puzzle: Puzzle, limit: Steps, core_count: Int) -> Outcome {
-  require core_count > 0
+// It uses no port, so it can't see the time, the number of cores or the order in which turns end.
+pub fn run(puzzle: Puzzle, limit: Steps) -> Outcome uses nothing {
   claim puzzle.is_right_list(result.numbers)
   claim result.steps <= limit
 
   // A list that's called complete misses no number.
-  claim if result.is_complete() and got_turns_back() { puzzle.is_whole_list(result.numbers) }
-  claim core_count > 1 or got_turns_back()
+  claim if result.is_complete() { puzzle.is_whole_list(result.numbers) }
 
   // It only gives up when its limit is spent.
   claim result.is_complete() or result.steps == limit
@@ -66,7 +58,7 @@ pub fn run(puzzle: Puzzle, limit: Steps, core_count: Int) -> Outcome {
 
   // There's at most one sweep, and it has the same limit.
   claim sweep.run.calls.size <= 1
-  claim before sweep.run(_, allowed, _, _) { allowed == limit }
+  claim before sweep.run(_, allowed, _) { allowed == limit }
 
   // The work saved is measured against exactly the puzzle's choices.
   claim result.choices.value() == choices.ways(puzzle.length, puzzle.base())
@@ -90,7 +82,7 @@ pub fn run(puzzle: Puzzle, limit: Steps, core_count: Int) -> Outcome {
 
   if all_choices.compare(Integer.from_int(few_choices)) <= 0 { return walk(puzzle, limit) }
 
-  swept = sweep.run(puzzle, limit, core_count) else return walk(puzzle, limit)
+  swept = sweep.run(puzzle, limit) else return walk(puzzle, limit)
   Outcome {
     numbers: puzzle.confirm(swept.found),
     steps: swept.steps,

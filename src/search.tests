@@ -1,7 +1,7 @@
 import ./model
 
 test "a search with no steps has settled nothing" {
-  outcome = run(model.powers(10, 3), 0, 4)
+  outcome = run(model.powers(10, 3), 0)
   expect outcome.numbers.is_empty() and not outcome.is_complete()
   expect outcome.choices.to_int() == 220 and outcome.choices_left.to_int() == 220
 }
@@ -9,13 +9,13 @@ test "a search with no steps has settled nothing" {
 test "every limit short of the whole search stops it, and the exact one doesn't" {
   (base, length) = each((10, 1), (10, 3), (4, 4), (3, 3), (2, 1), (6, 5))
   asked = model.powers(base, length)
-  whole = run(asked, Int.max_value(), 4)
+  whole = run(asked, Int.max_value())
   expect whole.is_complete() and whole.numbers == model.by_every_choice(asked)
-  expect run(asked, whole.steps, 4) == whole
+  expect run(asked, whole.steps) == whole
 
   var left_before = whole.choices
   for limit in 0..whole.steps {
-    part = run(asked, limit, 4)
+    part = run(asked, limit)
     expect not part.is_complete() and part.steps == limit
     expect part.numbers.all(number => whole.numbers.has(number))
 
@@ -29,7 +29,7 @@ test "every limit short of the whole search stops it, and the exact one doesn't"
 test "a step settles just the choices below the branch that it drops" {
   // Three 9s are too large: 1 choice. So are two: 9 choices. One is undecided. With it, two 8s are
   // too large: 1 choice. So is one 8: 8 choices.
-  left = [1, 2, 3, 4, 5].map(limit => "{run(model.powers(10, 3), limit, 4).choices_left}")
+  left = [1, 2, 3, 4, 5].map(limit => "{run(model.powers(10, 3), limit).choices_left}")
   expect left == ["219", "210", "210", "209", "201"]
 }
 
@@ -51,17 +51,17 @@ test "many walkers at once keep to one limit, and don't hide what they left" {
   }
 }
 
-test "a search gives just what the walkers would, at any limit, on any number of cores" {
+test "a search gives just what the walkers would, at any limit" {
   (base, length) = each((10, 11), (20, 4), (70, 3))
   asked = model.powers(base, length)
   steps = walk(asked, Int.max_value()).steps
   limit = each(1, steps / 2, steps - 1, steps, steps + 1)
-  expect run(asked, limit, each(1, 4)) == walk(asked, limit)
+  expect run(asked, limit) == walk(asked, limit)
 }
 
 test "cubes are followed to a million digits, at one step for each length that they can't reach" {
   cubes = List.filled_by(10, digit => digit.pow(3))
-  outcome = run(model.listed(cubes, each(5, 100, 10_000, 1_000_000)), 1, 4)
+  outcome = run(model.listed(cubes, each(5, 100, 10_000, 1_000_000)), 1)
   expect outcome.is_complete() and outcome.numbers.is_empty() and outcome.steps == 1
 }
 
@@ -75,9 +75,9 @@ test "a search of one step or none costs no more for being long" (
 ) {
   asked = model.listed(lowest + others, length)
   all_choices = choices.count(length, asked.base())
-  expect run(asked, 0, 4)
+  expect run(asked, 0)
     == Outcome { numbers: [], steps: 0, choices: all_choices, choices_left: all_choices }
-  expect run(asked, each(1, Int.max_value()), 4)
+  expect run(asked, each(1, Int.max_value()))
     == Outcome { numbers: [], steps: 1, choices: all_choices, choices_left: Integer.from_int(0) }
 }
 
@@ -87,5 +87,5 @@ test "where the sums only just reach a length or miss it, a search gives what th
   greatest = base.pow(length - 1) / length + each(-1, 0, 1)
   asked = model.listed(List.filled_by(base, digit => greatest - Int(digit != 1)), length)
   limit = each(0, 1, 2, 1000)
-  expect run(asked, limit, 4) == walk(asked, limit)
+  expect run(asked, limit) == walk(asked, limit)
 }

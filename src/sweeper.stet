@@ -54,17 +54,6 @@ pub spec fn Sweeper.covers(self, shape: Layout, number: Digits) -> Bool {
   @found.has(number) or any rank in 0..@batches.size { @batches[rank].covers(shape, number, rank) }
 }
 
-// If it's ready for any layout, this says whether it's ready for this one too.
-pub fn Sweeper.fits(self, shape: Layout) -> Bool {
-  claim every other: Layout {
-    if @is_ready(other) { result == @is_ready(shape) }
-  }
-
-  @batches.size == shape.base
-    and @batches[0].counters.size == shape.counter_words
-    and @batches[0].sums.size == shape.sum_words
-}
-
 // A sweeper with the whole search ahead of it.
 pub fn Sweeper.new(course: Course) -> Sweeper {
   claim result.is_ready(course.shape)
@@ -177,6 +166,8 @@ fn Sweeper.move_on(edit self, course: Course) {
     }
   }
 }
+
+pub fn Sweeper.can_share(self) -> Bool { @batches[@top..].any(batch => batch.can_split()) }
 
 // Hands about half of the children nearest the root to a finished sweeper, if any can be shared.
 pub fn Sweeper.share_with(edit self, edit other: Sweeper, course: Course) {
