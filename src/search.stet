@@ -1,7 +1,6 @@
 // Searches one puzzle, within a limit on its work.
 //
-// A sweep is by far the fastest way, but it's only of use if it finishes. Otherwise the search is
-// left to walkers.
+// A sweep is by far the fastest way. A puzzle that's tiny, or has no layout, is left to walkers.
 //
 // Either way it goes in rounds, in which several of them each take a turn, on all cores. Between
 // rounds, finished ones are replaced by splitting the others. Nothing in that depends on timing or
@@ -87,7 +86,7 @@ pub fn run(puzzle: Puzzle, limit: Steps) -> Outcome uses nothing {
     numbers: puzzle.confirm(swept.found),
     steps: swept.steps,
     choices: all_choices,
-    choices_left: Integer.from_int(0),
+    choices_left: swept.choices_left,
   }
 }
 

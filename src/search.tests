@@ -51,12 +51,26 @@ test "many walkers at once keep to one limit, and don't hide what they left" {
   }
 }
 
-test "a search gives just what the walkers would, at any limit" {
+test "a search gives just what the walkers would, if its limit is enough" {
   (base, length) = each((10, 11), (20, 4), (70, 3))
   asked = model.powers(base, length)
-  steps = walk(asked, Int.max_value()).steps
-  limit = each(1, steps / 2, steps - 1, steps, steps + 1)
-  expect run(asked, limit) == walk(asked, limit)
+  whole = walk(asked, Int.max_value())
+  expect run(asked, whole.steps + each(0, 1)) == whole
+}
+
+test "a search that's stopped takes its limit of steps, and doesn't hide what it left" {
+  (base, length) = each((10, 11), (20, 4), (70, 3))
+  asked = model.powers(base, length)
+  whole = walk(asked, Int.max_value())
+  limit = each(1, whole.steps / 2, whole.steps - 1)
+  part = run(asked, limit)
+  expect not part.is_complete() and part.steps == limit and part.choices == whole.choices
+  expect part.numbers.all(number => whole.numbers.has(number))
+  expect part.choices_left.compare(Integer.from_int(whole.numbers.size - part.numbers.size)) >= 0
+  expect part.choices_left.compare(part.choices) <= 0
+
+  // A puzzle with no layout is still walked.
+  if base == 70 { expect part == walk(asked, limit) }
 }
 
 test "cubes are followed to a million digits, at one step for each length that they can't reach" {
@@ -87,5 +101,13 @@ test "where the sums only just reach a length or miss it, a search gives what th
   greatest = base.pow(length - 1) / length + each(-1, 0, 1)
   asked = model.listed(List.filled_by(base, digit => greatest - Int(digit != 1)), length)
   limit = each(0, 1, 2, 1000)
-  expect run(asked, limit) == walk(asked, limit)
+  (searched, walked) = (run(asked, limit), walk(asked, limit))
+
+  // Only these choices are swept. A sweep has its own order, so it stops among other branches.
+  if (base, length) == (10, 10) and limit > 0 and not walked.is_complete() {
+    expect not searched.is_complete() and searched.steps == limit
+    expect searched.choices == walked.choices
+  } else {
+    expect searched == walked
+  }
 }

@@ -1,5 +1,7 @@
 // Sweeps one puzzle on all cores. It goes in rounds, in which each sweeper that has branches takes
 // a turn. Between rounds, they share their branches with the sweepers that have none.
+import big { Integer }
+import ./choices
 import ./layout { Layout }
 import ./puzzle { Digits, Puzzle }
 import ./sweeper { Course, Sweeper, has_found_all }
@@ -11,7 +13,7 @@ const min_sweepers = 8
 const max_sweepers = 64
 const turns_per_sweeper = 64
 
-pub data Swept { found: List<Digits>, steps: Int where it >= 0 }
+pub data Swept { found: List<Digits>, steps: Int where it >= 0, choices_left: Integer }
 
 // A sweeper, and the steps that it took in the latest round.
 type Turn { sweeper: Sweeper, steps: Int where it >= 0 = 0 }
@@ -35,10 +37,17 @@ spec fn Crew.covers(self, shape: Layout, number: Digits) -> Bool {
   cover(@busy, shape, number) or any idle in @idle { idle.covers(shape, number) }
 }
 
-// Returns none if the puzzle has no layout, or needs more steps than the limit.
+// Sweeps until it has finished or the limit is spent. Returns none if the puzzle has no layout.
 pub fn run(puzzle: Puzzle, limit: Int, turn_size: Int = steps_per_turn) -> Swept? {
   require limit >= 0, turn_size > 0
-  claim if result is some(swept) { swept.steps <= limit and puzzle.is_whole_list(swept.found) }
+  claim if result is some(swept) {
+    swept.steps <= limit
+      and if swept.choices_left.is_zero() {
+        puzzle.is_whole_list(swept.found)
+      } else {
+        swept.steps == limit
+      }
+  }
 
   course = Course(try Layout.of(puzzle))
   var crew = Crew { busy: [Turn { sweeper: Sweeper(course) }] }, steps = 0
@@ -59,9 +68,7 @@ pub fn run(puzzle: Puzzle, limit: Int, turn_size: Int = steps_per_turn) -> Swept
     crew.retire_finished(course.shape)
   }
 
-  if not crew.busy.is_empty() { return none }
-
-  Swept { found: crew.found(course.shape), steps }
+  Swept { found: crew.found(), steps, choices_left: crew.choices_left(course) }
 }
 
 // A sweeper's batches take time and memory to make, so only a long search gets many. The crew
@@ -122,20 +129,39 @@ fn Crew.retire_finished(edit self, shape: Layout) {
   }
 }
 
-fn Crew.found(self, shape: Layout) -> List<Digits> {
-  proved require @is_ready(shape) and @busy.is_empty()
+spec fn Crew.has_found(self, number: Digits) -> Bool {
+  (any turn in @busy { turn.sweeper.found.has(number) })
+    or any idle in @idle { idle.found.has(number) }
+}
+
+fn Crew.found(self) -> List<Digits> {
   claim every number: Digits {
-    if @covers(shape, number) { result.has(number) }
+    if @has_found(number) { result.has(number) }
+  }
+
+  @busy.flat_map(turn => turn.sweeper.found) + @idle.flat_map(idle => idle.found)
+}
+
+fn Crew.choices_left(self, course: Course) -> Integer {
+  proved require @is_ready(course.shape)
+  claim if @busy.is_empty() { result.value() == 0 }
+  claim every number: Digits {
+    if result.value() == 0 and @covers(course.shape, number) { @has_found(number) }
   }
 
   // A finished sweeper has no branches, so whatever it covers, it has found.
   prove every number: Digits {
     every idle in @idle {
-      if idle.covers(shape, number) { idle.found.has(number) }
+      if idle.covers(course.shape, number) { idle.found.has(number) }
     }
   } by {
-    has_found_all(idle, shape, number)
+    has_found_all(idle, course.shape, number)
   }
 
-  @idle.flat_map(idle => idle.found)
+  var total = Integer.from_int(0)
+  if @busy.is_empty() { return total }
+
+  table = choices.Table(course.shape.length, course.shape.base)
+  for turn in @busy { total = total.add(turn.sweeper.choices_left(course, table)) }
+  total
 }

@@ -44,7 +44,13 @@ for cores in 1 2 7; do
   export STET_CORES=$cores
   expect_work 89 13,010,333 1..60 --limit 13010333
   expect_exit 1 39 --limit 500000
-  expect_line 'Work: 500,000 steps settled 1,602,574,063 .*'
+  expect_line 'Work: 500,000 steps settled 1,645,259,398 .*, and left 31,847,242 at that length.'
+
+  # This one is long enough for the crew to grow before it's stopped.
+  expect_exit 1 25..30 --base 16 --limit 40000000
+  expect_line 'Work: 40,000,000 steps .*'
+  if [ "$cores" = 1 ]; then cp out on_one_core; fi
+  cmp out on_one_core
 done
 unset STET_CORES
 
