@@ -147,10 +147,30 @@ pub inline fn Batch.has_children(self) -> Bool { @children_left() > 0 }
 // The free places that are taken by the first and the last of the children that this branch has yet
 // to hand out. If it has none, the first is above the last.
 pub fn Batch.children_ahead(self, shape: Layout, at: Position) -> (Int, Int) {
+  proved require @fits(shape)
+  claim if @has_children() {
+    every taken: Int {
+      child = @starts[at] + taken
+      (result.0 <= taken <= result.1)
+        == (@starts[at] <= child < @starts[at + 1] and @next_child <= child < @end_child)
+    }
+  }
+
+  // Until it's sealed, a branch can give the next rank any number of its free places.
+  spec free = field(@counters[0][at], shape.counter_bits, 0) - shape.guard()
+  claim if not @has_children() and free >= 0 { result.0 == 0 and result.1 == free } by {
+    fields.below_guard(@counters[0][at], shape.counter_bits)
+  }
+
   if not @has_children() { return (0, @counters[0][at] & (shape.guard() - 1)) }
 
   start = Int(@starts[at])
   (max(@next_child, start) - start, min(@end_child, Int(@starts[at + 1])) - 1 - start)
+}
+
+// A branch that's sure to have a child ahead, if the batch isn't empty.
+pub spec fn Batch.next_parent(self) -> Int {
+  if @has_children() { @parent } else { 0 }
 }
 
 pub fn Batch.push(edit self, branch: layout.Branch) {

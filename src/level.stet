@@ -100,7 +100,12 @@ pub spec fn Level.choices_ahead(self, shape: Layout, parents: Batch, size: Int) 
   decreases size
   claim result >= 0
 
-  if not (0 < size <= parents.size and @counter.word < parents.counters.size) { return 0 }
+  if not (0 < size <= parents.size
+      and parents.fits(shape)
+      and @counter.word < parents.counters.size) {
+    return 0
+  }
+
   at = size - 1
   owed = (0 -% (parents.counters[@counter.word][at] >> @counter.shift)) & (shape.guard() - 1)
   unowed = parents.places[at] % (1 << left_over_bits) - owed
@@ -118,6 +123,7 @@ pub fn Level.choices_left(self, shape: Layout, parents: Batch, table: choices.Ta
   var total = Integer.from_int(0)
   for at in 0..parents.size {
     invariant total.value() == @choices_ahead(shape, parents, at)
+    invariant at <= parents.next_parent() or total.value() > 0
 
     (first, last) = parents.children_ahead(shape, at)
     if first > last { continue }

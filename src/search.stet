@@ -55,9 +55,14 @@ pub fn run(puzzle: Puzzle, limit: Steps) -> Outcome uses nothing {
   // It sets out from the root once, so no attempt is thrown away, and no branch is searched twice.
   claim Sweeper.new.calls.size + Walker.new.calls.size <= 1
 
-  // There's at most one sweep, and it has the same limit.
+  // There's at most one sweep. It has the same limit, and its steps are the ones reported.
   claim sweep.run.calls.size <= 1
   claim before sweep.run(_, allowed, _) { allowed == limit }
+  claim every sweep.run returned swept {
+    if swept is some(kept) {
+      result.steps == kept.steps and result.choices_left == kept.choices_left
+    }
+  }
 
   // The work saved is measured against exactly the puzzle's choices.
   claim result.choices.value() == choices.ways(puzzle.length, puzzle.base())

@@ -49,11 +49,16 @@ pub fn run(puzzle: Puzzle, limit: Int, turn_size: Int = steps_per_turn) -> Swept
       }
   }
 
+  // It reports the steps of every round, and takes none outside them.
+  claim run_round.calls.sum(call => call.result else 0) == (result?.steps else 0)
+  claim never uses Sweeper.sweep except [run_round]
+
   course = Course(try Layout.of(puzzle))
   var crew = Crew { busy: [Turn { sweeper: Sweeper(course) }] }, steps = 0
   while steps < limit and not crew.busy.is_empty() {
     // A sweep never takes more steps than its limit.
     invariant 0 <= steps <= limit and crew.is_ready(course.shape)
+    invariant steps == run_round.calls.sum(call => call.result else 0)
 
     // Each solution has been found, or is still ahead of some sweeper.
     invariant every number: Digits {
@@ -162,6 +167,14 @@ fn Crew.choices_left(self, course: Course) -> Integer {
   if @busy.is_empty() { return total }
 
   table = choices.Table(course.shape.length, course.shape.base)
-  for turn in @busy { total = total.add(turn.sweeper.choices_left(course, table)) }
+  for at, turn in @busy {
+    invariant total.value() >= 0
+    invariant every number: Digits {
+      if total.value() == 0 and cover(@busy[..at], course.shape, number) { @has_found(number) }
+    }
+
+    total = total.add(turn.sweeper.choices_left(course, table))
+  }
+
   total
 }

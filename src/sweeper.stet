@@ -10,6 +10,9 @@ import ./level { Level }
 import ./puzzle { Digits }
 import ./wave { Children, wave_rows }
 
+// The bounds meet once every rank but the last has a count, so the last batch stays empty.
+const left_undecided = "a branch with every count chosen was left undecided"
+
 // All that sweepers share.
 pub type Course { pub readonly shape: Layout, levels: List<Level> }
   claim @levels.size == @shape.base - 1
@@ -104,9 +107,12 @@ pub fn Sweeper.choices_left(self, course: Course, table: choices.Table) -> Integ
     if result.value() == 0 and @covers(course.shape, number) { @found.has(number) }
   }
 
+  if @batches[course.levels.size].size > 0 { panic(left_undecided) }
+
   var total = Integer.from_int(0)
   for rank, level in course.levels {
     invariant total.value() == @choices_ahead(course, rank)
+    invariant total.value() > 0 or every done in 0..rank { @batches[done].size == 0 }
 
     total = total.add(level.choices_left(course.shape, @batches[rank], table))
   }
@@ -189,8 +195,7 @@ pub fn Sweeper.share_with(edit self, edit other: Sweeper, course: Course) {
 inline fn Sweeper.descend(edit self, course: Course) {
   @rank += 1
   if @batches[@rank].size == 0 { return }
+  if @rank == @batches.size - 1 { panic(left_undecided) }
 
-  // The bounds meet once every rank but the last has a count, so the last batch stays empty.
-  if @rank == @batches.size - 1 { panic("a branch with every count chosen was left undecided") }
   @batches[@rank].seal(course.shape)
 }
