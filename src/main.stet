@@ -28,6 +28,11 @@ fn main() -> u8 {
     every search.run returned outcome { outcome.is_complete() }
   }
 
+  // After a search, 0 or 1 means that all of the output was written.
+  claim result > 1
+    or print_numbers never called
+    or after Console.print(_) returned _ { Stdout.flush returned :done }
+
   // It searches once, for what the command line asks.
   claim print_numbers.calls.size <= 1
   claim before print_numbers(base, lengths, digit_values, limit) {
