@@ -11,6 +11,7 @@ None.
 5. A search never takes more steps than its limit, reports every step that it took, and never counts work that it didn't reach as saved.
 6. The puzzle that's searched is the one that the command line asks for.
 7. The same command prints the same thing on every run and on any number of cores, even when the limit stops it.
+8. Exit code 0 or 1 after a search means that all of its output was written.
 
 ## Other rules
 - 0 is a number of one digit, so it's listed when the digit 0 is worth 0. No longer number begins with 0.
@@ -23,7 +24,7 @@ None.
 - The numbers and the three lines of summary all go to standard output, so that a saved list keeps its verdict.
 - A length's numbers are printed when its search ends, even to a file or a pipe, so a run that's killed keeps them. It has no summary. A stopped length's numbers needn't be its smallest, and the later lengths aren't searched.
 - A length that no sum can reach takes one step, and is settled without packing anything.
-- If the output can't be written, a complete search says so and exits with 101. A stopped one just exits with 1.
+- If the output can't be written, the search still runs to its end or its limit, and then says so on standard error.
 - A search that ends on the very last step of its limit is complete.
 - The percentage saved is rounded down. A search that takes as many steps as it settles choices, or more, says that it saved nothing.
 - The limit bounds steps alone. There's no cap on time or memory, nor on the base, the length or the values. Values are worked out and packed before a length's first step, so `3 --values d^1000000 --limit 1` takes minutes.

@@ -47,7 +47,15 @@ fn main() -> u8 {
   // It prints that search's numbers and its summary, and nothing else.
   claim every print_numbers(base, _, _, _) returned totals {
     io.printed() == listing(totals.listed, base) + totals.summary() + "\n"
-      and (result == 0) == totals.is_complete()
+  }
+
+  // The exit code is that search's verdict, unless output was lost.
+  claim every print_numbers(_, _, _, _) returned totals {
+    if last Stdout.flush returned :done {
+      result == Int(not totals.is_complete())
+    } else {
+      result > 1
+    }
   }
 
   options = cli.read<Options>("digitsum") catch e { return cli.report(e) }
@@ -62,7 +70,13 @@ fn main() -> u8 {
 
   totals = print_numbers(options.base, lengths, digit_values, options.limit)
   Console.print(totals.summary())
-  if totals.is_complete() { 0 } else { 1 }
+
+  // The runtime only reports lost output if main returns 0. This fails for an earlier loss too.
+  match Stdout.flush() {
+    :done => if totals.is_complete() { 0 } else { 1 }
+    :failed(:closed) => 141  // Its reader has had enough, as after `| head`.
+    :failed(_) => io.report(101, "The program couldn't write its standard output.")
+  }
 }
 
 fn refuse(reason: LogLine) -> u8 { cli.report(cli.invalid("digitsum", reason)) }
@@ -118,7 +132,7 @@ fn print_numbers(base: Base, lengths: Lengths, digit_values: Values, limit: Step
       Console.print(numeral(number, base))
     }
 
-    _ = Stdout.flush()  // If any output is lost, the exit code isn't 0.
+    _ = Stdout.flush()  // If any output is lost, main's last flush says so.
     totals.add(outcome)
     if not outcome.is_complete() { break }
   }

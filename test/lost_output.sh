@@ -17,3 +17,13 @@ for arguments in '1..39' '1..39 -l 500000' '3 -l 0'; do
     fi
   done
 done
+
+# A reader that has gone is no error, even where its signal is ignored.
+mkfifo pipe
+exec 3<> pipe 4> pipe 3<&-
+trap '' PIPE
+for limit in 0 1000; do
+  "$PROGRAM" 3 -l "$limit" >&4
+  code=$?
+  [ "$code" = 141 ] || { echo "3 -l $limit: a closed pipe made it exit with $code"; exit 1; }
+done
