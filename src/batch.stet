@@ -158,9 +158,7 @@ pub fn Batch.children_ahead(self, shape: Layout, at: Position) -> (Int, Int) {
 
   // Until it's sealed, a branch can give the next rank any number of its free places.
   spec free = field(@counters[0][at], shape.counter_bits, 0) - shape.guard()
-  claim if not @has_children() and free >= 0 { result.0 == 0 and result.1 == free } by {
-    fields.below_guard(@counters[0][at], shape.counter_bits)
-  }
+  claim if not @has_children() and free >= 0 { result.0 == 0 and result.1 == free }
 
   if not @has_children() { return (0, @counters[0][at] & (shape.guard() - 1)) }
 

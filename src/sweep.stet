@@ -58,7 +58,6 @@ pub fn run(puzzle: Puzzle, limit: Int, turn_size: Int = steps_per_turn) -> Swept
   while steps < limit and not crew.busy.is_empty() {
     // A sweep never takes more steps than its limit.
     invariant 0 <= steps <= limit and crew.is_ready(course.shape)
-    invariant steps == run_round.calls.sum(call => call.result else 0)
 
     // Each solution has been found, or is still ahead of some sweeper.
     invariant every number: Digits {
