@@ -146,9 +146,13 @@ fn Crew.found(self) -> List<Digits> {
   @busy.flat_map(turn => turn.sweeper.found) + @idle.flat_map(idle => idle.found)
 }
 
+spec fn choices_ahead(turns: [Turn], course: Course) -> Int {
+  turns.sum(turn => turn.sweeper.choices_ahead(course, course.shape.base - 1))
+}
+
 fn Crew.choices_left(self, course: Course) -> Integer {
   proved require @is_ready(course.shape)
-  claim if @busy.is_empty() { result.value() == 0 }
+  claim result.value() == choices_ahead(@busy, course)
   claim every number: Digits {
     if result.value() == 0 and @covers(course.shape, number) { @has_found(number) }
   }
@@ -167,7 +171,7 @@ fn Crew.choices_left(self, course: Course) -> Integer {
 
   table = choices.Table(course.shape.length, course.shape.base)
   for at, turn in @busy {
-    invariant total.value() >= 0
+    invariant total.value() >= 0 and total.value() == choices_ahead(@busy[..at], course)
     invariant every number: Digits {
       if total.value() == 0 and cover(@busy[..at], course.shape, number) { @has_found(number) }
     }

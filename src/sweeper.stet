@@ -103,6 +103,7 @@ pub spec fn Sweeper.choices_ahead(self, course: Course, ranks: Int) -> Int {
 pub fn Sweeper.choices_left(self, course: Course, table: choices.Table) -> Integer {
   proved require @is_ready(course.shape)
   claim result.value() == @choices_ahead(course, course.shape.base - 1)
+  claim (result.value() == 0) == every batch in @batches { batch.size == 0 }
   claim every number: Digits {
     if result.value() == 0 and @covers(course.shape, number) { @found.has(number) }
   }
@@ -112,7 +113,7 @@ pub fn Sweeper.choices_left(self, course: Course, table: choices.Table) -> Integ
   var total = Integer.from_int(0)
   for rank, level in course.levels {
     invariant total.value() == @choices_ahead(course, rank)
-    invariant total.value() > 0 or every done in 0..rank { @batches[done].size == 0 }
+    invariant (total.value() == 0) == every done in 0..rank { @batches[done].size == 0 }
 
     total = total.add(level.choices_left(course.shape, @batches[rank], table))
   }
