@@ -99,6 +99,7 @@ spec fn is_rising(numbers: [Digits], base: Int) -> Bool {
 // Searches one length after another, with one limit for them all.
 fn print_numbers(base: Base, lengths: Lengths, digit_values: Values, limit: Steps) -> Report {
   claim result.steps <= limit and (result.is_complete() or result.steps == limit)
+  claim result.steps == search.run.calls.sum(call => call.result?.steps else 0)
   claim result.is_complete() == every search.run returned outcome { outcome.is_complete() }
 
   // Every number that's printed is one that was asked for, and is printed and counted once.

@@ -54,6 +54,7 @@ pub fn run(puzzle: Puzzle, limit: Steps) -> Outcome uses nothing {
 
   // It sets out from the root once, so no attempt is thrown away, and no branch is searched twice.
   claim Sweeper.new.calls.size + Walker.new.calls.size <= 1
+  claim every walk returned walked { result.steps == walked.steps }
 
   // There's at most one sweep. It has the same limit, and its steps are the ones reported.
   claim sweep.run.calls.size <= 1
@@ -99,7 +100,7 @@ fn walk(puzzle: Puzzle, limit: Steps, turn_size: Steps = steps_per_turn) -> Outc
   require turn_size > 0
   claim puzzle.is_right_list(result.numbers)
   claim if result.is_complete() { puzzle.is_whole_list(result.numbers) }
-  claim result.steps <= limit
+  claim result.steps <= limit and result.steps == run_round.calls.sum(call => call.result else 0)
   claim result.is_complete() or result.steps == limit
   claim result.choices.value() == choices.ways(puzzle.length, puzzle.base())
 
