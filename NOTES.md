@@ -7,11 +7,12 @@ None.
 1. Every number that's printed equals the sum of its digits' values, exactly.
 2. No number is printed twice.
 3. A list that's called complete misses no number: a branch is dropped only when no completion could succeed.
-4. A search that its work limit stopped says so, and never calls its list complete.
+4. A search that its work limit stopped says so. It never calls its list complete, or its longest number the longest.
 5. A search never takes more steps than its limit, reports every step that it took, and never counts work that it didn't reach as saved.
 6. The puzzle that's searched is the one that the command line asks for.
 7. The same command prints the same thing on every run and on any number of cores, even when the limit stops it.
 8. Exit code 0 or 1 after a search means that all of its output was written.
+9. No number of the bound's length or longer equals its digit sum, whatever the base and the values. So a complete list for `N..all` misses no number of N digits or more.
 
 ## Other rules
 - 0 is a number of one digit, so it's listed when the digit 0 is worth 0. No longer number begins with 0.
@@ -21,10 +22,16 @@ None.
 - No attempt is thrown away, and no branch is searched twice. A stopped search takes about as long per step as a complete one.
 - A stopped search reports exactly its limit of steps. Its choices settled and left add up to all the choices of the lengths that it reached.
 - In a formula, 0^0 is 1. To have it be 0, list the values.
-- The numbers and the three lines of summary all go to standard output, so that a saved list keeps its verdict.
+- The numbers and the lines of summary all go to standard output, so that a saved list keeps its verdict.
 - A length's numbers are printed when its search ends, even to a file or a pipe, so a run that's killed keeps them. It has no summary. A stopped length's numbers needn't be its smallest, and the later lengths aren't searched.
 - A length that no sum can reach takes one step, and is settled without packing anything.
 - If the output can't be written, the search still runs to its end or its limit, and then says so on standard error.
 - A search that ends on the very last step of its limit is complete.
 - The percentage saved is rounded down. A search that takes as many steps as it settles choices, or more, says that it saved nothing.
 - The limit bounds steps alone. There's no cap on time or memory, nor on the base, the length or the values. Values are worked out and packed before a length's first step, so `3 --values d^1000000 --limit 1` takes minutes.
+- The bound is the first length after the last one within reach. Length 1 is within reach, and so is any n where n times the greatest value at that length is at least the base to the power n - 1. Finding it takes no steps.
+- `all` is `1..all`, and `N..all` searches just as the range from N to just below the bound does. If N is at the bound or past it, the list is complete and empty, with 0 steps and 0 choices, even under `--limit 0`.
+- `all` needs a list, or a formula with `d`. Any other is refused with exit code 2, even one such as `2^3` whose sums do fall short.
+- The N of `N..all` is read as any other length is, so one over 2^56 is refused.
+- The summary of `all` adds the length of the longest number printed, counting those of a stopped length, and the bound. A stopped one ends by naming the lengths to search next, from the one that it stopped at.
+- Lengths have commas from 1,000 up, except after "at length" and in the Next line, which is for pasting.
