@@ -1,4 +1,4 @@
-// Puzzles for the tests to share, and two plain searches that call nothing of the real one.
+// Puzzles for the tests to share, and plain versions that call nothing of the real search.
 import big { Integer }
 import random
 import ./puzzle { Base, Digits, Length, Puzzle }
@@ -75,4 +75,19 @@ fn completions(asked: Puzzle, chosen: Digits, sum: Integer) -> List<Digits> {
   }
 
   found
+}
+
+// The first length after the last one within reach, trying every digit at every length up to `last`.
+pub fn bound(last: Length, puzzle_of: fn(Length) -> Puzzle) -> Int {
+  var within_reach = 1, first_number = Integer.from_int(1)
+  for length in 1..=last {
+    values = puzzle_of(length).values
+    if values.any(value => value.mul_int(length).compare(first_number) >= 0) {
+      within_reach = length
+    }
+
+    first_number = first_number.mul_int(values.size)
+  }
+
+  within_reach + 1
 }

@@ -97,6 +97,37 @@ pub fn Values.suits(self, base: Base) -> Bool {
   if self is :listed(listed) { listed.size == base } else { true }
 }
 
+// Whether this is a list, or a formula with a d in it.
+pub fn Values.depends_on_digit(self) -> Bool {
+  if self is :power(root, exponent) { root is :digit or exponent is :digit } else { true }
+}
+
+// A digit that no other is worth more than, at any length.
+pub fn Values.most_valuable(self, base: Base) -> Size {
+  require @suits(base)
+  claim result < base
+  claim every digit in 0..base {
+    every length: Int {
+      if length >= 1 { @worth(digit, length) <= @worth(result, length) }
+    }
+  }
+
+  match self {
+    :listed(listed) => find_greatest(listed)
+    :power(:number(0), _) => 0  // 0^0 is 1, and every other power of 0 is 0.
+    :power(_, _) | :factorial => base - 1
+  }
+}
+
+fn find_greatest(listed: [Integer]) -> Size {
+  var greatest: Size = 0
+  for at, value in listed {
+    if value.compare(listed[greatest]) > 0 { greatest = at }
+  }
+
+  greatest
+}
+
 pub fn Values.puzzle(self, base: Base, length: Length) -> Puzzle {
   require @suits(base)
 
@@ -114,7 +145,7 @@ pub fn Values.puzzle(self, base: Base, length: Length) -> Puzzle {
   asked
 }
 
-fn Values.value_of(self, digit: Size, length: Length) -> Integer {
+pub fn Values.value_of(self, digit: Size, length: Length) -> Integer {
   claim result.value() == @worth(digit, length)
 
   match self {

@@ -1,0 +1,53 @@
+// How far the numbers can go: the length from which every sum of digits' values is too small.
+import big { Integer, power }
+import ./puzzle { Base, Digits, Length }
+import ./values { Values }
+
+// Whether this digit, in every place, adds up to the first number of this length or more.
+spec fn reaches(values: Values, base: Int, digit: Int, length: Int) -> Bool {
+  length * values.worth(digit, length) >= power(base, length - 1)
+}
+
+spec fn is_within_reach(values: Values, base: Int, length: Int) -> Bool {
+  length == 1 or any digit in 0..base { reaches(values, base, digit, length) }
+}
+
+// The first length after the last one within reach.
+pub spec fn is_bound(values: Values, base: Int, bound: Int) -> Bool {
+  bound >= 2 and is_within_reach(values, base, bound - 1) and every length: Int {
+    if length >= bound { not is_within_reach(values, base, length) }
+  }
+}
+
+// Once the sums fall short they never catch up, so this doubles a length until they do, and then
+// halves the gap.
+pub fn bound(values: Values, base: Base) -> Length {
+  require values.suits(base), values.depends_on_digit()
+  claim is_bound(values, base, result)
+
+  // No number of that length or longer equals its digit sum.
+  claim every number: Digits {
+    if number.size >= result { not values.is_answer(number, base) }
+  }
+
+  digit = values.most_valuable(base)
+  var within: Length = 1, beyond: Length = 2
+  while can_reach(values, base, digit, beyond) {
+    within = beyond
+    beyond *= 2
+  }
+
+  while beyond - within > 1 {
+    middle = (within + beyond) / 2
+    if can_reach(values, base, digit, middle) { within = middle } else { beyond = middle }
+  }
+
+  beyond
+}
+
+fn can_reach(values: Values, base: Base, digit: Size, length: Length) -> Bool {
+  claim result == reaches(values, base, digit, length)
+
+  sum = values.value_of(digit, length).mul_int(length)
+  sum.compare(Integer.from_int(base).pow(length - 1)) >= 0
+}

@@ -1,0 +1,41 @@
+import ./model
+
+fn parsed(text: Str) -> Values { Values.parse(text) else panic("the test's values are valid") }
+
+fn bound_of(text: Str, base: Base) -> Length { bound(parsed(text), base) }
+
+test "the bounds of well-known families" {
+  expect bound_of("d^n", 10) == 61
+  expect bound_of("d^n", 13) == 88
+  expect bound_of("n^d", 10) == 12
+  expect bound_of("d!", 10) == 8
+  expect bound_of("d^d", 10) == 11
+}
+
+test "a sum that just equals the first number of its length is within reach" {
+  expect bound_of("250,250,-99999,0,0,0,0,0,0,0", 10) == 5
+  expect bound_of("249,249,-99999,0,0,0,0,0,0,0", 10) == 4
+  expect bound_of("d^n", 2) == 3
+  expect bound_of("0^d", 2) == 3
+}
+
+test "length 1 is within reach even if no value is positive" {
+  expect bound_of(each("0,-5", "0,0", "-7,-5"), 2) == 2
+}
+
+test "a list or a formula with d has a bound, and no other formula is asked for one" {
+  expect parsed(each("1,1", "d!", "d^n", "n^d", "d^d", "d^0", "1^d")).depends_on_digit()
+  expect not parsed(each("2^n", "n^2", "n^n", "2^3")).depends_on_digit()
+}
+
+test "a formula's bound is the one that trying every length and digit gives" {
+  values = parsed(each("d^n", "n^d", "d^d", "d!", "d^0", "d^1", "d^7", "0^d", "1^d", "2^d", "99^d"))
+  base = each(2..14)
+  expect bound(values, base) == model.bound(120, length => values.puzzle(base, length))
+}
+
+test "a list's bound is too" (lowest: [Int; 2], others: List<Int>) {
+  listed = lowest + others
+  expect bound(:listed(listed.map(value => Integer.from_int(value))), listed.size)
+    == model.bound(80, length => model.listed(listed, length))
+}
