@@ -3,13 +3,14 @@ import cli
 import io
 import system { Stdout }
 import ./puzzle { Base, Digits, spelled }
+import ./reach
 import ./report { Lengths, Report, numeral, written }
 import ./search { Steps }
 import ./values { Values }
 
 // Finds the numbers that equal the sum of their own digits' values, as 153 = 1^3 + 5^3 + 3^3 does.
 data Options {
-  lengths: Text,  // how many digits, such as 3, or a range, such as 1..39
+  lengths: Text,  // how many digits, such as 3, a range, such as 1..39 or 39..all, or all
   base: Base = 10,  // the base that the numbers are written in
   values: Text = "d^n",  // a list such as 0,1,8, or d^3, 4^d, d^d or d!, for digit d and length n
   limit: Steps = 1_000_000_000,  // stop after examining this many branches
@@ -59,13 +60,18 @@ fn main() -> u8 {
   }
 
   options = cli.read<Options>("digitsum") catch e { return cli.report(e) }
-  lengths = Lengths.parse(options.lengths)
-    else return refuse("LENGTH has to be 1 or more, or a rising range such as 1..39")
+  lengths = Lengths.parse(options.lengths) else return refuse(
+    "LENGTH has to be 1 or more, a rising range such as 1..39 or 39..all, or all"
+  )
   digit_values = Values.parse(options.values) else return refuse(
     "--values has to be whole numbers between commas, a power such as d^3, or d!"
   )
   if not digit_values.suits(options.base) {
     return refuse("--values has to list {options.base} values, one for each digit of the base")
+  }
+
+  if lengths.last is none and not digit_values.depends_on_digit() {
+    return refuse("to search all lengths, --values needs a list, or a formula with d")
   }
 
   totals = print_numbers(options.base, lengths, digit_values, options.limit)
@@ -105,7 +111,7 @@ fn print_numbers(base: Base, lengths: Lengths, digit_values: Values, limit: Step
   // Every number that's printed is one that was asked for, and is printed and counted once.
   claim io.printed() == listing(result.listed, base)
   claim is_rising(result.listed, base) and every number in result.listed {
-    lengths.first <= number.size <= lengths.last and digit_values.is_answer(number, base)
+    lengths.has(number.size) and digit_values.is_answer(number, base)
   }
 
   // A search can take hours, and may be killed, so none starts with a number still in the buffer.
@@ -113,17 +119,30 @@ fn print_numbers(base: Base, lengths: Lengths, digit_values: Values, limit: Step
     after Console.print(_) returned _ { Stdout.flush called }
   }
 
-  // No number is missing from a length that was searched to its end. If the list is complete,
-  // that's all of them.
-  claim result.is_complete() == (result.next_length > lengths.last)
+  // It stops after the last length, or at the bound if there's none.
+  claim result.lengths == lengths and match lengths.last {
+    some(last) => result.end == last + 1
+    none => reach.is_bound(digit_values, base, result.end)
+  }
+
+  // No number is missing from a length that was searched to its end.
+  claim result.is_complete() == (result.next_length >= result.end)
   claim every number: Digits {
     if lengths.first <= number.size < result.next_length and digit_values.is_answer(number, base) {
       result.listed.has(number)
     }
   }
 
-  var totals = Report(base, lengths)
-  for length in lengths.first..lengths.last + 1 {
+  // A complete list misses no number that was asked for, however long.
+  claim every number: Digits {
+    if result.is_complete() and lengths.has(number.size) and digit_values.is_answer(number, base) {
+      result.listed.has(number)
+    }
+  }
+
+  end = if lengths.last is some(last) { last + 1 } else { reach.bound(digit_values, base) }
+  var totals = Report(base, lengths, end)
+  for length in lengths.first..end {
     invariant totals.next_length == length and totals.lengths == lengths and totals.steps <= limit
 
     outcome = search.run(digit_values.puzzle(base, length), limit - totals.steps)

@@ -62,10 +62,38 @@ test "a limit that runs out between two lengths still stops the search" with sce
   })
 }
 
+// A search's exit code, its numbers, and its Work and Saved lines.
+fn findings(arguments: Str) -> (Int, List<Text>) {
+  ran = run_command(arguments)
+  kept = ran.stdout.lines().filter(line => {
+    line[0].is_digit() or line.starts_with("Work: ") or line.starts_with("Saved: ")
+  })
+
+  (ran.exit_code, kept.map(line => "{line}"))
+}
+
+test "all lengths are searched just as the range below the bound is" with scenarios {
+  // In base 3 the bound is 8, and the lengths below it take 32 steps.
+  (first, limit) = (each(1, 3, 7), each(0, 1, 20, 31, 32, 33))
+  with_tool(() => {
+    expect findings("{first}..all -b 3 -l {limit}") == findings("{first}..7 -b 3 -l {limit}")
+  })
+}
+
+test "a formula with no d still serves for a range" with scenarios {
+  with_tool(() => { expect numbers("1..9 --values 2^n") == "2" })
+}
+
 test "a wrong command line is refused" with scenarios {
   (arguments, message) = each(
     ("0", "LENGTH has to be"),
     ("9..3", "LENGTH has to be"),
+    ("0..all", "LENGTH has to be"),
+    ("all..5", "LENGTH has to be"),
+    ("5..", "39..all, or all"),
+    ("all --values 2^n", "needs a list, or a formula with d"),
+    ("9..all --values 2^3", "needs a list, or a formula with d"),
+    ("all --values 1,2,3", "has to list 10 values"),
     ("3 --base 1", "must be at least 2"),
     ("3 --limit -1", "can't be negative"),
     ("3 --values 1,2,3", "has to list 10 values"),

@@ -77,7 +77,8 @@ fn completions(asked: Puzzle, chosen: Digits, sum: Integer) -> List<Digits> {
   found
 }
 
-// The first length after the last one within reach, trying every digit at every length up to `last`.
+// The first length after the last one within reach, trying every digit at every length up to
+// `last`.
 pub fn bound(last: Length, puzzle_of: fn(Length) -> Puzzle) -> Int {
   var within_reach = 1, first_number = Integer.from_int(1)
   for length in 1..=last {

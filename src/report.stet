@@ -3,28 +3,51 @@ import big { Integer }
 import ./puzzle { Base, Digits, Length }
 import ./search { Outcome, Steps }
 
-pub data Lengths { first: Length, last: Length } where first <= last
+// With no `last`, they go on for ever.
+pub data Lengths { first: Length, last: Length? } where first <= (last else first)
 
-// Reads "7" or "1..39".
-pub fn Lengths.parse(text: Str) -> Lengths? {
-  claim if result is some(lengths) {
-    (parsed_int(text) == lengths.first and lengths.last == lengths.first)
-      or any cut in 0..text.size - 1 {
-        text[cut..cut + 2] == ".."
-          and parsed_int(text[..cut]) == lengths.first
-          and parsed_int(text[cut + 2..]) == lengths.last
+pub spec fn Lengths.has(self, length: Int) -> Bool {
+  @first <= length and if @last is some(last) { length <= last }
+}
+
+spec fn Lengths.is_written(self, text: Str) -> Bool {
+  (text == "all" and @first == 1 and @last is none)
+    or (parsed_int(text) == @first and @last == @first)
+    or any cut in 0..text.size - 1 {
+      text[cut..cut + 2] == ".." and parsed_int(text[..cut]) == @first and match @last {
+        some(last) => parsed_int(text[cut + 2..]) == last
+        none => text[cut + 2..] == "all"
       }
-  }
+    }
+}
+
+// Reads "7", "1..39", "39..all" or "all".
+pub fn Lengths.parse(text: Str) -> Lengths? {
+  claim if result is some(lengths) { lengths.is_written(text) }
+
+  if text == "all" { return Lengths { first: 1, last: none } }
 
   (start, end) = text.cut_text("..")
   first = try Length.of(try start.to_int())
+  if end == "all" { return Lengths { first, last: none } }
+
   last = try Length.of(try (end else start).to_int())
   if first <= last { Lengths { first, last } } else { none }
+}
+
+fn Lengths.in_words(self) -> Text {
+  match @last {
+    none if @first == 1 => "any length"
+    none => "{@first.with_commas()} or more digits"
+    some(last) if last == @first => last.with_noun("digit", "digits")
+    some(last) => "{@first.with_commas()} to {last.with_commas()} digits"
+  }
 }
 
 pub type Report {
   base: Base,
   pub readonly lengths: Lengths,
+  pub readonly end: Int,          // The length after the last, or the bound if there's no last.
   pub readonly next_length: Int,  // The first length that hasn't been searched to its end.
   pub readonly steps: Steps = 0,
   numbers: Int = 0,
@@ -34,13 +57,13 @@ pub type Report {
 }
   claim @numbers == @listed.size
 
-pub fn Report.new(base: Base, lengths: Lengths) -> Report {
-  claim not result.is_complete()
+pub fn Report.new(base: Base, lengths: Lengths, end: Int) -> Report {
+  claim result.is_complete() == (lengths.first >= end)
 
-  Report { base, lengths, next_length: lengths.first }
+  Report { base, lengths, end, next_length: lengths.first }
 }
 
-pub fn Report.is_complete(self) -> Bool { @next_length > @lengths.last }
+pub fn Report.is_complete(self) -> Bool { @next_length >= @end }
 
 // Adds the search of `next_length`.
 pub fn Report.add(edit self, outcome: Outcome) {
@@ -68,14 +91,7 @@ pub fn Report.summary(self) -> Text {
 fn Report.verdict(self) -> Text {
   claim result.starts_with(if @is_complete() { "Complete" } else { "Stopped by the work limit" })
 
-  Lengths { first, last } = @lengths
-  digits = if first == last {
-    first.with_noun("digit", "digits")
-  } else {
-    "{first.with_commas()} to {last.with_commas()} digits"
-  }
-
-  found = "{@numbers.with_noun("number", "numbers")} of {digits} in base {@base}"
+  found = "{@numbers.with_noun("number", "numbers")} of {@lengths.in_words()} in base {@base}"
   if @is_complete() {
     "Complete: {found}."
   } else {

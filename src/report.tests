@@ -13,13 +13,19 @@ test "a length or a range of them" {
   expect Lengths.parse(each("", "0", "-3", "5..4", "0..4", "3..", "..3", "1..2..3", "x")) is none
 }
 
+test "all lengths, or all from one on" {
+  expect Lengths.parse(each("all", "1..all")) == Lengths { first: 1, last: none }
+  expect Lengths.parse("39..all") == Lengths { first: 39, last: none }
+  expect Lengths.parse(each("0..all", "all..5", "all..all", "all..", "..all", "1..2..all")) is none
+}
+
 test "numerals" {
   expect numeral([1, 0, 35], 36) == "10z"
   expect numeral([1, 0, 35], 37) == "1:0:35"
 }
 
 test "a saving is rounded down" {
-  var report = Report(10, Lengths { first: 3, last: 3 })
+  var report = Report(10, Lengths { first: 3, last: 3 }, end: 4)
   report.add(searched([[1, 5, 3]], 1, 1_000_000, 0))
   expect report.summary().lines() == [
     "Complete: 1 number of 3 digits in base 10.",
@@ -29,7 +35,7 @@ test "a saving is rounded down" {
 }
 
 test "a stopped search says where, and saves nothing by what it didn't reach" {
-  var report = Report(10, Lengths { first: 2, last: 4 })
+  var report = Report(10, Lengths { first: 2, last: 4 }, end: 5)
   report.add(searched([], 50, 55, 0))
   report.add(searched([], 15, 220, 210))
   expect report.summary().lines() == [
@@ -40,5 +46,6 @@ test "a stopped search says where, and saves nothing by what it didn't reach" {
 }
 
 test "long lengths have commas, as the other figures do" {
-  expect Report(2, Lengths { first: 1000, last: 2000 }).summary().contains("1,000 to 2,000 digits")
+  range = Report(2, Lengths { first: 1000, last: 2000 }, end: 2001)
+  expect range.summary().contains("1,000 to 2,000 digits")
 }
