@@ -80,6 +80,83 @@ test "all lengths are searched just as the range below the bound is" with scenar
   })
 }
 
+test "a search of all lengths says how far the numbers go" with scenarios {
+  stdout = """
+    1
+    4624
+    Complete: 2 numbers of any length in base 10.
+    Longest: 4 digits.
+    Bound: from 12 digits on, every sum is too small.
+    Work: 3,934 steps settled 352,715 choices of digit counts.
+    Saved: 348,781 steps (98.88%), against a step for each choice settled.
+
+    """
+  with_tool(() => {
+    expect run_command("all --values n^d") == CommandResult { exit_code: 0, stdout }
+  })
+}
+
+test "the last length within reach is searched" with scenarios {
+  stdout = """
+    500
+    1000
+    Complete: 2 numbers of 2 or more digits in base 10.
+    Longest: 4 digits.
+    Bound: from 5 digits on, every sum is too small.
+    Work: 228 steps settled 990 choices of digit counts.
+    Saved: 762 steps (76.96%), against a step for each choice settled.
+
+    """
+  with_tool(() => {
+    expect run_command("2..all --values=250,250,-99999,0,0,0,0,0,0,0")
+      == CommandResult { exit_code: 0, stdout }
+  })
+}
+
+test "length 1 is searched even if no value is positive" with scenarios {
+  stdout = """
+    0
+    Complete: 1 number of any length in base 2.
+    Longest: 1 digit.
+    Bound: from 2 digits on, every sum is too small.
+    Work: 2 steps settled 2 choices of digit counts.
+    Saved: nothing, against a step for each choice settled.
+
+    """
+  with_tool(() => {
+    expect run_command("1..all --base 2 --values=0,-5") == CommandResult { exit_code: 0, stdout }
+  })
+}
+
+test "from the bound on there's nothing to search, so it takes no steps" with scenarios {
+  stdout = """
+    Complete: 0 numbers of 61 or more digits in base 10.
+    Longest: none.
+    Bound: from 61 digits on, every sum is too small.
+    Work: 0 steps settled 0 choices of digit counts.
+    Saved: nothing, against a step for each choice settled.
+
+    """
+  with_tool(() => {
+    expect run_command("61..all --limit 0") == CommandResult { exit_code: 0, stdout }
+  })
+}
+
+test "nor is there far past the bound" with scenarios {
+  with_tool(() => {
+    ran = run_command("72057594037927936..all --limit 0")
+    expect ran.exit_code == 0
+      and ran.stdout.starts_with("Complete: 0 numbers of 72,057,594,037,927,936 or more digits")
+      and ran.stdout.contains("Bound: from 61 digits on")
+  })
+}
+
+test "the help tells of all" with scenarios {
+  with_tool(() => {
+    expect run_command("--help").stdout.contains("39..all, or all")
+  })
+}
+
 test "a formula with no d still serves for a range" with scenarios {
   with_tool(() => { expect numbers("1..9 --values 2^n") == "2" })
 }

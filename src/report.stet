@@ -52,10 +52,13 @@ pub type Report {
   pub readonly steps: Steps = 0,
   numbers: Int = 0,
   pub readonly listed: ProofOnly<List<Digits>> = proof_only([]),  // The numbers themselves.
+  longest: Size = 0,  // How many digits the longest of them has.
   pub readonly choices_settled: Integer = Integer.from_int(0),
   choices_left: Integer = Integer.from_int(0),  // At `next_length`.
 }
   claim @numbers == @listed.size
+  claim every number in @listed { number.size <= @longest }
+  claim @longest == 0 or any number in @listed { number.size == @longest }
 
 pub fn Report.new(base: Base, lengths: Lengths, end: Int) -> Report {
   claim result.is_complete() == (lengths.first >= end)
@@ -78,6 +81,7 @@ pub fn Report.add(edit self, outcome: Outcome) {
   @steps += outcome.steps
   @numbers += outcome.numbers.size
   @listed = proof_only(@listed + outcome.numbers)
+  for number in outcome.numbers { @longest = max(@longest, number.size) }
   @choices_settled = @choices_settled.add(outcome.choices).sub(outcome.choices_left)
   @choices_left = outcome.choices_left
 }
@@ -85,7 +89,15 @@ pub fn Report.add(edit self, outcome: Outcome) {
 pub fn Report.summary(self) -> Text {
   claim result.starts_with(if @is_complete() { "Complete" } else { "Stopped by the work limit" })
 
-  "{@verdict()}\n{@work()}\n{@saving()}"
+  if @lengths.last is not none { return "{@verdict()}\n{@work()}\n{@saving()}" }
+
+  next = if @is_complete() {
+    ""
+  } else {
+    "\nNext: search {@next_length}..all with a higher --limit."
+  }
+
+  "{@verdict()}\n{@extent()}\n{@work()}\n{@saving()}{next}"
 }
 
 fn Report.verdict(self) -> Text {
@@ -97,6 +109,13 @@ fn Report.verdict(self) -> Text {
   } else {
     "Stopped by the work limit at length {@next_length}: {found} so far, and there may be more."
   }
+}
+
+// How far the numbers were found to go, and how far they could.
+fn Report.extent(self) -> Text {
+  heading = if @is_complete() { "Longest" } else { "Longest so far" }
+  longest = if @longest == 0 { "none" } else { @longest.with_noun("digit", "digits") }
+  "{heading}: {longest}.\nBound: from {@end.with_commas()} digits on, every sum is too small."
 }
 
 fn Report.work(self) -> Text {

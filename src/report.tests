@@ -49,3 +49,17 @@ test "long lengths have commas, as the other figures do" {
   range = Report(2, Lengths { first: 1000, last: 2000 }, end: 2001)
   expect range.summary().contains("1,000 to 2,000 digits")
 }
+
+test "the longest number may be of the stopped length, and the lengths to paste have no commas" {
+  var report = Report(2, Lengths { first: 1000, last: none }, end: 2000)
+  report.add(searched([List.filled(1000, 1)], 1, 1001, 0))
+  report.add(searched([List.filled(1001, 1)], 1, 1002, 2))
+  expect report.summary().lines() == [
+    "Stopped by the work limit at length 1001: 2 numbers of 1,000 or more digits in base 2 so far, and there may be more.",
+    "Longest so far: 1,001 digits.",
+    "Bound: from 2,000 digits on, every sum is too small.",
+    "Work: 2 steps settled 2,001 choices of digit counts, and left 2 at that length.",
+    "Saved: 1,999 steps (99.90%), against a step for each choice settled.",
+    "Next: search 1001..all with a higher --limit.",
+  ]
+}

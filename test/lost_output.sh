@@ -7,7 +7,7 @@ if [ ! -w /dev/full ]; then
   exit 0
 fi
 
-for arguments in '1..39' '1..39 -l 500000' '3 -l 0'; do
+for arguments in '1..39' '1..39 -l 500000' '3 -l 0' all 'all -l 0' 61..all; do
   for output in '> /dev/full' '>&-'; do
     message=$(eval "\"\$PROGRAM\" $arguments 2>&1 $output")
     code=$?

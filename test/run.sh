@@ -87,6 +87,25 @@ expect_exit 1 39 -l 0
 expect_output "$stopped 0 numbers of 39 $so_far" "Work: 0 steps settled 0 $left" \
   "Saved: nothing, $against"
 
+# A search of all lengths finds just what 1..60 does, and says how far the numbers go.
+bound='Bound: from 61 digits on, every sum is too small.'
+expect_exit 0 1..60
+numbers=$(grep '^[0-9]' out)
+expect_exit 0 all
+expect_output "$numbers" 'Complete: 89 numbers of any length in base 10.' 'Longest: 39 digits.' \
+  "$bound" 'Work: 13,010,333 steps settled 396,704,524,215 choices of digit counts.' \
+  "Saved: 396,691,513,882 steps (99.99%), $against"
+expect_exit 1 38..all --limit 717670
+expect_output 12815792078366059955099770545296129367 "$stopped 1 number of 38 or more $so_far" \
+  'Longest so far: 38 digits.' "$bound" "Work: 717,670 steps settled 1,362,649,145 $left" \
+  "Saved: 1,361,931,475 steps (99.94%), $against" 'Next: search 39..all with a higher --limit.'
+expect_exit 1 all --base 1000 --limit 0
+expect_output \
+  'Stopped by the work limit at length 1: 0 numbers of any length in base 1000 so far, and there may be more.' \
+  'Longest so far: none.' 'Bound: from 16,618 digits on, every sum is too small.' \
+  'Work: 0 steps settled 0 choices of digit counts, and left 1,000 at that length.' \
+  "Saved: nothing, $against" 'Next: search 1..all with a higher --limit.'
+
 expect_exit 1 60 --base 16 --limit 1000000
 expect_line 'Stopped by the work limit at length 60: .*, and there may be more.'
 expect_line 'Work: 1,000,000 steps .*'
