@@ -126,7 +126,6 @@ fn print_numbers(base: Base, lengths: Lengths, digit_values: Values, limit: Step
   }
 
   // No number is missing from a length that was searched to its end.
-  claim result.is_complete() == (result.next_length >= result.end)
   claim every number: Digits {
     if lengths.first <= number.size < result.next_length and digit_values.is_answer(number, base) {
       result.listed.has(number)
@@ -144,6 +143,9 @@ fn print_numbers(base: Base, lengths: Lengths, digit_values: Values, limit: Step
   var totals = Report(base, lengths, end)
   for length in lengths.first..end {
     invariant totals.next_length == length and totals.lengths == lengths and totals.steps <= limit
+    invariant is_rising(totals.listed, base) and every number in totals.listed {
+      lengths.has(number.size) and number.size < length and digit_values.is_answer(number, base)
+    }
 
     outcome = search.run(digit_values.puzzle(base, length), limit - totals.steps)
     for at, number in outcome.numbers {

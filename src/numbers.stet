@@ -53,6 +53,22 @@ pub proof fn powers_grow(base: Int, m: Int, n: Int) {
   claim power(base, m) <= power(base, n)
 }
 
+pub proof fn roots_grow(a: Int, b: Int, n: Int) {
+  require 0 <= a <= b, n >= 0
+  decreases n
+  claim 0 <= power(a, n) <= power(b, n)
+
+  if n > 0 { roots_grow(a, b, n - 1) }
+}
+
+pub proof fn roots_multiply(a: Int, b: Int, n: Int) {
+  require n >= 0
+  decreases n
+  claim power(a * b, n) == power(a, n) * power(b, n)
+
+  if n > 0 { roots_multiply(a, b, n - 1) }
+}
+
 pub proof fn congruent_in_range(a: Int, b: Int, range: Int) {
   require is_congruent(a, b, range), 0 <= a < range, 0 <= b < range
   claim a == b

@@ -1,7 +1,10 @@
 // How far the numbers can go: the length from which every sum of digits' values is too small.
+part proofs/reach
+
 import big { Integer, power }
-import ./puzzle { Base, Digits, Length }
-import ./values { Values }
+import ./numbers { scaled }
+import ./puzzle { Base, Digits, Length, spelled_fits }
+import ./values { Values, growth_slows, keeps_its_sign }
 
 // Whether this digit, in every place, adds up to the first number of this length or more.
 spec fn reaches(values: Values, base: Int, digit: Int, length: Int) -> Bool {
@@ -33,13 +36,25 @@ pub fn bound(values: Values, base: Base) -> Length {
   digit = values.most_valuable(base)
   var within: Length = 1, beyond: Length = 2
   while can_reach(values, base, digit, beyond) {
+    invariant within < beyond and (within == 1 or reaches(values, base, digit, within))
+
     within = beyond
     beyond *= 2
   }
 
   while beyond - within > 1 {
+    invariant within < beyond and (within == 1 or reaches(values, base, digit, within))
+    invariant not reaches(values, base, digit, beyond)
+
     middle = (within + beyond) / 2
     if can_reach(values, base, digit, middle) { within = middle } else { beyond = middle }
+  }
+
+  proof never_catches_up(values, base, digit, beyond)
+  prove every number: Digits {
+    if number.size >= beyond { not values.is_answer(number, base) }
+  } by {
+    if number.size >= beyond { has_no_answer(values, base, digit, number) }
   }
 
   beyond

@@ -89,6 +89,13 @@ pub fn Report.add(edit self, outcome: Outcome) {
 pub fn Report.summary(self) -> Text {
   claim result.starts_with(if @is_complete() { "Complete" } else { "Stopped by the work limit" })
 
+  // A stopped search doesn't call its longest number the longest.
+  claim if @lengths.last is none {
+    result.starts_with(
+      "{@verdict()}\n{if @is_complete() { "Longest: " } else { "Longest so far: " }}"
+    )
+  }
+
   if @lengths.last is not none { return "{@verdict()}\n{@work()}\n{@saving()}" }
 
   next = if @is_complete() {

@@ -1,5 +1,8 @@
 // The ways to give each digit a value: a list, or a formula in the digit d and the length n.
+part proofs/values
+
 import big { Integer, power }
+import ./numbers
 import ./puzzle { Base, Digits, Length, Puzzle, spelled }
 
 pub type Term = digit | length | number(Size)
@@ -112,6 +115,18 @@ pub fn Values.most_valuable(self, base: Base) -> Size {
     }
   }
 
+  prove every digit in 0..base {
+    every length: Int {
+      if length >= 1 and not (self is :listed(_) | :power(:number(0), _)) {
+        @worth(digit, length) <= @worth(base - 1, length)
+      }
+    }
+  } by {
+    if length >= 1 and not (self is :listed(_) | :power(:number(0), _)) {
+      worth_grows(self, digit, base - 1, length)
+    }
+  }
+
   match self {
     :listed(listed) => find_greatest(listed)
     :power(:number(0), _) => 0  // 0^0 is 1, and every other power of 0 is 0.
@@ -120,8 +135,14 @@ pub fn Values.most_valuable(self, base: Base) -> Size {
 }
 
 fn find_greatest(listed: [Integer]) -> Size {
+  require listed.size > 0
+  claim result < listed.size and every value in listed { value.value() <= listed[result].value() }
+
   var greatest: Size = 0
   for at, value in listed {
+    invariant greatest < listed.size
+    invariant every earlier in listed[..at] { earlier.value() <= listed[greatest].value() }
+
     if value.compare(listed[greatest]) > 0 { greatest = at }
   }
 
