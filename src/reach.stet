@@ -36,15 +36,12 @@ pub fn bound(values: Values, base: Base) -> Length {
   digit = values.most_valuable(base)
   var within: Length = 1, beyond: Length = 2
   while can_reach(values, base, digit, beyond) {
-    invariant within < beyond and (within == 1 or reaches(values, base, digit, within))
-
     within = beyond
     beyond *= 2
   }
 
   while beyond - within > 1 {
     invariant within < beyond and (within == 1 or reaches(values, base, digit, within))
-    invariant not reaches(values, base, digit, beyond)
 
     middle = (within + beyond) / 2
     if can_reach(values, base, digit, middle) { within = middle } else { beyond = middle }

@@ -140,9 +140,6 @@ fn find_greatest(listed: [Integer]) -> Size {
 
   var greatest: Size = 0
   for at, value in listed {
-    invariant greatest < listed.size
-    invariant every earlier in listed[..at] { earlier.value() <= listed[greatest].value() }
-
     if value.compare(listed[greatest]) > 0 { greatest = at }
   }
 

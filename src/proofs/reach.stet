@@ -12,7 +12,7 @@ proof fn never_catches_up(values: Values, base: Int, digit: Int, beyond: Int) {
     if length >= beyond { not reaches(values, base, digit, length) }
   } by {
     if length >= beyond {
-      keeps_its_sign(values, digit, length)
+      keeps_its_sign(values, digit, length)  // So a value that starts at 0 or less never reaches.
       if values.worth(digit, 1) > 0 { falls_behind(values, base, digit, beyond, length) }
     }
   }
@@ -29,9 +29,6 @@ proof fn falls_behind(values: Values, base: Int, digit: Int, beyond: Int, length
 
   if length > beyond {
     falls_behind(values, base, digit, beyond, length - 1)
-    keeps_its_sign(values, digit, length - 2)
-    keeps_its_sign(values, digit, length - 1)
-    keeps_its_sign(values, digit, length)
     growth_slows(values, digit, length - 1)
     sums_slow(
       length - 1,
@@ -50,11 +47,7 @@ proof fn sums_slow(length: Int, before: Int, now: Int, after: Int, base: Int) {
   claim (length + 1) * after <= base * (length * now)
 
   scaled(before * after, now * now, length * length)
-  scaled((length - 1) * (length + 1), length * length, before * after)
   scaled(length * now, base * ((length - 1) * before), length * now)
-  if (length + 1) * after > base * (length * now) {
-    scaled(base * (length * now) + 1, (length + 1) * after, (length - 1) * before)
-  }
 }
 
 // A number that's out of reach is larger than its digit sum.
@@ -64,7 +57,7 @@ proof fn has_no_answer(values: Values, base: Int, digit: Int, number: Digits) {
     values.worth(other, number.size) <= values.worth(digit, number.size)
   }
 
-  claim not values.is_answer(number, base) by { unfold values.is_answer(number, base) }
+  claim not values.is_answer(number, base)
 
   if number.all(each => each < base) { spelled_fits(number, base) }
 }

@@ -11,17 +11,7 @@ proof fn worth_grows(values: Values, low: Int, high: Int, length: Int) {
     (m, n) = (exponent.stands_for(low, length), exponent.stands_for(high, length))
     numbers.roots_grow(a, b, m)
     if b >= 1 { numbers.powers_grow(b, m, n) }
-  } else {
-    products_grow(low, high)
   }
-}
-
-proof fn products_grow(low: Int, high: Int) {
-  require 0 <= low <= high
-  decreases high
-  claim 1 <= product_up_to(low) <= product_up_to(high)
-
-  if high > 0 { products_grow(min(low, high - 1), high - 1) }
 }
 
 // A digit's value is positive at every length, or at none.
@@ -38,7 +28,6 @@ pub proof fn growth_slows(values: Values, digit: Int, length: Int) {
 
   if values is :power(:length, :digit) {
     numbers.roots_multiply(length - 1, length + 1, digit)
-    numbers.roots_multiply(length, length, digit)
     numbers.roots_grow((length - 1) * (length + 1), length * length, digit)
   }
 }
