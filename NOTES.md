@@ -1,7 +1,7 @@
 # Notes
 
 ## Open questions
-None.
+- What should `all` do under a formula such as `(d+1)^n`? The ticket that added it doesn't say. Its top digit is worth so much that every length is within reach, so there's no bound, and no list could be called complete. It's refused for now, and a range still works.
 
 ## Rules that must always hold
 1. Every number that's printed equals the sum of its digits' values, exactly.
@@ -9,7 +9,7 @@ None.
 3. A list that's called complete misses no number: a branch is dropped only when no completion could succeed.
 4. A search that its work limit stopped says so. It never calls its list complete, or its longest number the longest.
 5. A search never takes more steps than its limit, reports every step that it took, and never counts work that it didn't reach as saved.
-6. The puzzle that's searched is the one that the command line asks for.
+6. The puzzle that's searched is the one that the command line asks for. Its values are exactly the ones that the formula gives, for each digit and each length.
 7. The same command prints the same thing on every run and on any number of cores, even when the limit stops it.
 8. Exit code 0 or 1 after a search means that all of its output was written.
 9. No number of the bound's length or longer equals its digit sum, whatever the base and the values. So a complete list for `N..all` misses no number of N digits or more.
@@ -22,6 +22,9 @@ None.
 - No attempt is thrown away, and no branch is searched twice. A stopped search takes about as long per step as a complete one.
 - A stopped search reports exactly its limit of steps. Its choices settled and left add up to all the choices of the lengths that it reached.
 - In a formula, 0^0 is 1. To have it be 0, list the values.
+- At each length, a formula gives the same numbers, in the same steps, as the list of its values at that length.
+- The K of `(d+K)` or `(n+K)` is at most 2^56, like any number in a formula, though the sum may be more. It may have leading zeros, but no sign of its own. `(d+0)` is `d`, and `(n+0)` is `n`.
+- The only subtraction is `(n-1)`, with or without spaces, so `(n-0)` and `(n-01)` are refused.
 - The numbers and the lines of summary all go to standard output, so that a saved list keeps its verdict.
 - A length's numbers are printed when its search ends, even to a file or a pipe, so a run that's killed keeps them. It has no summary. A stopped length's numbers needn't be its smallest, and the later lengths aren't searched.
 - A length that no sum can reach takes one step, and is settled without packing anything.
@@ -29,9 +32,10 @@ None.
 - A search that ends on the very last step of its limit is complete.
 - The percentage saved is rounded down. A search that takes as many steps as it settles choices, or more, says that it saved nothing.
 - The limit bounds steps alone. There's no cap on time or memory, nor on the base, the length or the values. Values are worked out and packed before a length's first step, so `3 --values d^1000000 --limit 1` takes minutes.
-- The bound is the first length after the last one within reach. Length 1 is within reach, and so is any n where n times the greatest value at that length is at least the base to the power n - 1. Finding it takes no steps.
+- The bound is the first length after the last one within reach. Length 1 is within reach, and so is any n where n times the greatest value at that length is at least the base to the power n - 1. Finding it takes no steps. A length below the bound may be out of reach, as 2 is under `(n-1)^d` in base 10.
 - `all` is `1..all`, and `N..all` searches just as the range from N to just below the bound does. If N is at the bound or past it, the list is complete and empty, with 0 steps and 0 choices, even under `--limit 0`.
 - `all` needs a list, or a formula with `d`. Any other is refused with exit code 2, even one such as `2^3` whose sums do fall short.
+- `all` also refuses, with exit code 2, a formula that has no bound: `(d+K)` with K of 1 or more, to the power `n`, `(n+K)` or `(n-1)`.
 - The N of `N..all` is read as any other length is, so one over 2^56 is refused.
 - The summary of `all` adds the length of the longest number printed, counting those of a stopped length, and the bound. A stopped one ends by naming the lengths to search next, from the one that it stopped at.
 - Lengths have commas from 1,000 up, except after "at length" and in the Next line, which is for pasting.
