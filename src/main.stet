@@ -74,6 +74,10 @@ fn main() -> u8 {
     return refuse("to search all lengths, --values needs a list, or a formula with d")
   }
 
+  if lengths.last is none and digit_values.keeps_pace() {
+    return refuse("with these --values all lengths are within reach, so LENGTH needs an end")
+  }
+
   totals = print_numbers(options.base, lengths, digit_values, options.limit)
   Console.print(totals.summary())
 

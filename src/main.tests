@@ -161,6 +161,120 @@ test "a formula with no d still serves for a range" with scenarios {
   with_tool(() => { expect numbers("1..9 --values 2^n") == "2" })
 }
 
+test "a power that's one more than the length" with scenarios {
+  stdout = """
+    0
+    1
+    4150
+    4151
+    564240140138
+    Complete: 5 numbers of 1 to 12 digits in base 10.
+    Work: 7,797 steps settled 646,645 choices of digit counts.
+    Saved: 638,848 steps (98.79%), against a step for each choice settled.
+
+    """
+  with_tool(() => {
+    expect run_command("1..12 --values d^(n+1)") == CommandResult { exit_code: 0, stdout }
+  })
+}
+
+test "a formula may add to the digit" with scenarios {
+  stdout = """
+    141
+    251
+    560
+    664807556
+    424710875510
+    863812804425
+    Complete: 6 numbers of 1 to 12 digits in base 10.
+    Work: 27,771 steps settled 646,645 choices of digit counts.
+    Saved: 618,874 steps (95.70%), against a step for each choice settled.
+
+    """
+  with_tool(() => {
+    expect run_command("1..12 --values (d+1)^n") == CommandResult { exit_code: 0, stdout }
+  })
+}
+
+test "a formula may add on both sides, with spaces" with scenarios {
+  stdout = """
+    3101013
+    10330100
+    Complete: 2 numbers of 1 to 8 digits in base 4.
+    Work: 215 steps settled 494 choices of digit counts.
+    Saved: 279 steps (56.47%), against a step for each choice settled.
+
+    """
+  with_tool(() => {
+    expect run_command("1..8 --base 4 --values '( n + 2 ) ^ (d+1)'")
+      == CommandResult { exit_code: 0, stdout }
+  })
+}
+
+test "all lengths are searched under a formula that adds" with scenarios {
+  stdout = """
+    0
+    1
+    20
+    21
+    32122
+    210030
+    210031
+    212030
+    212031
+    220023
+    222023
+    1302202
+    3031010
+    3031011
+    11003212
+    11023212
+    21313020
+    21313021
+    10012133212
+    102111231332
+    120120331033
+    120122331033
+    Complete: 22 numbers of any length in base 4.
+    Longest: 12 digits.
+    Bound: from 19 digits on, every sum is too small.
+    Work: 462 steps settled 7,314 choices of digit counts.
+    Saved: 6,852 steps (93.68%), against a step for each choice settled.
+
+    """
+  with_tool(() => {
+    expect run_command("all --base 4 --values d^(n+1)") == CommandResult { exit_code: 0, stdout }
+  })
+}
+
+test "the limit stops a search under a formula that adds" with scenarios {
+  stdout = """
+    4150
+    4151
+    Stopped by the work limit at length 6: 2 numbers of 4 to 10 digits in base 10 so far, and there may be more.
+    Work: 400 steps settled 7,650 choices of digit counts, and left 72 at that length.
+    Saved: 7,250 steps (94.77%), against a step for each choice settled.
+
+    """
+  with_tool(() => {
+    expect run_command("4..10 --values d^(n+1) --limit 400")
+      == CommandResult { exit_code: 1, stdout }
+  })
+}
+
+test "a formula is searched just as the list of its values is" with scenarios {
+  (length, limit) = (each(1, 2, 7), each(50, 1_000_000))
+  (formula, listed) = each(
+    ("d^(n+1)", List.filled_by(10, digit => digit.pow(length + 1))),
+    ("(d+1)^n", List.filled_by(10, digit => (digit + 1).pow(length))),
+    ("(n+2)^(d+1)", List.filled_by(10, digit => (length + 2).pow(digit + 1))),
+  )
+  with_tool(() => {
+    expect run_command("{length} -l {limit} -v {formula}")
+      == run_command("{length} -l {limit} -v {listed.map(value => "{value}").join(",")}")
+  })
+}
+
 test "a wrong command line is refused" with scenarios {
   (arguments, message) = each(
     ("0", "LENGTH has to be"),
@@ -170,11 +284,16 @@ test "a wrong command line is refused" with scenarios {
     ("5..", "39..all, or all"),
     ("all --values 2^n", "needs a list, or a formula with d"),
     ("9..all --values 2^3", "needs a list, or a formula with d"),
+    ("all --values (n+1)^2", "needs a list, or a formula with d"),
+    ("all --values (d+1)^n", "all lengths are within reach"),
+    ("9..all --values (d+2)^(n+1)", "all lengths are within reach"),
     ("all --values 1,2,3", "has to list 10 values"),
     ("3 --base 1", "must be at least 2"),
     ("3 --limit -1", "can't be negative"),
     ("3 --values 1,2,3", "has to list 10 values"),
     ("3 --values cubes", "whole numbers between commas"),
+    ("3 --values (d-1)^n", "--values has to be"),
+    ("3 --values d^n+1", "--values has to be"),
   )
   with_tool(() => {
     ran = run_command(arguments)

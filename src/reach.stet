@@ -25,7 +25,7 @@ pub spec fn is_bound(values: Values, base: Int, bound: Int) -> Bool {
 // Once the sums fall short they never catch up, so this doubles a length until they do, and then
 // halves the gap.
 pub fn bound(values: Values, base: Base) -> Length {
-  require values.suits(base), values.depends_on_digit()
+  require values.suits(base), values.depends_on_digit(), not values.keeps_pace()
   claim is_bound(values, base, result)
 
   // No number of that length or longer equals its digit sum.

@@ -34,8 +34,23 @@ test "a formula's bound is the one that trying every length and digit gives" {
   expect bound(values, base) == model.bound(120, length => values.puzzle(base, length))
 }
 
+test "so is that of a formula that adds to d or n" {
+  values = parsed(
+    each("d^(n+1)", "d^(n+3)", "(n+2)^d", "(n+9)^(d+2)", "(d+3)^d", "(d+1)^4", "0^(d+1)", "2^(d+5)")
+  )
+  base = each(2..14)
+  expect not values.keeps_pace()
+  expect bound(values, base) == model.bound(220, length => values.puzzle(base, length))
+}
+
 test "a list's bound is too" (lowest: [Int; 2], others: List<Int>) {
   listed = lowest + others
   expect bound(:listed(listed.map(value => Integer.from_int(value))), listed.size)
     == model.bound(80, length => model.listed(listed, length))
+}
+
+test "a formula that keeps pace has no bound" {
+  values = parsed(each("(d+1)^n", "(d+1)^(n+1)", "(d+20)^n"))
+  base = each(2..14)
+  expect values.keeps_pace() and model.bound(160, length => values.puzzle(base, length)) == 161
 }

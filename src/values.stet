@@ -5,7 +5,8 @@ import big { Integer, power }
 import ./numbers
 import ./puzzle { Base, Digits, Length, Puzzle, spelled }
 
-pub type Term = digit | length | number(Size)
+// The digit and the length each hold what's added to them, so a plain d is :digit(0).
+pub type Term = digit(Size) | length(Size) | number(Size)
 pub type Values = listed(List<Integer>) | power(Term, Term) | factorial
 
 // What a digit is worth in a number of this length.
@@ -20,8 +21,8 @@ pub spec fn Values.worth(self, digit: Int, length: Int) -> Int {
 
 spec fn Term.stands_for(self, digit: Int, length: Int) -> Int {
   match self {
-    :digit => digit
-    :length => length
+    :digit(added) => digit + added
+    :length(added) => length + added
     :number(number) => number
   }
 }
@@ -52,10 +53,21 @@ spec fn Values.is_written(self, text: Str) -> Bool {
 
 spec fn Term.is_written(self, text: [u8]) -> Bool {
   match self {
-    :digit => text == "d"
-    :length => text == "n"
+    :digit(added) => is_letter_plus(text, "d", added)
+    :length(added) => is_letter_plus(text, "n", added)
     :number(number) => parsed_int(text) == number
   }
+}
+
+spec fn is_letter_plus(text: [u8], letter: [u8], added: Int) -> Bool {
+  if text == letter { return added == 0 }
+
+  text.size >= 2
+    and text.starts_with("(")
+    and text.ends_with(")")
+    and text[1..text.size - 1].cut('+') is (left, some(right))
+    and left.trim() == letter
+    and parsed_int(right.trim()) == added
 }
 
 spec fn are_written(values: [Integer], items: [[u8]]) -> Bool {
@@ -66,7 +78,7 @@ spec fn are_written(values: [Integer], items: [[u8]]) -> Bool {
   }
 }
 
-// Reads "d^n", "d^3", "4^d", "d^d", "d!" or a list such as "0,1,8,27".
+// Reads "d^n", "d^3", "4^d", "d^d", "d^(n+1)", "d!" or a list such as "0,1,8,27".
 pub fn Values.parse(text: Str) -> Values? {
   claim if result is some(values) { values.is_written(text) }
 
@@ -88,10 +100,23 @@ pub fn Values.parse(text: Str) -> Values? {
 }
 
 fn Term.parse(text: Str) -> Term? {
+  if text.strip_prefix("(") is some(rest) { return Term.parse_sum(try rest.strip_suffix(")")) }
+
   match text {
-    "d" => :digit
-    "n" => :length
+    "d" => :digit(0)
+    "n" => :length(0)
     else => :number(try Size.of(try text.to_int()))
+  }
+}
+
+// Reads what's between the parentheses.
+fn Term.parse_sum(text: Str) -> Term? {
+  (letter, some(digits)) = text.cut('+') else return none
+  added = try Size.of(try digits.trim().parse_digits(10))
+  match letter.trim() {
+    "d" => :digit(added)
+    "n" => :length(added)
+    else => none
   }
 }
 
@@ -102,8 +127,12 @@ pub fn Values.suits(self, base: Base) -> Bool {
 
 // Whether this is a list, or a formula with a d in it.
 pub fn Values.depends_on_digit(self) -> Bool {
-  if self is :power(root, exponent) { root is :digit or exponent is :digit } else { true }
+  if self is :power(root, exponent) { root is :digit(_) or exponent is :digit(_) } else { true }
 }
+
+// Whether it's a formula such as (d+1)^n. Its top digit's value grows by a factor of the base or
+// more with each length, as fast as the numbers do.
+pub fn Values.keeps_pace(self) -> Bool { self is :power(:digit(added), :length(_)) and added > 0 }
 
 // A digit that no other is worth more than, at any length.
 pub fn Values.most_valuable(self, base: Base) -> Size {
@@ -168,18 +197,27 @@ pub fn Values.value_of(self, digit: Size, length: Length) -> Integer {
 
   match self {
     :listed(listed) => listed[digit]
-    :power(root, exponent) =>
-      Integer.from_int(root.at(digit, length)).pow(exponent.at(digit, length))
+    :power(root, exponent) => raise(root.at(digit, length), exponent.at(digit, length))
     :factorial => factorial(digit)
   }
 }
 
-fn Term.at(self, digit: Size, length: Length) -> Size {
+fn Term.at(self, digit: Size, length: Length) -> Int {
   match self {
-    :digit => digit
-    :length => length
+    :digit(added) => digit + added
+    :length(added) => length + added
     :number(number) => number
   }
+}
+
+// A sum may be too large an exponent for one call of `pow`, and yet 0 and 1 have such powers.
+fn raise(root: Int, exponent: Int) -> Integer {
+  claim result.value() == power(root, exponent)
+
+  factor = Integer.from_int(root)
+  if exponent <= Size.largest() { return factor.pow(exponent) }
+
+  factor.pow(Size.largest()).mul(factor.pow(exponent - Size.largest()))
 }
 
 fn factorial(number: Size) -> Integer {

@@ -13,6 +13,56 @@ test "formulas" {
   expect worth("d!") == "1 1 2 6 24"
 }
 
+test "either side of a power may add to d or n" {
+  expect worth("d^(n+1)") == "0 1 16 81 256"
+  expect worth("(d+1)^n") == "1 8 27 64 125"
+  expect worth("2^(d+10)") == "1024 2048 4096 8192 16384"
+  expect worth("( n + 2 ) ^ (d+1)") == "5 25 125 625 3125"
+  expect worth("(d+007)^1") == "7 8 9 10 11"
+  expect Values.parse("(d+0)^(n+0)") == Values.parse("d^n")
+}
+
+test "any number that a formula may have can be added" (added: Size) {
+  expect Values.parse("(d+{added})^(n+{added})") == :power(:digit(added), :length(added))
+}
+
+test "a sum may be larger than any number in a formula" {
+  most = Size.largest()
+  expect worth("(d+{most})^1") == [0, 1, 2, 3, 4].map(digit => "{most + digit}").join(" ")
+  expect worth("1^({each("d", "n")}+{most})") == "1 1 1 1 1"
+  expect worth("0^({each("d", "n")}+{most})") == "0 0 0 0 0"
+  expect Values.parse("1^(n+{most + 1})") is none
+}
+
+test "no other sum is read" {
+  side = each(
+    "(d-1)",
+    "(n-2)",
+    "(1+d)",
+    "(d+n)",
+    "(1+2)",
+    "(d)",
+    "(2)",
+    "()",
+    "(",
+    "(d+)",
+    "(+1)",
+    "(x+1)",
+    "n+1",
+    "(n+1",
+    "n+1)",
+    "((n+1))",
+    "(n+1+1)",
+    "(n++1)",
+    "(n+-0)",
+    "(n+-1)",
+    "(n+1 0)",
+    "(n+1.5)",
+  )
+  expect Values.parse(each("{side}^2", "d^{side}")) is none
+  expect Values.parse(each("(d+1)!", "(d+1)", "(d^n+1)")) is none
+}
+
 test "a list has whole numbers of any sign and size" {
   expect worth("7, -2,+3,0,7") == "7 -2 3 0 7"
   expect worth("0,0,0,0,{"9".repeat(6000)}") == "0 0 0 0 {"9".repeat(6000)}"

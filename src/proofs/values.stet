@@ -26,7 +26,7 @@ pub proof fn growth_slows(values: Values, digit: Int, length: Int) {
   claim values.worth(digit, length - 1) * values.worth(digit, length + 1)
     <= values.worth(digit, length) * values.worth(digit, length)
 
-  if values is :power(:length, :digit) {
+  if values is :power(:length(_), :digit(_)) {
     numbers.roots_multiply(length - 1, length + 1, digit)
     numbers.roots_grow((length - 1) * (length + 1), length * length, digit)
   }
