@@ -178,6 +178,21 @@ test "a power that's one more than the length" with scenarios {
   })
 }
 
+test "a power that's one less than the length" with scenarios {
+  stdout = """
+    1
+    194979
+    14459929
+    Complete: 3 numbers of 1 to 10 digits in base 10.
+    Work: 5,071 steps settled 184,755 choices of digit counts.
+    Saved: 179,684 steps (97.25%), against a step for each choice settled.
+
+    """
+  with_tool(() => {
+    expect run_command("1..10 --values d^(n-1)") == CommandResult { exit_code: 0, stdout }
+  })
+}
+
 test "a formula may add to the digit" with scenarios {
   stdout = """
     141
@@ -247,6 +262,13 @@ test "all lengths are searched under a formula that adds" with scenarios {
   })
 }
 
+test "all lengths are searched past one that's out of reach" with scenarios {
+  with_tool(() => {
+    ran = run_command("all --values (n-1)^d")
+    expect ran.exit_code == 0 and ran.stdout.starts_with("13177388\nComplete: 1 number of any")
+  })
+}
+
 test "the limit stops a search under a formula that adds" with scenarios {
   stdout = """
     4150
@@ -266,6 +288,8 @@ test "a formula is searched just as the list of its values is" with scenarios {
   (length, limit) = (each(1, 2, 7), each(50, 1_000_000))
   (formula, listed) = each(
     ("d^(n+1)", List.filled_by(10, digit => digit.pow(length + 1))),
+    ("d^(n-1)", List.filled_by(10, digit => digit.pow(length - 1))),
+    ("(n-1)^d", List.filled_by(10, digit => (length - 1).pow(digit))),
     ("(d+1)^n", List.filled_by(10, digit => (digit + 1).pow(length))),
     ("(n+2)^(d+1)", List.filled_by(10, digit => (length + 2).pow(digit + 1))),
   )

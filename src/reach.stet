@@ -22,8 +22,8 @@ pub spec fn is_bound(values: Values, base: Int, bound: Int) -> Bool {
   }
 }
 
-// Once the sums fall short they never catch up, so this doubles a length until they do, and then
-// halves the gap.
+// Under (n-1)^d the sums may fall short at length 2, and catch up at 3. Otherwise, once they fall
+// short they never catch up, so this doubles a length until they do, and then halves the gap.
 pub fn bound(values: Values, base: Base) -> Length {
   require values.suits(base), values.depends_on_digit(), not values.keeps_pace()
   claim is_bound(values, base, result)
@@ -34,7 +34,8 @@ pub fn bound(values: Values, base: Base) -> Length {
   }
 
   digit = values.most_valuable(base)
-  var within: Length = 1, beyond: Length = 2
+  var within: Length = if can_reach(values, base, digit, 3) { 3 } else { 1 }
+  var beyond: Length = within + 1
   while can_reach(values, base, digit, beyond) {
     within = beyond
     beyond *= 2

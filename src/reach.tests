@@ -43,6 +43,12 @@ test "so is that of a formula that adds to d or n" {
   expect bound(values, base) == model.bound(220, length => values.puzzle(base, length))
 }
 
+test "so is that of a formula with (n-1)" {
+  values = parsed(each("d^(n-1)", "(n-1)^d", "(n-1)^(d+1)", "(n-1)^(d+9)"))
+  base = each(2..14)
+  expect bound(values, base) == model.bound(120, length => values.puzzle(base, length))
+}
+
 test "a list's bound is too" (lowest: [Int; 2], others: List<Int>) {
   listed = lowest + others
   expect bound(:listed(listed.map(value => Integer.from_int(value))), listed.size)
@@ -50,7 +56,13 @@ test "a list's bound is too" (lowest: [Int; 2], others: List<Int>) {
 }
 
 test "a formula that keeps pace has no bound" {
-  values = parsed(each("(d+1)^n", "(d+1)^(n+1)", "(d+20)^n"))
+  values = parsed(each("(d+1)^n", "(d+1)^(n+1)", "(d+1)^(n-1)", "(d+20)^n"))
   base = each(2..14)
   expect values.keeps_pace() and model.bound(160, length => values.puzzle(base, length)) == 161
+}
+
+test "sums that fall short at length 2 may catch up" {
+  // Two digits add up to 2, but three to as much as 1,536.
+  expect parsed("(n-1)^d").puzzle(10, 2).falls_short()
+  expect bound_of("(n-1)^d", 10) == 12
 }

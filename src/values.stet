@@ -5,8 +5,10 @@ import big { Integer, power }
 import ./numbers
 import ./puzzle { Base, Digits, Length, Puzzle, spelled }
 
+type Offset = Int where -1 <= it <= 1 << 56  // No length is below 1, so no term is negative.
+
 // The digit and the length each hold what's added to them, so a plain d is :digit(0).
-pub type Term = digit(Size) | length(Size) | number(Size)
+pub type Term = digit(Size) | length(Offset) | number(Size)
 pub type Values = listed(List<Integer>) | power(Term, Term) | factorial
 
 // What a digit is worth in a number of this length.
@@ -65,9 +67,9 @@ spec fn is_letter_plus(text: [u8], letter: [u8], added: Int) -> Bool {
   text.size >= 2
     and text.starts_with("(")
     and text.ends_with(")")
-    and text[1..text.size - 1].cut('+') is (left, some(right))
+    and text[1..text.size - 1].cut(if added < 0 { '-' } else { '+' }) is (left, some(right))
     and left.trim() == letter
-    and parsed_int(right.trim()) == added
+    and parsed_int(right.trim()) == added.abs()
 }
 
 spec fn are_written(values: [Integer], items: [[u8]]) -> Bool {
@@ -111,6 +113,10 @@ fn Term.parse(text: Str) -> Term? {
 
 // Reads what's between the parentheses.
 fn Term.parse_sum(text: Str) -> Term? {
+  if text.cut('-') is (left, some(right)) {
+    return if left.trim() == "n" and right.trim() == "1" { :length(-1) } else { none }
+  }
+
   (letter, some(digits)) = text.cut('+') else return none
   added = try Size.of(try digits.trim().parse_digits(10))
   match letter.trim() {
@@ -134,24 +140,27 @@ pub fn Values.depends_on_digit(self) -> Bool {
 // more with each length, as fast as the numbers do.
 pub fn Values.keeps_pace(self) -> Bool { self is :power(:digit(added), :length(_)) and added > 0 }
 
-// A digit that no other is worth more than, at any length.
+// Whether it's a power of (n-1), and so of 0 at length 1.
+pub spec fn Values.starts_late(self) -> Bool { self is :power(:length(added), _) and added < 0 }
+
+// A digit that no other is worth more than, at any length but the first of one that starts late.
 pub fn Values.most_valuable(self, base: Base) -> Size {
   require @suits(base)
   claim result < base
   claim every digit in 0..base {
     every length: Int {
-      if length >= 1 { @worth(digit, length) <= @worth(result, length) }
+      if length > Int(@starts_late()) { @worth(digit, length) <= @worth(result, length) }
     }
   }
 
   prove every digit in 0..base {
     every length: Int {
-      if length >= 1 and not (self is :listed(_) | :power(:number(0), _)) {
+      if length > Int(@starts_late()) and not (self is :listed(_) | :power(:number(0), _)) {
         @worth(digit, length) <= @worth(base - 1, length)
       }
     }
   } by {
-    if length >= 1 and not (self is :listed(_) | :power(:number(0), _)) {
+    if length > Int(@starts_late()) and not (self is :listed(_) | :power(:number(0), _)) {
       worth_grows(self, digit, base - 1, length)
     }
   }

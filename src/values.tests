@@ -1,7 +1,7 @@
-// The values of the digits 0 to 4, in numbers of three digits.
-fn worth(text: Str) -> Text? {
+// The values of the digits 0 to 4, in numbers of this length.
+fn worth(text: Str, length: Length = 3) -> Text? {
   values = try Values.parse(text)
-  values.puzzle(5, 3).values.map(value => "{value}").join(" ")
+  values.puzzle(5, length).values.map(value => "{value}").join(" ")
 }
 
 test "formulas" {
@@ -22,6 +22,17 @@ test "either side of a power may add to d or n" {
   expect Values.parse("(d+0)^(n+0)") == Values.parse("d^n")
 }
 
+test "either side may be one less than the length" {
+  expect worth("d^(n-1)") == "0 1 4 9 16"
+  expect worth("( n - 1 )^d") == "1 2 4 8 16"
+  expect worth("(n-1)^(n-1)") == "4 4 4 4 4"
+}
+
+test "at length 1, (n-1) is 0, and 0^0 is still 1" {
+  expect worth("d^(n-1)", length: 1) == "1 1 1 1 1"
+  expect worth("(n-1)^d", length: 1) == "1 0 0 0 0"
+}
+
 test "any number that a formula may have can be added" (added: Size) {
   expect Values.parse("(d+{added})^(n+{added})") == :power(:digit(added), :length(added))
 }
@@ -38,6 +49,11 @@ test "no other sum is read" {
   side = each(
     "(d-1)",
     "(n-2)",
+    "(n-0)",
+    "(n-01)",
+    "(n-1+1)",
+    "(1-n)",
+    "n-1",
     "(1+d)",
     "(d+n)",
     "(1+2)",
