@@ -10,9 +10,10 @@ import ./values { Values }
 
 // Finds the numbers that equal the sum of their own digits' values, as 153 = 1^3 + 5^3 + 3^3 does.
 data Options {
-  lengths: Text,  // how many digits, such as 3, a range, such as 1..39 or 39..all, or all
+  lengths: Text,    // how many digits, such as 3, a range, such as 1..39 or 39..all, or all
   base: Base = 10,  // the base that the numbers are written in
-  values: Text = "d^n",  // a list such as 0,1,8, or d^3, 4^d, d^d or d!, for digit d and length n
+  // a list such as 0,1,8, or d^3, 4^d, d^d, d^(n+1) or d!, for digit d and length n
+  values: Text = "d^n",
   limit: Steps = 1_000_000_000,  // stop after examining this many branches
 }
 
@@ -64,7 +65,7 @@ fn main() -> u8 {
     "LENGTH has to be 1 or more, a rising range such as 1..39 or 39..all, or all"
   )
   digit_values = Values.parse(options.values) else return refuse(
-    "--values has to be whole numbers between commas, a power such as d^3, or d!"
+    "--values has to be whole numbers between commas, a power such as d^3 or d^(n+1), or d!"
   )
   if not digit_values.suits(options.base) {
     return refuse("--values has to list {options.base} values, one for each digit of the base")

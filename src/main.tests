@@ -157,6 +157,13 @@ test "the help tells of all" with scenarios {
   })
 }
 
+test "the help and the message for bad values show d^(n+1)" with scenarios {
+  with_tool(() => {
+    expect run_command("--help").stdout.contains("d^(n+1)")
+    expect run_command("3 --values cubes").stderr.contains("d^(n+1)")
+  })
+}
+
 test "a formula with no d still serves for a range" with scenarios {
   with_tool(() => { expect numbers("1..9 --values 2^n") == "2" })
 }
