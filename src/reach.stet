@@ -4,7 +4,7 @@ part proofs/reach
 import big { Integer, power }
 import ./numbers { scaled }
 import ./puzzle { Base, Digits, Length, spelled_fits }
-import ./values { Values, growth_slows, keeps_its_sign }
+import ./values { Values, catches_up, growth_slows, keeps_its_sign, top_digit_keeps_pace }
 
 // Whether this digit, in every place, adds up to the first number of this length or more.
 spec fn reaches(values: Values, base: Int, digit: Int, length: Int) -> Bool {
@@ -22,6 +22,15 @@ pub spec fn is_bound(values: Values, base: Int, bound: Int) -> Bool {
   }
 }
 
+// A formula that keeps pace has no bound to find, in any base.
+pub proof fn every_length_is_within_reach(values: Values, base: Int, length: Int) {
+  require values.keeps_pace(), base >= 2, length >= 1
+  claim is_within_reach(values, base, length)
+
+  top_digit_keeps_pace(values, base, length)
+  prove reaches(values, base, base - 1, length)
+}
+
 // Under (n-1)^d the sums may fall short at length 2, and catch up at 3. Otherwise, once they fall
 // short they never catch up, so this doubles a length until they do, and then halves the gap.
 pub fn bound(values: Values, base: Base) -> Length {
@@ -34,6 +43,7 @@ pub fn bound(values: Values, base: Base) -> Length {
   }
 
   digit = values.most_valuable(base)
+  prove if values.starts_late() { reaches(values, base, digit, 3) } by { catches_up(values, base) }
   var within: Length = if can_reach(values, base, digit, 3) { 3 } else { 1 }
   var beyond: Length = within + 1
   while can_reach(values, base, digit, beyond) {

@@ -226,6 +226,7 @@ fn raise(root: Int, exponent: Int) -> Integer {
   factor = Integer.from_int(root)
   if exponent <= Size.largest() { return factor.pow(exponent) }
 
+  proof big.exponents_add(root, Size.largest(), exponent - Size.largest())
   factor.pow(Size.largest()).mul(factor.pow(exponent - Size.largest()))
 }
 

@@ -6,28 +6,31 @@ part of reach
 
 proof fn never_catches_up(values: Values, base: Int, digit: Int, beyond: Int) {
   require values.depends_on_digit(), base >= 2, digit >= 0, beyond >= 2
-  require beyond == 2 or reaches(values, base, digit, beyond - 1)
+  require (beyond == 2 and not values.starts_late()) or reaches(values, base, digit, beyond - 1)
   require not reaches(values, base, digit, beyond)
   claim every length: Int {
     if length >= beyond { not reaches(values, base, digit, length) }
   } by {
     if length >= beyond {
-      keeps_its_sign(values, digit, length)  // So a value that starts at 0 or less never reaches.
-      if values.worth(digit, 1) > 0 { falls_behind(values, base, digit, beyond, length) }
+      keeps_its_sign(values, digit, length)  // So a value of 0 or less never reaches.
+      if values.worth(digit, 2) > 0 { falls_behind(values, base, digit, beyond, length) }
     }
   }
 }
 
 proof fn falls_behind(values: Values, base: Int, digit: Int, beyond: Int, length: Int) {
   require values.depends_on_digit(), base >= 2, digit >= 0, 2 <= beyond <= length
-  require values.worth(digit, 1) > 0
+  require values.worth(digit, 2) > 0
   require reaches(values, base, digit, beyond - 1), not reaches(values, base, digit, beyond)
   decreases length
   claim not reaches(values, base, digit, length)
   claim length * values.worth(digit, length)
     <= base * ((length - 1) * values.worth(digit, length - 1))
 
+  keeps_its_sign(values, digit, length)
   if length > beyond {
+    keeps_its_sign(values, digit, length - 1)
+    if length > 3 { keeps_its_sign(values, digit, length - 2) }
     falls_behind(values, base, digit, beyond, length - 1)
     growth_slows(values, digit, length - 1)
     sums_slow(
