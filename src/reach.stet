@@ -28,7 +28,6 @@ pub proof fn every_length_is_within_reach(values: Values, base: Int, length: Int
   claim is_within_reach(values, base, length)
 
   top_digit_keeps_pace(values, base, length)
-  prove reaches(values, base, base - 1, length)
 }
 
 // Under (n-1)^d the sums may fall short at length 2, and catch up at 3. Otherwise, once they fall

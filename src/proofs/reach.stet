@@ -27,10 +27,7 @@ proof fn falls_behind(values: Values, base: Int, digit: Int, beyond: Int, length
   claim length * values.worth(digit, length)
     <= base * ((length - 1) * values.worth(digit, length - 1))
 
-  keeps_its_sign(values, digit, length)
   if length > beyond {
-    keeps_its_sign(values, digit, length - 1)
-    if length > 3 { keeps_its_sign(values, digit, length - 2) }
     falls_behind(values, base, digit, beyond, length - 1)
     growth_slows(values, digit, length - 1)
     sums_slow(

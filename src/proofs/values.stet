@@ -58,7 +58,6 @@ pub proof fn top_digit_keeps_pace(values: Values, base: Int, length: Int) {
   claim values.worth(base - 1, length) >= power(base, length - 1)
 
   if values is :power(:digit(to_digit), :length(to_length)) {
-    numbers.powers_grow(base, length - 1, length + to_length)
     numbers.roots_grow(base, base - 1 + to_digit, length + to_length)
   }
 }
