@@ -45,3 +45,36 @@ It grows to minutes. `2000 -b 4000 -v 'd!' -l 5000000` took 137 s, on one core, 
   lengths, bases and K of 2^56.
 - Output to a full device, a file that fills up partway, `head`, and a reader that waits 12 s, with
   and without blocking. SIGINT, SIGTERM and SIGHUP in a long run, which keeps its earlier numbers.
+
+## 2027-01-08, a second review, of 05d5201
+No new bug. The one above is still there: `1000 -b 1000 -v 'd^1499'` finishes in 6.4 s, and takes
+7.9 s under `-l 2000000`.
+
+### Known gaps that could hurt, for the owner to decide
+README.md names each of these, but its figures don't show how large they get.
+
+- **A generous range takes minutes, where `all` takes none.** `1..100000` takes 132 s, and `all`
+  finds the same 89 numbers in 0.05 s. I ended `1..200000` after 500 s, with no summary yet. Every
+  length from 61 on is past the bound and takes one step, so the limit doesn't stop it. A student
+  who asks how far the numbers go could well type this.
+- **`d!` is slow in a large base, even with nothing to search.** `300..100000 -b 256 -v 'd!'` takes
+  59 s, and the list of the same values prints the same output in 4 s. `all -b 20000 -v 'd!' -l 0`
+  takes 135 s for no steps, and `d^d`, whose values are larger, takes 4 s.
+- **README.md's memory figure is low.** It says that 3 digits in base 200,000 take about 850 MB.
+  That's so under `-l 10000000`, but `3 -b 200000` takes 1,420 MB with the default limit.
+
+### What I tried
+- 1,200 puzzles against a model of the branches in Python, in plain arithmetic. The numbers and the
+  steps agreed. So did the choices settled in 3,900 searches that were stopped within a walker's
+  first turn. For the other stopped searches, I checked only that settled and left add up.
+- 1,500 puzzles with a planted solution, at lengths from 141 to 20,000. All 1,300 that finished
+  found it.
+- 2,000 puzzles of two digits in bases 258 to 5,000, against their exact lists, which had up to
+  262,656 numbers.
+- 3,100 puzzles under random limits, on three builds: the usual one, one with `--no-avx512` on three
+  cores, and 6c7fab3, from before the last ticket. The shorter ones also ran on a `--dev` build,
+  which keeps every guard. All printed the same. Five timed searches are as fast as at 6c7fab3.
+- Three searches under eleven caps on memory. Each printed just what it does with no cap, or the
+  start of that and then exited with 102.
+- Closed and read-only output, a full standard error, small stacks, four file descriptors, SIGSTOP
+  and SIGCONT during a search, and limits and a base around 2^63 and 2^64.
