@@ -1,7 +1,7 @@
 # Notes
 
 ## Open questions
-- What should `all` do under a formula such as `(d+1)^n`? The ticket that added it doesn't say. Its top digit is worth so much that every length is within reach, so there's no bound, and no list could be called complete. It's refused for now, and a range still works.
+None.
 
 ## Rules that must always hold
 1. Every number that's printed equals the sum of its digits' values, exactly.
