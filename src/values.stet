@@ -140,6 +140,9 @@ pub fn Values.depends_on_digit(self) -> Bool {
 // more with each length, as fast as the numbers do.
 pub fn Values.keeps_pace(self) -> Bool { self is :power(:digit(added), :length(_)) and added > 0 }
 
+// Whether `all` takes these values.
+pub fn Values.has_bound(self) -> Bool { @depends_on_digit() and not @keeps_pace() }
+
 // Whether it's a power of (n-1), and so of 0 at length 1.
 pub spec fn Values.starts_late(self) -> Bool { self is :power(:length(added), _) and added < 0 }
 
