@@ -27,7 +27,7 @@ None.
 - The only subtraction is `(n-1)`, with or without spaces, so `(n-0)` and `(n-01)` are refused.
 - The numbers and the lines of summary all go to standard output, so that a saved list keeps its verdict.
 - A length's numbers are printed when its search ends, even to a file or a pipe, so a run that's killed keeps them. It has no summary. A stopped length's numbers needn't be its smallest, and the later lengths aren't searched.
-- A length that no sum can reach takes one step, and is settled without packing anything.
+- A length that no sum can reach takes one step, and is settled without packing anything. In a range, those from the bound on are settled all at once, without their values, and still take a step each. A range that ends well short of the bound doesn't wait for it to be found.
 - If the output can't be written, the search still runs to its end or its limit, and then says so on standard error.
 - A search that ends on the very last step of its limit is complete.
 - The percentage saved is rounded down. A search that takes as many steps as it settles choices, or more, says that it saved nothing.

@@ -39,6 +39,17 @@ pub fn count(places: Int, digits: Int) -> Integer {
   product
 }
 
+// Works out `ways_between` from two counts, however far apart its ends are.
+pub fn count_between(fewest: Int, most: Int, digits: Int) -> Integer {
+  require digits >= 1, fewest <= most + 1
+  claim result.value() == ways_between(fewest, most, digits)
+
+  if most < fewest { return Integer.from_int(0) }
+
+  proof ways_add_up(fewest, most, digits)
+  count(most, digits + 1).sub(count(fewest - 1, digits + 1))
+}
+
 // Has `ways` worked out in advance, for a search that has many branches to count.
 pub type Table { rows: List<List<Integer>> }  // By digits, and then by places, from -1 up.
   claim every digits, row in @rows { is_row(row, digits) }
@@ -109,6 +120,8 @@ expect count(3, 10).to_int() == 220
 expect count(0, 10).to_int() == 1
 expect count(7, 1).to_int() == 1
 expect count(-1, 3).to_int() == 0
+expect count_between(2, 3, 10).to_int() == 55 + 220
+expect count_between(4, 3, 10).to_int() == 0
 expect "{count(50, 51)}" == "100891344545564193334812497256"
 
 test "a table has what counting gives" {

@@ -110,8 +110,20 @@ spec fn is_rising(numbers: [Digits], base: Int) -> Bool {
 // Searches one length after another, with one limit for them all.
 fn print_numbers(base: Base, lengths: Lengths, digit_values: Values, limit: Steps) -> Report {
   claim result.steps <= limit and (result.is_complete() or result.steps == limit)
-  claim result.steps == search.run.calls.sum(call => call.result?.steps else 0)
-  claim result.is_complete() == every search.run returned outcome { outcome.is_complete() }
+
+  // The lengths that are settled without a search take a step each.
+  claim result.steps
+    == search.run.calls.sum(call => call.result?.steps else 0)
+      + (result.next_length - lengths.first)
+      - search.run.calls.count(call => call.result?.is_complete() else false)
+  claim if result.is_complete() {
+    every search.run returned outcome { outcome.is_complete() }
+  }
+
+  // It only stops at a search that its limit stopped, or at a length past the bound.
+  claim result.is_complete()
+    or (any search.run returned outcome { not outcome.is_complete() })
+    or reach.is_past_bound returned true
 
   // Every number that's printed is one that was asked for, and is printed and counted once.
   claim io.printed() == listing(result.listed, base)
@@ -157,6 +169,11 @@ fn print_numbers(base: Base, lengths: Lengths, digit_values: Values, limit: Step
     invariant totals.next_length == length and totals.lengths == lengths and totals.steps <= limit
     invariant is_rising(totals.listed, base) and every number in totals.listed {
       lengths.has(number.size) and number.size < length and digit_values.is_answer(number, base)
+    }
+
+    if digit_values.has_bound() and reach.is_past_bound(digit_values, base, length) {
+      totals.add_out_of_reach(limit - totals.steps)
+      break
     }
 
     outcome = search.run(digit_values.puzzle(base, length), limit - totals.steps)

@@ -151,6 +151,32 @@ test "nor is there far past the bound" with scenarios {
   })
 }
 
+// What a range prints if each of its lengths is searched, however far past the bound.
+fn one_by_one(text: Str, base: Base, first: Size, last: Size, limit: Steps) -> CommandResult {
+  digit_values = Values.parse(text) else panic("the test's values are valid")
+  var totals = Report(base, Lengths { first, last }, last + 1), stdout = ""
+  for length in first..=last {
+    outcome = search.run(digit_values.puzzle(base, length), limit - totals.steps)
+    for number in outcome.numbers { stdout.add("{numeral(number, base)}\n") }
+    totals.add(outcome)
+    if not outcome.is_complete() { break }
+  }
+
+  CommandResult { exit_code: u8(not totals.is_complete()), stdout: "{stdout}{totals.summary()}\n" }
+}
+
+test "a range across the bound prints what searching each length would, under any limit"
+    with scenarios {
+  formula = each("d^n", "(n-1)^d", "d!", "0,-5,-1", "2^3")
+  first = each(1, 2, 7, 8, 12)
+  with_tool(() => {
+    for limit in 0..45 {
+      expect run_command("{first}..12 -b 3 -v {formula} -l {limit}")
+        == one_by_one(formula, 3, first, 12, limit)
+    }
+  })
+}
+
 test "the help tells of all" with scenarios {
   with_tool(() => {
     expect run_command("--help").stdout.contains("39..all, or all")

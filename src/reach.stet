@@ -67,6 +67,47 @@ pub fn bound(values: Values, base: Base) -> Length {
   beyond
 }
 
+// Whether this length is the bound or a later one. In a large base the bound takes minutes to find,
+// and at a great length so does one value. So this works up to the length, and stops at the first
+// one that falls short.
+pub fn is_past_bound(values: Values, base: Base, length: Length) -> Bool {
+  require values.suits(base), values.has_bound()
+  claim every bound: Int {
+    if is_bound(values, base, bound) { result == (length >= bound) }
+  }
+
+  // Then no number of that length or longer equals its digit sum.
+  claim every number: Digits {
+    if result and number.size >= length { not values.is_answer(number, base) }
+  }
+
+  digit = values.most_valuable(base)
+  prove if values.starts_late() { reaches(values, base, digit, 3) } by { catches_up(values, base) }
+  var tried: Length = if values.starts_late() { 3 } else { 2 }
+  if length < tried { return false }
+
+  loop {
+    invariant 2 + Int(values.starts_late()) <= tried <= length
+
+    sum = values.value_of(digit, tried).mul_int(tried)
+    if sum.compare(Integer.from_int(base).pow(tried - 1)) < 0 { break }
+    if tried == length { return false }
+
+    // Any later length would do, but those that this sum already reaches aren't worth trying.
+    sum_digits = sum.magnitude.bit_length() / u64(base - 1).bit_width()
+    tried = min(2 * max(tried, sum_digits), length)
+  }
+
+  proof stays_short(values, base, digit, tried)
+  prove every number: Digits {
+    if number.size >= tried { not values.is_answer(number, base) }
+  } by {
+    if number.size >= tried { has_no_answer(values, base, digit, number) }
+  }
+
+  true
+}
+
 fn can_reach(values: Values, base: Base, digit: Size, length: Length) -> Bool {
   claim result == reaches(values, base, digit, length)
 

@@ -55,6 +55,31 @@ test "a list's bound is too" (lowest: [Int; 2], others: List<Int>) {
     == model.bound(80, length => model.listed(listed, length))
 }
 
+test "a length is past the bound just when it's that or more" {
+  values =
+    parsed(each("d^n", "n^d", "d!", "0^d", "d^30", "d^(n+9)", "d^(n-1)", "(n-1)^d", "(n+9)^(d+2)"))
+  base = each(2, 3, 4, 10)
+  first = model.bound(400, length => values.puzzle(base, length))
+  for length in 1..first + 9 {
+    expect is_past_bound(values, base, length) == (length >= first)
+  }
+
+  expect is_past_bound(values, base, Size.largest())
+}
+
+test "so it is under a list" (lowest: [Int; 2], others: List<Int>, length: Length) {
+  listed = lowest + others
+  values: Values = :listed(listed.map(value => Integer.from_int(value)))
+  first = model.bound(80, tried => model.listed(listed, tried))
+  for tried in [length, first - 1, first] {
+    expect is_past_bound(values, listed.size, tried) == (tried >= first)
+  }
+}
+
+test "a short length is told from the bound without finding it" {
+  expect not is_past_bound(parsed(each("d^n", "d^(n-1)")), Size.largest(), each(1, 3, 1000))
+}
+
 test "a formula that keeps pace has no bound" {
   values = parsed(each("(d+1)^n", "(d+1)^(n+1)", "(d+1)^(n-1)", "(d+20)^n"))
   base = each(2..14)

@@ -1,5 +1,6 @@
 // Adds up the searches of a range of lengths, and puts what they found into words.
 import big { Integer }
+import ./choices
 import ./puzzle { Base, Digits, Length }
 import ./search { Outcome, Steps }
 
@@ -45,7 +46,7 @@ fn Lengths.in_words(self) -> Text {
 }
 
 pub type Report {
-  base: Base,
+  pub readonly base: Base,
   pub readonly lengths: Lengths,
   pub readonly end: Int,          // The length after the last, or the bound if there's no last.
   pub readonly next_length: Int,  // The first length that hasn't been searched to its end.
@@ -84,6 +85,29 @@ pub fn Report.add(edit self, outcome: Outcome) {
   for number in outcome.numbers { @longest = max(@longest, number.size) }
   @choices_settled = @choices_settled.add(outcome.choices).sub(outcome.choices_left)
   @choices_left = outcome.choices_left
+}
+
+// Adds all the lengths that are left, when every sum is too small for them. Each takes one step,
+// which settles all of its choices, until the steps run out.
+pub fn Report.add_out_of_reach(edit self, max_steps: Steps) {
+  spec lengths = min(old @end - old @next_length, max_steps)
+  require not @is_complete()
+  claim @next_length == old @next_length + lengths and @steps == old @steps + lengths
+  claim @choices_settled.value()
+    == (old @choices_settled).value()
+      + choices.ways_between(old @next_length, @next_length - 1, @base)
+  claim @choices_left.value() == if @is_complete() { 0 } else { choices.ways(@next_length, @base) }
+
+  steps = min(@end - @next_length, max_steps)
+  settled = choices.count_between(@next_length, @next_length + steps - 1, @base)
+  @next_length += steps
+  @steps += steps
+  @choices_settled = @choices_settled.add(settled)
+  @choices_left = if @is_complete() {
+    Integer.from_int(0)
+  } else {
+    choices.count(@next_length, @base)
+  }
 }
 
 pub fn Report.summary(self) -> Text {

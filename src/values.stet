@@ -144,7 +144,7 @@ pub fn Values.keeps_pace(self) -> Bool { self is :power(:digit(added), :length(_
 pub fn Values.has_bound(self) -> Bool { @depends_on_digit() and not @keeps_pace() }
 
 // Whether it's a power of (n-1), and so of 0 at length 1.
-pub spec fn Values.starts_late(self) -> Bool { self is :power(:length(added), _) and added < 0 }
+pub fn Values.starts_late(self) -> Bool { self is :power(:length(added), _) and added < 0 }
 
 // A digit that no other is worth more than, at any length but the first of one that starts late.
 pub fn Values.most_valuable(self, base: Base) -> Size {

@@ -4,6 +4,22 @@
 // it, they've just grown by less than that, and the factor that they grow by never rises.
 part of reach
 
+proof fn stays_short(values: Values, base: Int, digit: Int, short: Int) {
+  require values.depends_on_digit(), base >= 2, digit >= 0, short >= 2
+  require if values.starts_late() { short >= 3 and reaches(values, base, digit, 3) }
+  require not reaches(values, base, digit, short)
+  decreases short
+  claim every length: Int {
+    if length >= short { not reaches(values, base, digit, length) }
+  }
+
+  if short == 2 or reaches(values, base, digit, short - 1) {
+    never_catches_up(values, base, digit, short)
+  } else {
+    stays_short(values, base, digit, short - 1)
+  }
+}
+
 proof fn never_catches_up(values: Values, base: Int, digit: Int, beyond: Int) {
   require values.depends_on_digit(), base >= 2, digit >= 0, beyond >= 2
   require (beyond == 2 and not values.starts_late()) or reaches(values, base, digit, beyond - 1)
