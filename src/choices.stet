@@ -1,5 +1,6 @@
 // Counts choices of digit counts, which are what a search with no pruning would try one by one.
 import big { Integer }
+import ./products { product, product_of, product_splits }
 
 // The ways to share out `places` among this many different digits: the first gets either none, or
 // at least one. There's no way to share out fewer than none.
@@ -26,17 +27,14 @@ pub fn count(places: Int, digits: Int) -> Integer {
 
   if places < 0 { return Integer.from_int(0) }
 
-  var product = Integer.from_int(1)
-  for factor in 1..min(places, digits - 1) + 1 {
-    invariant product.value() == ways(factor - 1, places + digits - factor + 1)
-
-    proof one_more_place(factor - 1, places + digits - factor)
-    division = product.mul_int(places + digits - factor).div_rem_floor(Integer.from_int(factor))
-    product = division?.quotient else panic("the factors start at 1")
+  (fewer, more) = (min(places, digits - 1), max(places, digits - 1))
+  proof {
+    is_a_ratio(fewer, more + 1)
+    is_symmetric(places, digits)
   }
 
-  proof is_symmetric(places, digits)
-  product
+  division = product(more + 1, more + fewer).div_rem_floor(product(1, fewer))
+  division?.quotient else panic("the factors start at 1")
 }
 
 // Works out `ways_between` from two counts, however far apart its ends are.
@@ -107,6 +105,20 @@ proof fn one_more_place(places: Int, digits: Int) {
   }
 }
 
+proof fn is_a_ratio(places: Int, digits: Int) {
+  require places >= 0, digits >= 1
+  decreases places
+  claim ways(places, digits) * product_of(1, places) == product_of(digits, digits + places - 1)
+
+  if places > 0 {
+    is_a_ratio(places - 1, digits + 1)
+    one_more_place(places - 1, digits)
+    product_splits(digits, digits, digits + places - 1)
+  } else {
+    is_symmetric(0, digits)
+  }
+}
+
 proof fn is_symmetric(places: Int, digits: Int) {
   require places >= 0, digits >= 1
   decreases places + digits
@@ -125,8 +137,8 @@ expect count_between(4, 3, 10).to_int() == 0
 expect "{count(50, 51)}" == "100891344545564193334812497256"
 
 test "a table has what counting gives" {
-  (places, digits) = (each(0, 1, 9), each(1, 2, 6))
-  counted = Table(9, 7)
+  (places, digits) = (each(0, 1, 9, 90), each(1, 2, 6, 70))
+  counted = Table(90, 71)
   expect counted.between(places, places, digits) == count(places, digits)
   expect counted.between(0, places, digits) == count(places, digits + 1)
 }

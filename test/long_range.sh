@@ -32,3 +32,7 @@ expect_line 'Saved: 275,588,349,129,193,714,218,963,266,660,718,953,485,866,609,
 
 expect_within 100 1..1000000000 --values 'd!'
 expect_line 'Stopped by the work limit at length .*: 4 numbers of 1 to 1,000,000,000 digits .*'
+
+# Their choices are soon counted in a large base too, though that figure has 145,000 digits.
+expect_within 100 100000..1000000 --base 100000 --values 'd^2'
+[ "$(cksum < out)" = '3819435214 388263' ] || { echo "the large base's figures changed"; exit 1; }
