@@ -12,12 +12,18 @@ measure() {
   spent=$(tail -n 1 times | awk -F '[ms]' '{ print int(($1 * 60 + $2) * 100) }')
 }
 
-# Measures a run, which may take no more than the first argument's hundredths of a second.
+# Measures a run, which may take no more than the first argument's hundredths of a second. Other
+# work on the machine only slows it, so it's the best of three that counts.
 expect_within() {
   allowed=$1
   shift
-  measure "$@"
-  [ "$spent" -le "$allowed" ] || { echo "$*: it took ${spent}0 ms, not ${allowed}0"; exit 1; }
+  for _ in 1 2 3; do
+    measure "$@"
+    if [ "$spent" -le "$allowed" ]; then return; fi
+  done
+
+  echo "$*: it took ${spent}0 ms, where ${allowed}0 ms were allowed"
+  exit 1
 }
 
 expect_line() {
