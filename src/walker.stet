@@ -86,7 +86,8 @@ pub spec fn Walker.choices_ahead(self, plan: Plan, depth: Int) -> Int {
   @choices_ahead(plan, depth - 1) + choices.ways_between(fewest, most, plan.rank_of.size - depth)
 }
 
-// Counts the choices that the walk has yet to settle.
+// Counts the choices that the walk has yet to settle. In a large base, nearly every level has no
+// count left to try, and those cost nothing.
 pub fn Walker.choices_left(self, plan: Plan) -> Integer {
   proved require @is_ready(plan)
   claim result.value() == @choices_ahead(plan, @levels.size)
@@ -96,9 +97,7 @@ pub fn Walker.choices_left(self, plan: Plan) -> Integer {
   for rank, level in @levels {
     fewest = if rank == @levels.size - 1 { level.left_over } else { level.left_over + 1 }
     most = level.left_over + level.count - level.least_count
-    digits = plan.rank_of.size - rank
-    proof choices.ways_add_up(fewest, most, digits - 1)
-    total = total.add(choices.count(most, digits)).sub(choices.count(fewest - 1, digits))
+    total = total.add(choices.count_between(fewest, most, plan.rank_of.size - rank - 1))
   }
 
   total
