@@ -3,6 +3,7 @@ part proofs/values
 
 import big { Integer, power }
 import ./numbers
+import ./products { product, product_of }
 import ./puzzle { Base, Digits, Length, Puzzle, spelled }
 
 type Offset = Int where -1 <= it <= 1 << 56  // No length is below 1, so no term is negative.
@@ -17,7 +18,7 @@ pub spec fn Values.worth(self, digit: Int, length: Int) -> Int {
     :listed(listed) => if 0 <= digit < listed.size { listed[digit].value() } else { 0 }
     :power(root, exponent) =>
       power(root.stands_for(digit, length), exponent.stands_for(digit, length))
-    :factorial => product_up_to(digit)
+    :factorial => product_of(1, digit)
   }
 }
 
@@ -27,10 +28,6 @@ spec fn Term.stands_for(self, digit: Int, length: Int) -> Int {
     :length(added) => length + added
     :number(number) => number
   }
-}
-
-spec fn product_up_to(last: Int) -> Int {
-  if last <= 0 { 1 } else { product_up_to(last - 1) * last }
 }
 
 // These are the digits of a number that equals the sum of their values.
@@ -196,7 +193,13 @@ pub fn Values.puzzle(self, base: Base, length: Length) -> Puzzle {
     result.is_solution(number) == (number.size == length and @is_answer(number, base))
   }
 
-  asked = Puzzle { values: List.filled_by(base, digit => @value_of(digit, length)), length }
+  values = if self is :factorial {
+    factorials(base)
+  } else {
+    List.filled_by(base, digit => @value_of(digit, length))
+  }
+
+  asked = Puzzle { values, length }
   prove every number: Digits {
     asked.is_solution(number) == (number.size == length and @is_answer(number, base))
   }
@@ -210,7 +213,7 @@ pub fn Values.value_of(self, digit: Size, length: Length) -> Integer {
   match self {
     :listed(listed) => listed[digit]
     :power(root, exponent) => raise(root.at(digit, length), exponent.at(digit, length))
-    :factorial => factorial(digit)
+    :factorial => product(1, digit)
   }
 }
 
@@ -233,11 +236,13 @@ fn raise(root: Int, exponent: Int) -> Integer {
   factor.pow(Size.largest()).mul(factor.pow(exponent - Size.largest()))
 }
 
-fn factorial(number: Size) -> Integer {
-  claim result.value() == product_up_to(number)
+// Each is made from the one before it.
+fn factorials(base: Base) -> List<Integer> {
+  claim result.size == base
+    and every digit, value in result { value.value() == product_of(1, digit) }
 
-  var product = Integer.from_int(1)
-  for factor in 1..number + 1 { product = product.mul_int(factor) }
+  var values: List<Integer> = [Integer.from_int(1)]
+  for digit in 1..base { values.push(values[digit - 1].mul_int(digit)) }
 
-  product
+  values
 }

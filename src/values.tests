@@ -13,6 +13,12 @@ test "formulas" {
   expect worth("d!") == "1 1 2 6 24"
 }
 
+test "a factorial is the same alone as among all the digits' values" {
+  for digit, value in Values.factorial.puzzle(200, 1).values {
+    expect Values.factorial.value_of(digit, 1) == value
+  }
+}
+
 test "either side of a power may add to d or n" {
   expect worth("d^(n+1)") == "0 1 16 81 256"
   expect worth("(d+1)^n") == "1 8 27 64 125"
