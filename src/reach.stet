@@ -43,9 +43,10 @@ pub fn bound(values: Values, base: Base) -> Length {
 
   digit = values.most_valuable(base)
   prove if values.starts_late() { reaches(values, base, digit, 3) } by { catches_up(values, base) }
-  var within: Length = if can_reach(values, base, digit, 3) { 3 } else { 1 }
+  fixed = values.fixed_value(digit)
+  var within: Length = if can_reach(values, base, digit, fixed, 3) { 3 } else { 1 }
   var beyond: Length = within + 1
-  while can_reach(values, base, digit, beyond) {
+  while can_reach(values, base, digit, fixed, beyond) {
     within = beyond
     beyond *= 2
   }
@@ -54,7 +55,7 @@ pub fn bound(values: Values, base: Base) -> Length {
     invariant within < beyond and (within == 1 or reaches(values, base, digit, within))
 
     middle = (within + beyond) / 2
-    if can_reach(values, base, digit, middle) { within = middle } else { beyond = middle }
+    if can_reach(values, base, digit, fixed, middle) { within = middle } else { beyond = middle }
   }
 
   proof never_catches_up(values, base, digit, beyond)
@@ -86,10 +87,11 @@ pub fn is_past_bound(values: Values, base: Base, length: Length) -> Bool {
   var tried: Length = if values.starts_late() { 3 } else { 2 }
   if length < tried { return false }
 
+  fixed = values.fixed_value(digit)
   loop {
     invariant 2 + Int(values.starts_late()) <= tried <= length
 
-    sum = values.value_of(digit, tried).mul_int(tried)
+    sum = sum_of_all(values, digit, fixed, tried)
     if sum.compare(Integer.from_int(base).pow(tried - 1)) < 0 { break }
     if tried == length { return false }
 
@@ -108,9 +110,19 @@ pub fn is_past_bound(values: Values, base: Base, length: Length) -> Bool {
   true
 }
 
-fn can_reach(values: Values, base: Base, digit: Size, length: Length) -> Bool {
+fn can_reach(values: Values, base: Base, digit: Size, fixed: Integer?, length: Length) -> Bool {
+  proved require if fixed is some(value) { value.value() == values.worth(digit, length) }
   claim result == reaches(values, base, digit, length)
 
-  sum = values.value_of(digit, length).mul_int(length)
-  sum.compare(Integer.from_int(base).pow(length - 1)) >= 0
+  sum_of_all(values, digit, fixed, length).compare(Integer.from_int(base).pow(length - 1)) >= 0
+}
+
+// The sum with this digit in every place. `fixed` is its value, if the length doesn't change that.
+fn sum_of_all(values: Values, digit: Size, fixed: Integer?, length: Length) -> Integer {
+  proved require if fixed is some(value) { value.value() == values.worth(digit, length) }
+  claim result.value() == length * values.worth(digit, length)
+
+  if fixed is some(value) { return value.mul_int(length) }
+
+  values.value_of(digit, length).mul_int(length)
 }

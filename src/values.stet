@@ -217,6 +217,15 @@ pub fn Values.value_of(self, digit: Size, length: Length) -> Integer {
   }
 }
 
+// The digit's value, if that's the same at every length.
+pub fn Values.fixed_value(self, digit: Size) -> Integer? {
+  claim every length: Int {
+    if result is some(value) { value.value() == @worth(digit, length) }
+  }
+
+  if self is :power(:length(_), _) | :power(_, :length(_)) { none } else { @value_of(digit, 1) }
+}
+
 fn Term.at(self, digit: Size, length: Length) -> Int {
   match self {
     :digit(added) => digit + added
