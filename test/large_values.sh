@@ -1,0 +1,19 @@
+#!/bin/sh
+# Checks that values which are far larger than the length's numbers cost little more than it takes
+# to work them out, which is all that a search of no steps does.
+set -eu
+. "$(dirname "$0")/cost"
+
+expect_cheap() {
+  measure "$@" --limit 0
+  expect_within $((2 * spent + 50)) "$@"
+}
+
+saved='Saved: nothing, against a step for each choice settled.'
+expect_cheap 1 --base 6000 --values 'd!'
+printf '%s\n' 1 2 'Complete: 2 numbers of 1 digit in base 6000.' \
+  'Work: 11,996 steps settled 6,000 choices of digit counts.' "$saved" | diff - out
+
+expect_cheap 1 --base 6000 --values 'd^d'
+printf '%s\n' 1 'Complete: 1 number of 1 digit in base 6000.' \
+  'Work: 11,996 steps settled 6,000 choices of digit counts.' "$saved" | diff - out
