@@ -111,3 +111,26 @@ test "where the sums only just reach a length or miss it, a search gives what th
     expect searched == walked
   }
 }
+
+// Any digit that's marked is worth its value and 2^bits more, or that much less.
+fn enlarged(digits: [(i8, Bool)], sign: Int, bits: Size, length: Size) -> Puzzle {
+  added = Integer.from_int(sign).shl(bits)
+  values = digits.map(((value, is_marked)) => {
+    if is_marked { added.add_int(value) } else { Integer.from_int(value) }
+  })
+
+  Puzzle { values, length }
+}
+
+type Short = Int where 1 <= it <= 6
+
+test "a value that no solution could use costs no more for being huge" (
+  lowest: [(i8, Bool); 2],
+  others: List<(i8, Bool)>,
+  length: Short,
+  limit: u16,
+) {
+  (digits, sign) = (lowest + others, each(1, -1))
+  expect run(enlarged(digits, sign, 2_000_000, length), limit)
+    == run(enlarged(digits, sign, 1000, length), limit)
+}
