@@ -31,7 +31,7 @@ None.
 - If the output can't be written, the search still runs to its end or its limit, and then says so on standard error.
 - A search that ends on the very last step of its limit is complete.
 - The percentage saved is rounded down. A search that takes as many steps as it settles choices, or more, says that it saved nothing.
-- The limit bounds steps alone. There's no cap on time or memory, nor on the base, the length or the values. Values are worked out and packed before a length's first step, so `3 --values d^1000000 --limit 1` takes minutes.
+- The limit bounds steps alone. There's no cap on time or memory, nor on the base, the length or the values. Every digit's value is worked out in full before a length's first step, but one that's too far from 0 for any solution to use isn't packed in full. That changes no step.
 - The bound is the first length after the last one within reach. Length 1 is within reach, and so is any n where n times the greatest value at that length is at least the base to the power n - 1. Finding it takes no steps. A length below the bound may be out of reach, as 2 is under `(n-1)^d` in base 10.
 - `all` is `1..all`, and `N..all` searches just as the range from N to just below the bound does. If N is at the bound or past it, the list is complete and empty, with 0 steps and 0 choices, even under `--limit 0`.
 - `all` needs a list, or a formula with `d`. Any other is refused with exit code 2, even one such as `2^3` whose sums do fall short.

@@ -126,6 +126,9 @@ pub fn Layout.of(puzzle: Puzzle) -> Layout? {
   (base, length) = (puzzle.base(), puzzle.length)
   if base > max_base or length > max_length { return none }
 
+  // Ranking a huge value takes long, and a word has fewer than 32 bits of it.
+  if puzzle.values.any(value => value.magnitude.bit_length() > 32 * max_sum_words) { return none }
+
   ranking = Ranking(puzzle)
   digit_bits = if base <= 1 << narrow { narrow } else { wide }
   packing = Packing.shaped(base, digit_bits, word_bits(digit_bits) / digit_bits)

@@ -7,6 +7,7 @@
 // on the number of cores, so even a stopped search gives the same answer every time.
 import big { Integer }
 import ./choices
+import ./clamp { clamped }
 import ./plan { Plan }
 import ./puzzle { Digits, Puzzle }
 import ./sweep
@@ -104,7 +105,9 @@ fn walk(puzzle: Puzzle, limit: Steps, turn_size: Steps = steps_per_turn) -> Outc
   claim result.is_complete() or result.steps == limit
   claim result.choices.value() == choices.ways(puzzle.length, puzzle.base())
 
-  plan = Plan(puzzle)
+  // Only the walkers get clamped values. With them, a puzzle might have a layout that it otherwise
+  // wouldn't, and a sweep stops among other branches.
+  plan = Plan(clamped(puzzle))
   var turns: List<Turn> = [Turn { walker: Walker(plan) }]
   var found = List<Digits>(), steps: Steps = 0
   while steps < limit and not turns.is_empty() {

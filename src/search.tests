@@ -134,3 +134,9 @@ test "a value that no solution could use costs no more for being huge" (
   expect run(enlarged(digits, sign, 2_000_000, length), limit)
     == run(enlarged(digits, sign, 1000, length), limit)
 }
+
+test "a puzzle with a huge value is still walked, so it stops where it always has" {
+  var asked = model.powers(10, 20)
+  asked.values[9] = Integer.from_int(10).pow(300)
+  expect run(asked, 3000) == walk(asked, 3000)
+}

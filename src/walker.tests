@@ -1,5 +1,6 @@
 import big { Integer }
 import random
+import ./clamp { clamped }
 import ./model
 import ./puzzle { Puzzle }
 
@@ -79,5 +80,29 @@ test "a split at any step loses and repeats no choice, step or number" {
     expect first.choices_left(prepared).add(second.choices_left(prepared)) == left
     expect pause + first.walk(prepared, steps) + second.walk(prepared, steps) == steps
     expect first.found + second.found == alone.found
+  }
+}
+
+// The levels are all that a split or a count of the choices left goes by.
+test "clamping the values changes no step of a walk" (seed: u64) {
+  var rng = random.new(seed)
+  (base, length) = (2 + rng.below(9), 1 + rng.below(6))
+  (most, below_zero) = (base.pow(length), rng.below(3))
+  values = List.filled_by(base, _ => {
+    size = match rng.below(4) {
+      0 => rng.below(most * 100)
+      1 => most - 1 + rng.below(3)
+      else => rng.below(most / length + 1)
+    }
+
+    if rng.below(4) < below_zero { -size } else { size }
+  })
+
+  asked = model.listed(values, length)
+  (exact_plan, short_plan) = (Plan(asked), Plan(clamped(asked)))
+  var exact = Walker(exact_plan), short = Walker(short_plan)
+  while not exact.is_finished() {
+    expect exact.walk(exact_plan, 1) == short.walk(short_plan, 1)
+    expect exact.levels == short.levels and exact.found == short.found
   }
 }

@@ -17,3 +17,6 @@ printf '%s\n' 1 2 'Complete: 2 numbers of 1 digit in base 6000.' \
 expect_cheap 1 --base 6000 --values 'd^d'
 printf '%s\n' 1 'Complete: 1 number of 1 digit in base 6000.' \
   'Work: 11,996 steps settled 6,000 choices of digit counts.' "$saved" | diff - out
+
+expect_cheap 3 --values 'd^1000000'
+expect_line 'Work: 32 steps settled 220 choices of digit counts.'
