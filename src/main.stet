@@ -136,7 +136,7 @@ fn print_numbers(base: Base, lengths: Lengths, digit_values: Values, limit: Step
     after Console.print(_) returned _ { Stdout.flush called }
   }
 
-  // No value is worked out for a length at the bound or past it, so those cost next to nothing.
+  // No puzzle is made for a length at the bound or past it, so those cost next to nothing.
   claim before Values.puzzle(_, _, length) {
     every bound: Int {
       if digit_values.has_bound() and reach.is_bound(digit_values, base, bound) { length < bound }
@@ -144,7 +144,7 @@ fn print_numbers(base: Base, lengths: Lengths, digit_values: Values, limit: Step
   }
 
   // It stops after the last length, or at the bound if there's none.
-  claim result.lengths == lengths and match lengths.last {
+  claim result.base == base and result.lengths == lengths and match lengths.last {
     some(last) => result.end == last + 1
     none => reach.is_bound(digit_values, base, result.end)
   }

@@ -72,7 +72,7 @@ pub fn run(puzzle: Puzzle, limit: Steps) -> Outcome uses nothing {
   all_choices = choices.count(puzzle.length, puzzle.base())
 
   // Packing costs the square of the length, so it isn't done for no steps, or for a first step that
-  // would drop every choice. A long range has little else.
+  // would drop every choice. A long range under a formula with no d may have little else.
   if limit == 0 {
     return Outcome { numbers: [], steps: 0, choices: all_choices, choices_left: all_choices }
   }
