@@ -343,6 +343,7 @@ test "a wrong command line is refused" with scenarios {
     ("9..all --values 2^3", "needs a list, or a formula with d"),
     ("all --values (n+1)^2", "needs a list, or a formula with d"),
     ("all --values (d+1)^n", "all lengths are within reach"),
+    ("all --values (d+10)^n", "all lengths are within reach"),
     ("9..all --values (d+2)^(n+1)", "all lengths are within reach"),
     ("all --values 1,2,3", "has to list 10 values"),
     ("3 --base 1", "must be at least 2"),
