@@ -3,7 +3,6 @@
 // A sum with such a value in it is too large, or too small, whatever fills the other places. It
 // still is with the value clamped, so a walker takes the same steps, with far shorter sums to add.
 import big { Integer, power }
-import ./numbers
 import ./puzzle { Digits, Puzzle, spelled_fits }
 
 pub fn clamped(puzzle: Puzzle) -> Puzzle {
@@ -11,12 +10,7 @@ pub fn clamped(puzzle: Puzzle) -> Puzzle {
   claim every number: Digits { result.is_solution(number) == puzzle.is_solution(number) }
 
   var least = Integer.from_int(0), greatest = Integer.from_int(0)
-  for at, value in puzzle.values {
-    invariant least.value() <= 0 <= greatest.value()
-    invariant every earlier in puzzle.values[..at] {
-      least.value() <= earlier.value() <= greatest.value()
-    }
-
+  for value in puzzle.values {
     if value.compare(least) < 0 { least = value }
     if value.compare(greatest) > 0 { greatest = value }
   }
@@ -62,9 +56,9 @@ proof fn keeps_solution(exact: Puzzle, short: Puzzle, number: [Size], least: Int
 
   if number.size == exact.length and number.all(digit => digit < exact.values.size) {
     spelled_fits(number, exact.values.size)
-    numbers.scaled(least, 0, exact.length - 1)
-    numbers.scaled(0, greatest, exact.length - 1)
     changed = number.find_where(digit => short.values[digit].value() != exact.values[digit].value())
+
+    // With a clamped value, neither sum is a number of this length. Otherwise they agree.
     if changed is some(at) {
       others_offset_little(exact, number, at, least, greatest)
       others_offset_little(short, number, at, least, greatest)

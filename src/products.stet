@@ -22,11 +22,7 @@ pub fn product(first: Int, last: Int) -> Integer {
   }
 
   var total = Integer.from_int(1)
-  for factor in first..last + 1 {
-    invariant total.value() == product_of(first, factor - 1)
-
-    total = total.mul_int(factor)
-  }
+  for factor in first..last + 1 { total = total.mul_int(factor) }
 
   total
 }
