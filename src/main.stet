@@ -143,6 +143,13 @@ fn print_numbers(base: Base, lengths: Lengths, digit_values: Values, limit: Step
     }
   }
 
+  // Every earlier length is searched.
+  claim before Report.add_out_of_reach(so_far, _) {
+    digit_values.has_bound() and every bound: Int {
+      if reach.is_bound(digit_values, base, bound) { so_far.next_length >= bound }
+    }
+  }
+
   // It stops after the last length, or at the bound if there's none.
   claim result.base == base and result.lengths == lengths and match lengths.last {
     some(last) => result.end == last + 1
