@@ -12,6 +12,8 @@ fn numbers(arguments: Str) -> Text {
   lines[..lines.size - 3].join(" ")
 }
 
+// ---- The numbers that are found
+
 test "well-known families" with scenarios {
   with_tool(() => {
     expect numbers("3") == "153 370 371 407"
@@ -41,154 +43,7 @@ test "the output matches trying every number" (table: [Value; 4]) with scenarios
   })
 }
 
-test "a stopped search says so, and exits with 1" with scenarios {
-  stdout = """
-    Stopped by the work limit at length 3: 0 numbers of 3 digits in base 10 so far, and there may be more.
-    Work: 2 steps settled 10 choices of digit counts, and left 210 at that length.
-    Saved: 8 steps (80.00%), against a step for each choice settled.
-
-    """
-  with_tool(() => {
-    expect run_command("3 --limit 2") == CommandResult { exit_code: 1, stdout }
-  })
-}
-
-test "a limit that runs out between two lengths still stops the search" with scenarios {
-  with_tool(() => {
-    expect numbers("1 --base 2 --limit 2") == "0 1"
-    ran = run_command("1..2 --base 2 --limit 2")
-    expect ran.exit_code == 1
-      and ran.stdout.starts_with("0\n1\nStopped by the work limit at length 2")
-  })
-}
-
-// A search's exit code, its numbers, and its Work and Saved lines.
-fn findings(arguments: Str) -> (Int, List<Text>) {
-  ran = run_command(arguments)
-  kept = ran.stdout.lines().filter(line => {
-    line[0].is_digit() or line.starts_with("Work: ") or line.starts_with("Saved: ")
-  })
-
-  (ran.exit_code, kept.map(line => "{line}"))
-}
-
-test "all lengths are searched just as the range below the bound is" with scenarios {
-  // In base 3 the bound is 8, and the lengths below it take 32 steps.
-  (first, limit) = (each(1, 3, 7), each(0, 1, 20, 31, 32, 33))
-  with_tool(() => {
-    expect findings("{first}..all -b 3 -l {limit}") == findings("{first}..7 -b 3 -l {limit}")
-  })
-}
-
-test "a search of all lengths says how far the numbers go" with scenarios {
-  stdout = """
-    1
-    4624
-    Complete: 2 numbers of any length in base 10.
-    Longest: 4 digits.
-    Bound: from 12 digits on, every sum is too small.
-    Work: 3,934 steps settled 352,715 choices of digit counts.
-    Saved: 348,781 steps (98.88%), against a step for each choice settled.
-
-    """
-  with_tool(() => {
-    expect run_command("all --values n^d") == CommandResult { exit_code: 0, stdout }
-  })
-}
-
-test "the last length within reach is searched" with scenarios {
-  stdout = """
-    500
-    1000
-    Complete: 2 numbers of 2 or more digits in base 10.
-    Longest: 4 digits.
-    Bound: from 5 digits on, every sum is too small.
-    Work: 228 steps settled 990 choices of digit counts.
-    Saved: 762 steps (76.96%), against a step for each choice settled.
-
-    """
-  with_tool(() => {
-    expect run_command("2..all --values=250,250,-99999,0,0,0,0,0,0,0")
-      == CommandResult { exit_code: 0, stdout }
-  })
-}
-
-test "length 1 is searched even if no value is positive" with scenarios {
-  stdout = """
-    0
-    Complete: 1 number of any length in base 2.
-    Longest: 1 digit.
-    Bound: from 2 digits on, every sum is too small.
-    Work: 2 steps settled 2 choices of digit counts.
-    Saved: nothing, against a step for each choice settled.
-
-    """
-  with_tool(() => {
-    expect run_command("1..all --base 2 --values=0,-5") == CommandResult { exit_code: 0, stdout }
-  })
-}
-
-test "from the bound on there's nothing to search, so it takes no steps" with scenarios {
-  stdout = """
-    Complete: 0 numbers of 61 or more digits in base 10.
-    Longest: none.
-    Bound: from 61 digits on, every sum is too small.
-    Work: 0 steps settled 0 choices of digit counts.
-    Saved: nothing, against a step for each choice settled.
-
-    """
-  with_tool(() => {
-    expect run_command("61..all --limit 0") == CommandResult { exit_code: 0, stdout }
-  })
-}
-
-test "nor is there far past the bound" with scenarios {
-  with_tool(() => {
-    ran = run_command("72057594037927936..all --limit 0")
-    expect ran.exit_code == 0
-      and ran.stdout.starts_with("Complete: 0 numbers of 72,057,594,037,927,936 or more digits")
-      and ran.stdout.contains("Bound: from 61 digits on")
-  })
-}
-
-// What a range prints if each of its lengths is searched, however far past the bound.
-fn one_by_one(text: Str, base: Base, first: Size, last: Size, limit: Steps) -> CommandResult {
-  digit_values = Values.parse(text) else panic("the test's values are valid")
-  var totals = Report(base, Lengths { first, last }, last + 1), stdout = ""
-  for length in first..=last {
-    outcome = search.run(digit_values.puzzle(base, length), limit - totals.steps)
-    for number in outcome.numbers { stdout.add("{numeral(number, base)}\n") }
-    totals.add(outcome)
-    if not outcome.is_complete() { break }
-  }
-
-  CommandResult { exit_code: u8(not totals.is_complete()), stdout: "{stdout}{totals.summary()}\n" }
-}
-
-test "a range across the bound prints what searching each length would, under any limit"
-    with scenarios {
-  formula = each("d^n", "(n-1)^d", "d!", "0,-5,-1", "2^3")
-  first = each(1, 2, 7, 8, 12)
-  with_tool(() => {
-    for limit in 0..45 {
-      expect run_command("{first}..12 -b 3 -v {formula} -l {limit}")
-        == one_by_one(formula, 3, first, 12, limit)
-    }
-  })
-}
-
-test "the help tells of all" with scenarios {
-  with_tool(() => {
-    expect run_command("--help").stdout.contains("39..all, or all")
-  })
-}
-
-test "the help and the message for bad values show d^(n+1)" with scenarios {
-  with_tool(() => {
-    expect run_command("--help").stdout.contains("d^(n+1)")
-    expect run_command("3 --values cubes").stderr.contains("d^(n+1)")
-  })
-}
+// ---- Formulas
 
 test "a formula with no d still serves for a range" with scenarios {
   with_tool(() => { expect numbers("1..9 --values 2^n") == "2" })
@@ -259,6 +114,109 @@ test "a formula may add on both sides, with spaces" with scenarios {
   })
 }
 
+test "a formula is searched just as the list of its values is" with scenarios {
+  (length, limit) = (each(1, 2, 7), each(50, 1_000_000))
+  (formula, listed) = each(
+    ("d^(n+1)", List.filled_by(10, digit => digit.pow(length + 1))),
+    ("d^(n-1)", List.filled_by(10, digit => digit.pow(length - 1))),
+    ("(n-1)^d", List.filled_by(10, digit => (length - 1).pow(digit))),
+    ("(d+1)^n", List.filled_by(10, digit => (digit + 1).pow(length))),
+    ("(n+2)^(d+1)", List.filled_by(10, digit => (length + 2).pow(digit + 1))),
+  )
+  with_tool(() => {
+    expect run_command("{length} -l {limit} -v {formula}")
+      == run_command("{length} -l {limit} -v {listed.map(value => "{value}").join(",")}")
+  })
+}
+
+// ---- The work limit
+
+test "a stopped search says so, and exits with 1" with scenarios {
+  stdout = """
+    Stopped by the work limit at length 3: 0 numbers of 3 digits in base 10 so far, and there may be more.
+    Work: 2 steps settled 10 choices of digit counts, and left 210 at that length.
+    Saved: 8 steps (80.00%), against a step for each choice settled.
+
+    """
+  with_tool(() => {
+    expect run_command("3 --limit 2") == CommandResult { exit_code: 1, stdout }
+  })
+}
+
+test "a limit that runs out between two lengths still stops the search" with scenarios {
+  with_tool(() => {
+    expect numbers("1 --base 2 --limit 2") == "0 1"
+    ran = run_command("1..2 --base 2 --limit 2")
+    expect ran.exit_code == 1
+      and ran.stdout.starts_with("0\n1\nStopped by the work limit at length 2")
+  })
+}
+
+test "the limit stops a search under a formula that adds" with scenarios {
+  stdout = """
+    4150
+    4151
+    Stopped by the work limit at length 6: 2 numbers of 4 to 10 digits in base 10 so far, and there may be more.
+    Work: 400 steps settled 7,650 choices of digit counts, and left 72 at that length.
+    Saved: 7,250 steps (94.77%), against a step for each choice settled.
+
+    """
+  with_tool(() => {
+    expect run_command("4..10 --values d^(n+1) --limit 400")
+      == CommandResult { exit_code: 1, stdout }
+  })
+}
+
+// ---- All lengths, and the bound
+
+test "a search of all lengths says how far the numbers go" with scenarios {
+  stdout = """
+    1
+    4624
+    Complete: 2 numbers of any length in base 10.
+    Longest: 4 digits.
+    Bound: from 12 digits on, every sum is too small.
+    Work: 3,934 steps settled 352,715 choices of digit counts.
+    Saved: 348,781 steps (98.88%), against a step for each choice settled.
+
+    """
+  with_tool(() => {
+    expect run_command("all --values n^d") == CommandResult { exit_code: 0, stdout }
+  })
+}
+
+test "the last length within reach is searched" with scenarios {
+  stdout = """
+    500
+    1000
+    Complete: 2 numbers of 2 or more digits in base 10.
+    Longest: 4 digits.
+    Bound: from 5 digits on, every sum is too small.
+    Work: 228 steps settled 990 choices of digit counts.
+    Saved: 762 steps (76.96%), against a step for each choice settled.
+
+    """
+  with_tool(() => {
+    expect run_command("2..all --values=250,250,-99999,0,0,0,0,0,0,0")
+      == CommandResult { exit_code: 0, stdout }
+  })
+}
+
+test "length 1 is searched even if no value is positive" with scenarios {
+  stdout = """
+    0
+    Complete: 1 number of any length in base 2.
+    Longest: 1 digit.
+    Bound: from 2 digits on, every sum is too small.
+    Work: 2 steps settled 2 choices of digit counts.
+    Saved: nothing, against a step for each choice settled.
+
+    """
+  with_tool(() => {
+    expect run_command("1..all --base 2 --values=0,-5") == CommandResult { exit_code: 0, stdout }
+  })
+}
+
 test "all lengths are searched under a formula that adds" with scenarios {
   stdout = """
     0
@@ -302,33 +260,85 @@ test "all lengths are searched past one that's out of reach" with scenarios {
   })
 }
 
-test "the limit stops a search under a formula that adds" with scenarios {
-  stdout = """
-    4150
-    4151
-    Stopped by the work limit at length 6: 2 numbers of 4 to 10 digits in base 10 so far, and there may be more.
-    Work: 400 steps settled 7,650 choices of digit counts, and left 72 at that length.
-    Saved: 7,250 steps (94.77%), against a step for each choice settled.
+// A search's exit code, its numbers, and its Work and Saved lines.
+fn findings(arguments: Str) -> (Int, List<Text>) {
+  ran = run_command(arguments)
+  kept = ran.stdout.lines().filter(line => {
+    line[0].is_digit() or line.starts_with("Work: ") or line.starts_with("Saved: ")
+  })
 
-    """
+  (ran.exit_code, kept.map(line => "{line}"))
+}
+
+test "all lengths are searched just as the range below the bound is" with scenarios {
+  // In base 3 the bound is 8, and the lengths below it take 32 steps.
+  (first, limit) = (each(1, 3, 7), each(0, 1, 20, 31, 32, 33))
   with_tool(() => {
-    expect run_command("4..10 --values d^(n+1) --limit 400")
-      == CommandResult { exit_code: 1, stdout }
+    expect findings("{first}..all -b 3 -l {limit}") == findings("{first}..7 -b 3 -l {limit}")
   })
 }
 
-test "a formula is searched just as the list of its values is" with scenarios {
-  (length, limit) = (each(1, 2, 7), each(50, 1_000_000))
-  (formula, listed) = each(
-    ("d^(n+1)", List.filled_by(10, digit => digit.pow(length + 1))),
-    ("d^(n-1)", List.filled_by(10, digit => digit.pow(length - 1))),
-    ("(n-1)^d", List.filled_by(10, digit => (length - 1).pow(digit))),
-    ("(d+1)^n", List.filled_by(10, digit => (digit + 1).pow(length))),
-    ("(n+2)^(d+1)", List.filled_by(10, digit => (length + 2).pow(digit + 1))),
-  )
+test "from the bound on there's nothing to search, so it takes no steps" with scenarios {
+  stdout = """
+    Complete: 0 numbers of 61 or more digits in base 10.
+    Longest: none.
+    Bound: from 61 digits on, every sum is too small.
+    Work: 0 steps settled 0 choices of digit counts.
+    Saved: nothing, against a step for each choice settled.
+
+    """
   with_tool(() => {
-    expect run_command("{length} -l {limit} -v {formula}")
-      == run_command("{length} -l {limit} -v {listed.map(value => "{value}").join(",")}")
+    expect run_command("61..all --limit 0") == CommandResult { exit_code: 0, stdout }
+  })
+}
+
+test "nor is there far past the bound" with scenarios {
+  with_tool(() => {
+    ran = run_command("72057594037927936..all --limit 0")
+    expect ran.exit_code == 0
+      and ran.stdout.starts_with("Complete: 0 numbers of 72,057,594,037,927,936 or more digits")
+      and ran.stdout.contains("Bound: from 61 digits on")
+  })
+}
+
+// What a range prints if each of its lengths is searched, however far past the bound.
+fn one_by_one(text: Str, base: Base, first: Size, last: Size, limit: Steps) -> CommandResult {
+  digit_values = Values.parse(text) else panic("the test's values are valid")
+  var totals = Report(base, Lengths { first, last }, last + 1), stdout = ""
+  for length in first..=last {
+    outcome = search.run(digit_values.puzzle(base, length), limit - totals.steps)
+    for number in outcome.numbers { stdout.add("{numeral(number, base)}\n") }
+    totals.add(outcome)
+    if not outcome.is_complete() { break }
+  }
+
+  CommandResult { exit_code: u8(not totals.is_complete()), stdout: "{stdout}{totals.summary()}\n" }
+}
+
+test "a range across the bound prints what searching each length would, under any limit"
+    with scenarios {
+  formula = each("d^n", "(n-1)^d", "d!", "0,-5,-1", "2^3")
+  first = each(1, 2, 7, 8, 12)
+  with_tool(() => {
+    for limit in 0..45 {
+      expect run_command("{first}..12 -b 3 -v {formula} -l {limit}")
+        == one_by_one(formula, 3, first, 12, limit)
+    }
+  })
+}
+
+// ---- The command line
+
+test "the help tells of all" with scenarios {
+  with_tool(() => {
+    expect run_command("--help").stdout.contains("39..all, or all")
+  })
+}
+
+test "the help and the message for bad values show d^(n+1)" with scenarios {
+  with_tool(() => {
+    expect run_command("--help").stdout.contains("d^(n+1)")
+    expect run_command("3 --values cubes").stderr.contains("d^(n+1)")
   })
 }
 
