@@ -33,6 +33,41 @@ test "letters, large bases and negative values" with scenarios {
   })
 }
 
+test "above base 36, a number of one digit has no colon" with scenarios {
+  stdout = """
+    0
+    1
+    4:12
+    7:15
+    18:19
+    19:19
+    30:15
+    33:12
+    Complete: 8 numbers of 1 to 3 digits in base 37.
+    Work: 5,839 steps settled 9,879 choices of digit counts.
+    Saved: 4,040 steps (40.89%), against a step for each choice settled.
+
+    """
+  with_tool(() => {
+    expect run_command("1..3 --base 37 --values d^2") == CommandResult { exit_code: 0, stdout }
+  })
+}
+
+test "huge values of opposite signs may cancel" with scenarios {
+  zeros = "0".repeat(79)
+  stdout = """
+    10
+    Complete: 1 number of 2 digits in base 2.
+    Work: 3 steps settled 3 choices of digit counts.
+    Saved: nothing, against a step for each choice settled.
+
+    """
+  with_tool(() => {
+    expect run_command("2 --base 2 --values=-1{zeros}0,1{zeros}2")
+      == CommandResult { exit_code: 0, stdout }
+  })
+}
+
 type Value = Int where -10 <= it <= 40
 
 test "the output matches trying every number" (table: [Value; 4]) with scenarios {
@@ -167,6 +202,65 @@ test "the limit stops a search under a formula that adds" with scenarios {
   })
 }
 
+test "the limit stops a sweep of wide digits, which keeps its numbers" with scenarios {
+  stdout = """
+    y5fok
+    zgli7
+    Stopped by the work limit at length 5: 2 numbers of 5 digits in base 36 so far, and there may be more.
+    Work: 50,000 steps settled 387,306 choices of digit counts, and left 270,702 at that length.
+    Saved: 337,306 steps (87.09%), against a step for each choice settled.
+
+    """
+  with_tool(() => {
+    expect run_command("5 --base 36 --limit 50000") == CommandResult { exit_code: 1, stdout }
+  })
+}
+
+test "the limit stops the walkers in a base that's too large to sweep" with scenarios {
+  stdout = """
+    Stopped by the work limit at length 4: 0 numbers of 4 digits in base 70 so far, and there may be more.
+    Work: 100,000 steps settled 505,282 choices of digit counts, and left 583,148 at that length.
+    Saved: 405,282 steps (80.20%), against a step for each choice settled.
+
+    """
+  with_tool(() => {
+    expect run_command("4 --base 70 --limit 100000") == CommandResult { exit_code: 1, stdout }
+  })
+}
+
+test "the limit stops the walkers under a value that's too large to sweep" with scenarios {
+  powers = List.filled_by(9, digit => "{digit.pow(12)}").join(",")
+  huge = "1" + "0".repeat(300)
+  stdout = """
+    Stopped by the work limit at length 12: 0 numbers of 12 digits in base 10 so far, and there may be more.
+    Work: 1,500 steps settled 195,857 choices of digit counts, and left 98,073 at that length.
+    Saved: 194,357 steps (99.23%), against a step for each choice settled.
+
+    """
+  with_tool(() => {
+    expect run_command("12 --values {powers},{huge} --limit 1500")
+      == CommandResult { exit_code: 1, stdout }
+  })
+}
+
+test "the limit may run out among the lengths past the bound" with scenarios {
+  stdout = """
+    0
+    1
+    2
+    12
+    22
+    122
+    Stopped by the work limit at length 10: 6 numbers of 1 to 12 digits in base 3 so far, and there may be more.
+    Work: 34 steps settled 219 choices of digit counts, and left 66 at that length.
+    Saved: 185 steps (84.47%), against a step for each choice settled.
+
+    """
+  with_tool(() => {
+    expect run_command("1..12 --base 3 --limit 34") == CommandResult { exit_code: 1, stdout }
+  })
+}
+
 // ---- All lengths, and the bound
 
 test "a search of all lengths says how far the numbers go" with scenarios {
@@ -254,9 +348,17 @@ test "all lengths are searched under a formula that adds" with scenarios {
 }
 
 test "all lengths are searched past one that's out of reach" with scenarios {
+  stdout = """
+    13177388
+    Complete: 1 number of any length in base 10.
+    Longest: 8 digits.
+    Bound: from 12 digits on, every sum is too small.
+    Work: 4,097 steps settled 352,715 choices of digit counts.
+    Saved: 348,618 steps (98.83%), against a step for each choice settled.
+
+    """
   with_tool(() => {
-    ran = run_command("all --values (n-1)^d")
-    expect ran.exit_code == 0 and ran.stdout.starts_with("13177388\nComplete: 1 number of any")
+    expect run_command("all --values (n-1)^d") == CommandResult { exit_code: 0, stdout }
   })
 }
 
