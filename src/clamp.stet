@@ -3,16 +3,19 @@
 // A sum with such a value in it is too large, or too small, whatever fills the other places. It
 // still is with the value clamped, so a walker takes the same steps, with far shorter sums to add.
 import big { Integer, power }
-import ./puzzle { Digits, Puzzle, spelled_fits }
+import ./puzzle { Digits, Puzzle, find_greatest, spelled_fits }
 
 pub fn clamped(puzzle: Puzzle) -> Puzzle {
   claim result.length == puzzle.length and result.base() == puzzle.base()
   claim every number: Digits { result.is_solution(number) == puzzle.is_solution(number) }
 
-  var least = Integer.from_int(0), greatest = Integer.from_int(0)
+  // Every value lies between `least` and `greatest`, and so does 0.
+  zero = Integer.from_int(0)
+  most_valuable = puzzle.values[find_greatest(puzzle.values)]
+  greatest = if most_valuable.negative { zero } else { most_valuable }
+  var least = zero
   for value in puzzle.values {
     if value.compare(least) < 0 { least = value }
-    if value.compare(greatest) > 0 { greatest = value }
   }
 
   // The numbers are from 0 up to this power, and the other places may offset some of a value.

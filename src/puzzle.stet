@@ -76,25 +76,47 @@ pub fn Puzzle.falls_short(self) -> Bool {
 
   if @length == 1 { return false }
 
-  var greatest = Integer.from_int(0)
-  for at, value in @values {
-    invariant greatest.value() >= 0
-    invariant every earlier in @values[..at] { earlier.value() <= greatest.value() }
-
-    if value.compare(greatest) > 0 { greatest = value }
-  }
-
-  // A sum has no more digits than bits, so the first number needn't be written out beyond those.
-  greatest_sum = greatest.mul_int(@length)
-  zeros = min(@length - 1, greatest_sum.magnitude.bit_length())
-  proof powers_grow(@base(), zeros, @length - 1)
+  greatest_sum = @values[find_greatest(@values)].mul_int(@length)
   prove every number: Digits {
     if @is_solution(number) { power(@base(), @length - 1) <= greatest_sum.value() }
   } by {
     spelled_fits(number, @base())
   }
 
-  greatest_sum.compare(Integer.from_int(@base()).pow(zeros)) < 0
+  is_too_small(greatest_sum, @base(), @length)
+}
+
+// Returns a digit that no other is worth more than.
+pub fn find_greatest(values: [Integer]) -> Size {
+  require values.size > 0
+  claim result < values.size and every value in values { value.value() <= values[result].value() }
+
+  var greatest: Size = 0
+  for digit, value in values {
+    if value.compare(values[greatest]) > 0 { greatest = digit }
+  }
+
+  greatest
+}
+
+// Whether the sum is below a 1 and then zeros, of this length in all.
+pub fn is_too_small(sum: Integer, base: Base, length: Length) -> Bool {
+  claim result == (sum.value() < power(base, length - 1))
+
+  // That number may be too long to write out, but each 0 is worth at least this many bits.
+  zero_bits = u64(base).bit_width() - 1
+  if sum.magnitude.bit_length() <= zero_bits * (length - 1) {
+    proof {
+      shift_is_power(zero_bits)
+      powers_grow(2, sum.magnitude.bit_length(), zero_bits * (length - 1))
+      numbers.powers_multiply(2, zero_bits, length - 1)
+      numbers.roots_grow(power(2, zero_bits), base, length - 1)
+    }
+
+    return true
+  }
+
+  sum.compare(Integer.from_int(base).pow(length - 1)) < 0
 }
 
 // Every number is a solution, and is larger than all those before it, so none is repeated.

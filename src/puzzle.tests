@@ -23,6 +23,13 @@ test "a solution has the right length, digits of the base, and no leading zero" 
   expect cubes(1).accepts([0])
 }
 
+test "a sum is too small just when it's below a 1 and then zeros" {
+  (base, length) = (each(2, 3, 4, 10, 255, 256, Size.largest()), each(1, 2, 9, 70))
+  first = Integer.from_int(base).pow(length - 1)
+  expect is_too_small(first.sub_int(1), base, length) and is_too_small(first.neg(), base, length)
+  expect not is_too_small(first, base, length) and is_too_small(first, base, Size.largest())
+}
+
 test "proposals are sorted" {
   expect cubes(3).confirm([[4, 0, 7], [1, 5, 3]]) == [[1, 5, 3], [4, 0, 7]]
 }

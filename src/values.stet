@@ -4,7 +4,7 @@ part proofs/values
 import big { Integer, power }
 import ./numbers
 import ./products { product, product_of }
-import ./puzzle { Base, Digits, Length, Puzzle, spelled }
+import ./puzzle { Base, Digits, Length, Puzzle, find_greatest, spelled }
 
 type Offset = Int where -1 <= it <= 1 << 56  // No length is below 1, so no term is negative.
 
@@ -170,18 +170,6 @@ pub fn Values.most_valuable(self, base: Base) -> Size {
     :power(:number(0), _) => 0  // 0^0 is 1, and every other power of 0 is 0.
     :power(_, _) | :factorial => base - 1
   }
-}
-
-fn find_greatest(listed: [Integer]) -> Size {
-  require listed.size > 0
-  claim result < listed.size and every value in listed { value.value() <= listed[result].value() }
-
-  var greatest: Size = 0
-  for at, value in listed {
-    if value.compare(listed[greatest]) > 0 { greatest = at }
-  }
-
-  greatest
 }
 
 pub fn Values.puzzle(self, base: Base, length: Length) -> Puzzle {
