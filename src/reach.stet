@@ -3,7 +3,7 @@ part proofs/reach
 
 import big { Integer, power }
 import ./numbers { scaled }
-import ./puzzle { Base, Digits, Length, spelled_fits }
+import ./puzzle { Base, Digits, Length, is_too_small, spelled_fits }
 import ./values { Values, catches_up, growth_slows, keeps_its_sign, top_digit_keeps_pace }
 
 // Whether this digit, in every place, adds up to the first number of this length or more.
@@ -15,10 +15,23 @@ spec fn is_within_reach(values: Values, base: Int, length: Int) -> Bool {
   length == 1 or any digit in 0..base { reaches(values, base, digit, length) }
 }
 
+spec fn is_out_of_reach_from(values: Values, base: Int, first: Int) -> Bool {
+  every length: Int {
+    if length >= first { not is_within_reach(values, base, length) }
+  }
+}
+
 // The first length after the last one within reach.
 pub spec fn is_bound(values: Values, base: Int, bound: Int) -> Bool {
-  bound >= 2 and is_within_reach(values, base, bound - 1) and every length: Int {
-    if length >= bound { not is_within_reach(values, base, length) }
+  bound >= 2
+    and is_within_reach(values, base, bound - 1)
+    and is_out_of_reach_from(values, base, bound)
+}
+
+// No number of this length or longer equals its digit sum.
+spec fn has_no_answer_from(values: Values, base: Int, first: Int) -> Bool {
+  every number: Digits {
+    if number.size >= first { not values.is_answer(number, base) }
   }
 }
 
@@ -30,99 +43,125 @@ pub proof fn every_length_is_within_reach(values: Values, base: Int, length: Int
   top_digit_keeps_pace(values, base, length)
 }
 
-// Under (n-1)^d the sums may fall short at length 2, and catch up at 3. Otherwise, once they fall
-// short they never catch up, so this doubles a length until they do, and then halves the gap.
+// Finds a gap that has the bound in it, and halves that until it has just one length.
 pub fn bound(values: Values, base: Base) -> Length {
-  require values.suits(base), values.depends_on_digit(), not values.keeps_pace()
-  claim is_bound(values, base, result)
+  require values.suits(base), values.has_bound()
+  claim is_bound(values, base, result) and has_no_answer_from(values, base, result)
 
-  // No number of that length or longer equals its digit sum.
-  claim every number: Digits {
-    if number.size >= result { not values.is_answer(number, base) }
-  }
+  var gap = find_gap(values, base, Size.largest()) else panic("no sum that long fits in memory")
+  while gap.beyond - gap.within > 1 { gap.halve() }
 
-  digit = values.most_valuable(base)
-  prove if values.starts_late() { reaches(values, base, digit, 3) } by { catches_up(values, base) }
-  fixed = values.fixed_value(digit)
-  var within: Length = if can_reach(values, base, digit, fixed, 3) { 3 } else { 1 }
-  var beyond: Length = within + 1
-  while can_reach(values, base, digit, fixed, beyond) {
-    within = beyond
-    beyond *= 2
-  }
-
-  while beyond - within > 1 {
-    invariant within < beyond and (within == 1 or reaches(values, base, digit, within))
-
-    middle = (within + beyond) / 2
-    if can_reach(values, base, digit, fixed, middle) { within = middle } else { beyond = middle }
-  }
-
-  proof never_catches_up(values, base, digit, beyond)
-  prove every number: Digits {
-    if number.size >= beyond { not values.is_answer(number, base) }
-  } by {
-    if number.size >= beyond { has_no_answer(values, base, digit, number) }
-  }
-
-  beyond
+  gap.beyond
 }
 
 // Whether this length is the bound or a later one. In a large base the bound takes minutes to find,
-// and at a great length so does one value. So this works up to the length, and stops at the first
-// one that falls short.
+// and this doesn't wait for it.
 pub fn is_past_bound(values: Values, base: Base, length: Length) -> Bool {
   require values.suits(base), values.has_bound()
   claim every bound: Int {
     if is_bound(values, base, bound) { result == (length >= bound) }
   }
 
-  // Then no number of that length or longer equals its digit sum.
-  claim every number: Digits {
-    if result and number.size >= length { not values.is_answer(number, base) }
+  claim if result { has_no_answer_from(values, base, length) }
+
+  find_gap(values, base, length) is not none
+}
+
+// The bound is after `within`, and is no later than `beyond`.
+type Gap { sums: GreatestSums, within: Length, beyond: Length }
+  claim last_sure_length(@sums.values) <= @within < @beyond
+  claim is_within_reach(@sums.values, @sums.base, @within)
+  claim is_out_of_reach_from(@sums.values, @sums.base, @beyond)
+  claim has_no_answer_from(@sums.values, @sums.base, @beyond)
+
+// Tries longer and longer lengths, up to `last`, and stops at the first whose sums fall short.
+// Returns none if there's no such length, which means that the bound is after `last`.
+fn find_gap(values: Values, base: Base, last: Length) -> Gap? {
+  require values.suits(base), values.has_bound()
+  claim match result {
+    some(gap) => gap.sums.values == values and gap.sums.base == base and gap.beyond <= last
+    none => is_within_reach(values, base, max(last, last_sure_length(values)))
   }
+
+  var within = last_sure_length(values)
+  proof last_sure_length_is_within_reach(values, base)
+  if last <= within { return none }
+
+  sums = GreatestSums(values, base)
+  var tried: Length = within + 1
+  loop {
+    invariant last_sure_length(values) <= within < tried <= last
+    invariant is_within_reach(values, base, within)
+
+    sum = sums.at(tried)
+    if is_too_small(sum, base, tried) { return Gap { sums, within, beyond: tried } }
+    if tried == last { return none }
+
+    // Any later length would do. The sums never shrink, so this skips those that have no more
+    // digits than this sum already has.
+    within = tried
+    tried = min(2 * max(tried, estimate_digits(sum, base)), last)
+  }
+}
+
+fn Gap.halve(edit self) {
+  require @beyond - @within > 1
+  claim @sums == old @sums
+
+  middle = (@within + @beyond) / 2
+  if is_too_small(@sums.at(middle), @sums.base, middle) {
+    @beyond = middle
+  } else {
+    @within = middle
+  }
+}
+
+// A length that's within reach in any base. After it, sums that fall short never catch up. Under
+// (n-1)^d they may fall short at length 2, and catch up at 3.
+fn last_sure_length(values: Values) -> Length {
+  if values.starts_late() { 3 } else { 1 }
+}
+
+// About how many digits a sum has. It takes each digit to fill its bits, so it may be too low.
+fn estimate_digits(sum: Integer, base: Base) -> Int {
+  sum.magnitude.bit_length() / u64(base - 1).bit_width()
+}
+
+// The greatest sum of each length, which has the most valuable digit in every place.
+type GreatestSums {
+  values: read Values,
+  base: Base,
+  digit: Size,
+  fixed_value: Integer?,  // The digit's value, if the length doesn't change it.
+}
+  claim @values.has_bound() and @digit < @base and @values.is_most_valuable(@digit, @base)
+  claim every length: Int {
+    if @fixed_value is some(value) { value.value() == @values.worth(@digit, length) }
+  }
+
+fn GreatestSums.new(values: Values, base: Base) -> GreatestSums {
+  require values.suits(base), values.has_bound()
+  claim result.values == values and result.base == base
 
   digit = values.most_valuable(base)
-  prove if values.starts_late() { reaches(values, base, digit, 3) } by { catches_up(values, base) }
-  var tried: Length = if values.starts_late() { 3 } else { 2 }
-  if length < tried { return false }
-
-  fixed = values.fixed_value(digit)
-  loop {
-    invariant 2 + Int(values.starts_late()) <= tried <= length
-
-    sum = sum_of_all(values, digit, fixed, tried)
-    if sum.compare(Integer.from_int(base).pow(tried - 1)) < 0 { break }
-    if tried == length { return false }
-
-    // Any later length would do, but those that this sum already reaches aren't worth trying.
-    sum_digits = sum.magnitude.bit_length() / u64(base - 1).bit_width()
-    tried = min(2 * max(tried, sum_digits), length)
-  }
-
-  proof stays_short(values, base, digit, tried)
-  prove every number: Digits {
-    if number.size >= tried { not values.is_answer(number, base) }
-  } by {
-    if number.size >= tried { has_no_answer(values, base, digit, number) }
-  }
-
-  true
+  GreatestSums { values, base, digit, fixed_value: values.fixed_value(digit) }
 }
 
-fn can_reach(values: Values, base: Base, digit: Size, fixed: Integer?, length: Length) -> Bool {
-  proved require if fixed is some(value) { value.value() == values.worth(digit, length) }
-  claim result == reaches(values, base, digit, length)
+fn GreatestSums.at(self, length: Length) -> Integer {
+  proved require length > last_sure_length(@values)
 
-  sum_of_all(values, digit, fixed, length).compare(Integer.from_int(base).pow(length - 1)) >= 0
-}
+  // This one sum says which side of the bound its length is on.
+  claim if result.value() < power(@base, length - 1) {
+    is_out_of_reach_from(@values, @base, length) and has_no_answer_from(@values, @base, length)
+  } else {
+    is_within_reach(@values, @base, length)
+  }
 
-// The sum with this digit in every place. `fixed` is its value, if the length doesn't change that.
-fn sum_of_all(values: Values, digit: Size, fixed: Integer?, length: Length) -> Integer {
-  proved require if fixed is some(value) { value.value() == values.worth(digit, length) }
-  claim result.value() == length * values.worth(digit, length)
+  proof if not reaches(@values, @base, @digit, length) {
+    all_fall_short(@values, @base, @digit, length)
+  }
 
-  if fixed is some(value) { return value.mul_int(length) }
+  if @fixed_value is some(value) { return value.mul_int(length) }
 
-  values.value_of(digit, length).mul_int(length)
+  @values.value_of(@digit, length).mul_int(length)
 }

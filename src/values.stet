@@ -143,15 +143,18 @@ pub fn Values.has_bound(self) -> Bool { @depends_on_digit() and not @keeps_pace(
 // Whether it's a power of (n-1), and so of 0 at length 1.
 pub fn Values.starts_late(self) -> Bool { self is :power(:length(added), _) and added < 0 }
 
-// A digit that no other is worth more than, at any length but the first of one that starts late.
-pub fn Values.most_valuable(self, base: Base) -> Size {
-  require @suits(base)
-  claim result < base
-  claim every digit in 0..base {
+// No other digit is worth more than this one, at any length but the first of one that starts late.
+pub spec fn Values.is_most_valuable(self, digit: Int, base: Int) -> Bool {
+  every other in 0..base {
     every length: Int {
-      if length > Int(@starts_late()) { @worth(digit, length) <= @worth(result, length) }
+      if length > Int(@starts_late()) { @worth(other, length) <= @worth(digit, length) }
     }
   }
+}
+
+pub fn Values.most_valuable(self, base: Base) -> Size {
+  require @suits(base)
+  claim result < base and @is_most_valuable(result, base)
 
   prove every digit in 0..base {
     every length: Int {

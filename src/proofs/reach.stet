@@ -4,6 +4,28 @@
 // it, they've just grown by less than that, and the factor that they grow by never rises.
 part of reach
 
+proof fn last_sure_length_is_within_reach(values: Values, base: Int) {
+  require values.depends_on_digit(), base >= 2
+  claim is_within_reach(values, base, last_sure_length(values))
+
+  if values.starts_late() { catches_up(values, base) }
+}
+
+// Once the most valuable digit's sum falls short, so does every sum of that length or longer.
+proof fn all_fall_short(values: Values, base: Int, digit: Int, short: Int) {
+  require values.depends_on_digit(), base >= 2, digit >= 0, values.is_most_valuable(digit, base)
+  require short > last_sure_length(values), not reaches(values, base, digit, short)
+  claim is_out_of_reach_from(values, base, short) and has_no_answer_from(values, base, short)
+
+  if values.starts_late() { catches_up(values, base) }
+  stays_short(values, base, digit, short)
+  prove every number: Digits {
+    if number.size >= short { not values.is_answer(number, base) }
+  } by {
+    if number.size >= short { has_no_answer(values, base, digit, number) }
+  }
+}
+
 proof fn stays_short(values: Values, base: Int, digit: Int, short: Int) {
   require values.depends_on_digit(), base >= 2, digit >= 0, short >= 2
   require if values.starts_late() { short >= 3 and reaches(values, base, digit, 3) }
