@@ -1,8 +1,7 @@
+import ./helpers { laid_out }
 import ./model
 
-fn long_layout() -> Layout {
-  Layout.of(model.powers(3, 127)) else panic("it has a layout")
-}
+fn long_layout() -> Layout { laid_out(model.powers(3, 127)) }
 
 // Each branch has only the words that sealing looks at: its places and its first counters.
 fn sealed(frees: [u8]) -> Batch {

@@ -1,6 +1,5 @@
+import ./helpers { laid_out }
 import ./model
-
-fn laid_out(asked: Puzzle) -> Layout { Layout.of(asked) else panic("it has a layout") }
 
 test "the root has every place free and unread, and the least sum" {
   // 12 bits are unread, the counters have 6 bits each, and the sum is 10,000 raised by 6s.

@@ -2,10 +2,11 @@
 import cli
 import io
 import system { Stdout }
+import ./outcome { Steps }
 import ./puzzle { Base, Digits, spelled }
 import ./reach
 import ./report { Lengths, Report, numeral, written }
-import ./search { Steps }
+import ./search
 import ./values { Values }
 
 // Finds the numbers that equal the sum of their own digits' values, as 153 = 1^3 + 5^3 + 3^3 does.

@@ -1,5 +1,6 @@
 // These tests run the real main on a simulated machine.
 import server/scenarios { CommandResult, run_command }
+import ./helpers { parsed }
 import ./model
 
 fn with_tool(scene: fn()) { scenarios.run(main, autostart: false, scene) }
@@ -405,7 +406,7 @@ test "nor is there far past the bound" with scenarios {
 
 // What a range prints if each of its lengths is searched, however far past the bound.
 fn one_by_one(text: Str, base: Base, first: Size, last: Size, limit: Steps) -> CommandResult {
-  digit_values = Values.parse(text) else panic("the test's values are valid")
+  digit_values = parsed(text)
   var totals = Report(base, Lengths { first, last }, last + 1), stdout = ""
   for length in first..=last {
     outcome = search.run(digit_values.puzzle(base, length), limit - totals.steps)

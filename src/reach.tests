@@ -1,6 +1,5 @@
+import ./helpers { parsed }
 import ./model
-
-fn parsed(text: Str) -> Values { Values.parse(text) else panic("the test's values are valid") }
 
 fn bound_of(text: Str, base: Base) -> Length { bound(parsed(text), base) }
 

@@ -1,8 +1,8 @@
 // Adds up the searches of a range of lengths, and puts what they found into words.
 import big { Integer }
 import ./choices
+import ./outcome { Outcome, Steps }
 import ./puzzle { Base, Digits, Length }
-import ./search { Outcome, Steps }
 
 // With no `last`, they go on for ever.
 pub data Lengths { first: Length, last: Length? } where first <= (last else first)

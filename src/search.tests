@@ -1,3 +1,4 @@
+import ./helpers { walked }
 import ./model
 
 test "a search with no steps has settled nothing" {
@@ -33,35 +34,17 @@ test "a step settles just the choices below the branch that it drops" {
   expect left == ["219", "210", "210", "209", "201"]
 }
 
-test "many walkers at once take the same steps as one, and find the same numbers" {
-  (base, length) = each((10, 7), (5, 14), (3, 2), (16, 4))
-  asked = model.powers(base, length)
-  alone = walk(asked, Int.max_value(), turn_size: Int.max_value())
-  expect walk(asked, alone.steps, turn_size: each(1, 2, 7, 100)) == alone
-}
-
-test "many walkers at once keep to one limit, and don't hide what they left" {
-  asked = model.powers(10, 4)
-  whole = walk(asked, Int.max_value())
-  turn_size = each(1, 5)
-  for limit in 0..whole.steps {
-    part = walk(asked, limit, turn_size)
-    expect part.steps == limit and not part.is_complete()
-    expect part.choices_left.compare(Integer.from_int(whole.numbers.size - part.numbers.size)) >= 0
-  }
-}
-
 test "a search gives just what the walkers would, if its limit is enough" {
   (base, length) = each((10, 11), (20, 4), (70, 3))
   asked = model.powers(base, length)
-  whole = walk(asked, Int.max_value())
+  whole = walked(asked, Int.max_value())
   expect run(asked, whole.steps + each(0, 1)) == whole
 }
 
 test "a search that's stopped takes its limit of steps, and doesn't hide what it left" {
   (base, length) = each((10, 11), (20, 4), (70, 3))
   asked = model.powers(base, length)
-  whole = walk(asked, Int.max_value())
+  whole = walked(asked, Int.max_value())
   limit = each(1, whole.steps / 2, whole.steps - 1)
   part = run(asked, limit)
   expect not part.is_complete() and part.steps == limit and part.choices == whole.choices
@@ -69,8 +52,8 @@ test "a search that's stopped takes its limit of steps, and doesn't hide what it
   expect part.choices_left.compare(Integer.from_int(whole.numbers.size - part.numbers.size)) >= 0
   expect part.choices_left.compare(part.choices) <= 0
 
-  // A puzzle with no layout is still walked.
-  if base == 70 { expect part == walk(asked, limit) }
+  // A puzzle with no layout is still by_walkers.
+  if base == 70 { expect part == walked(asked, limit) }
 }
 
 test "cubes are followed to a million digits, at one step for each length that they can't reach" {
@@ -101,14 +84,14 @@ test "where the sums only just reach a length or miss it, a search gives what th
   greatest = base.pow(length - 1) / length + each(-1, 0, 1)
   asked = model.listed(List.filled_by(base, digit => greatest - Int(digit != 1)), length)
   limit = each(0, 1, 2, 1000)
-  (searched, walked) = (run(asked, limit), walk(asked, limit))
+  (searched, by_walkers) = (run(asked, limit), walked(asked, limit))
 
   // Only these choices are swept. A sweep has its own order, so it stops among other branches.
-  if (base, length) == (10, 10) and limit > 0 and not walked.is_complete() {
+  if (base, length) == (10, 10) and limit > 0 and not by_walkers.is_complete() {
     expect not searched.is_complete() and searched.steps == limit
-    expect searched.choices == walked.choices
+    expect searched.choices == by_walkers.choices
   } else {
-    expect searched == walked
+    expect searched == by_walkers
   }
 }
 
@@ -135,8 +118,8 @@ test "a value that no solution could use costs no more for being huge" (
     == run(enlarged(digits, sign, 1000, length), limit)
 }
 
-test "a puzzle with a huge value is still walked, so it stops where it always has" {
+test "a puzzle with a huge value is still by_walkers, so it stops where it always has" {
   var asked = model.powers(10, 20)
   asked.values[9] = Integer.from_int(10).pow(300)
-  expect run(asked, 3000) == walk(asked, 3000)
+  expect run(asked, 3000) == walked(asked, 3000)
 }

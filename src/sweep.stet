@@ -3,6 +3,7 @@
 import big { Integer }
 import ./choices
 import ./layout { Layout }
+import ./outcome { Outcome, Steps }
 import ./puzzle { Digits, Puzzle }
 import ./sweeper { Course, Sweeper, has_found_all }
 
@@ -12,8 +13,6 @@ const steps_per_turn = 1 << 16
 const min_sweepers = 8
 const max_sweepers = 64
 const turns_per_sweeper = 64
-
-pub data Swept { found: List<Digits>, steps: Int where it >= 0, choices_left: Integer }
 
 // A sweeper, and the steps that it took in the latest round.
 type Turn { sweeper: Sweeper, steps: Int where it >= 0 = 0 }
@@ -37,13 +36,21 @@ spec fn Crew.covers(self, shape: Layout, number: Digits) -> Bool {
   cover(@busy, shape, number) or any idle in @idle { idle.covers(shape, number) }
 }
 
-// Sweeps until it has finished or the limit is spent. Returns none if the puzzle has no layout.
-pub fn run(puzzle: Puzzle, limit: Int, turn_size: Int = steps_per_turn) -> Swept? {
-  require limit >= 0, turn_size > 0
+// Sweeps until it has finished or the limit is spent. The caller has counted the choices. Returns
+// none if the puzzle has no layout.
+pub fn run(
+  puzzle: Puzzle,
+  all_choices: Integer,
+  limit: Steps,
+  turn_size: Steps = steps_per_turn,
+) -> Outcome? {
+  require turn_size > 0
   claim if result is some(swept) {
-    swept.steps <= limit
-      and if swept.choices_left.is_zero() {
-        puzzle.is_whole_list(swept.found)
+    puzzle.is_right_list(swept.numbers)
+      and swept.steps <= limit
+      and swept.choices == all_choices
+      and if swept.is_complete() {
+        puzzle.is_whole_list(swept.numbers)
       } else {
         swept.steps == limit
       }
@@ -72,7 +79,12 @@ pub fn run(puzzle: Puzzle, limit: Int, turn_size: Int = steps_per_turn) -> Swept
     crew.retire_finished(course.shape)
   }
 
-  Swept { found: crew.found(), steps, choices_left: crew.choices_left(course) }
+  Outcome {
+    numbers: puzzle.confirm(crew.found()),
+    steps,
+    choices: all_choices,
+    choices_left: crew.choices_left(course),
+  }
 }
 
 // A sweeper's batches take time and memory to make, so only a long search gets many. The crew

@@ -1,20 +1,26 @@
 import random
+import ./helpers { laid_out }
 import ./model
 
 // One sweeper's steps and numbers.
 fn alone(asked: Puzzle) -> (Int, List<Digits>) {
-  course = Course(Layout.of(asked) else panic("it has a layout"))
+  course = Course(laid_out(asked))
   var sweeper = Sweeper(course)
   steps = sweeper.sweep(course, Int.max_value())
   (steps, sweeper.found.sorted())
+}
+
+fn swept(asked: Puzzle, limit: Steps, turn_size: Steps) -> Outcome {
+  all_choices = choices.count(asked.length, asked.base())
+  run(asked, all_choices, limit, turn_size) else panic("only a puzzle with no layout isn't swept")
 }
 
 // The shorter the turns, the larger the crew grows.
 test "any number of sweepers take the same steps, and find the same numbers" {
   asked = model.powers(10, 11)
   (steps, numbers) = alone(asked)
-  shared = run(asked, steps, each(1, 20, 1000, steps_per_turn)) else panic("it has a layout")
-  expect numbers.size == 8 and shared.steps == steps and shared.found.sorted() == numbers
+  shared = swept(asked, steps, each(1, 20, 1000, steps_per_turn))
+  expect numbers.size == 8 and shared.steps == steps and shared.numbers == numbers
   expect shared.choices_left.is_zero()
 }
 
@@ -22,10 +28,10 @@ test "a sweep that needs more steps than its limit takes just those, and keeps w
   asked = model.powers(10, 7)
   (steps, numbers) = alone(asked)
   limit = each(0, 1, steps / 2, steps - 1)
-  part = run(asked, limit, each(1, 100)) else panic("it has a layout")
+  part = swept(asked, limit, each(1, 100))
   expect part.steps == limit and part.choices_left.sign() > 0
-  expect part.found.all(number => numbers.has(number))
-  expect part.choices_left.compare(Integer.from_int(numbers.size - part.found.size)) >= 0
+  expect part.numbers.all(number => numbers.has(number))
+  expect part.choices_left.compare(Integer.from_int(numbers.size - part.numbers.size)) >= 0
   if limit == 0 { expect part.choices_left == choices.count(7, 10) }
 }
 
@@ -43,9 +49,9 @@ test "a sweep is over with its last step, and not before" (seed: u64) {
   asked = model.listed(values, length)
   (steps, numbers) = alone(asked)
   turn_size = 1 + rng.below(20)
-  whole = run(asked, steps, turn_size) else panic("it has a layout")
-  expect whole.steps == steps and whole.choices_left.is_zero() and whole.found.sorted() == numbers
-  part = run(asked, steps - 1, turn_size) else panic("it has a layout")
+  whole = swept(asked, steps, turn_size)
+  expect whole.steps == steps and whole.choices_left.is_zero() and whole.numbers == numbers
+  part = swept(asked, steps - 1, turn_size)
   expect part.steps == steps - 1 and part.choices_left.sign() > 0
 }
 
@@ -53,7 +59,7 @@ test "turns of any length lose and repeat no step or number" (seed: u64) {
   var rng = random.new(seed)
   asked = model.powers(10, 8)
   (steps, numbers) = alone(asked)
-  shared = run(asked, steps, 1 + rng.below(600)) else panic("it has a layout")
-  expect shared.steps == steps and shared.found.sorted() == numbers
+  shared = swept(asked, steps, 1 + rng.below(600))
+  expect shared.steps == steps and shared.numbers == numbers
   expect shared.choices_left.is_zero()
 }

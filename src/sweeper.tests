@@ -1,5 +1,6 @@
 import big { Integer }
 import random
+import ./helpers { laid_out }
 import ./model
 import ./plan { Plan }
 import ./puzzle { Puzzle }
@@ -10,7 +11,7 @@ fn expect_same_as_walker(asked: Puzzle) {
   var plain = Walker(prepared)
   steps = plain.walk(prepared, Int.max_value())
 
-  course = Course(Layout.of(asked) else panic("it has a layout"))
+  course = Course(laid_out(asked))
   var sweeper = Sweeper(course)
   expect sweeper.sweep(course, Int.max_value()) == steps
   expect sweeper.is_finished() and sweeper.found.sorted() == plain.found.sorted()
@@ -67,7 +68,7 @@ test "so do sums at the very first and last numbers of a length" {
 }
 
 test "a sweep that pauses after every few steps takes just those, and finds the same numbers" {
-  course = Course(Layout.of(model.powers(10, 11)) else panic("it has a layout"))
+  course = Course(laid_out(model.powers(10, 11)))
   var whole = Sweeper(course), paused = Sweeper(course)
   var steps_left = whole.sweep(course, Int.max_value())
   turn_size = each(1, 17, 129)
@@ -81,7 +82,7 @@ test "a sweep that pauses after every few steps takes just those, and finds the 
 }
 
 test "sharing at any pause loses and repeats no step or number" {
-  course = Course(Layout.of(model.powers(10, 11)) else panic("it has a layout"))
+  course = Course(laid_out(model.powers(10, 11)))
   var alone = Sweeper(course), first = Sweeper(course), second = Sweeper.idle(course), steps = 0
   turn_size = each(1, 700, 5000)
   while not (first.is_finished() and second.is_finished()) {
@@ -115,7 +116,7 @@ test "each step settles as many choices as a walker's step for that branch" (see
     by_walker.push(before.sub(plain.choices_left(prepared)).decimal())
   }
 
-  course = Course(Layout.of(asked) else panic("it has a layout"))
+  course = Course(laid_out(asked))
   var sweeper = Sweeper(course), by_sweeper = List<Text>()
   while not sweeper.is_finished() {
     before = sweeper.left(course)
@@ -128,7 +129,7 @@ test "each step settles as many choices as a walker's step for that branch" (see
 
 test "the choices left fall from all to none, and sharing loses and repeats none" {
   (base, length) = each((10, 11), (5, 70), (36, 4))
-  course = Course(Layout.of(model.powers(base, length)) else panic("it has a layout"))
+  course = Course(laid_out(model.powers(base, length)))
   var sweeper = Sweeper(course), left = choices.count(length, base)
   expect sweeper.left(course) == left
   while not sweeper.is_finished() {
