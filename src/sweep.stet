@@ -5,6 +5,7 @@ import ./choices
 import ./layout { Layout }
 import ./outcome { Outcome, Steps }
 import ./puzzle { Digits, Puzzle }
+import ./rounds { Turn, are_ready, cover, run_round }
 import ./sweeper { Course, Sweeper, has_found_all }
 
 // What a stopped search prints depends on these, so none may depend on the number of cores.
@@ -14,26 +15,16 @@ const min_sweepers = 8
 const max_sweepers = 64
 const turns_per_sweeper = 64
 
-// A sweeper, and the steps that it took in the latest round.
-type Turn { sweeper: Sweeper, steps: Int where it >= 0 = 0 }
-
 // The idle sweepers have finished. They keep what they found, and are used again.
-type Crew { busy: List<Turn>, idle: List<Sweeper> = [] }
+type Crew { busy: List<Turn<Sweeper>>, idle: List<Sweeper> = [] }
 
-spec fn are_ready(turns: [Turn], shape: Layout) -> Bool {
-  every turn in turns { turn.sweeper.is_ready(shape) }
+spec fn Crew.is_ready(self, course: Course) -> Bool {
+  are_ready(@busy, course)
+    and every idle in @idle { idle.is_ready(course.shape) and idle.is_finished() }
 }
 
-spec fn cover(turns: [Turn], shape: Layout, number: Digits) -> Bool {
-  any turn in turns { turn.sweeper.covers(shape, number) }
-}
-
-spec fn Crew.is_ready(self, shape: Layout) -> Bool {
-  are_ready(@busy, shape) and every idle in @idle { idle.is_ready(shape) and idle.is_finished() }
-}
-
-spec fn Crew.covers(self, shape: Layout, number: Digits) -> Bool {
-  cover(@busy, shape, number) or any idle in @idle { idle.covers(shape, number) }
+spec fn Crew.covers(self, course: Course, number: Digits) -> Bool {
+  cover(@busy, course, number) or any idle in @idle { idle.covers(course.shape, number) }
 }
 
 // Sweeps until it has finished or the limit is spent. The caller has counted the choices. Returns
@@ -58,25 +49,25 @@ pub fn run(
 
   // It reports the steps of every round, and takes none outside them.
   claim run_round.calls.sum(call => call.result else 0) == (result?.steps else 0)
-  claim never uses Sweeper.sweep except [run_round]
+  claim never uses Sweeper.sweep except [Crew.take_turns]
 
   course = Course(try Layout.of(puzzle))
-  var crew = Crew { busy: [Turn { sweeper: Sweeper(course) }] }, steps = 0
+  var crew = Crew { busy: [Turn { worker: Sweeper(course) }] }, steps = 0
   while steps < limit and not crew.busy.is_empty() {
     // A sweep never takes more steps than its limit.
-    invariant 0 <= steps <= limit and crew.is_ready(course.shape)
+    invariant 0 <= steps <= limit and crew.is_ready(course)
 
     // Each solution has been found, or is still ahead of some sweeper.
     invariant every number: Digits {
-      if puzzle.is_solution(number) { crew.covers(course.shape, number) }
+      if puzzle.is_solution(number) { crew.covers(course, number) }
     }
 
     crew.share_out(course, crew_size(steps / turn_size))
 
     // Long turns make the wait after each round small, but short ones get the work shared out.
     longest = min(first_turn + steps / 4 / crew.busy.size, turn_size)
-    steps += run_round(edit crew.busy, course, limit - steps, longest)
-    crew.retire_finished(course.shape)
+    steps += crew.take_turns(course, limit - steps, longest)
+    crew.retire_finished(course)
   }
 
   Outcome {
@@ -95,58 +86,49 @@ fn crew_size(turns_taken: Int) -> Int {
   size
 }
 
-// Returns how many steps the sweepers took in all.
-fn run_round(edit turns: [Turn], course: Course, max_steps: Int, turn_size: Int) -> Int {
-  require turns.size > 0, max_steps > 0, turn_size > 0
-  proved require are_ready(turns, course.shape)
-  claim 0 <= result <= max_steps and are_ready(turns, course.shape)
+// Runs one round, and returns how many steps the sweepers took in all.
+fn Crew.take_turns(edit self, course: Course, max_steps: Steps, turn_size: Steps) -> Steps {
+  proved require @is_ready(course)
+  claim result <= max_steps and @is_ready(course)
   claim every number: Digits {
-    if cover(old turns, course.shape, number) { cover(turns, course.shape, number) }
+    if (old self).covers(course, number) { @covers(course, number) }
   }
 
-  active = min(turns.size, max_steps)
-  share = min(turn_size, max_steps / active)
-  turns[..active].parallel_each((at, edit turn) => {
-    invariant are_ready(turns, course.shape) and every done in 0..at { turns[done].steps <= share }
-
-    turn.steps = turn.sweeper.sweep(course, share)
-  })
-
-  turns[..active].sum(turn => turn.steps)
+  run_round(edit @busy, course, max_steps, turn_size)
 }
 
 // Has each busy sweeper share with an idle one, until there are as many busy as are wanted.
 fn Crew.share_out(edit self, course: Course, wanted: Int) {
-  proved require @is_ready(course.shape)
-  claim @is_ready(course.shape)
+  proved require @is_ready(course)
+  claim @is_ready(course)
   claim every number: Digits {
-    if (old self).covers(course.shape, number) { @covers(course.shape, number) }
+    if (old self).covers(course, number) { @covers(course, number) }
   }
 
   for at in 0..@busy.size {
     if @busy.size >= wanted { return }
-    if not @busy[at].sweeper.can_share() { continue }
+    if not @busy[at].worker.can_share() { continue }
 
     var other = @idle.pop() else Sweeper.idle(course)
-    @busy[at].sweeper.share_with(edit other, course)
-    @busy.push(Turn { sweeper: other })
+    @busy[at].worker.share_with(edit other, course)
+    @busy.push(Turn { worker: other })
   }
 }
 
-fn Crew.retire_finished(edit self, shape: Layout) {
-  proved require @is_ready(shape)
-  claim @is_ready(shape)
+fn Crew.retire_finished(edit self, course: Course) {
+  proved require @is_ready(course)
+  claim @is_ready(course)
   claim every number: Digits {
-    if (old self).covers(shape, number) { @covers(shape, number) }
+    if (old self).covers(course, number) { @covers(course, number) }
   }
 
   for at in reverse 0..@busy.size {
-    if @busy[at].sweeper.is_finished() { @idle.push(@busy.remove(at).sweeper) }
+    if @busy[at].worker.is_finished() { @idle.push(@busy.remove(at).worker) }
   }
 }
 
 spec fn Crew.has_found(self, number: Digits) -> Bool {
-  (any turn in @busy { turn.sweeper.found.has(number) })
+  (any turn in @busy { turn.worker.found.has(number) })
     or any idle in @idle { idle.found.has(number) }
 }
 
@@ -155,18 +137,18 @@ fn Crew.found(self) -> List<Digits> {
     if @has_found(number) { result.has(number) }
   }
 
-  @busy.flat_map(turn => turn.sweeper.found) + @idle.flat_map(idle => idle.found)
+  @busy.flat_map(turn => turn.worker.found) + @idle.flat_map(idle => idle.found)
 }
 
-spec fn choices_ahead(turns: [Turn], course: Course) -> Int {
-  turns.sum(turn => turn.sweeper.choices_ahead(course, course.shape.base - 1))
+spec fn choices_ahead(turns: [Turn<Sweeper>], course: Course) -> Int {
+  turns.sum(turn => turn.worker.choices_ahead(course, course.shape.base - 1))
 }
 
 fn Crew.choices_left(self, course: Course) -> Integer {
-  proved require @is_ready(course.shape)
+  proved require @is_ready(course)
   claim result.value() == choices_ahead(@busy, course)
   claim every number: Digits {
-    if result.value() == 0 and @covers(course.shape, number) { @has_found(number) }
+    if result.value() == 0 and @covers(course, number) { @has_found(number) }
   }
 
   // A finished sweeper has no branches, so whatever it covers, it has found.
@@ -185,10 +167,10 @@ fn Crew.choices_left(self, course: Course) -> Integer {
   for at, turn in @busy {
     invariant total.value() >= 0 and total.value() == choices_ahead(@busy[..at], course)
     invariant every number: Digits {
-      if total.value() == 0 and cover(@busy[..at], course.shape, number) { @has_found(number) }
+      if total.value() == 0 and cover(@busy[..at], course, number) { @has_found(number) }
     }
 
-    total = total.add(turn.sweeper.choices_left(course, table))
+    total = total.add(turn.worker.choices_left(course, table))
   }
 
   total

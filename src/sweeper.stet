@@ -7,7 +7,9 @@ import ./batch { Batch }
 import ./choices
 import ./layout { Layout }
 import ./level { Level }
+import ./outcome { Steps }
 import ./puzzle { Digits }
+import ./rounds { Worker }
 import ./wave { Children, wave_rows }
 
 // The bounds meet once every rank but the last has a count, so the last batch stays empty.
@@ -55,6 +57,18 @@ pub spec fn Sweeper.is_ready(self, shape: Layout) -> Bool {
 // It has found this number, or it's a solution in a branch that the sweep has yet to reach.
 pub spec fn Sweeper.covers(self, shape: Layout, number: Digits) -> Bool {
   @found.has(number) or any rank in 0..@batches.size { @batches[rank].covers(shape, number, rank) }
+}
+
+pub Sweeper is Worker {
+  Tables = Course
+
+  spec fn can_go_on(self, course: Course) -> Bool { @is_ready(course.shape) }
+
+  spec fn answers_for(self, course: Course, number: Digits) -> Bool {
+    @covers(course.shape, number)
+  }
+
+  fn take_turn(edit self, course: Course, max_steps: Steps) -> Steps { @sweep(course, max_steps) }
 }
 
 // A sweeper with the whole search ahead of it.

@@ -5,22 +5,12 @@ import ./clamp { clamped }
 import ./outcome { Outcome, Steps }
 import ./plan { Plan }
 import ./puzzle { Digits, Puzzle }
+import ./rounds { Turn, are_ready, cover, run_round }
 import ./walker { Walker }
 
 // What a stopped search prints depends on these, so neither may depend on the number of cores.
 const max_walkers = 64
 pub const steps_per_turn = 4096
-
-// A walker, and the steps that it took in the latest round.
-type Turn { walker: Walker, steps: Steps = 0 }
-
-spec fn are_ready(turns: [Turn], plan: Plan) -> Bool {
-  every turn in turns { turn.walker.is_ready(plan) }
-}
-
-spec fn cover(turns: [Turn], plan: Plan, number: Digits) -> Bool {
-  any turn in turns { turn.walker.covers(plan, number) }
-}
 
 // Walks until it has finished or the limit is spent. The caller has counted the choices.
 pub fn run(
@@ -39,7 +29,7 @@ pub fn run(
   // Only the walkers get clamped values. With them, a puzzle might have a layout that it otherwise
   // wouldn't, and a sweep stops among other branches.
   plan = Plan(clamped(puzzle))
-  var turns: List<Turn> = [Turn { walker: Walker(plan) }]
+  var turns: List<Turn<Walker>> = [Turn { worker: Walker(plan) }]
   var found = List<Digits>(), steps: Steps = 0
   while steps < limit and not turns.is_empty() {
     invariant every number: Digits {
@@ -60,34 +50,14 @@ pub fn run(
       }
     }
 
-    found.extend(turn.walker.found)
-    choices_left = choices_left.add(turn.walker.choices_left(plan))
+    found.extend(turn.worker.found)
+    choices_left = choices_left.add(turn.worker.choices_left(plan))
   }
 
   Outcome { numbers: puzzle.confirm(found), steps, choices: all_choices, choices_left }
 }
 
-// Returns how many steps the walkers took in all.
-fn run_round(edit turns: [Turn], plan: Plan, max_steps: Steps, turn_size: Steps) -> Steps {
-  require turns.size > 0, max_steps > 0
-  proved require are_ready(turns, plan)
-  claim result <= max_steps and are_ready(turns, plan)
-  claim every number: Digits {
-    if cover(old turns, plan, number) { cover(turns, plan, number) }
-  }
-
-  active = min(turns.size, max_steps)
-  share = min(turn_size, max_steps / active)
-  turns[..active].parallel_each((at, edit turn) => {
-    invariant are_ready(turns, plan) and every done in 0..at { turns[done].steps <= share }
-
-    turn.steps = turn.walker.walk(plan, share)
-  })
-
-  turns[..active].sum(turn => turn.steps)
-}
-
-fn retire_finished(edit turns: List<Turn>, plan: Plan, edit found: List<Digits>) {
+fn retire_finished(edit turns: List<Turn<Walker>>, plan: Plan, edit found: List<Digits>) {
   proved require are_ready(turns, plan)
   claim are_ready(turns, plan)
   claim every number: Digits {
@@ -97,13 +67,13 @@ fn retire_finished(edit turns: List<Turn>, plan: Plan, edit found: List<Digits>)
   }
 
   for turn in turns {
-    if turn.walker.is_finished() { found.extend(turn.walker.found) }
+    if turn.worker.is_finished() { found.extend(turn.worker.found) }
   }
 
-  turns.retain(turn => not turn.walker.is_finished())
+  turns.retain(turn => not turn.worker.is_finished())
 }
 
-fn add_walkers(edit turns: List<Turn>, plan: Plan) {
+fn add_walkers(edit turns: List<Turn<Walker>>, plan: Plan) {
   proved require are_ready(turns, plan)
   claim are_ready(turns, plan)
   claim every number: Digits {
@@ -114,6 +84,6 @@ fn add_walkers(edit turns: List<Turn>, plan: Plan) {
     invariant are_ready(turns, plan)
 
     if turns.size == max_walkers { return }
-    if turns[at].walker.split(plan) is some(walker) { turns.push(Turn { walker }) }
+    if turns[at].worker.split(plan) is some(walker) { turns.push(Turn { worker: walker }) }
   }
 }

@@ -12,10 +12,12 @@ part proofs/walker
 import big { Integer }
 import ./choices
 import ./numbers
+import ./outcome { Steps }
 import ./packed
 import ./plan { Plan, Sums, are_held, given_up, pair_at, pair_is_held }
 import ./puzzle { Digits }
 import ./ranking { Ranking }
+import ./rounds { Worker }
 
 // The choice of one rank's count. Counts are tried from the largest down.
 type Level {
@@ -46,6 +48,14 @@ pub spec fn Walker.is_ready(self, plan: Plan) -> Bool {
 // It has found this number, or it's a solution in a branch that the walk has yet to reach.
 pub spec fn Walker.covers(self, plan: Plan, number: Digits) -> Bool {
   @found.has(number) or @is_at(plan, number) or @is_later(plan, number)
+}
+
+pub Walker is Worker {
+  Tables = Plan
+
+  spec fn can_go_on(self, plan: Plan) -> Bool { @is_ready(plan) }
+  spec fn answers_for(self, plan: Plan, number: Digits) -> Bool { @covers(plan, number) }
+  fn take_turn(edit self, plan: Plan, max_steps: Steps) -> Steps { @walk(plan, max_steps) }
 }
 
 pub fn Walker.new(plan: Plan) -> Walker {
