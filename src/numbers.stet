@@ -1,5 +1,5 @@
 // Facts about whole numbers and their digits, for the proofs. Nothing here is compiled.
-import big { is_congruent, power }
+import big { power }
 
 // The units are at position 0.
 pub spec fn digit_at(number: Int, base: Int, position: Int) -> Int {
@@ -69,16 +69,6 @@ pub proof fn roots_multiply(a: Int, b: Int, n: Int) {
   if n > 0 { roots_multiply(a, b, n - 1) }
 }
 
-pub proof fn congruent_in_range(a: Int, b: Int, range: Int) {
-  require is_congruent(a, b, range), 0 <= a < range, 0 <= b < range
-  claim a == b
-}
-
-pub proof fn congruent_sums(a: Int, b: Int, c: Int, d: Int, range: Int) {
-  require is_congruent(a, b, range), is_congruent(c, d, range)
-  claim is_congruent(a + c, b + d, range)
-}
-
 pub proof fn digit_of_quotient(number: Int, base: Int, dropped: Int, position: Int) {
   require number >= 0, base > 0, dropped >= 0, position >= 0
   claim digit_at(number / power(base, dropped), base, position)
@@ -114,8 +104,6 @@ pub proof fn one_more_digit(number: Int, base: Int, count: Int) {
 
   big.division_by_product(number, unit, base)
 }
-
-pub proof fn carries_nothing(a: Int, b: Int, base: Int) { claim carry_into(a, b, base, 0) == 0 }
 
 pub proof fn quotients_add(a: Int, b: Int, base: Int, position: Int) {
   spec unit = power(base, position)

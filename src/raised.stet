@@ -104,8 +104,6 @@ pub proof fn plain_is_raised(packing: Packing, word: u32, gaps: u32, number: Int
   raising_fits(word, gaps, width(packing))
 }
 
-pub proof fn zero_is_plain(packing: Packing, index: Int) { claim is_plain(packing, 0, 0, index) }
-
 // What's left once the gaps are taken off has the number's digit.
 pub proof fn lowered_digit(
   packing: Packing,

@@ -181,11 +181,6 @@ pub proof fn held_exactly(packing: Packing, words: [u64], number: Int) {
   value_fits(packing, words)
 }
 
-pub proof fn holds_own_value(packing: Packing, words: [u64], number: Int) {
-  require packing.holds(words, number)
-  claim packing.is_packed(words) and packing.holds(words, packing.value(words))
-}
-
 pub proof fn holds_zero(packing: Packing, words: [u64]) {
   require every word in words { word == 0 }
   decreases words.size

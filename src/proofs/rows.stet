@@ -69,14 +69,3 @@ pub proof fn lanes_meet(a: u16, b: u16) {
     if has_lane(b, k) { b != 0 }
   }
 }
-
-pub proof fn first_lanes(chosen: u16, count: Int) {
-  require 0 <= count <= lanes, chosen == (1 << count) - 1
-  claim every k in 0..count { has_lane(chosen, k) }
-}
-
-// If the chosen lanes all come before the others, counting them finds where they end.
-pub proof fn count_is_end(chosen: u16) {
-  require every k in 1..lanes { not has_lane(chosen, k) or has_lane(chosen, k - 1) }
-  claim every k in 0..lanes { has_lane(chosen, k) == (k < chosen.count_ones()) }
-}
