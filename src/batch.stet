@@ -8,10 +8,9 @@ part proofs/batch
 import ./fields { field }
 import ./layout { Kept, Layout, left_over_bits, max_counter_words, max_sum_words }
 import ./puzzle { Digits }
-import ./rows {
-  Row, Word, greatest, has_lane, lanes, lanes_before, lanes_where, load, pick, row, store,
-}
+import ./rows { Row, greatest, has_lane, lanes, lanes_before, lanes_where, load, pick, row, store }
 import ./wave { Children, Column, Position, capacity, wave_rows }
+import ./word { Word }
 
 // A child's number. No branch has more than 128.
 type Child = Int where 0 <= it <= 128 * capacity

@@ -4,18 +4,17 @@ part proofs/bounds
 import big { power }
 import masks { Lane16 }
 import ./fields { Width, field }
-import ./layout {
-  Layout, Multiples, entry, has_multiples, max_blocks, max_sum_words, narrow, wide, word_bits,
-}
+import ./layout { Layout, Multiples, entry, has_multiples, max_blocks, max_sum_words }
 import ./numbers { carry_into, digit_at, last_digits }
 import ./packed { Packing }
 import ./puzzle { Digits }
 import ./raised { gap, is_plain, is_raised, is_short, is_word_of, marks_changes, repeats, width }
 import ./ranking
 import ./rows {
-  Row, Word, Words, block_size, has_lane, lanes, lanes_where, load, look_up, pick, row, row_of,
+  Row, Words, block_size, has_lane, lanes, lanes_where, load, look_up, pick, row, row_of,
 }
 import ./wave { Bounds, Children, Column, has_bounds, is_shared, may_start }
+import ./word { Word, digit_ones, in_bits, narrow, per_word, wide, word_bits, word_mask, word_size }
 
 // The largest numbers of places in a wave, which say how much of each table it needs.
 pub data Most { count: Size, left_over: Size }
@@ -205,7 +204,7 @@ pub spec fn is_compared(shape: Layout, rank: Int, before: Children, after: Child
         if can_compare(shape, rank, before, k, number) {
           has_lane(after.alive, k)
             and has_bounds(shape, after.bounds, k, number, rank + 1, shape.sum_words)
-            and if before.unread[k] == shape.in_bits(shape.length) {
+            and if before.unread[k] == in_bits(shape.length, shape.digit_bits) {
               may_start(shape, after.bounds, k, number, rank + 1, shape.length)
             }
         }
@@ -247,7 +246,7 @@ inline fn compare_row(
   leading_word: Int,
   edit children: Children,
 ) -> Size {
-  proved require all_unread == shape.in_bits(shape.length)
+  proved require all_unread == in_bits(shape.length, shape.digit_bits)
   proved require leading_word == (shape.length - 1) / shape.packing.digits_per_word
   claim is_compared(shape, rank, old children, children)
 

@@ -49,20 +49,11 @@ pub spec fn Layout.has_counters(
   }
 }
 
-// How many digits a count of unread bits stands for.
-pub spec fn Layout.in_digits(self, bits: Int) -> Int {
-  if @digit_bits == narrow { bits / narrow } else { bits / wide }
-}
-
-pub spec fn Layout.in_bits(self, digits: Int) -> Int {
-  if @digit_bits == narrow { digits * narrow } else { digits * wide }
-}
-
 // A branch's words, wherever they're kept.
 pub spec data Kept { places: u32, counters: List<u32>, sum: List<Word> }
 
 pub spec fn Layout.unread(self, branch: Kept) -> Int {
-  @in_digits(branch.places / (1 << left_over_bits))
+  in_digits(branch.places / (1 << left_over_bits), @digit_bits)
 }
 
 // These are the words of a solution's branch at this depth, and it's still undecided.
@@ -72,7 +63,8 @@ pub spec fn Layout.leads_to(self, branch: Kept, number: [Size], depth: Int) -> B
   @ranking.solves(number)
     and 0 < unread <= @length
     and @ranking.may_read(number, depth, unread)
-    and branch.places == (@in_bits(unread) << left_over_bits) + @ranking.left(number, depth)
+    and branch.places
+      == (in_bits(unread, @digit_bits) << left_over_bits) + @ranking.left(number, depth)
     and branch.counters.size == @counter_words
     and (every word, counters in branch.counters {
       @has_counters(counters, word, number, depth, unread)

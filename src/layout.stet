@@ -16,7 +16,8 @@ import ./packed { Packing }
 import ./puzzle { Digits, Length, Puzzle }
 import ./raised { gap, is_plain, is_raised, is_short, repeats, width }
 import ./ranking { Ranking, gains_fall, left_splits, sum_has_digit, sums_fit }
-import ./rows { Word, block_size }
+import ./rows { block_size }
+import ./word { Word, in_bits, in_digits, narrow, wide, word_bits, word_limit }
 
 // A puzzle that's beyond any of these has no layout, and is left to the walkers.
 const max_base = 64
@@ -27,16 +28,10 @@ pub const max_counter_words = 16
 // The places word has the places left over in its low bits, and the unread bits above them.
 pub const left_over_bits = 8
 
-// Bases up to 16 have 7 narrow digits to a word, and the others have 5 wide ones.
-pub const narrow = 4
-pub const wide = 6
-
 // How many digits a tally can count. It has half of a counter's bits, or more.
 pub inline fn most_tallied(digit_bits: Int) -> Int {
   if digit_bits == narrow { 7 } else { 3 }
 }
-
-pub inline fn word_bits(digit_bits: Int) -> Int { 31 / digit_bits * digit_bits }
 
 // One branch's words.
 pub data Branch { places: u32, counters: List<u32>, sum: List<Word> }
@@ -179,7 +174,7 @@ fn raise(packing: Packing, number: Integer, words: Size) -> List<Word> {
 
   plain = packing.pack(number, words)
   prove every index, word in plain {
-    word + packing.gaps() < 1 << 30
+    word + packing.gaps() < word_limit
       and is_raised(packing, u32(word + packing.gaps()), number.value(), index)
   } by {
     raised.packed_is_plain(packing, plain, number.value(), index)

@@ -8,14 +8,15 @@ import ./batch { Batch }
 import ./bounds { Most }
 import ./choices
 import ./fields { field }
-import ./layout { Counter, Kept, Layout, left_over_bits, word_bits }
+import ./layout { Counter, Kept, Layout, left_over_bits }
 import ./numbers { digit_at }
 import ./puzzle { Digits }
 import ./raised { gap, is_raised, is_word_of }
 import ./ranking
 import ./reader { Reader, Span }
-import ./rows { Word, greatest, has_lane, lanes, row, row_of }
+import ./rows { greatest, has_lane, lanes, row, row_of }
 import ./wave { Children, Count, has_bounds, may_start, wave_rows }
+import ./word { Word, in_bits, in_digits, word_bits, word_of }
 
 pub type Level { pub readonly rank: Size, counter: Counter, reader: Reader }
 

@@ -3,15 +3,17 @@ import big { power }
 import ./fields { Width, field }
 import ./numbers { digit_at }
 import ./packed { Packing }
+import ./word { digit_ones, narrow, per_word, wide, word_limit, word_size }
 
-// A sweep's packing has 7 digits of 4 bits to a word, or 5 of 6.
+// It's a sweep's packing, whose words have one of the two shapes.
 pub spec fn is_short(packing: Packing) -> Bool {
-  (packing.digit_bits == 4 and packing.digits_per_word == 7 and packing.base <= 16)
-    or (packing.digit_bits == 6 and packing.digits_per_word == 5 and packing.base <= 64)
+  (packing.digit_bits == narrow or packing.digit_bits == wide)
+    and packing.digits_per_word == per_word(packing.digit_bits)
+    and packing.base <= 1 << width(packing)
 }
 
 pub spec fn width(packing: Packing) -> Width {
-  if packing.digit_bits == 4 { 4 } else { 6 }
+  if packing.digit_bits == narrow { narrow } else { wide }
 }
 
 // How much a digit is raised by.
@@ -19,17 +21,16 @@ pub spec fn gap(packing: Packing) -> Int { (1 << width(packing)) - packing.base 
 
 // Every digit of the word is this one.
 pub spec fn repeats(word: u32, bits: Width, digit: Int) -> Bool {
-  0 <= digit < 1 << bits and word == digit * if bits == 4 { 0x111_1111 } else { 0x104_1041 }
+  0 <= digit < 1 << bits and word == digit * digit_ones(bits)
 }
 
 // It's the word of `number` that has this index, with `raise` added to each digit.
 pub spec fn is_word_of(packing: Packing, word: u32, number: Int, index: Int, raise: Int) -> Bool {
   opaque
   first = index * packing.digits_per_word
-  word < 1 << (if packing.digit_bits == 4 { 28 } else { 30 })
-    and every at in 0..packing.digits_per_word {
-      field(word, width(packing), at) == digit_at(number, packing.base, first + at) + raise
-    }
+  word < 1 << word_size(packing.digit_bits) and every at in 0..packing.digits_per_word {
+    field(word, width(packing), at) == digit_at(number, packing.base, first + at) + raise
+  }
 }
 
 pub spec fn is_plain(packing: Packing, word: u32, number: Int, index: Int) -> Bool {
@@ -59,21 +60,21 @@ pub spec fn marks_changes(
 }
 
 pub proof fn repeated_fields(word: u32, bits: Width, digit: Int) {
-  require bits == 4 or bits == 6, repeats(word, bits, digit)
+  require bits == narrow or bits == wide, repeats(word, bits, digit)
   claim every at in 0..8 {
-    field(word, bits, at) == if at < (if bits == 4 { 7 } else { 5 }) { digit } else { 0 }
+    field(word, bits, at) == if at < per_word(bits) { digit } else { 0 }
   } by bits
 }
 
 proof fn field_of_long_word(word: u64, bits: Width, at: Int) {
-  require word < 1 << 30, 0 <= at < 8, (at + 1) * bits <= 32
+  require word < word_limit, 0 <= at < 8, (at + 1) * bits <= 32
   claim field(u32(word), bits, at) == (word >> (at * bits)) & ((u64(1) << bits) - 1) by bits
 }
 
 pub proof fn packed_is_plain(packing: Packing, words: [u64], number: Int, index: Int) {
   require is_short(packing), packing.holds(words, number), 0 <= index < words.size
   require 0 <= number < packing.range(words.size)
-  claim words[index] < 1 << 30 and is_plain(packing, u32(words[index]), number, index)
+  claim words[index] < word_limit and is_plain(packing, u32(words[index]), number, index)
 
   packed.held_exactly(packing, words, number)
   packed.word_fits(packing, words[index])
@@ -86,9 +87,9 @@ pub proof fn packed_is_plain(packing: Packing, words: [u64], number: Int, index:
 }
 
 proof fn raising_fits(word: u32, gaps: u32, bits: Width) {
-  spec limit = u32(1) << (if bits == 4 { 28 } else { 30 })
+  spec limit = u32(1) << word_size(bits)
 
-  require bits == 4 or bits == 6, word < limit, gaps < limit
+  require bits == narrow or bits == wide, word < limit, gaps < limit
   require every at in 0..8 { field(word, bits, at) + field(gaps, bits, at) < 1 << bits }
 
   claim word + gaps < limit by bits
@@ -97,7 +98,7 @@ proof fn raising_fits(word: u32, gaps: u32, bits: Width) {
 pub proof fn plain_is_raised(packing: Packing, word: u32, gaps: u32, number: Int, index: Int) {
   require is_short(packing), is_plain(packing, word, number, index), number >= 0
   require repeats(gaps, width(packing), gap(packing))
-  claim word + gaps < 1 << 30 and is_raised(packing, word +% gaps, number, index)
+  claim word + gaps < word_limit and is_raised(packing, word +% gaps, number, index)
 
   repeated_fields(gaps, width(packing), gap(packing))
   fields.fields_add(word, gaps, width(packing))

@@ -6,13 +6,13 @@ import masks { Lane16 }
 import ./fields { Width, field }
 import ./layout {
   Counter, Layout, Mark, Tallies, blank_digit, leading, mark_at, max_counter_words, max_sum_words,
-  narrow, wide, word_bits,
 }
 import ./puzzle { Digits }
 import ./raised { gap, is_word_of, marks_changes, repeats, width }
 import ./ranking
-import ./rows { Row, Word, has_lane, lanes, lanes_where, load, look_up, pick, row }
+import ./rows { Row, has_lane, lanes, lanes_where, load, look_up, pick, row }
 import ./wave { Bounds, Children, Column, has_bounds, is_shared, lower_digit, may_start, wave_rows }
+import ./word { Word, in_bits, in_digits, narrow, per_word, wide, word_bits, word_of, word_size }
 
 // How many whole wide digits there are in some bits, and how many bits those have.
 const wide_digits: [u32; 32] = per_wide_digit(1)
@@ -71,7 +71,7 @@ pub spec fn Reader.can_read(
   number: [Size],
 ) -> Bool {
   opaque
-  unread = shape.in_digits(children.unread[k])
+  unread = in_digits(children.unread[k], shape.digit_bits)
   is_reading(shape, children, k, number, @rank + 1, span.low, span.top)
     and inherits(shape, counters, children, k, number, @rank, unread)
 }
@@ -84,9 +84,9 @@ pub spec fn has_read(
   number: [Size],
   depth: Int,
 ) -> Bool {
-  unread = shape.in_digits(children.unread[k])
+  unread = in_digits(children.unread[k], shape.digit_bits)
   has_lane(children.alive, k)
-    and children.unread[k] == shape.in_bits(unread)
+    and children.unread[k] == in_bits(unread, shape.digit_bits)
     and unread <= shape.length
     and shape.ranking.may_read(number, depth, unread)
     and has_own_counters(shape, children.counters, k, number, depth, unread)
@@ -277,7 +277,8 @@ inline fn Reader.take_digits(
     }
   } by {
     count = Int(digits[k])
-    prove count == shape.in_digits(capped[k]) and bits[k] == shape.in_bits(count) by {
+    prove count == in_digits(capped[k], shape.digit_bits)
+        and bits[k] == in_bits(count, shape.digit_bits) by {
       cases capped[k]
     }
 
@@ -341,7 +342,7 @@ inline fn Reader.use_places(
             k,
             number,
             @rank + 1,
-            shape.in_digits(children.unread[k]),
+            in_digits(children.unread[k], shape.digit_bits),
           )
       }
     }
@@ -476,7 +477,7 @@ inline fn window(children: Children, digit_bits: Int, low: Size, top: Size) -> (
     invariant word <= max_sum_words and every k in 0..lanes {
       if is_in_span(children.unread[k], digit_bits, low, top) {
         at = min(word - 1, word_of(children.unread[k], digit_bits))
-        bits[k] == children.unread[k] - bits_in(at, digit_bits)
+        bits[k] == children.unread[k] - at * word_size(digit_bits)
           and are_words(children.bounds, k, at, lower[k], unshared[k])
           and are_words(children.bounds, k, at - 1, lower_below[k], unshared_below[k])
       }

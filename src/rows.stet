@@ -2,12 +2,11 @@
 part proofs/rows
 
 import masks { Lane16 }
+import ./word { Word }
 
 pub const lanes = 16
 pub type Row = [u32; lanes]
 
-// A word of packed digits. It has room above them for a carry.
-pub type Word = u32 where it < 1 << 30
 pub type Words = [Word; lanes]
 
 // The most entries that one instruction can look up. A longer table is a list of blocks.

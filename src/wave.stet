@@ -5,6 +5,7 @@ import ./fields { Width, field }
 import ./layout { Layout, max_counter_words, max_length, max_sum_words }
 import ./raised { is_raised, marks_changes, width }
 import ./rows { Row, Words, has_lane, lanes, load, pick }
+import ./word { per_word }
 
 pub const wave_rows = 8
 
@@ -88,15 +89,13 @@ pub spec fn has_bounds(
 
 // One digit of a lane's bounds. Nothing is shared below the units.
 pub spec fn lower_digit(bounds: [Bounds], k: Lane16, bits: Width, position: Int) -> u32 {
-  per_word = if bits == 4 { 7 } else { 5 }
-  if not (0 <= position < bounds.size * per_word) { return 0 }
-  field(bounds[position / per_word].lower[k], bits, position % per_word)
+  if not (0 <= position < bounds.size * per_word(bits)) { return 0 }
+  field(bounds[position / per_word(bits)].lower[k], bits, position % per_word(bits))
 }
 
 pub spec fn is_shared(bounds: [Bounds], k: Lane16, bits: Width, position: Int) -> Bool {
-  per_word = if bits == 4 { 7 } else { 5 }
-  0 <= position < bounds.size * per_word
-    and field(bounds[position / per_word].unshared[k], bits, position % per_word) == 0
+  0 <= position < bounds.size * per_word(bits)
+    and field(bounds[position / per_word(bits)].unshared[k], bits, position % per_word(bits)) == 0
 }
 
 // Digits are only read once both bounds are numbers of the right length.

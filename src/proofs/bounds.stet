@@ -1,10 +1,6 @@
 // Why adding raised words gives a solution's child its exact bounds.
 part of bounds
 
-spec fn word_size(bits: Width) -> Int {
-  if bits == narrow { 28 } else { 30 }
-}
-
 // The carries of a binary addition, at the lowest bit of each digit.
 spec fn carry_bit(a: u32, b: u32, carry: u32, bits: Width, at: Int) -> u32 {
   if 0 <= at < 8 and at * bits < 32 { ((a ^ b ^ (a +% b +% carry)) >> (at * bits)) & 1 } else { 0 }
@@ -16,17 +12,16 @@ spec fn carry_out(bits: Width, a: u32, b: u32, carry: u32) -> u32 {
 
 // The gaps of the digits that carried.
 spec fn lost_gaps(bits: Width, gaps: u32, a: u32, b: u32, carry: u32) -> u32 {
-  carries = (a ^ b ^ (a +% b +% carry)) & if bits == narrow { 0x1111_1110 } else { 0x4104_1040 }
+  carries = (a ^ b ^ (a +% b +% carry)) & (digit_ones(bits) <<% bits)
   (carries -% (carries >> bits)) & gaps
 }
 
 spec fn raised_sum(bits: Width, gaps: u32, a: u32, b: u32, carry: u32) -> u32 {
-  (a +% b +% carry +% lost_gaps(bits, gaps, a, b, carry))
-    & if bits == narrow { 0xfff_ffff } else { 0x3fff_ffff }
+  (a +% b +% carry +% lost_gaps(bits, gaps, a, b, carry)) & word_mask(bits)
 }
 
 proof fn binary_sum(bits: Width, a: u32, b: u32, carry: u32) {
-  spec digits = if bits == narrow { 7 } else { 5 }
+  spec digits = per_word(bits)
 
   require bits == narrow or bits == wide,
     a < 1 << word_size(bits),
@@ -44,7 +39,7 @@ proof fn binary_sum(bits: Width, a: u32, b: u32, carry: u32) {
 }
 
 proof fn gaps_are_lost(bits: Width, gaps: u32, a: u32, b: u32, carry: u32) {
-  spec digits = if bits == narrow { 7 } else { 5 }
+  spec digits = per_word(bits)
 
   require bits == narrow or bits == wide
 
@@ -59,7 +54,7 @@ proof fn gaps_are_lost(bits: Width, gaps: u32, a: u32, b: u32, carry: u32) {
 }
 
 proof fn mask_keeps_digits(bits: Width, word: u32) {
-  spec masked = word & if bits == narrow { 0xfff_ffff } else { 0x3fff_ffff }
+  spec masked = word & word_mask(bits)
 
   require bits == narrow or bits == wide
 

@@ -16,13 +16,13 @@ proof fn multiple_is_plain(
   require 0 <= count <= ranked.length, packing.holds(words, multiple)
 
   claim every index, word in words {
-    word < 1 << 30 and is_plain(packing, u32(word), multiple, index)
+    word < word_limit and is_plain(packing, u32(word), multiple, index)
   }
 
   sums_fit(ranked, rank)
   sums_fit(ranked, ranked.values.size - 1)
   prove every index, word in words {
-    word < 1 << 30 and is_plain(packing, u32(word), multiple, index)
+    word < word_limit and is_plain(packing, u32(word), multiple, index)
   } by {
     raised.packed_is_plain(packing, words, multiple, index)
   }

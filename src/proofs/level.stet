@@ -8,10 +8,9 @@ spec fn is_planned(
   live: Int,
   is_near_edge: Bool,
 ) -> Bool {
-  size = if shape.digit_bits == layout.narrow { 28 } else { 30 }
-  span.low == max(parents.least_unread - 1, 0) / size
-    and span.top == max(parents.most_unread - 1, 0) / size
-    and is_near_edge == (parents.most_unread >= shape.in_bits(shape.length))
+  span.low == word_of(parents.least_unread, shape.digit_bits)
+    and span.top == word_of(parents.most_unread, shape.digit_bits)
+    and is_near_edge == (parents.most_unread >= in_bits(shape.length, shape.digit_bits))
     and live == if is_near_edge { shape.sum_words } else { span.top + 1 }
 }
 
@@ -53,7 +52,7 @@ spec fn is_chosen(
   shape.leads_to(parent, number, rank)
     and children.has_count(shape, k, number, rank)
     and children.taken[k] == shape.taken(number, rank, shape.unread(parent))
-    and children.unread[k] == shape.in_bits(shape.unread(parent))
+    and children.unread[k] == in_bits(shape.unread(parent), shape.digit_bits)
     and parents.least_unread <= children.unread[k] <= parents.most_unread
     and children.count[k] <= most.count
     and children.left_over[k] <= most.left_over
@@ -286,7 +285,7 @@ proof fn child_is_kept(
   claim is_judged(shape, rank, parents, live, children, k, number)
 
   child = parents.child(children, k, live)
-  unread = shape.in_digits(children.unread[k])
+  unread = in_digits(children.unread[k], shape.digit_bits)
   unfold parents.child(children, k, live)
   prove every index, word in child.sum {
     is_raised(shape.packing, word, shape.ranking.lower(number, rank + 1), index)
@@ -357,7 +356,7 @@ proof fn child_survives(
   prove has_bounds(shape, passes.compared.bounds, k, number, rank + 1, live)
   prove may_start(shape, passes.compared.bounds, k, number, rank + 1, unread)
   prove unread <= live * shape.packing.digits_per_word
-    and shape.in_digits(passes.compared.unread[k]) == unread
+    and in_digits(passes.compared.unread[k], shape.digit_bits) == unread
   reader.bounds_are_readable(shape, passes.compared.bounds, k, number, rank + 1, live, unread)
   prove reader.is_in_span(passes.compared.unread[k], shape.digit_bits, span.low, span.top)
   prove reader.inherits(shape, parents.counters, passes.compared, k, number, rank, unread)

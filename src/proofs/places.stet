@@ -434,7 +434,7 @@ spec fn can_place(
   k: Lane16,
   number: [Size],
 ) -> Bool {
-  was = shape.in_digits(children.unread[k]) + at_once - children.blanks[k]
+  was = in_digits(children.unread[k], shape.digit_bits) + at_once - children.blanks[k]
   shape.ranking.solves(number)
     and has_lane(children.alive, k)
     and has_digits(shape, at_once, children, k, number)
@@ -465,7 +465,7 @@ spec fn used_places(
             k,
             number,
             rank + 1,
-            shape.in_digits(after.unread[k]),
+            in_digits(after.unread[k], shape.digit_bits),
           )
       }
     }
@@ -492,7 +492,7 @@ proof fn word_is_right(
   number: [Size],
   word: Size,
 ) {
-  spec unread = shape.in_digits(children.unread[k])
+  spec unread = in_digits(children.unread[k], shape.digit_bits)
   spec depth = reader.rank + 1
   spec count = if is_first { u32(children.count[k]) } else { u32(0) }
   spec taken = if is_first { children.taken[k] } else { u32(0) }
@@ -562,7 +562,7 @@ proof fn counters_are_right(
 ) {
   spec count = if is_first { u32(children.count[k]) } else { u32(0) }
   spec taken = if is_first { children.taken[k] } else { u32(0) }
-  spec unread = shape.in_digits(children.unread[k])
+  spec unread = in_digits(children.unread[k], shape.digit_bits)
 
   require reader.is_for(shape), parents.size == shape.counter_words
   require 0 <= at_once <= layout.most_tallied(shape.digit_bits)
@@ -627,7 +627,7 @@ spec fn Reader.has_placed(self, task: Task, first: Children, now: Children, low:
             k,
             number,
             @rank + 1,
-            task.shape.in_digits(now.unread[k]),
+            in_digits(now.unread[k], task.shape.digit_bits),
           )
       }
     }

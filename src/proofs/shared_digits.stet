@@ -1,26 +1,9 @@
 // Why the digits that a reader takes from a solution's child are that solution's own.
 part of reader
 
-spec fn bits_in(words: Int, bits: Int) -> Int {
-  if bits == narrow { 28 * words } else { 30 * words }
-}
-
-spec fn per_word(bits: Int) -> Int {
-  if bits == narrow { 7 } else { 5 }
-}
-
-spec fn in_digits(unread: Int, bits: Int) -> Int {
-  if bits == narrow { unread / narrow } else { unread / wide }
-}
-
-// The word that has the highest of these unread bits.
-spec fn word_of(unread: Int, bits: Int) -> Int {
-  if bits == narrow { max(unread - 1, 0) / 28 } else { max(unread - 1, 0) / 30 }
-}
-
 pub spec fn is_in_span(unread: Int, bits: Int, low: Int, top: Int) -> Bool {
   unread >= 0
-    and (if bits == narrow { unread % narrow } else { unread % wide }) == 0
+    and unread == in_bits(in_digits(unread, bits), bits)
     and 0 <= low <= word_of(unread, bits) <= top
 }
 
@@ -58,7 +41,7 @@ spec fn is_window(
 }
 
 proof fn digits_are_joined(high: u32, below: u32, bits: Width, count: Int, unread: u32, size: u32) {
-  require (bits == narrow and size == 28) or (bits == wide and size == 30)
+  require bits == narrow or bits == wide, size == word_size(bits)
   require 0 <= count <= per_word(bits), unread == count * bits
   claim every at in 0..7 {
     if at < per_word(bits) {
@@ -86,10 +69,8 @@ proof fn words_are_joined(
 ) {
   spec word = word_of(unread, bits)
 
-  require bits == narrow or bits == wide,
-    size == bits_in(1, bits),
-    is_in_span(unread, bits, 0, word)
-  require rest == unread - bits_in(word, bits), are_words(bounds, k, word, lower, unshared)
+  require bits == narrow or bits == wide, size == word_size(bits), is_in_span(unread, bits, 0, word)
+  require rest == unread - word * word_size(bits), are_words(bounds, k, word, lower, unshared)
   require are_words(bounds, k, word - 1, lower_below, unshared_below)
 
   claim rest <= size
@@ -175,7 +156,7 @@ pub spec fn is_reading(
   low: Int,
   top: Int,
 ) -> Bool {
-  unread = shape.in_digits(children.unread[k])
+  unread = in_digits(children.unread[k], shape.digit_bits)
   shape.ranking.solves(number)
     and has_lane(children.alive, k)
     and is_in_span(children.unread[k], shape.digit_bits, low, top)
@@ -216,7 +197,7 @@ spec fn has_digits(
   k: Lane16,
   number: [Size],
 ) -> Bool {
-  (unread, count) = (shape.in_digits(children.unread[k]), at_once - children.blanks[k])
+  (unread, count) = (in_digits(children.unread[k], shape.digit_bits), at_once - children.blanks[k])
   count >= 0
     and unread + count <= shape.length
     and are_taken(shape, children.digits[k], number, unread, count, at_once)
@@ -235,8 +216,8 @@ spec fn has_taken_lane(
 ) -> Bool {
   is_reading(shape, after, k, number, depth, max(low - 1, 0), top)
     and has_digits(shape, at_once, after, k, number)
-    and shape.in_digits(after.unread[k]) + at_once - after.blanks[k]
-      == shape.in_digits(before.unread[k])
+    and in_digits(after.unread[k], shape.digit_bits) + at_once - after.blanks[k]
+      == in_digits(before.unread[k], shape.digit_bits)
 }
 
 spec fn took_digits(
@@ -271,7 +252,7 @@ pub spec fn is_same_child(before: Children, after: Children) -> Bool {
 // The top digits of a window, moved down to the lowest bits and xored with blanks.
 spec fn lowered(lower: u32, blanks: u32, bits: Width, count: Int) -> u32 {
   if not (0 < count <= per_word(bits) and count * bits < 32) { return 0 }
-  (lower ^ (blanks <<% if bits == narrow { 4 } else { 2 })) >> (32 - count * bits)
+  (lower ^ (blanks <<% (32 - word_size(bits)))) >> (32 - count * bits)
 }
 
 proof fn window_is_lowered(lower: u32, unshared: u32, blanks: u32, bits: Width, count: Int) {
@@ -333,7 +314,7 @@ proof fn digits_are_taken(
   count: Int,
 ) {
   spec bits = width(shape.packing)
-  spec unread = shape.in_digits(before.unread[k])
+  spec unread = in_digits(before.unread[k], shape.digit_bits)
 
   require shape.ranking.solves(number), is_readable(shape, before.bounds, k, number, depth, unread)
   require may_start(shape, before.bounds, k, number, depth, unread)
