@@ -111,7 +111,7 @@ pub spec fn Batch.child(self, children: Children, k: Int, live: Int) -> Kept {
     counters: range_list(0, min(@counters.size, max_counter_words))
       .map(word => children.counters[word][lane]),
     sum: range_list(0, min(@sums.size, max_sum_words)).map(word => if word < live {
-      children.bounds[word].lower[lane]
+      children.bracket[word].lower[lane]
     } else {
       @sums[word][children.parent(lane)]
     }),
@@ -265,7 +265,7 @@ inline fn Batch.put(
   for word in 0..live {
     invariant keeps_columns(@sums, old @sums, size)
 
-    store(edit @sums[word], size, pick(children.bounds[word].lower, order))
+    store(edit @sums[word], size, pick(children.bracket[word].lower, order))
   }
 
   (first, kept_parents) = (children.first_parent, pick(children.parents, order))
@@ -274,7 +274,7 @@ inline fn Batch.put(
       every k in 0..lanes {
         @sums[done][size + k]
           == if done < live {
-            children.bounds[done].lower[order[k] % lanes]
+            children.bracket[done].lower[order[k] % lanes]
           } else {
             parents.sums[done][children.parent(order[k] % lanes)]
           }

@@ -76,7 +76,7 @@ test "only the lanes that are alive and unsolved are kept, with their parents' o
   var parents = Batch(long_layout()), batch = Batch(long_layout())
   parents.push(layout.Branch { places: 0, counters: [], sum: [5, 77] })
   var children = Children { alive: 0x800b, unread: row(k => u32(k)) }
-  children.bounds[0].lower = rows.row_of<Word>(0, k => u32(100 + k))
+  children.bracket[0].lower = rows.row_of<Word>(0, k => u32(100 + k))
 
   expect batch.keep([children, Children { ..children, alive: 0b100 }], parents, 1)
   expect batch.size == 4 and batch.places[..4] == [0x100, 0x300, 0xf00, 0x200]

@@ -39,7 +39,7 @@ pub spec fn Ranking.sum(self, number: [Size]) -> Int {
   @origin.value() + spelled(number, @values.size)
 }
 
-// The bounds of the number's branch at this depth.
+// The bracket of the number's branch at this depth.
 pub spec fn Ranking.lower(self, number: [Size], depth: Int) -> Int {
   decreases depth
 
@@ -51,7 +51,7 @@ pub spec fn Ranking.upper(self, number: [Size], depth: Int) -> Int {
   @lower(number, depth) + @left(number, depth) * @gain(depth)
 }
 
-// The bounds are the same above their last `unread` digits.
+// The bracket's sums are the same above their last `unread` digits.
 pub spec fn Ranking.agrees(self, number: [Size], depth: Int, unread: Int) -> Bool {
   opaque
   0 <= unread <= @length
@@ -78,7 +78,7 @@ pub proof fn is_in_reach(ranking: Ranking, number: [Size], depth: Int) {
   sums_fit(ranking, ranking.values.size - 1)
 }
 
-// Bounds that are both numbers of the right length agree above its digits.
+// Sums that are both numbers of the right length agree above its digits.
 pub proof fn agrees_within_edges(ranking: Ranking, number: [Size], depth: Int) {
   spec lower = ranking.lower(number, depth)
   spec upper = ranking.upper(number, depth)
@@ -90,7 +90,7 @@ pub proof fn agrees_within_edges(ranking: Ranking, number: [Size], depth: Int) {
   big.exponents_add(ranking.values.size, ranking.length, ranking.sum_digits - 1 - ranking.length)
 }
 
-// The next digit that both bounds have is the solution's own.
+// The next digit that both of a bracket's sums have is the solution's own.
 pub proof fn shares_own_digit(ranking: Ranking, number: [Size], depth: Int, unread: Int) {
   spec base = ranking.values.size
   spec lower = ranking.lower(number, depth)
@@ -127,7 +127,7 @@ pub proof fn sum_has_digit(ranking: Ranking, number: [Size], position: Int) {
   spelled_digit(number, base, position)
 }
 
-// What a branch's bounds share, its child's do too.
+// What a branch's two sums share, its child's do too.
 pub proof fn child_may_read(ranking: Ranking, number: [Size], depth: Int, unread: Int) {
   require ranking.solves(number), 0 <= depth < ranking.values.size - 1
   require ranking.may_read(number, depth, unread)
@@ -161,7 +161,7 @@ pub proof fn sums_fit(ranking: Ranking, rank: Int) {
   numbers.powers_grow(ranking.values.size, ranking.length, ranking.sum_digits - 1)
 }
 
-// Where a branch's bounds agree, every sum between them has the same digits.
+// Where a branch's two sums agree, every sum between them has the same digits.
 pub proof fn keeps_digit(ranking: Ranking, number: [Size], depth: Int, unread: Int, position: Int) {
   spec base = ranking.values.size
   spec lower = ranking.lower(number, depth)
@@ -182,8 +182,8 @@ pub proof fn keeps_digit(ranking: Ranking, number: [Size], depth: Int, unread: I
   numbers.digit_of_quotient(ranking.sum(number), base, unread, position - unread)
 }
 
-// Bounds that share every digit are the solution's own sum.
-pub proof fn bounds_meet(ranking: Ranking, number: [Size], depth: Int) {
+// If a bracket's sums share every digit, they're the solution's own sum.
+pub proof fn sums_meet(ranking: Ranking, number: [Size], depth: Int) {
   require ranking.solves(number), 0 <= depth < ranking.values.size, ranking.agrees(number, depth, 0)
   claim ranking.lower(number, depth) == ranking.sum(number) and ranking.sum(number) >= 0
 

@@ -5,7 +5,7 @@ part proofs/level
 import big { Integer }
 import masks { Lane16 }
 import ./batch { Batch }
-import ./bounds { Most }
+import ./brackets { Most }
 import ./choices
 import ./fields { field }
 import ./layout { Counter, Kept, Layout, left_over_bits }
@@ -15,7 +15,7 @@ import ./raised { gap, is_raised, is_word_of }
 import ./ranking
 import ./reader { Reader, Span }
 import ./rows { greatest, has_lane, lanes, row, row_of }
-import ./wave { Children, Count, has_bounds, may_start, wave_rows }
+import ./wave { Children, Count, has_bracket, may_start, wave_rows }
 import ./word { Word, in_bits, in_digits, word_bits, word_of }
 
 pub type Level { pub readonly rank: Size, counter: Counter, reader: Reader }
@@ -158,9 +158,9 @@ inline fn Level.examine(
     }
   }
 
-  bounds.add_up(shape, @rank, parents.sums[..live], most, edit wave)
+  brackets.add_up(shape, @rank, parents.sums[..live], most, edit wave)
   spec added = wave
-  skipped = if is_near_edge { bounds.compare_with_edges(shape, @rank, edit wave) } else { 0 }
+  skipped = if is_near_edge { brackets.compare_with_edges(shape, @rank, edit wave) } else { 0 }
   spec compared = wave
   @reader.read(shape, parents.counters, span, edit wave)
   prove every number: Digits {
@@ -294,7 +294,7 @@ fn solutions(shape: Layout, wave: [Children], parents: Batch, live: Size) -> Lis
 
       parent = children.first_parent + children.parents[k] % lanes
       sum = List<Word>.filled_by(shape.sum_words, word => if word < live {
-        children.bounds[word].lower[k]
+        children.bracket[word].lower[k]
       } else {
         parents.sums[word][parent]
       })

@@ -13,7 +13,8 @@ pub fn powers(base: Base, length: Length) -> Puzzle {
 }
 
 // Makes up a number, and values under which it's a solution. Its last digit occurs only there, and
-// is given whatever value makes the sum come out. Runs of one digit put bounds near round numbers.
+// is given whatever value makes the sum come out. Runs of one digit put brackets near round
+// numbers.
 pub fn planted(edit rng: random.Rng, base: Int, length: Int) -> (Puzzle, Digits) {
   last = if base == 2 { 0 } else { rng.below(base) }
   var digits: Digits = []

@@ -1,4 +1,4 @@
-// All that a walker needs to know of a puzzle, packed once before it starts. A branch's two bounds
+// All that a walker needs to know of a puzzle, packed once before it starts. A bracket's two sums
 // are stored together, the lower first.
 part proofs/plan
 
@@ -21,7 +21,7 @@ pub type Plan {
   pub readonly last_number: List<u64>,
   pub readonly greatest_sum: List<u64>,  // The sum with the first rank's digit in every place.
 
-  // For each rank but the last, what giving up 0 to max_stride places adds to the bounds.
+  // For each rank but the last, what giving up 0 to max_stride places adds to the bracket.
   strides: List<u64>,
   pub readonly ranking: ProofOnly<Ranking>,
 }
@@ -42,7 +42,7 @@ pub spec fn Sums.plus(self, other: Sums) -> Sums {
   Sums { lower: @lower + other.lower, upper: @upper + other.upper }
 }
 
-// What the bounds gain, which is never more than 0, as a rank gives up this many places.
+// What a bracket's sums gain, which is never more than 0, as a rank gives up this many places.
 pub spec fn given_up(ranking: Ranking, rank: Int, places: Int) -> Sums {
   Sums {
     lower: -places * ranking.gain(rank),
@@ -50,14 +50,14 @@ pub spec fn given_up(ranking: Ranking, rank: Int, places: Int) -> Sums {
   }
 }
 
-pub spec fn are_held(packing: Packing, bounds: [u64], sums: Sums) -> Bool {
+pub spec fn are_held(packing: Packing, bracket: [u64], sums: Sums) -> Bool {
   opaque
-  bounds.size % 2 == 0
-    and packing.holds(bounds[..bounds.size / 2], sums.lower)
-    and packing.holds(bounds[bounds.size / 2..], sums.upper)
+  bracket.size % 2 == 0
+    and packing.holds(bracket[..bracket.size / 2], sums.lower)
+    and packing.holds(bracket[bracket.size / 2..], sums.upper)
 }
 
-// One pair of bounds, from a list of them.
+// One bracket, from a list of them.
 pub spec fn pair_at(all: [u64], words: Int, index: Int) -> [u64] {
   start = 2 * words * index
   if 0 <= start <= start + 2 * words <= all.size { all[start..start + 2 * words] } else { [] }
@@ -99,7 +99,7 @@ fn stride_table(ranking: Ranking, packing: Packing, words: Size) -> List<u64> {
     for places in 0..max_stride + 1 {
       proof stride_is_added(strides, stride, ranking, packing, words, rank, places)
       strides.extend(stride)
-      add_to_bounds(packing, edit stride, one_place)
+      add_to_bracket(packing, edit stride, one_place)
       prove are_held(
         packing,
         stride,
@@ -111,34 +111,34 @@ fn stride_table(ranking: Ranking, packing: Packing, words: Size) -> List<u64> {
   strides
 }
 
-// Lowers a branch's bounds, as `rank` gives up this many of its places to the later ranks.
-pub inline fn Plan.give_up(self, edit bounds: [u64], rank: Size, places: Size) {
-  spec is_pair = (old bounds).size == 2 * @words and rank < @rank_of.size - 1
+// Lowers a branch's bracket, as `rank` gives up this many of its places to the later ranks.
+pub inline fn Plan.give_up(self, edit bracket: [u64], rank: Size, places: Size) {
+  spec is_pair = (old bracket).size == 2 * @words and rank < @rank_of.size - 1
   claim every sums: Sums {
-    if is_pair and are_held(@packing, old bounds, sums) {
-      are_held(@packing, bounds, sums.plus(given_up(@ranking, rank, places)))
+    if is_pair and are_held(@packing, old bracket, sums) {
+      are_held(@packing, bracket, sums.plus(given_up(@ranking, rank, places)))
     }
   }
 
   var left = places
   loop {
     invariant every sums: Sums {
-      if is_pair and are_held(@packing, old bounds, sums) {
-        are_held(@packing, bounds, sums.plus(given_up(@ranking, rank, places - left)))
+      if is_pair and are_held(@packing, old bracket, sums) {
+        are_held(@packing, bracket, sums.plus(given_up(@ranking, rank, places - left)))
       }
     }
 
     stride = min(left, max_stride)
-    start = (rank * (max_stride + 1) + stride) * bounds.size
+    start = (rank * (max_stride + 1) + stride) * bracket.size
     proof if is_pair { stride_is_found(self, rank, stride) }
-    add_to_bounds(@packing, edit bounds, @strides[start..start + bounds.size])
+    add_to_bracket(@packing, edit bracket, @strides[start..start + bracket.size])
     prove every sums: Sums {
-      if is_pair and are_held(@packing, old bounds, sums) {
-        are_held(@packing, bounds, sums.plus(given_up(@ranking, rank, places - left + stride)))
+      if is_pair and are_held(@packing, old bracket, sums) {
+        are_held(@packing, bracket, sums.plus(given_up(@ranking, rank, places - left + stride)))
       }
     } by {
       before = sums.plus(given_up(@ranking, rank, places - left))
-      prove are_held(@packing, bounds, before.plus(given_up(@ranking, rank, stride)))
+      prove are_held(@packing, bracket, before.plus(given_up(@ranking, rank, stride)))
     }
 
     if stride == left { break }
@@ -147,54 +147,56 @@ pub inline fn Plan.give_up(self, edit bounds: [u64], rank: Size, places: Size) {
 }
 
 // The two sums don't wait for each other's carries, so the processor can add them side by side.
-inline fn add_to_bounds(packing: Packing, edit bounds: [u64], change: [u64]) {
-  require bounds.size == change.size
+inline fn add_to_bracket(packing: Packing, edit bracket: [u64], change: [u64]) {
+  require bracket.size == change.size
   claim every sums: Sums {
     every added: Sums {
-      if are_held(packing, old bounds, sums) and are_held(packing, change, added) {
-        are_held(packing, bounds, sums.plus(added))
+      if are_held(packing, old bracket, sums) and are_held(packing, change, added) {
+        are_held(packing, bracket, sums.plus(added))
       }
     }
   } by {
-    sums_are_held(packing, bounds, old bounds, change, sums, added)
+    sums_are_held(packing, bracket, old bracket, change, sums, added)
   }
 
-  words = bounds.size / 2
-  spec is_packed = bounds.size % 2 == 0 and packing.is_packed(bounds) and packing.is_packed(change)
+  words = bracket.size / 2
+  spec is_packed =
+    bracket.size % 2 == 0 and packing.is_packed(bracket) and packing.is_packed(change)
   var lower_carry: u64 = 0, upper_carry: u64 = 0
   for word in 0..words {
     invariant every at in word..words {
-      bounds[at] == (old bounds)[at] and bounds[words + at] == (old bounds)[words + at]
+      bracket[at] == (old bracket)[at] and bracket[words + at] == (old bracket)[words + at]
     }
 
     invariant if is_packed {
       lower_carry <= 1
         and upper_carry <= 1
         and packing.is_sum(
-          bounds[..words],
-          (old bounds)[..words],
+          bracket[..words],
+          (old bracket)[..words],
           change[..words],
           word,
           lower_carry,
         )
         and packing.is_sum(
-          bounds[words..],
-          (old bounds)[words..],
+          bracket[words..],
+          (old bracket)[words..],
           change[words..],
           word,
           upper_carry,
         )
     }
 
-    spec (before, lower_in, upper_in) = (bounds, lower_carry, upper_carry)
-    bounds[word] = packing.add(bounds[word], change[word], edit lower_carry)
-    bounds[words + word] = packing.add(bounds[words + word], change[words + word], edit upper_carry)
+    spec (before, lower_in, upper_in) = (bracket, lower_carry, upper_carry)
+    bracket[word] = packing.add(bracket[word], change[word], edit lower_carry)
+    bracket[words + word] =
+      packing.add(bracket[words + word], change[words + word], edit upper_carry)
     proof if is_packed {
       packed.sum_goes_on(
         packing,
         before[..words],
-        bounds[..words],
-        (old bounds)[..words],
+        bracket[..words],
+        (old bracket)[..words],
         change[..words],
         word,
         lower_in,
@@ -203,8 +205,8 @@ inline fn add_to_bounds(packing: Packing, edit bounds: [u64], change: [u64]) {
       packed.sum_goes_on(
         packing,
         before[words..],
-        bounds[words..],
-        (old bounds)[words..],
+        bracket[words..],
+        (old bracket)[words..],
         change[words..],
         word,
         upper_in,

@@ -3,7 +3,7 @@
 // A search chooses a count for each digit in turn, from the most valuable to the least. A digit's
 // place in that order is its *rank*. A branch has counts for the first few ranks, and some places
 // left over. Its lower sum fills those with the last rank's digit, and its upper sum fills them
-// with the next rank's. The two sums are its *bounds*.
+// with the next rank's. The two sums are its *bracket*.
 part branches, proofs/branches
 
 import big { Integer, power }

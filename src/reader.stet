@@ -1,4 +1,4 @@
-// Reads the digits that the bounds of a wave of children share, and drops the children that have no
+// Reads the digits that each child's two sums share, and drops the children that have no
 // place for one. It reads a few digits in every lane, and comes back to any row that has more.
 part proofs/shared_digits, proofs/places
 
@@ -11,7 +11,9 @@ import ./puzzle { Digits }
 import ./raised { gap, is_word_of, marks_changes, repeats, width }
 import ./ranking
 import ./rows { Row, has_lane, lanes, lanes_where, load, look_up, pick, row }
-import ./wave { Bounds, Children, Column, has_bounds, is_shared, lower_digit, may_start, wave_rows }
+import ./wave {
+  BracketWord, Children, Column, has_bracket, is_shared, lower_digit, may_start, wave_rows,
+}
 import ./word { Word, in_bits, in_digits, narrow, per_word, wide, word_bits, word_of, word_size }
 
 // How many whole wide digits there are in some bits, and how many bits those have.
@@ -59,8 +61,8 @@ pub spec fn Reader.is_for(self, shape: Layout) -> Bool {
     }
 }
 
-// The child in lane `k` is a solution's, with the bounds that it should have, and with its parent's
-// unread digits and counters.
+// The child in lane `k` is a solution's, with the bracket that it should have, and with its
+// parent's unread digits and counters.
 pub spec fn Reader.can_read(
   self,
   shape: Layout,
@@ -458,18 +460,18 @@ inline fn window(children: Children, digit_bits: Int, low: Size, top: Size) -> (
   proved require digit_bits == narrow or digit_bits == wide
   claim every k in 0..lanes {
     if is_in_span(children.unread[k], digit_bits, low, top) {
-      is_window(children.bounds, k, digit_bits, children.unread[k], result.0[k], result.1[k])
+      is_window(children.bracket, k, digit_bits, children.unread[k], result.0[k], result.1[k])
     }
   }
 
   size = u32(word_bits(digit_bits))
-  var lower = row(k => children.bounds[low].lower[k]), unshared = children.bounds[low].unshared
+  var lower = row(k => children.bracket[low].lower[k]), unshared = children.bracket[low].unshared
 
   // Nothing is shared below the lowest word.
   var lower_below = row(_ => 0), unshared_below = row(_ => u32.max_value())
   if low > 0 {
-    lower_below = row(k => children.bounds[low - 1].lower[k])
-    unshared_below = children.bounds[low - 1].unshared
+    lower_below = row(k => children.bracket[low - 1].lower[k])
+    unshared_below = children.bracket[low - 1].unshared
   }
 
   var bits = row(k => children.unread[k] - u32(low) * size)
@@ -478,13 +480,13 @@ inline fn window(children: Children, digit_bits: Int, low: Size, top: Size) -> (
       if is_in_span(children.unread[k], digit_bits, low, top) {
         at = min(word - 1, word_of(children.unread[k], digit_bits))
         bits[k] == children.unread[k] - at * word_size(digit_bits)
-          and are_words(children.bounds, k, at, lower[k], unshared[k])
-          and are_words(children.bounds, k, at - 1, lower_below[k], unshared_below[k])
+          and are_words(children.bracket, k, at, lower[k], unshared[k])
+          and are_words(children.bracket, k, at - 1, lower_below[k], unshared_below[k])
       }
     }
 
-    lower_above = load(children.bounds[word].lower, 0)
-    unshared_above = load(children.bounds[word].unshared, 0)
+    lower_above = load(children.bracket[word].lower, 0)
+    unshared_above = load(children.bracket[word].unshared, 0)
     lower_below = row(k => if bits[k] > size { lower[k] } else { lower_below[k] })
     unshared_below = row(k => if bits[k] > size { unshared[k] } else { unshared_below[k] })
     lower = row(k => if bits[k] > size { lower_above[k] } else { lower[k] })
@@ -495,7 +497,7 @@ inline fn window(children: Children, digit_bits: Int, low: Size, top: Size) -> (
   prove every k in 0..lanes {
     if is_in_span(children.unread[k], digit_bits, low, top) {
       is_window(
-        children.bounds,
+        children.bracket,
         k,
         digit_bits,
         children.unread[k],
@@ -505,7 +507,7 @@ inline fn window(children: Children, digit_bits: Int, low: Size, top: Size) -> (
     }
   } by {
     words_are_joined(
-      children.bounds,
+      children.bracket,
       k,
       digit_bits,
       children.unread[k],

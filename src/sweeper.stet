@@ -12,7 +12,7 @@ import ./puzzle { Digits }
 import ./rounds { Worker }
 import ./wave { Children, wave_rows }
 
-// The bounds meet once every rank but the last has a count, so the last batch stays empty.
+// A bracket's sums meet once every rank but the last has a count, so the last batch stays empty.
 const left_undecided = "a branch with every count chosen was left undecided"
 
 // All that sweepers share.

@@ -1,12 +1,12 @@
 // A depth-first walk through the choices of digit counts, one branch at each step.
 //
-// Every sum in a branch lies between its bounds. So the leading digits that the two bounds share
+// Every sum in a branch lies in its bracket. So the leading digits that the bracket's sums share
 // are the leading digits of any solution there, and each of them uses up one place: one of its own
 // if its count has been chosen, and otherwise one of those left over. If there's no place for one,
 // the branch has no solution. If all the digits are shared and all have a place, they fill the
 // places exactly, so they are a solution, and the branch's only one.
 //
-// A branch's bounds lie within its parent's, so it only reads on from where the parent stopped.
+// A branch's bracket lies within its parent's, so it only reads on from where the parent stopped.
 part proofs/walker
 
 import big { Integer }
@@ -25,7 +25,7 @@ type Level {
   least_count: Int,  // The last count that this walker has to try.
   left_over: Int,    // The places that this count leaves for the later ranks.
   owed: Int,         // How many of those the parent's shared digits use up.
-  unread: Int,       // How many of the last digits the parent's bounds didn't share.
+  unread: Int,       // How many of the last digits the parent's sums didn't share.
 }
 
 type Verdict = too_small | too_large | contradicted | undecided(owed: Int) | solved
@@ -33,7 +33,7 @@ type Verdict = too_small | too_large | contradicted | undecided(owed: Int) | sol
 // Between steps, it stands at the next branch to examine, and has read its parent's shared digits.
 pub type Walker {
   levels: List<Level>,  // One for each rank that has a count.
-  bounds: List<u64>,    // The bounds of each level, one after another.
+  brackets: List<u64>,  // The bracket of each level, one after another.
   digits: List<Size>,   // The shared digits, which are those from position `unread` up.
   unread: Int,
   spare: List<Int>,  // By rank: its count, or 0 if it has none yet, less its shared digits.
@@ -67,7 +67,7 @@ pub fn Walker.new(plan: Plan) -> Walker {
   ranks = plan.rank_of.size
   var walker = Walker {
     levels: [],
-    bounds: List.filled(2 * plan.words * (ranks - 1), u64(0)),
+    brackets: List.filled(2 * plan.words * (ranks - 1), u64(0)),
     digits: List<Size>.filled(plan.length, 0),
     unread: plan.length,
     spare: List.filled(ranks, 0),
@@ -181,7 +181,8 @@ inline fn Walker.step(edit self, plan: Plan) {
   proof all_stay_later(old self, self, plan, rank + 1)
   spec examined = self
   match verdict {
-    // The bounds meet once every rank but the last has a count, so this never runs out of ranks.
+    // A bracket's sums meet once every rank but the last has a count, so this never runs out of
+    // ranks.
     :undecided(owed) => {
       @descend(plan, @levels[rank].left_over, owed)
       proof all_stay_later(examined, self, plan, rank + 1)
@@ -219,8 +220,8 @@ inline fn Walker.examine(edit self, plan: Plan, rank: Int) -> Verdict {
   }
 
   start = 2 * plan.words * rank
-  lower = @bounds[start..start + plan.words]
-  upper = @bounds[start + plan.words..start + 2 * plan.words]
+  lower = @brackets[start..start + plan.words]
+  upper = @brackets[start + plan.words..start + 2 * plan.words]
   left_over = @levels[rank].left_over
   var owed = @levels[rank].owed
   prove every number: Digits {
@@ -231,7 +232,7 @@ inline fn Walker.examine(edit self, plan: Plan, rank: Int) -> Verdict {
 
   prove every number: Digits {
     if @is_at(plan, number) {
-      are_bounds(plan, lower, upper, number, rank + 1)
+      is_bracket(plan, lower, upper, number, rank + 1)
         and has_read(plan.ranking, @digits, number, rank + 1, @unread)
         and @has_counts(plan, number, rank + 1)
         and left_over == plan.ranking.left(number, rank + 1)
@@ -242,7 +243,7 @@ inline fn Walker.examine(edit self, plan: Plan, rank: Int) -> Verdict {
 
   proof edges_are_exact(plan)
 
-  // Digits are only read once both bounds are numbers of the right length.
+  // Digits are only read once both sums are numbers of the right length.
   if @unread == plan.length {
     if packed.is_less(upper, plan.first_number) { return :too_small }
     if packed.is_less(plan.last_number, lower) { return :too_large }
@@ -317,22 +318,23 @@ inline fn Walker.descend(edit self, plan: Plan, places: Int, owed: Int) {
   @levels.push(Level { count, least_count, left_over, owed: left_over, unread: @unread })
   @spare[rank] += count
 
-  // If it kept every place, both of its bounds would be the parent's upper sum.
+  // If it kept every place, both of its sums would be the parent's upper sum.
   start = 2 * plan.words * rank
   spec parents = (old self).parents_upper(plan)
   for word in 0..plan.words {
-    invariant @bounds.size == (old @bounds).size and @bounds[..start] == (old @bounds)[..start]
-    invariant word == 0 or start + plan.words + word <= @bounds.size
+    invariant @brackets.size == (old @brackets).size
+      and @brackets[..start] == (old @brackets)[..start]
+    invariant word == 0 or start + plan.words + word <= @brackets.size
     invariant every at in 0..word {
-      @bounds[start + at] == parents[at] and @bounds[start + plan.words + at] == parents[at]
+      @brackets[start + at] == parents[at] and @brackets[start + plan.words + at] == parents[at]
     }
 
-    upper = if rank == 0 { plan.greatest_sum[word] } else { @bounds[start - plan.words + word] }
-    @bounds[start + word] = upper
-    @bounds[start + plan.words + word] = upper
+    upper = if rank == 0 { plan.greatest_sum[word] } else { @brackets[start - plan.words + word] }
+    @brackets[start + word] = upper
+    @brackets[start + plan.words + word] = upper
   }
 
-  prove pair_at(@bounds, plan.words, rank) == parents + parents
+  prove pair_at(@brackets, plan.words, rank) == parents + parents
   @give_up(plan, rank, left_over)
 }
 
@@ -340,7 +342,7 @@ inline fn Walker.descend(edit self, plan: Plan, places: Int, owed: Int) {
 inline fn Walker.ascend(edit self, plan: Plan) {
   proved require @is_tallied(plan)
   claim @is_tallied(plan) and @levels == (old @levels)[..old @levels.size - 1]
-  claim @bounds == old @bounds and @digits == old @digits and @found == old @found
+  claim @brackets == old @brackets and @digits == old @digits and @found == old @found
 
   level = @levels.pop() else panic("a finished walk has no level to leave")
   @spare[@levels.size] -= level.count
@@ -400,20 +402,20 @@ inline fn Walker.take_back_digits(edit self, plan: Plan, unread: Int) {
 inline fn Walker.give_up(edit self, plan: Plan, rank: Int, places: Int) {
   spec start = 2 * plan.words * rank
   proved require 0 <= rank < plan.rank_of.size - 1
-  claim identical(self, Walker { ..old self, bounds: @bounds })
-  claim @bounds.size == (old @bounds).size
-    and start <= @bounds.size
-    and @bounds[..start] == (old @bounds)[..start]
+  claim identical(self, Walker { ..old self, brackets: @brackets })
+  claim @brackets.size == (old @brackets).size
+    and start <= @brackets.size
+    and @brackets[..start] == (old @brackets)[..start]
   claim every sums: Sums {
-    if are_held(plan.packing, pair_at(old @bounds, plan.words, rank), sums) {
+    if are_held(plan.packing, pair_at(old @brackets, plan.words, rank), sums) {
       are_held(
         plan.packing,
-        pair_at(@bounds, plan.words, rank),
+        pair_at(@brackets, plan.words, rank),
         sums.plus(given_up(plan.ranking, rank, places)),
       )
     }
   }
 
   first = 2 * plan.words * rank
-  plan.give_up(edit @bounds[first..first + 2 * plan.words], rank, places)
+  plan.give_up(edit @brackets[first..first + 2 * plan.words], rank, places)
 }

@@ -16,9 +16,9 @@ pub type Position = Int where 0 <= it <= capacity
 // One word of each branch in a batch. A row can be loaded or stored at any position.
 pub type Column<T> = [T; capacity + lanes]
 
-// One word of the bounds. The upper sum is only wanted for where it starts to differ from the
+// One word of the bracket. The upper sum is only wanted for where it starts to differ from the
 // lower. So `unshared` has the two xored, and is only right down to the first digit that differs.
-pub data Bounds { lower: Words = [0; lanes], unshared: Row = [0; lanes] }
+pub data BracketWord { lower: Words = [0; lanes], unshared: Row = [0; lanes] }
 
 pub type Count = u32 where it <= max_length
 
@@ -34,7 +34,7 @@ pub data Children {
   digits: Row = [0; lanes],
   blanks: Row = [0; lanes],
   counters: [Row; max_counter_words] = [[0; lanes]; max_counter_words],
-  bounds: [Bounds; max_sum_words] = [Bounds {}; max_sum_words],
+  bracket: [BracketWord; max_sum_words] = [BracketWord {}; max_sum_words],
   first_parent: Position = 0,
   alive: u16 = 0,               // The lanes that have a child which hasn't been dropped.
   have_more: u16 = 0,           // The lanes that share more digits than these.
@@ -60,8 +60,8 @@ pub spec fn Children.has_count(self, shape: Layout, k: Lane16, number: [Size], r
     and @left_over[k] == shape.ranking.left(number, rank + 1)
 }
 
-// In lane `k`, it's this word of the bounds of the number's branch.
-pub spec fn Bounds.is_word(
+// In lane `k`, it's this word of the bracket of the number's branch.
+pub spec fn BracketWord.is_word(
   self,
   shape: Layout,
   k: Lane16,
@@ -74,41 +74,41 @@ pub spec fn Bounds.is_word(
     and marks_changes(shape.packing, @unshared[k], lower, upper, word)
 }
 
-pub spec fn has_bounds(
+pub spec fn has_bracket(
   shape: Layout,
-  bounds: [Bounds],
+  bracket: [BracketWord],
   k: Lane16,
   number: [Size],
   depth: Int,
   live: Int,
 ) -> Bool {
   opaque
-  live <= bounds.size
-    and every word in 0..live { bounds[word].is_word(shape, k, number, depth, word) }
+  live <= bracket.size
+    and every word in 0..live { bracket[word].is_word(shape, k, number, depth, word) }
 }
 
-// One digit of a lane's bounds. Nothing is shared below the units.
-pub spec fn lower_digit(bounds: [Bounds], k: Lane16, bits: Width, position: Int) -> u32 {
-  if not (0 <= position < bounds.size * per_word(bits)) { return 0 }
-  field(bounds[position / per_word(bits)].lower[k], bits, position % per_word(bits))
+// One digit of a lane's bracket. Nothing is shared below the units.
+pub spec fn lower_digit(bracket: [BracketWord], k: Lane16, bits: Width, position: Int) -> u32 {
+  if not (0 <= position < bracket.size * per_word(bits)) { return 0 }
+  field(bracket[position / per_word(bits)].lower[k], bits, position % per_word(bits))
 }
 
-pub spec fn is_shared(bounds: [Bounds], k: Lane16, bits: Width, position: Int) -> Bool {
-  0 <= position < bounds.size * per_word(bits)
-    and field(bounds[position / per_word(bits)].unshared[k], bits, position % per_word(bits)) == 0
+pub spec fn is_shared(bracket: [BracketWord], k: Lane16, bits: Width, position: Int) -> Bool {
+  0 <= position < bracket.size * per_word(bits)
+    and field(bracket[position / per_word(bits)].unshared[k], bits, position % per_word(bits)) == 0
 }
 
-// Digits are only read once both bounds are numbers of the right length.
+// Digits are only read once both sums are numbers of the right length.
 pub spec fn may_start(
   shape: Layout,
-  bounds: [Bounds],
+  bracket: [BracketWord],
   k: Lane16,
   number: [Size],
   depth: Int,
   unread: Int,
 ) -> Bool {
   shape.ranking.agrees(number, depth, unread)
-    or (unread == shape.length and not is_shared(bounds, k, width(shape.packing), unread - 1))
+    or (unread == shape.length and not is_shared(bracket, k, width(shape.packing), unread - 1))
 }
 
 // One word of each child's parent.

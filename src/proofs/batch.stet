@@ -30,7 +30,7 @@ proof fn is_stored(batch: Batch, at: Int, parents: Batch, children: Children, k:
   require every word, column in batch.sums {
     column[at]
       == if word < live {
-        children.bounds[word].lower[k]
+        children.bracket[word].lower[k]
       } else {
         parents.sums[word][children.parent(k)]
       }

@@ -1,4 +1,4 @@
-// Why a solution lies between the bounds of each of its branches.
+// Why a solution lies in the bracket of each of its branches.
 part of ranking
 
 proof fn spelled_digit(digits: [Size], base: Int, position: Int) {

@@ -260,7 +260,7 @@ proof fn sum_is_solved(shape: Layout, sum: [Word], number: [Size], depth: Int) {
 
   claim shape.is_solved(sum, number)
 
-  ranking.bounds_meet(shape.ranking, number, depth)
+  ranking.sums_meet(shape.ranking, number, depth)
 }
 
 proof fn child_is_kept(
@@ -278,7 +278,7 @@ proof fn child_is_kept(
     shape.leads_to(parent, number, rank),
     children.has_count(shape, k, number, rank)
   require reader.has_read(shape, children, k, number, rank + 1),
-    has_bounds(shape, children.bounds, k, number, rank + 1, live)
+    has_bracket(shape, children.bracket, k, number, rank + 1, live)
   require live >= shape.sum_words
     or shape.unread(parent) <= min(live * shape.packing.digits_per_word, shape.length - 1)
 
@@ -323,9 +323,9 @@ proof fn child_survives(
     is_planned(shape, parents, span, live, is_near_edge),
     live <= shape.sum_words
   require is_chosen(shape, rank, parents, most, passes.chosen, k, number)
-  require bounds.is_added_up(shape, rank, parents.sums[..live], most, passes.chosen, passes.added)
+  require brackets.is_added_up(shape, rank, parents.sums[..live], most, passes.chosen, passes.added)
   require if is_near_edge {
-    bounds.is_compared(shape, rank, passes.added, passes.compared)
+    brackets.is_compared(shape, rank, passes.added, passes.compared)
   } else {
     identical(passes.added, passes.compared)
   }
@@ -343,21 +343,21 @@ proof fn child_survives(
     unfold parents.branch(at)
   }
 
-  prove bounds.can_add_up(shape, rank, parents.sums[..live], most, passes.chosen, k, number)
-  unfold bounds.is_added_up(shape, rank, parents.sums[..live], most, passes.chosen, passes.added)
-  prove has_bounds(shape, passes.added.bounds, k, number, rank + 1, live)
+  prove brackets.can_add_up(shape, rank, parents.sums[..live], most, passes.chosen, k, number)
+  unfold brackets.is_added_up(shape, rank, parents.sums[..live], most, passes.chosen, passes.added)
+  prove has_bracket(shape, passes.added.bracket, k, number, rank + 1, live)
   ranking.child_may_read(shape.ranking, number, rank, unread)
   if is_near_edge {
-    prove bounds.can_compare(shape, rank, passes.added, k, number)
-    unfold bounds.is_compared(shape, rank, passes.added, passes.compared)
+    prove brackets.can_compare(shape, rank, passes.added, k, number)
+    unfold brackets.is_compared(shape, rank, passes.added, passes.compared)
   }
 
   prove passes.compared.has_count(shape, k, number, rank) and passes.compared.parent(k) == at
-  prove has_bounds(shape, passes.compared.bounds, k, number, rank + 1, live)
-  prove may_start(shape, passes.compared.bounds, k, number, rank + 1, unread)
+  prove has_bracket(shape, passes.compared.bracket, k, number, rank + 1, live)
+  prove may_start(shape, passes.compared.bracket, k, number, rank + 1, unread)
   prove unread <= live * shape.packing.digits_per_word
     and in_digits(passes.compared.unread[k], shape.digit_bits) == unread
-  reader.bounds_are_readable(shape, passes.compared.bounds, k, number, rank + 1, live, unread)
+  reader.bracket_is_readable(shape, passes.compared.bracket, k, number, rank + 1, live, unread)
   prove reader.is_in_span(passes.compared.unread[k], shape.digit_bits, span.low, span.top)
   prove reader.inherits(shape, parents.counters, passes.compared, k, number, rank, unread)
   prove level.reader.can_read(shape, parents.counters, span, passes.compared, k, number) by {

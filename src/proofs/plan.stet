@@ -67,11 +67,11 @@ pub proof fn pair_is_held(packing: Packing, lower: [u64], upper: [u64], sums: Su
   claim are_held(packing, lower + upper, sums)
 }
 
-proof fn zeros_are_held(packing: Packing, bounds: [u64]) {
-  require bounds.size % 2 == 0, every word in bounds { word == 0 }
-  claim are_held(packing, bounds, Sums { lower: 0, upper: 0 })
+proof fn zeros_are_held(packing: Packing, bracket: [u64]) {
+  require bracket.size % 2 == 0, every word in bracket { word == 0 }
+  claim are_held(packing, bracket, Sums { lower: 0, upper: 0 })
 
-  packed.holds_zero(packing, bounds[..bounds.size / 2])
+  packed.holds_zero(packing, bracket[..bracket.size / 2])
 }
 
 proof fn sums_are_held(

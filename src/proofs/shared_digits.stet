@@ -7,9 +7,9 @@ pub spec fn is_in_span(unread: Int, bits: Int, low: Int, top: Int) -> Bool {
     and 0 <= low <= word_of(unread, bits) <= top
 }
 
-spec fn are_words(bounds: [Bounds], k: Lane16, at: Int, lower: u32, unshared: u32) -> Bool {
+spec fn are_words(bracket: [BracketWord], k: Lane16, at: Int, lower: u32, unshared: u32) -> Bool {
   if at < 0 { return unshared == u32.max_value() }
-  at < bounds.size and lower == bounds[at].lower[k] and unshared == bounds[at].unshared[k]
+  at < bracket.size and lower == bracket[at].lower[k] and unshared == bracket[at].unshared[k]
 }
 
 // A window's digits are counted from its highest bits.
@@ -23,7 +23,7 @@ spec fn top_digit(window: u32, bits: Width, at: Int) -> u32 {
 }
 
 spec fn is_window(
-  bounds: [Bounds],
+  bracket: [BracketWord],
   k: Lane16,
   bits: Width,
   unread: Int,
@@ -34,8 +34,8 @@ spec fn is_window(
   every at in 0..per_word(bits) {
     position = in_digits(unread, bits) - 1 - at
     if top_digit(unshared, bits, at) == 0 {
-      is_shared(bounds, k, bits, position)
-        and top_digit(lower, bits, at) == lower_digit(bounds, k, bits, position)
+      is_shared(bracket, k, bits, position)
+        and top_digit(lower, bits, at) == lower_digit(bracket, k, bits, position)
     }
   }
 }
@@ -56,7 +56,7 @@ proof fn digits_are_joined(high: u32, below: u32, bits: Width, count: Int, unrea
 }
 
 proof fn words_are_joined(
-  bounds: [Bounds],
+  bracket: [BracketWord],
   k: Lane16,
   bits: Width,
   unread: u32,
@@ -70,12 +70,12 @@ proof fn words_are_joined(
   spec word = word_of(unread, bits)
 
   require bits == narrow or bits == wide, size == word_size(bits), is_in_span(unread, bits, 0, word)
-  require rest == unread - word * word_size(bits), are_words(bounds, k, word, lower, unshared)
-  require are_words(bounds, k, word - 1, lower_below, unshared_below)
+  require rest == unread - word * word_size(bits), are_words(bracket, k, word, lower, unshared)
+  require are_words(bracket, k, word - 1, lower_below, unshared_below)
 
   claim rest <= size
   claim is_window(
-    bounds,
+    bracket,
     k,
     bits,
     unread,
@@ -91,7 +91,7 @@ proof fn words_are_joined(
 // Each unread digit that's marked as shared is the number's own, if those above it are shared too.
 pub spec fn is_readable(
   shape: Layout,
-  bounds: [Bounds],
+  bracket: [BracketWord],
   k: Lane16,
   number: [Size],
   depth: Int,
@@ -99,18 +99,18 @@ pub spec fn is_readable(
 ) -> Bool {
   opaque
   0 <= unread <= number.size and every position in 0..unread {
-    if is_shared(bounds, k, width(shape.packing), position)
+    if is_shared(bracket, k, width(shape.packing), position)
         and shape.ranking.agrees(number, depth, position + 1) {
       shape.ranking.agrees(number, depth, position)
-        and lower_digit(bounds, k, width(shape.packing), position)
+        and lower_digit(bracket, k, width(shape.packing), position)
           == number[number.size - 1 - position] + gap(shape.packing)
     }
   }
 }
 
-pub proof fn bounds_are_readable(
+pub proof fn bracket_is_readable(
   shape: Layout,
-  bounds: [Bounds],
+  bracket: [BracketWord],
   k: Lane16,
   number: [Size],
   depth: Int,
@@ -123,25 +123,25 @@ pub proof fn bounds_are_readable(
 
   require shape.ranking.solves(number),
     0 <= depth < shape.base,
-    has_bounds(shape, bounds, k, number, depth, live)
+    has_bracket(shape, bracket, k, number, depth, live)
   require 0 <= unread <= shape.length, unread <= live * digits
 
-  claim is_readable(shape, bounds, k, number, depth, unread)
+  claim is_readable(shape, bracket, k, number, depth, unread)
 
   prove every position in 0..unread {
-    if is_shared(bounds, k, width(shape.packing), position)
+    if is_shared(bracket, k, width(shape.packing), position)
         and shape.ranking.agrees(number, depth, position + 1) {
       shape.ranking.agrees(number, depth, position)
-        and lower_digit(bounds, k, width(shape.packing), position)
+        and lower_digit(bracket, k, width(shape.packing), position)
           == number[number.size - 1 - position] + gap(shape.packing)
     }
   } by {
     (word, at) = (position / digits, position % digits)
     prove word < live
       and position == word * digits + at
-      and bounds[word].is_word(shape, k, number, depth, word)
-    unfold is_word_of(shape.packing, bounds[word].lower[k], lower, word, gap(shape.packing))
-    unfold marks_changes(shape.packing, bounds[word].unshared[k], lower, upper, word)
+      and bracket[word].is_word(shape, k, number, depth, word)
+    unfold is_word_of(shape.packing, bracket[word].lower[k], lower, word, gap(shape.packing))
+    unfold marks_changes(shape.packing, bracket[word].unshared[k], lower, upper, word)
     unfold shape.ranking.agrees(number, depth, position + 1)
     ranking.shares_own_digit(shape.ranking, number, depth, position + 1)
   }
@@ -161,8 +161,8 @@ pub spec fn is_reading(
     and has_lane(children.alive, k)
     and is_in_span(children.unread[k], shape.digit_bits, low, top)
     and unread <= shape.length
-    and is_readable(shape, children.bounds, k, number, depth, unread)
-    and may_start(shape, children.bounds, k, number, depth, unread)
+    and is_readable(shape, children.bracket, k, number, depth, unread)
+    and may_start(shape, children.bracket, k, number, depth, unread)
 }
 
 // One of the `count` digits above the unread ones, or else a blank.
@@ -246,7 +246,7 @@ pub spec fn is_same_child(before: Children, after: Children) -> Bool {
     and after.taken == before.taken
     and after.count == before.count
     and after.left_over == before.left_over
-    and after.bounds == before.bounds
+    and after.bracket == before.bracket
 }
 
 // The top digits of a window, moved down to the lowest bits and xored with blanks.
@@ -273,31 +273,31 @@ proof fn window_is_lowered(lower: u32, unshared: u32, blanks: u32, bits: Width, 
 
 proof fn reads_down(
   shape: Layout,
-  bounds: [Bounds],
+  bracket: [BracketWord],
   k: Lane16,
   number: [Size],
   depth: Int,
   unread: Int,
   count: Int,
 ) {
-  require is_readable(shape, bounds, k, number, depth, unread),
-    may_start(shape, bounds, k, number, depth, unread)
+  require is_readable(shape, bracket, k, number, depth, unread),
+    may_start(shape, bracket, k, number, depth, unread)
   require count >= 0,
     every position in unread - count..unread {
-      is_shared(bounds, k, width(shape.packing), position)
+      is_shared(bracket, k, width(shape.packing), position)
     }
 
   decreases count
-  claim count <= unread and is_readable(shape, bounds, k, number, depth, unread - count)
+  claim count <= unread and is_readable(shape, bracket, k, number, depth, unread - count)
   claim count == 0 or shape.ranking.agrees(number, depth, unread - count)
   claim every position in unread - count..unread {
-    lower_digit(bounds, k, width(shape.packing), position)
+    lower_digit(bracket, k, width(shape.packing), position)
       == number[number.size - 1 - position] + gap(shape.packing)
   }
 
   if count > 0 {
-    reads_down(shape, bounds, k, number, depth, unread, count - 1)
-    prove is_shared(bounds, k, width(shape.packing), unread - count)
+    reads_down(shape, bracket, k, number, depth, unread, count - 1)
+    prove is_shared(bracket, k, width(shape.packing), unread - count)
   }
 }
 
@@ -316,20 +316,20 @@ proof fn digits_are_taken(
   spec bits = width(shape.packing)
   spec unread = in_digits(before.unread[k], shape.digit_bits)
 
-  require shape.ranking.solves(number), is_readable(shape, before.bounds, k, number, depth, unread)
-  require may_start(shape, before.bounds, k, number, depth, unread)
-  require is_window(before.bounds, k, bits, before.unread[k], lower, unshared)
+  require shape.ranking.solves(number), is_readable(shape, before.bracket, k, number, depth, unread)
+  require may_start(shape, before.bracket, k, number, depth, unread)
+  require is_window(before.bracket, k, bits, before.unread[k], lower, unshared)
   require 0 <= count <= at_once <= per_word(bits), count * bits <= unshared.leading_zeros()
   require after.digits[k] == lowered(lower, shape.blanks, bits, count)
 
-  claim count <= unread and is_readable(shape, before.bounds, k, number, depth, unread - count)
-  claim may_start(shape, before.bounds, k, number, depth, unread - count)
+  claim count <= unread and is_readable(shape, before.bracket, k, number, depth, unread - count)
+  claim may_start(shape, before.bracket, k, number, depth, unread - count)
   claim are_taken(shape, after.digits[k], number, unread - count, count, at_once)
 
   blank = blank_digit(shape.packing, shape.blanks) + gap(shape.packing)
   window_is_lowered(lower, unshared, shape.blanks, bits, count)
 
-  reads_down(shape, before.bounds, k, number, depth, unread, count)
+  reads_down(shape, before.bracket, k, number, depth, unread, count)
   raised.repeated_fields(shape.blanks, bits, blank)
   prove every at in 0..at_once {
     field(after.digits[k], bits, at)

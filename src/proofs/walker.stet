@@ -1,5 +1,5 @@
-// Why a walker loses no solution. Its tallies are right for every branch, and its bounds and digits
-// are right for each solution that it has yet to reach.
+// Why a walker loses no solution. Its tallies are right for every branch, and its bracket and
+// digits are right for each solution that it has yet to reach.
 part of walker
 
 spec fn Walker.count(self, rank: Int) -> Int {
@@ -17,7 +17,7 @@ spec fn Walker.is_tallied(self, plan: Plan) -> Bool {
   @digits.size == plan.length
     and @spare.size == plan.rank_of.size
     and @levels.size < plan.rank_of.size
-    and @bounds.size == 2 * plan.words * (plan.rank_of.size - 1)
+    and @brackets.size == 2 * plan.words * (plan.rank_of.size - 1)
     and @has_spare(plan, @unread)
     and (every rank, level in @levels {
       @unread <= level.unread <= plan.length
@@ -45,7 +45,7 @@ spec fn Walker.has_counts(self, plan: Plan, number: [Size], depth: Int) -> Bool 
     and every rank in 0..depth { @levels[rank].count == plan.ranking.uses(number, rank) }
 }
 
-// The bounds of the child of the number's branch that leaves this many places over.
+// The bracket of the child of the number's branch that leaves this many places over.
 spec fn child_sums(ranked: Ranking, number: [Size], rank: Int, left_over: Int) -> Sums {
   upper = ranked.upper(number, rank)
   Sums { lower: upper, upper }.plus(given_up(ranked, rank, left_over))
@@ -60,7 +60,7 @@ spec fn Walker.is_on_path(self, plan: Plan, number: [Size], rank: Int) -> Bool {
   @has_counts(plan, number, rank)
     and level.count + level.left_over == plan.ranking.left(number, rank)
     and level.least_count <= plan.ranking.uses(number, rank)
-    and are_held(plan.packing, pair_at(@bounds, plan.words, rank), sums)
+    and are_held(plan.packing, pair_at(@brackets, plan.words, rank), sums)
     and has_read(plan.ranking, @digits, number, rank, level.unread)
 }
 
@@ -84,8 +84,8 @@ spec fn Walker.is_at(self, plan: Plan, number: [Size]) -> Bool {
 // The upper sum of the branch that the walk is about to go down into.
 spec fn Walker.parents_upper(self, plan: Plan) -> [u64] {
   end = 2 * plan.words * @levels.size
-  if 0 <= end - plan.words <= end <= @bounds.size and @levels.size > 0 {
-    @bounds[end - plan.words..end]
+  if 0 <= end - plan.words <= end <= @brackets.size and @levels.size > 0 {
+    @brackets[end - plan.words..end]
   } else {
     plan.greatest_sum
   }
@@ -102,7 +102,7 @@ spec fn Walker.is_above(self, plan: Plan, number: [Size], places: Int) -> Bool {
 
 spec fn Walker.has_only_read(self, before: Walker) -> Bool {
   @levels == before.levels
-    and @bounds == before.bounds
+    and @brackets == before.brackets
     and @found == before.found
     and @digits.size == before.digits.size
     and 0 <= @unread <= before.unread
@@ -114,8 +114,8 @@ spec fn Walker.keeps_levels(self, before: Walker, plan: Plan, depth: Int) -> Boo
   end = 2 * plan.words * depth
   0 <= depth <= min(@levels.size, before.levels.size)
     and (every rank in 0..depth { @levels[rank] == before.levels[rank] })
-    and @bounds.size == before.bounds.size
-    and (end > @bounds.size or @bounds[..end] == before.bounds[..end])
+    and @brackets.size == before.brackets.size
+    and (end > @brackets.size or @brackets[..end] == before.brackets[..end])
     and @digits.size == before.digits.size
     and (depth == 0 or every at in max(before.levels[depth - 1].unread, 0)..@digits.size {
       @digits[at] == before.digits[at]
@@ -134,7 +134,7 @@ proof fn stays_later(
   require rank < depth, before.comes_later(plan, number, rank)
   claim after.comes_later(plan, number, rank)
 
-  prove pair_at(after.bounds, plan.words, rank) == pair_at(before.bounds, plan.words, rank)
+  prove pair_at(after.brackets, plan.words, rank) == pair_at(before.brackets, plan.words, rank)
 
   unfold before.is_on_path(plan, number, rank)
   unfold after.is_on_path(plan, number, rank)
@@ -176,8 +176,8 @@ proof fn edges_are_exact(plan: Plan) {
   is_exact(plan, plan.first_number, plan.ranking.first())
 }
 
-// These are the bounds of the number's branch, and they reach the numbers of its length.
-spec fn are_bounds(plan: Plan, lower: [u64], upper: [u64], number: [Size], depth: Int) -> Bool {
+// These sums are the bracket of the number's branch, and it overlaps the numbers of its length.
+spec fn is_bracket(plan: Plan, lower: [u64], upper: [u64], number: [Size], depth: Int) -> Bool {
   is_exactly(plan, lower, plan.ranking.lower(number, depth))
     and is_exactly(plan, upper, plan.ranking.upper(number, depth))
     and plan.ranking.lower(number, depth)
@@ -201,9 +201,9 @@ proof fn branch_is_exact(walker: Walker, plan: Plan, number: [Size], lower: [u64
   spec depth = walker.levels.size
 
   require walker.is_ready(plan), walker.is_at(plan, number), lower.size == plan.words
-  require upper.size == plan.words, pair_at(walker.bounds, plan.words, depth - 1) == lower + upper
+  require upper.size == plan.words, pair_at(walker.brackets, plan.words, depth - 1) == lower + upper
 
-  claim are_bounds(plan, lower, upper, number, depth)
+  claim is_bracket(plan, lower, upper, number, depth)
   claim has_read(plan.ranking, walker.digits, number, depth, walker.unread)
   claim walker.has_counts(plan, number, depth)
   claim walker.levels[depth - 1].left_over == plan.ranking.left(number, depth)
@@ -222,8 +222,8 @@ proof fn later_is_smaller(walker: Walker, plan: Plan, number: [Size], upper: [u6
   spec rank = walker.levels.size - 1
 
   require walker.is_ready(plan), walker.comes_later(plan, number, rank)
-  require pair_at(walker.bounds, plan.words, rank).size == 2 * plan.words
-  require upper == pair_at(walker.bounds, plan.words, rank)[plan.words..]
+  require pair_at(walker.brackets, plan.words, rank).size == 2 * plan.words
+  require upper == pair_at(walker.brackets, plan.words, rank)[plan.words..]
 
   claim is_long_enough(plan, upper)
 
@@ -322,7 +322,7 @@ proof fn goes_down(before: Walker, after: Walker, plan: Plan, number: [Size], pl
     if are_held(plan.packing, upper + upper, sums) {
       are_held(
         plan.packing,
-        pair_at(after.bounds, plan.words, rank),
+        pair_at(after.brackets, plan.words, rank),
         sums.plus(given_up(plan.ranking, rank, after.levels[rank].left_over)),
       )
     }
@@ -349,10 +349,10 @@ proof fn moves_on(before: Walker, after: Walker, plan: Plan, number: [Size]) {
   require after.levels[rank].least_count == before.levels[rank].least_count
   require after.levels[rank].unread == before.levels[rank].unread
   require every sums: Sums {
-    if are_held(plan.packing, pair_at(before.bounds, plan.words, rank), sums) {
+    if are_held(plan.packing, pair_at(before.brackets, plan.words, rank), sums) {
       are_held(
         plan.packing,
-        pair_at(after.bounds, plan.words, rank),
+        pair_at(after.brackets, plan.words, rank),
         sums.plus(given_up(plan.ranking, rank, 1)),
       )
     }

@@ -1,5 +1,5 @@
-// Works out the bounds of a wave of children, and compares them with the edges of the length.
-part proofs/bounds
+// Works out the brackets of a wave of children, and compares them with the edges of the length.
+part proofs/brackets
 
 import big { power }
 import masks { Lane16 }
@@ -13,7 +13,7 @@ import ./ranking
 import ./rows {
   Row, Words, block_size, has_lane, lanes, lanes_where, load, look_up, pick, row, row_of,
 }
-import ./wave { Bounds, Children, Column, has_bounds, is_shared, may_start }
+import ./wave { BracketWord, Children, Column, has_bracket, is_shared, may_start }
 import ./word { Word, digit_ones, in_bits, narrow, per_word, wide, word_bits, word_mask, word_size }
 
 // The largest numbers of places in a wave, which say how much of each table it needs.
@@ -39,7 +39,7 @@ pub spec fn can_add_up(
     }
 }
 
-// Every solution's child has been given its bounds.
+// Every solution's child has been given its bracket.
 pub spec fn is_added_up(
   shape: Layout,
   rank: Int,
@@ -49,10 +49,10 @@ pub spec fn is_added_up(
   after: Children,
 ) -> Bool {
   opaque
-  identical(after, Children { ..before, bounds: after.bounds }) and every k in 0..lanes {
+  identical(after, Children { ..before, bracket: after.bracket }) and every k in 0..lanes {
     every number: Digits {
       if can_add_up(shape, rank, sums, most, before, k, number) {
-        has_bounds(shape, after.bounds, k, number, rank + 1, sums.size)
+        has_bracket(shape, after.bracket, k, number, rank + 1, sums.size)
       }
     }
   }
@@ -126,14 +126,14 @@ inline fn add_up_as(
     var lower_carry: [Carry; lanes] = [0; lanes], upper_carry: [Carry; lanes] = [0; lanes]
     proof starts_without_carries(shape, rank)
     for word, column in sums {
-      invariant identical(children, Children { ..before, bounds: children.bounds })
+      invariant identical(children, Children { ..before, bracket: children.bracket })
       invariant every k in 0..lanes {
         every number: Digits {
           if can_add_up(shape, rank, sums, most, before, k, number) {
             lower_carry[k] == gain_carry(shape, number, rank, word)
               and upper_carry[k] == spread_carry(shape, number, rank + 1, word)
               and every done in 0..word {
-                children.bounds[done].is_word(shape, k, number, rank + 1, done)
+                children.bracket[done].is_word(shape, k, number, rank + 1, done)
               }
           }
         }
@@ -148,14 +148,14 @@ inline fn add_up_as(
       spread = look_up(spreads[word], left_over_blocks, left_over)
       upper = row(k => lower[k] + spread[k] + upper_carry[k])
       upper_carry = row_of<Carry>(0, k => upper[k] >> word_bits(digit_bits))
-      children.bounds[word].lower = lower
-      children.bounds[word].unshared = row(k => lower[k] ^ upper[k])
+      children.bracket[word].lower = lower
+      children.bracket[word].unshared = row(k => lower[k] ^ upper[k])
       prove every k in 0..lanes {
         every number: Digits {
           if can_add_up(shape, rank, sums, most, before, k, number) {
             lower_carry[k] == gain_carry(shape, number, rank, word + 1)
               and upper_carry[k] == spread_carry(shape, number, rank + 1, word + 1)
-              and children.bounds[word].is_word(shape, k, number, rank + 1, word)
+              and children.bracket[word].is_word(shape, k, number, rank + 1, word)
           }
         }
       } by {
@@ -198,14 +198,14 @@ inline fn add(
 // No solution's child has been dropped, and none will have digits read that it isn't sure of.
 pub spec fn is_compared(shape: Layout, rank: Int, before: Children, after: Children) -> Bool {
   opaque
-  identical(after, Children { ..before, bounds: after.bounds, alive: after.alive })
+  identical(after, Children { ..before, bracket: after.bracket, alive: after.alive })
     and every k in 0..lanes {
       every number: Digits {
         if can_compare(shape, rank, before, k, number) {
           has_lane(after.alive, k)
-            and has_bounds(shape, after.bounds, k, number, rank + 1, shape.sum_words)
+            and has_bracket(shape, after.bracket, k, number, rank + 1, shape.sum_words)
             and if before.unread[k] == in_bits(shape.length, shape.digit_bits) {
-              may_start(shape, after.bounds, k, number, rank + 1, shape.length)
+              may_start(shape, after.bracket, k, number, rank + 1, shape.length)
             }
         }
       }
@@ -220,11 +220,11 @@ pub spec fn can_compare(
   number: [Size],
 ) -> Bool {
   children.has_count(shape, k, number, rank)
-    and has_bounds(shape, children.bounds, k, number, rank + 1, shape.sum_words)
+    and has_bracket(shape, children.bracket, k, number, rank + 1, shape.sum_words)
 }
 
 // Drops the children whose sums are all too small or too large. If only some of a child's are, its
-// leading digit is marked as unshared, so that none is read. It needs every word of the bounds.
+// leading digit is marked as unshared, so that none is read. It needs every word of the bracket.
 // Returns how many of the children a walker wouldn't have examined.
 pub simd fn compare_with_edges(shape: Layout, rank: Size, edit wave: [Children]) -> Size {
   claim every at in 0..wave.size { is_compared(shape, rank, (old wave)[at], wave[at]) }
@@ -255,7 +255,7 @@ inline fn compare_row(
 
   (lower_is, upper_is) = outside_of(shape, rank, children)
   across = lower_is.below | upper_is.above
-  edit unshared = children.bounds[leading_word].unshared
+  edit unshared = children.bracket[leading_word].unshared
   unshared = row(k => if (across >> k) & 1 == 1 { u32.max_value() } else { unshared[k] })
 
   // A walker gives up at the first child that's too small. If there's any, the one whose count is
@@ -267,8 +267,8 @@ inline fn compare_row(
     every number: Digits {
       if can_compare(shape, rank, old children, k, number) {
         has_lane(children.alive, k)
-          and has_bounds(shape, children.bounds, k, number, rank + 1, shape.sum_words)
-          and may_start(shape, children.bounds, k, number, rank + 1, shape.length)
+          and has_bracket(shape, children.bracket, k, number, rank + 1, shape.sum_words)
+          and may_start(shape, children.bracket, k, number, rank + 1, shape.length)
       }
     }
   } by {
@@ -277,8 +277,8 @@ inline fn compare_row(
     upper_is.is_exact(shape, k, shape.ranking.upper(number, rank + 1))
     edge_is_marked(
       shape,
-      (old children).bounds,
-      children.bounds,
+      (old children).bracket,
+      children.bracket,
       k,
       number,
       rank + 1,
@@ -314,7 +314,7 @@ inline fn outside_of(shape: Layout, rank: Size, children: Children) -> (Outside,
     }
 
     spec (carry_in, lower_was, upper_was) = (carry, lower_is, upper_is)
-    lower = children.bounds[word].lower
+    lower = children.bracket[word].lower
     spread = look_up(multiples, max_blocks, children.left_over)
     upper = add(shape.digit_bits, shape.gaps, lower, spread, edit carry)
     lower_is.compare(shape, word, lower)
@@ -328,8 +328,8 @@ inline fn outside_of(shape: Layout, rank: Size, children: Children) -> (Outside,
         }
       }
     } by {
-      unfold has_bounds(shape, children.bounds, k, number, rank + 1, shape.sum_words)
-      prove children.bounds[word].is_word(shape, k, number, rank + 1, word)
+      unfold has_bracket(shape, children.bracket, k, number, rank + 1, shape.sum_words)
+      prove children.bracket[word].is_word(shape, k, number, rank + 1, word)
       prove children.left_over[k] <= shape.length
         and spread[k] == entry(multiples, children.left_over[k])
       ranking.is_in_reach(shape.ranking, number, rank + 1)

@@ -1,5 +1,5 @@
-// Why adding raised words gives a solution's child its exact bounds.
-part of bounds
+// Why adding raised words gives a solution's child its exact bracket.
+part of brackets
 
 // The carries of a binary addition, at the lowest bit of each digit.
 spec fn carry_bit(a: u32, b: u32, carry: u32, bits: Width, at: Int) -> u32 {
@@ -323,8 +323,8 @@ proof fn Outside.is_exact(self, shape: Layout, k: Int, sum: Int) {
 // Marking a whole word as unshared only stops its digits from being read.
 proof fn edge_is_marked(
   shape: Layout,
-  before: [Bounds],
-  after: [Bounds],
+  before: [BracketWord],
+  after: [BracketWord],
   k: Lane16,
   number: [Size],
   depth: Int,
@@ -334,15 +334,15 @@ proof fn edge_is_marked(
   spec lower = shape.ranking.lower(number, depth)
   spec upper = shape.ranking.upper(number, depth)
 
-  require has_bounds(shape, before, k, number, depth, shape.sum_words), after.size == before.size
+  require has_bracket(shape, before, k, number, depth, shape.sum_words), after.size == before.size
   require is_across or shape.ranking.first() <= lower <= upper <= shape.ranking.last()
-  require every word, bounds in after {
-    bounds.lower[k] == before[word].lower[k]
-      and bounds.unshared[k]
+  require every word, bracket in after {
+    bracket.lower[k] == before[word].lower[k]
+      and bracket.unshared[k]
         == if is_across and word == leading { u32.max_value() } else { before[word].unshared[k] }
   }
 
-  claim has_bounds(shape, after, k, number, depth, shape.sum_words)
+  claim has_bracket(shape, after, k, number, depth, shape.sum_words)
   claim may_start(shape, after, k, number, depth, shape.length)
 
   prove every at in 0..shape.packing.digits_per_word {
