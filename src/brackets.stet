@@ -272,7 +272,7 @@ inline fn compare_row(
       }
     }
   } by {
-    ranking.is_in_reach(shape.ranking, number, rank + 1)
+    ranking.fits_its_length(shape.ranking, number, rank + 1)
     lower_is.is_exact(shape, k, shape.ranking.lower(number, rank + 1))
     upper_is.is_exact(shape, k, shape.ranking.upper(number, rank + 1))
     edge_is_marked(
@@ -332,7 +332,7 @@ inline fn outside_of(shape: Layout, rank: Size, children: Children) -> (Outside,
       prove children.bracket[word].is_word(shape, k, number, rank + 1, word)
       prove children.left_over[k] <= shape.length
         and spread[k] == entry(multiples, children.left_over[k])
-      ranking.is_in_reach(shape.ranking, number, rank + 1)
+      ranking.fits_its_length(shape.ranking, number, rank + 1)
       spread_is_added(shape, number, rank + 1, word, lower[k], spread[k], carry_in[k])
       lower_is.goes_on(lower_was, shape, k, shape.ranking.lower(number, rank + 1), word, lower[k])
       upper_is.goes_on(upper_was, shape, k, shape.ranking.upper(number, rank + 1), word, upper[k])

@@ -65,7 +65,7 @@ pub spec fn Ranking.may_read(self, number: [Size], depth: Int, unread: Int) -> B
 }
 
 // A solution's branch is never too small or too large for the length.
-pub proof fn is_in_reach(ranking: Ranking, number: [Size], depth: Int) {
+pub proof fn fits_its_length(ranking: Ranking, number: [Size], depth: Int) {
   require ranking.solves(number), 0 <= depth < ranking.values.size
   claim 0 <= ranking.lower(number, depth) <= ranking.upper(number, depth) < ranking.ceiling()
   claim ranking.lower(number, depth) <= ranking.last()
@@ -106,7 +106,7 @@ pub proof fn shares_own_digit(ranking: Ranking, number: [Size], depth: Int, unre
   unit = power(base, unread - 1)
   sum = ranking.sum(number)
   unfold ranking.agrees(number, depth, unread)
-  is_in_reach(ranking, number, depth)
+  fits_its_length(ranking, number, depth)
   lies_between(ranking, number, depth)
   big.division_by_product(lower, unit, base)
   big.division_by_product(upper, unit, base)
@@ -137,7 +137,7 @@ pub proof fn child_may_read(ranking: Ranking, number: [Size], depth: Int, unread
     unit = power(ranking.values.size, unread)
     unfold ranking.agrees(number, depth, unread)
     unfold ranking.agrees(number, depth + 1, unread)
-    is_in_reach(ranking, number, depth)
+    fits_its_length(ranking, number, depth)
     narrows_from(ranking, number, depth, depth + 1)
     numbers.quotients_grow(ranking.lower(number, depth), ranking.lower(number, depth + 1), unit)
   }
@@ -174,7 +174,7 @@ pub proof fn keeps_digit(ranking: Ranking, number: [Size], depth: Int, unread: I
   claim digit_at(ranking.sum(number), base, position) == digit_at(lower, base, position)
 
   unit = power(base, unread)
-  is_in_reach(ranking, number, depth)
+  fits_its_length(ranking, number, depth)
   lies_between(ranking, number, depth)
   numbers.quotients_grow(lower, ranking.sum(number), unit)
   numbers.quotients_grow(ranking.sum(number), ranking.upper(number, depth), unit)

@@ -147,9 +147,9 @@ pub fn Layout.of(puzzle: Puzzle) -> Layout? {
     sum_words,
     gaps: all_raised(packing, 0),
     blanks: all_raised(packing, last_digit),
-    first_number: raise(packing, ranking.first_number(), sum_words),
-    last_number: raise(packing, ranking.last_number(), sum_words),
-    least_sum: raise(packing, ranking.sum_of_all(base - 1), sum_words),
+    first_number: pack_raised(packing, ranking.first_number(), sum_words),
+    last_number: pack_raised(packing, ranking.last_number(), sum_words),
+    least_sum: pack_raised(packing, ranking.sum_of_all(base - 1), sum_words),
     multiples: List.filled_by(base, rank => multiples_table(ranking, rank, packing, sum_words)),
     rank_of: ranking.rank_of,
     packing,
@@ -168,7 +168,7 @@ fn all_raised(packing: Packing, digit: Size) -> Word {
   word
 }
 
-fn raise(packing: Packing, number: Integer, words: Size) -> List<Word> {
+fn pack_raised(packing: Packing, number: Integer, words: Size) -> List<Word> {
   proved require is_short(packing) and 0 <= number.value() < packing.range(words)
   claim result.size == words and are_raised(packing, result, number.value())
 

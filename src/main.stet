@@ -145,7 +145,7 @@ fn print_numbers(base: Base, lengths: Lengths, digit_values: Values, limit: Step
   }
 
   // Every earlier length is searched.
-  claim before Report.add_out_of_reach(so_far, _) {
+  claim before Report.add_past_bound(so_far, _) {
     digit_values.has_bound() and every bound: Int {
       if reach.is_bound(digit_values, base, bound) { so_far.next_length >= bound }
     }
@@ -180,7 +180,7 @@ fn print_numbers(base: Base, lengths: Lengths, digit_values: Values, limit: Step
     }
 
     if digit_values.has_bound() and reach.is_past_bound(digit_values, base, length) {
-      totals.add_out_of_reach(limit - totals.steps)
+      totals.add_past_bound(limit - totals.steps)
       break
     }
 

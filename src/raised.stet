@@ -24,12 +24,12 @@ pub spec fn repeats(word: u32, bits: Width, digit: Int) -> Bool {
   0 <= digit < 1 << bits and word == digit * digit_ones(bits)
 }
 
-// It's the word of `number` that has this index, with `raise` added to each digit.
-pub spec fn is_word_of(packing: Packing, word: u32, number: Int, index: Int, raise: Int) -> Bool {
+// It's the word of `number` that has this index, with `offset` added to each digit.
+pub spec fn is_word_of(packing: Packing, word: u32, number: Int, index: Int, offset: Int) -> Bool {
   opaque
   first = index * packing.digits_per_word
   word < 1 << word_size(packing.digit_bits) and every at in 0..packing.digits_per_word {
-    field(word, width(packing), at) == digit_at(number, packing.base, first + at) + raise
+    field(word, width(packing), at) == digit_at(number, packing.base, first + at) + offset
   }
 }
 

@@ -10,7 +10,7 @@ import big { Integer, power }
 import ./numbers { digit_at }
 import ./puzzle { Length, Puzzle, spelled, spelled_fits }
 
-// Every sum has an extra 1, above all the digits that a sum can reach. That keeps negative sums in
+// Every sum has an extra 1, above all the digits that a sum can have. That keeps negative sums in
 // order, below the others, and leaves the digits of the others as they are.
 pub type Ranking {
   pub readonly length: Length,
@@ -29,10 +29,12 @@ pub type Ranking {
     every rank in 0..later { @values[rank].value() >= @values[later].value() }
   }
   claim @sum_digits > @length and @origin.value() == power(@values.size, @sum_digits - 1)
-  claim every value in @values { reach(value, @length) < @origin.value() }
+  claim every value in @values { distance_from_zero(value, @length) < @origin.value() }
 
 // How far from 0 a sum gets with this value in every place.
-spec fn reach(value: Integer, length: Int) -> Int { max(value.value(), -value.value()) * length }
+spec fn distance_from_zero(value: Integer, length: Int) -> Int {
+  max(value.value(), -value.value()) * length
+}
 
 pub fn Ranking.new(puzzle: Puzzle) -> Ranking {
   claim result.puzzle == puzzle
@@ -84,7 +86,9 @@ pub fn Ranking.last_number(self) -> Integer {
 // Returns a number of digits that's enough for any sum, and for any number of the puzzle's length.
 fn sum_width(puzzle: Puzzle) -> Size {
   claim result >= puzzle.length
-  claim every value in puzzle.values { reach(value, puzzle.length) < power(puzzle.base(), result) }
+  claim every value in puzzle.values {
+    distance_from_zero(value, puzzle.length) < power(puzzle.base(), result)
+  }
 
   var width: Size = puzzle.length, limit = Integer.from_int(puzzle.base()).pow(puzzle.length)
   for value in puzzle.values {

@@ -87,9 +87,9 @@ pub fn Report.add(edit self, outcome: Outcome) {
   @choices_left = outcome.choices_left
 }
 
-// Adds all the lengths that are left, when every sum is too small for them. Each takes one step,
-// which settles all of its choices, until the steps run out.
-pub fn Report.add_out_of_reach(edit self, max_steps: Steps) {
+// Adds all the lengths that are left, once `next_length` is the bound or a later one. Each takes
+// one step, which settles all of its choices, until the steps run out.
+pub fn Report.add_past_bound(edit self, max_steps: Steps) {
   spec lengths = min(old @end - old @next_length, max_steps)
   require not @is_complete()
   claim @next_length == old @next_length + lengths and @steps == old @steps + lengths

@@ -6,7 +6,7 @@ import big { Integer }
 import ./batch { Batch }
 import ./choices
 import ./layout { Layout }
-import ./level { Level }
+import ./stage { Stage }
 import ./outcome { Steps }
 import ./puzzle { Digits }
 import ./rounds { Worker }
@@ -16,15 +16,15 @@ import ./wave { Children, wave_rows }
 const left_undecided = "a branch with every count chosen was left undecided"
 
 // All that sweepers share.
-pub type Course { pub readonly shape: Layout, levels: List<Level> }
-  claim @levels.size == @shape.base - 1
-    and every rank, level in @levels { level.is_for(@shape, rank) }
+pub type Course { pub readonly shape: Layout, stages: List<Stage> }
+  claim @stages.size == @shape.base - 1
+    and every rank, stage in @stages { stage.is_for(@shape, rank) }
 
 pub fn Course.new(take shape: Layout) -> Course {
   claim identical(result.shape, shape)
 
-  levels = List.filled_by(shape.base - 1, rank => Level(shape, rank))
-  Course { shape, levels }
+  stages = List.filled_by(shape.base - 1, rank => Stage(shape, rank))
+  Course { shape, stages }
 }
 
 // The batches before `top` are empty, those from there to `rank` are sealed or used up, and the
@@ -107,10 +107,10 @@ pub spec fn Sweeper.choices_ahead(self, course: Course, ranks: Int) -> Int {
   decreases ranks
   claim result >= 0
 
-  if not (0 < ranks <= min(course.levels.size, @batches.size)) { return 0 }
+  if not (0 < ranks <= min(course.stages.size, @batches.size)) { return 0 }
   batch = @batches[ranks - 1]
   @choices_ahead(course, ranks - 1)
-    + course.levels[ranks - 1].choices_ahead(course.shape, batch, batch.size)
+    + course.stages[ranks - 1].choices_ahead(course.shape, batch, batch.size)
 }
 
 // Counts the choices that the sweep has yet to settle.
@@ -122,14 +122,14 @@ pub fn Sweeper.choices_left(self, course: Course, table: choices.Table) -> Integ
     if result.value() == 0 and @covers(course.shape, number) { @found.has(number) }
   }
 
-  if @batches[course.levels.size].size > 0 { panic(left_undecided) }
+  if @batches[course.stages.size].size > 0 { panic(left_undecided) }
 
   var total = Integer.from_int(0)
-  for rank, level in course.levels {
+  for rank, stage in course.stages {
     invariant total.value() == @choices_ahead(course, rank)
     invariant (total.value() == 0) == every done in 0..rank { @batches[done].size == 0 }
 
-    total = total.add(level.choices_left(course.shape, @batches[rank], table))
+    total = total.add(stage.choices_left(course.shape, @batches[rank], table))
   }
 
   total
@@ -148,8 +148,8 @@ pub fn Sweeper.sweep(edit self, course: Course, max_steps: Int) -> Int {
   var steps = 0
   while steps < max_steps and not @is_finished() {
     rank = @rank
-    level = course.levels[rank]
-    steps += level.expand(
+    stage = course.stages[rank]
+    steps += stage.expand(
       course.shape,
       edit @scratch,
       edit @batches[rank],

@@ -203,7 +203,7 @@ pub fn Values.value_of(self, digit: Size, length: Length) -> Integer {
 
   match self {
     :listed(listed) => listed[digit]
-    :power(root, exponent) => raise(root.at(digit, length), exponent.at(digit, length))
+    :power(root, exponent) => to_the_power(root.at(digit, length), exponent.at(digit, length))
     :factorial => product(1, digit)
   }
 }
@@ -226,7 +226,7 @@ fn Term.at(self, digit: Size, length: Length) -> Int {
 }
 
 // A sum may be too large an exponent for one call of `pow`, and yet 0 and 1 have such powers.
-fn raise(root: Int, exponent: Int) -> Integer {
+fn to_the_power(root: Int, exponent: Int) -> Integer {
   claim result.value() == power(root, exponent)
 
   factor = Integer.from_int(root)

@@ -204,7 +204,7 @@ proof fn gain_is_added(
   )
   claim carry_out(bits, a, b, carry) == gain_carry(shape, number, rank, word + 1)
 
-  ranking.is_in_reach(shape.ranking, number, rank)
+  ranking.fits_its_length(shape.ranking, number, rank)
   sum_is_raised(shape.packing, shape.gaps, a, b, carry, lower, gain, word)
 }
 
@@ -231,7 +231,7 @@ proof fn spread_is_added(
   claim marks_changes(shape.packing, a ^ (a +% b +% carry), lower, upper, word)
   claim carry_out(bits, a, b, carry) == spread_carry(shape, number, depth, word + 1)
 
-  ranking.is_in_reach(shape.ranking, number, depth)
+  ranking.fits_its_length(shape.ranking, number, depth)
   sum_is_raised(shape.packing, shape.gaps, a, b, carry, lower, spread, word)
   changes_are_marked(shape.packing, a, b, carry, lower, spread, word)
 }

@@ -210,7 +210,7 @@ proof fn branch_is_exact(walker: Walker, plan: Plan, number: [Size], lower: [u64
 
   unfold walker.is_on_path(plan, number, depth - 1)
   ranking.left_splits(plan.ranking, number, depth - 1)
-  ranking.is_in_reach(plan.ranking, number, depth)
+  ranking.fits_its_length(plan.ranking, number, depth)
   ranking.child_may_read(plan.ranking, number, depth - 1, walker.unread)
   own_child(plan.ranking, number, depth - 1)
   prove (lower + upper)[..plan.words] == lower and (lower + upper)[plan.words..] == upper
@@ -231,8 +231,8 @@ proof fn later_is_smaller(walker: Walker, plan: Plan, number: [Size], upper: [u6
   left_over = walker.levels[rank].left_over
   step = ranked.gain(rank) - ranked.gain(rank + 1)
   ranking.left_splits(ranked, number, rank)
-  ranking.is_in_reach(ranked, number, rank)
-  ranking.is_in_reach(ranked, number, rank + 1)
+  ranking.fits_its_length(ranked, number, rank)
+  ranking.fits_its_length(ranked, number, rank + 1)
   own_child(ranked, number, rank)
   numbers.scaled(left_over, ranked.left(number, rank + 1), step)
   is_exact(plan, upper, child_sums(ranked, number, rank, left_over).upper)

@@ -1,5 +1,5 @@
 // Why the child that a solution is in comes through every pass of a wave.
-part of level
+part of stage
 
 spec fn is_planned(
   shape: Layout,
@@ -20,7 +20,7 @@ spec fn is_row(parents: Batch, stop: Int, children: Children, index: Int) -> Boo
   parents.is_listed(children, first, min(first + lanes, stop))
 }
 
-spec fn Level.is_counted(
+spec fn Stage.is_counted(
   self,
   shape: Layout,
   parents: Batch,
@@ -118,7 +118,7 @@ spec fn is_listed(
 }
 
 proof fn count_is_own(
-  level: Level,
+  stage: Stage,
   shape: Layout,
   parents: Batch,
   most: Most,
@@ -129,40 +129,40 @@ proof fn count_is_own(
   spec parent = parents.branch(children.parent(k))
   spec unread = shape.unread(parent)
 
-  require level.is_for(shape, level.rank),
-    shape.leads_to(parent, number, level.rank),
+  require stage.is_for(shape, stage.rank),
+    shape.leads_to(parent, number, stage.rank),
     has_lane(children.alive, k)
-  require children.taken[k] == shape.taken(number, level.rank, unread),
-    level.is_counted(shape, parents, children, k)
+  require children.taken[k] == shape.taken(number, stage.rank, unread),
+    stage.is_counted(shape, parents, children, k)
   require parents.least_unread <= children.unread[k] <= parents.most_unread
   require children.count[k] <= most.count, children.left_over[k] <= most.left_over
 
-  claim is_chosen(shape, level.rank, parents, most, children, k, number)
+  claim is_chosen(shape, stage.rank, parents, most, children, k, number)
 
-  counters = parents.counters[level.counter.word][children.parent(k)]
-  at = (level.rank + 1) % shape.slots_per_word()
-  unfold shape.leads_to(parent, number, level.rank)
+  counters = parents.counters[stage.counter.word][children.parent(k)]
+  at = (stage.rank + 1) % shape.slots_per_word()
+  unfold shape.leads_to(parent, number, stage.rank)
   unfold parents.branch(children.parent(k))
-  prove parent.counters[level.counter.word] == counters
-  prove shape.has_counters(counters, level.counter.word, number, level.rank, unread)
-  unfold shape.has_counters(counters, level.counter.word, number, level.rank, unread)
-  layout.read_digits_fit(shape, number, unread, level.rank)
-  prove shape.slot(level.counter.word, at) == level.rank + 1
+  prove parent.counters[stage.counter.word] == counters
+  prove shape.has_counters(counters, stage.counter.word, number, stage.rank, unread)
+  unfold shape.has_counters(counters, stage.counter.word, number, stage.rank, unread)
+  layout.read_digits_fit(shape, number, unread, stage.rank)
+  prove shape.slot(stage.counter.word, at) == stage.rank + 1
   prove field(counters, shape.counter_bits, at)
-    == shape.guard() + shape.spare(number, level.rank, unread, level.rank + 1)
+    == shape.guard() + shape.spare(number, stage.rank, unread, stage.rank + 1)
   fields.less_counter(
     children.taken[k],
     counters,
     shape.counter_bits,
     at,
-    shape.ranking.uses(number, level.rank),
+    shape.ranking.uses(number, stage.rank),
   )
-  prove children.count[k] == shape.ranking.uses(number, level.rank)
-  unfold is_chosen(shape, level.rank, parents, most, children, k, number)
+  prove children.count[k] == shape.ranking.uses(number, stage.rank)
+  unfold is_chosen(shape, stage.rank, parents, most, children, k, number)
 }
 
 proof fn child_is_chosen(
-  level: Level,
+  stage: Stage,
   shape: Layout,
   before: Batch,
   after: Batch,
@@ -170,34 +170,34 @@ proof fn child_is_chosen(
   wave: [Children],
   number: [Size],
 ) {
-  require level.is_for(shape, level.rank),
+  require stage.is_for(shape, stage.rank),
     before.has_children(),
-    before.covers(shape, number, level.rank)
+    before.covers(shape, number, stage.rank)
   require after.goes_on_from(before),
     after.next_child <= min(before.next_child + wave.size * lanes, before.end_child)
   require every index, children in wave {
     is_row(before, after.next_child, children, index) and every k in 0..lanes {
-      level.is_counted(shape, after, children, k)
+      stage.is_counted(shape, after, children, k)
         and children.count[k] <= most.count
         and children.left_over[k] <= most.left_over
     }
   }
 
-  claim after.covers(shape, number, level.rank)
-    or has_chosen(shape, level.rank, after, most, wave, number)
+  claim after.covers(shape, number, stage.rank)
+    or has_chosen(shape, stage.rank, after, most, wave, number)
 
   batch.same_branches(before, after)
   prove every at in 0..before.size {
-    child = before.child_of(shape, at, number, level.rank)
-    if before.is_parent(shape, at, number, level.rank)
+    child = before.child_of(shape, at, number, stage.rank)
+    if before.is_parent(shape, at, number, stage.rank)
         and before.next_child <= child < before.end_child {
-      after.covers(shape, number, level.rank)
-        or has_chosen(shape, level.rank, after, most, wave, number)
+      after.covers(shape, number, stage.rank)
+        or has_chosen(shape, stage.rank, after, most, wave, number)
     }
   } by {
-    child = before.child_of(shape, at, number, level.rank)
+    child = before.child_of(shape, at, number, stage.rank)
     if child >= after.next_child {
-      prove after.is_parent(shape, at, number, level.rank)
+      prove after.is_parent(shape, at, number, stage.rank)
     } else {
       (index, k) = ((child - before.next_child) / lanes, (child - before.next_child) % lanes)
       prove is_row(before, after.next_child, wave[index], index)
@@ -205,7 +205,7 @@ proof fn child_is_chosen(
       prove wave[index].parent(k) == at
         and wave[index].taken[k] == child - before.starts[at]
         and has_lane(wave[index].alive, k)
-      count_is_own(level, shape, after, most, wave[index], k, number)
+      count_is_own(stage, shape, after, most, wave[index], k, number)
     }
   }
 }
@@ -305,7 +305,7 @@ proof fn child_is_kept(
 }
 
 proof fn child_survives(
-  level: Level,
+  stage: Stage,
   shape: Layout,
   parents: Batch,
   most: Most,
@@ -316,9 +316,9 @@ proof fn child_survives(
   k: Lane16,
   number: [Size],
 ) {
-  spec rank = level.rank
+  spec rank = stage.rank
 
-  require level.is_for(shape, rank),
+  require stage.is_for(shape, rank),
     parents.fits(shape),
     is_planned(shape, parents, span, live, is_near_edge),
     live <= shape.sum_words
@@ -330,7 +330,7 @@ proof fn child_survives(
     identical(passes.added, passes.compared)
   }
 
-  require level.reader.is_read(shape, parents.counters, span, passes.compared, passes.read)
+  require stage.reader.is_read(shape, parents.counters, span, passes.compared, passes.read)
 
   claim is_judged(shape, rank, parents, live, passes.read, k, number)
 
@@ -360,10 +360,10 @@ proof fn child_survives(
   reader.bracket_is_readable(shape, passes.compared.bracket, k, number, rank + 1, live, unread)
   prove reader.is_in_span(passes.compared.unread[k], shape.digit_bits, span.low, span.top)
   prove reader.inherits(shape, parents.counters, passes.compared, k, number, rank, unread)
-  prove level.reader.can_read(shape, parents.counters, span, passes.compared, k, number) by {
-    unfold level.reader.can_read(shape, parents.counters, span, passes.compared, k, number)
+  prove stage.reader.can_read(shape, parents.counters, span, passes.compared, k, number) by {
+    unfold stage.reader.can_read(shape, parents.counters, span, passes.compared, k, number)
   }
 
-  unfold level.reader.is_read(shape, parents.counters, span, passes.compared, passes.read)
+  unfold stage.reader.is_read(shape, parents.counters, span, passes.compared, passes.read)
   child_is_kept(shape, rank, parents, live, passes.read, k, number)
 }

@@ -1,6 +1,6 @@
 // Chooses one rank's count for a batch of branches, and examines the children 16 at a time. Each
 // gets the verdict that a walker would give it, for the reasons in walker.stet.
-part proofs/level
+part proofs/stage
 
 import big { Integer }
 import masks { Lane16 }
@@ -18,9 +18,10 @@ import ./rows { greatest, has_lane, lanes, row, row_of }
 import ./wave { Children, Count, has_bracket, may_start, wave_rows }
 import ./word { Word, in_bits, in_digits, word_bits, word_of }
 
-pub type Level { pub readonly rank: Size, counter: Counter, reader: Reader }
+// What a sweep needs in order to choose one rank's count.
+pub type Stage { pub readonly rank: Size, counter: Counter, reader: Reader }
 
-pub spec fn Level.is_for(self, shape: Layout, rank: Int) -> Bool {
+pub spec fn Stage.is_for(self, shape: Layout, rank: Int) -> Bool {
   @rank == rank
     and @counter.word == (rank + 1) / shape.slots_per_word()
     and @counter.shift == (rank + 1) % shape.slots_per_word() * shape.counter_bits
@@ -28,16 +29,16 @@ pub spec fn Level.is_for(self, shape: Layout, rank: Int) -> Bool {
     and @reader.rank == rank
 }
 
-pub fn Level.new(shape: Layout, rank: Size) -> Level {
+pub fn Stage.new(shape: Layout, rank: Size) -> Stage {
   proved require rank < shape.base - 1
   claim result.is_for(shape, rank)
 
-  Level { rank, counter: shape.counter_of(rank), reader: Reader(shape, rank) }
+  Stage { rank, counter: shape.counter_of(rank), reader: Reader(shape, rank) }
 }
 
 // Examines the children of `parents` until they run out, `undecided` is full, or it has taken
 // `max_steps`. Returns the steps.
-pub fn Level.expand(
+pub fn Stage.expand(
   self,
   shape: Layout,
   edit scratch: [Children],
@@ -75,7 +76,7 @@ pub fn Level.expand(
   steps
 }
 
-pub spec fn Level.can_expand(self, shape: Layout, parents: Batch, undecided: Batch) -> Bool {
+pub spec fn Stage.can_expand(self, shape: Layout, parents: Batch, undecided: Batch) -> Bool {
   @is_for(shape, @rank)
     and parents.fits(shape)
     and (parents.has_children() or parents.size == 0)
@@ -83,7 +84,7 @@ pub spec fn Level.can_expand(self, shape: Layout, parents: Batch, undecided: Bat
     and not undecided.has_children()
 }
 
-pub spec fn Level.covers(
+pub spec fn Stage.covers(
   self,
   shape: Layout,
   parents: Batch,
@@ -97,7 +98,7 @@ pub spec fn Level.covers(
 }
 
 // The choices of digit counts in the children that the first `size` parents have yet to hand out.
-pub spec fn Level.choices_ahead(self, shape: Layout, parents: Batch, size: Int) -> Int {
+pub spec fn Stage.choices_ahead(self, shape: Layout, parents: Batch, size: Int) -> Int {
   decreases size
   claim result >= 0
 
@@ -116,7 +117,7 @@ pub spec fn Level.choices_ahead(self, shape: Layout, parents: Batch, size: Int) 
 }
 
 // Counts the choices that this rank's batch has yet to settle.
-pub fn Level.choices_left(self, shape: Layout, parents: Batch, table: choices.Table) -> Integer {
+pub fn Stage.choices_left(self, shape: Layout, parents: Batch, table: choices.Table) -> Integer {
   proved require @is_for(shape, @rank) and parents.fits(shape)
   claim result.value() == @choices_ahead(shape, parents, parents.size)
   claim (result.value() == 0) == (parents.size == 0)
@@ -139,7 +140,7 @@ pub fn Level.choices_left(self, shape: Layout, parents: Batch, table: choices.Ta
 }
 
 // Gives each child its verdict. Returns how many of them a walker wouldn't have examined.
-inline fn Level.examine(
+inline fn Stage.examine(
   self,
   shape: Layout,
   parents: Batch,
@@ -186,7 +187,7 @@ inline fn Level.examine(
 }
 
 // Adds the undecided children to their batch, and the solutions to `found`.
-inline fn Level.keep(
+inline fn Stage.keep(
   self,
   shape: Layout,
   wave: [Children],
@@ -212,7 +213,7 @@ inline fn Level.keep(
 
 // Starts a wave with up to `max_children` of the next children, and returns how many it has. Each
 // gives this rank the places that it's owed, and the free ones that it takes.
-simd fn Level.choose(
+simd fn Stage.choose(
   self,
   shape: Layout,
   max_children: Int,
