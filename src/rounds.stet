@@ -57,7 +57,5 @@ pub fn run_round<W: Worker>(
     turn.steps = turn.worker.take_turn(tables, share)
   })
 
-  // Without this step, the prover takes far longer to add up the shares.
-  prove turns[..active].sum(turn => turn.steps) <= active * share
   turns[..active].sum(turn => turn.steps)
 }
