@@ -2,10 +2,12 @@
 import cli
 import io
 import system { Stdout }
+import ./lengths { Lengths }
+import ./numerals { numeral, written }
 import ./outcome { Steps }
 import ./puzzle { Base, Digits, spelled }
 import ./reach
-import ./report { Lengths, Report, numeral, written }
+import ./report { Report }
 import ./search
 import ./values { Values }
 

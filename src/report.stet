@@ -1,49 +1,9 @@
 // Adds up the searches of a range of lengths, and puts what they found into words.
 import big { Integer }
 import ./choices
+import ./lengths { Lengths }
 import ./outcome { Outcome, Steps }
 import ./puzzle { Base, Digits, Length }
-
-// With no `last`, they go on for ever.
-pub data Lengths { first: Length, last: Length? } where first <= (last else first)
-
-pub spec fn Lengths.has(self, length: Int) -> Bool {
-  @first <= length and if @last is some(last) { length <= last }
-}
-
-spec fn Lengths.is_written(self, text: Str) -> Bool {
-  (text == "all" and @first == 1 and @last is none)
-    or (parsed_int(text) == @first and @last == @first)
-    or any cut in 0..text.size - 1 {
-      text[cut..cut + 2] == ".." and parsed_int(text[..cut]) == @first and match @last {
-        some(last) => parsed_int(text[cut + 2..]) == last
-        none => text[cut + 2..] == "all"
-      }
-    }
-}
-
-// Reads "7", "1..39", "39..all" or "all".
-pub fn Lengths.parse(text: Str) -> Lengths? {
-  claim if result is some(lengths) { lengths.is_written(text) }
-
-  if text == "all" { return Lengths { first: 1, last: none } }
-
-  (start, end) = text.cut_text("..")
-  first = try Length.of(try start.to_int())
-  if end == "all" { return Lengths { first, last: none } }
-
-  last = try Length.of(try (end else start).to_int())
-  if first <= last { Lengths { first, last } } else { none }
-}
-
-fn Lengths.in_words(self) -> Text {
-  match @last {
-    none if @first == 1 => "any length"
-    none => "{@first.with_commas()} or more digits"
-    some(last) if last == @first => last.with_noun("digit", "digits")
-    some(last) => "{@first.with_commas()} to {last.with_commas()} digits"
-  }
-}
 
 pub type Report {
   pub readonly base: Base,
@@ -134,11 +94,21 @@ pub fn Report.summary(self) -> Text {
 fn Report.verdict(self) -> Text {
   claim result.starts_with(if @is_complete() { "Complete" } else { "Stopped by the work limit" })
 
-  found = "{@numbers.with_noun("number", "numbers")} of {@lengths.in_words()} in base {@base}"
+  found = "{@numbers.with_noun("number", "numbers")} of {in_words(@lengths)} in base {@base}"
   if @is_complete() {
     "Complete: {found}."
   } else {
     "Stopped by the work limit at length {@next_length}: {found} so far, and there may be more."
+  }
+}
+
+fn in_words(lengths: Lengths) -> Text {
+  first = lengths.first
+  match lengths.last {
+    none if first == 1 => "any length"
+    none => "{first.with_commas()} or more digits"
+    some(last) if last == first => last.with_noun("digit", "digits")
+    some(last) => "{first.with_commas()} to {last.with_commas()} digits"
   }
 }
 
@@ -177,47 +147,3 @@ fn counted(number: Integer, noun: Str) -> Text {
 }
 
 fn with_commas(number: Integer) -> Text { number.decimal().with_commas() }
-
-// Up to base 36, the digits after 9 are letters. Above that, they're decimals between colons.
-pub spec fn written(digits: [Size], base: Int) -> [u8] {
-  last = digits.last() else return []
-  before = written(digits[..digits.size - 1], base)
-  if base > 36 {
-    return before + (if digits.size > 1 { ":".bytes } else { [] }) + signed_decimal(last)
-  }
-
-  before + [u8(if last < 10 { '0' + last } else if last < 36 { 'a' + last - 10 } else { '?' })]
-}
-
-pub fn numeral(digits: Digits, base: Base) -> Text {
-  require digits.all(digit => digit < base)
-  claim result == written(digits, base)
-
-  var text = ""
-  for at, digit in digits {
-    invariant text == written(digits[..at], base)
-
-    if base <= 36 {
-      text.push("0123456789abcdefghijklmnopqrstuvwxyz"[digit])
-    } else {
-      if at > 0 { text.push(':') }
-      text.add_int(digit)
-    }
-  }
-
-  text
-}
-
-// Different numbers are never written alike, so a list with no repeats is printed with none.
-pub proof fn numerals_differ(a: [Size], b: [Size], base: Base) {
-  require every digit in a { digit < base }, every digit in b { digit < base }
-  require written(a, base) == written(b, base)
-  decreases a.size
-  claim a == b
-
-  if a.last() is some(x) and b.last() is some(y) {
-    (p, q) = (a[..a.size - 1], b[..b.size - 1])
-
-    numerals_differ(p, q, base)
-  }
-}

@@ -7,23 +7,6 @@ fn searched(numbers: List<Digits>, steps: Steps, choices: Int, left: Int) -> Out
   }
 }
 
-test "a length or a range of them" {
-  expect Lengths.parse("7") == Lengths { first: 7, last: 7 }
-  expect Lengths.parse("1..39") == Lengths { first: 1, last: 39 }
-  expect Lengths.parse(each("", "0", "-3", "5..4", "0..4", "3..", "..3", "1..2..3", "x")) is none
-}
-
-test "all lengths, or all from one on" {
-  expect Lengths.parse(each("all", "1..all")) == Lengths { first: 1, last: none }
-  expect Lengths.parse("39..all") == Lengths { first: 39, last: none }
-  expect Lengths.parse(each("0..all", "all..5", "all..all", "all..", "..all", "1..2..all")) is none
-}
-
-test "numerals" {
-  expect numeral([1, 0, 35], 36) == "10z"
-  expect numeral([1, 0, 35], 37) == "1:0:35"
-}
-
 test "a saving is rounded down" {
   var report = Report(10, Lengths { first: 3, last: 3 }, end: 4)
   report.add(searched([[1, 5, 3]], 1, 1_000_000, 0))
