@@ -154,10 +154,8 @@ fn print_numbers(base: Base, lengths: Lengths, digit_values: Values, limit: Step
   }
 
   // It stops after the last length, or at the bound if there's none.
-  claim result.base == base and result.lengths == lengths and match lengths.last {
-    some(last) => result.end == last + 1
-    none => reach.is_bound(digit_values, base, result.end)
-  }
+  claim result.base == base and result.lengths == lengths
+  claim if result.bound is some(bound) { reach.is_bound(digit_values, base, bound) }
 
   // No number is missing from a length that was searched to its end.
   claim every number: Digits {
@@ -173,9 +171,9 @@ fn print_numbers(base: Base, lengths: Lengths, digit_values: Values, limit: Step
     }
   }
 
-  end = if lengths.last is some(last) { last + 1 } else { reach.bound(digit_values, base) }
-  var totals = Report(base, lengths, end)
-  for length in lengths.first..end {
+  bound = if lengths.last is none { reach.bound(digit_values, base) } else { none }
+  var totals = Report(base, lengths, bound)
+  for length in lengths.first..totals.last_length() + 1 {
     invariant totals.next_length == length and totals.lengths == lengths and totals.steps <= limit
     invariant is_rising(totals.listed, base) and every number in totals.listed {
       lengths.has(number.size) and number.size < length and digit_values.is_answer(number, base)

@@ -407,7 +407,7 @@ test "nor is there far past the bound" with scenarios {
 // What a range prints if each of its lengths is searched, however far past the bound.
 fn one_by_one(text: Str, base: Base, first: Size, last: Size, limit: Steps) -> CommandResult {
   digit_values = parsed(text)
-  var totals = Report(base, Lengths { first, last }, last + 1), stdout = ""
+  var totals = Report(base, Lengths { first, last }), stdout = ""
   for length in first..=last {
     outcome = search.run(digit_values.puzzle(base, length), limit - totals.steps)
     for number in outcome.numbers { stdout.add("{numeral(number, base)}\n") }

@@ -8,7 +8,7 @@ import ./puzzle { Base, Digits, Length }
 pub type Report {
   pub readonly base: Base,
   pub readonly lengths: Lengths,
-  pub readonly end: Int,          // The length after the last, or the bound if there's no last.
+  pub readonly bound: Length?,    // It's only worked out for lengths that have no last.
   pub readonly next_length: Int,  // The first length that hasn't been searched to its end.
   pub readonly steps: Steps = 0,
   numbers: Int = 0,
@@ -17,17 +17,28 @@ pub type Report {
   pub readonly choices_settled: Integer = Integer.from_int(0),
   choices_left: Integer = Integer.from_int(0),  // At `next_length`.
 }
+  claim (@bound is none) != (@lengths.last is none)
   claim @numbers == @listed.size
   claim every number in @listed { number.size <= @longest }
   claim @longest == 0 or any number in @listed { number.size == @longest }
 
-pub fn Report.new(base: Base, lengths: Lengths, end: Int) -> Report {
-  claim result.is_complete() == (lengths.first >= end)
+pub fn Report.new(base: Base, lengths: Lengths, bound: Length? = none) -> Report {
+  proved require (bound is none) != (lengths.last is none)
+  claim result.is_complete() == (bound is some(length) and lengths.first >= length)
 
-  Report { base, lengths, end, next_length: lengths.first }
+  Report { base, lengths, bound, next_length: lengths.first }
 }
 
-pub fn Report.is_complete(self) -> Bool { @next_length >= @end }
+// The last length that a complete list has to cover.
+pub fn Report.last_length(self) -> Int {
+  claim if @lengths.last is some(last) { result == last } else { @bound == result + 1 }
+
+  if @bound is some(bound) { return bound - 1 }
+
+  @lengths.last else panic("lengths with no last have a bound")
+}
+
+pub fn Report.is_complete(self) -> Bool { @next_length > @last_length() }
 
 // Adds the search of `next_length`.
 pub fn Report.add(edit self, outcome: Outcome) {
@@ -50,7 +61,7 @@ pub fn Report.add(edit self, outcome: Outcome) {
 // Adds all the lengths that are left, once `next_length` is the bound or a later one. Each takes
 // one step, which settles all of its choices, until the steps run out.
 pub fn Report.add_past_bound(edit self, max_steps: Steps) {
-  spec lengths = min(old @end - old @next_length, max_steps)
+  spec lengths = min((old self).last_length() + 1 - old @next_length, max_steps)
   require not @is_complete()
   claim @next_length == old @next_length + lengths and @steps == old @steps + lengths
   claim @choices_settled.value()
@@ -58,7 +69,7 @@ pub fn Report.add_past_bound(edit self, max_steps: Steps) {
       + choices.ways_between(old @next_length, @next_length - 1, @base)
   claim @choices_left.value() == if @is_complete() { 0 } else { choices.ways(@next_length, @base) }
 
-  steps = min(@end - @next_length, max_steps)
+  steps = min(@last_length() + 1 - @next_length, max_steps)
   settled = choices.count_between(@next_length, @next_length + steps - 1, @base)
   @next_length += steps
   @steps += steps
@@ -80,15 +91,14 @@ pub fn Report.summary(self) -> Text {
     )
   }
 
-  if @lengths.last is not none { return "{@verdict()}\n{@work()}\n{@saving()}" }
-
+  bound = @bound else return "{@verdict()}\n{@work()}\n{@saving()}"
   next = if @is_complete() {
     ""
   } else {
     "\nNext: search {@next_length}..all with a higher --limit."
   }
 
-  "{@verdict()}\n{@extent()}\n{@work()}\n{@saving()}{next}"
+  "{@verdict()}\n{@extent(bound)}\n{@work()}\n{@saving()}{next}"
 }
 
 fn Report.verdict(self) -> Text {
@@ -113,10 +123,10 @@ fn in_words(lengths: Lengths) -> Text {
 }
 
 // How far the numbers were found to go, and how far they could.
-fn Report.extent(self) -> Text {
+fn Report.extent(self, bound: Length) -> Text {
   heading = if @is_complete() { "Longest" } else { "Longest so far" }
   longest = if @longest == 0 { "none" } else { @longest.with_noun("digit", "digits") }
-  "{heading}: {longest}.\nBound: from {@end.with_commas()} digits on, every sum is too small."
+  "{heading}: {longest}.\nBound: from {bound.with_commas()} digits on, every sum is too small."
 }
 
 fn Report.work(self) -> Text {

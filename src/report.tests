@@ -8,7 +8,7 @@ fn searched(numbers: List<Digits>, steps: Steps, choices: Int, left: Int) -> Out
 }
 
 test "a saving is rounded down" {
-  var report = Report(10, Lengths { first: 3, last: 3 }, end: 4)
+  var report = Report(10, Lengths { first: 3, last: 3 })
   report.add(searched([[1, 5, 3]], 1, 1_000_000, 0))
   expect report.summary().lines() == [
     "Complete: 1 number of 3 digits in base 10.",
@@ -18,7 +18,7 @@ test "a saving is rounded down" {
 }
 
 test "a stopped search says where, and saves nothing by what it didn't reach" {
-  var report = Report(10, Lengths { first: 2, last: 4 }, end: 5)
+  var report = Report(10, Lengths { first: 2, last: 4 })
   report.add(searched([], 50, 55, 0))
   report.add(searched([], 15, 220, 210))
   expect report.summary().lines() == [
@@ -29,12 +29,12 @@ test "a stopped search says where, and saves nothing by what it didn't reach" {
 }
 
 test "long lengths have commas, as the other figures do" {
-  range = Report(2, Lengths { first: 1000, last: 2000 }, end: 2001)
+  range = Report(2, Lengths { first: 1000, last: 2000 })
   expect range.summary().contains("1,000 to 2,000 digits")
 }
 
 test "the longest number may be of the stopped length, and the lengths to paste have no commas" {
-  var report = Report(2, Lengths { first: 1000, last: none }, end: 2000)
+  var report = Report(2, Lengths { first: 1000, last: none }, bound: 2000)
   report.add(searched([List.filled(1000, 1)], 1, 1001, 0))
   report.add(searched([List.filled(1001, 1)], 1, 1002, 2))
   expect report.summary().lines() == [
