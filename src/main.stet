@@ -95,6 +95,77 @@ fn main() -> u8 {
 
 fn refuse(reason: LogLine) -> u8 { cli.report(cli.invalid("digitsum", reason)) }
 
+// Searches one length after another, with one limit for them all.
+fn print_numbers(base: Base, lengths: Lengths, digit_values: Values, limit: Steps) -> Report {
+  // The report is of the search that was asked for.
+  claim result.base == base and result.lengths == lengths
+  claim if result.bound is some(bound) { reach.is_bound(digit_values, base, bound) }
+
+  // It prints just the report's numbers. Each was asked for, and comes once.
+  claim io.printed() == listing(result.listed, base)
+  claim has_only_answers(result, digit_values) and is_rising(result.listed, base)
+
+  // No number is missing from a finished length, or from a complete list, however long it is.
+  claim misses_none_so_far(result, digit_values)
+  claim if result.is_complete() {
+    misses_none(result, digit_values) and not was_search_stopped()
+  }
+
+  // It keeps to the limit, and only that stops it, either in a search or past the bound.
+  claim result.steps <= limit
+  claim if not result.is_complete() {
+    result.steps == limit and (was_search_stopped() or reach.is_past_bound returned true)
+  }
+
+  // Each finished length was either searched or past the bound, where a length takes one step.
+  claim result.next_length - lengths.first == lengths_searched() + result.lengths_past_bound
+  claim result.steps == steps_searched() + result.lengths_past_bound
+
+  // Only the lengths below the bound have their values worked out, and only the others are skipped.
+  claim before Values.puzzle(_, _, length) { reach.is_below_bound(digit_values, base, length) }
+  claim before Report.add_past_bound(so_far, _) {
+    reach.is_from_bound_on(digit_values, base, so_far.next_length)
+  }
+
+  // A search can take hours, and may be killed, so none starts with a number still in the buffer.
+  claim before search.run(_, _) {
+    after Console.print(_) returned _ { Stdout.flush called }
+  }
+
+  bound = if lengths.last is none { reach.bound(digit_values, base) } else { none }
+  var totals = Report(base, lengths, bound)
+  for length in lengths.first..totals.last_length() + 1 {
+    invariant totals.next_length == length and totals.lengths == lengths and totals.steps <= limit
+    invariant has_only_answers(totals, digit_values) and is_rising(totals.listed, base)
+    invariant every number in totals.listed { number.size < length }
+
+    if digit_values.has_bound() and reach.is_past_bound(digit_values, base, length) {
+      totals.add_past_bound(limit - totals.steps)
+      break
+    }
+
+    outcome = search.run(digit_values.puzzle(base, length), limit - totals.steps)
+    print_each(outcome.numbers, base)
+    _ = Stdout.flush()  // If any output is lost, main's last flush says so.
+    totals.add(outcome)
+    if not outcome.is_complete() { break }
+  }
+
+  totals
+}
+
+fn print_each(numbers: [Digits], base: Base) {
+  claim io.printed() == listing(numbers, base)
+
+  for at, number in numbers {
+    invariant io.printed() == listing(numbers[..at], base)
+
+    Console.print(numeral(number, base))
+  }
+}
+
+// The terms that the claims above use.
+
 spec fn listing(numbers: [Digits], base: Int) -> [u8] {
   numbers.flat_map(number => written(number, base) + "\n")
 }
@@ -110,91 +181,34 @@ spec fn is_rising(numbers: [Digits], base: Int) -> Bool {
   }
 }
 
-// Searches one length after another, with one limit for them all.
-fn print_numbers(base: Base, lengths: Lengths, digit_values: Values, limit: Steps) -> Report {
-  claim result.steps <= limit and (result.is_complete() or result.steps == limit)
-
-  // The lengths that are settled without a search take a step each.
-  claim result.steps
-    == search.run.calls.sum(call => call.result?.steps else 0)
-      + (result.next_length - lengths.first)
-      - search.run.calls.count(call => call.result?.is_complete() else false)
-  claim if result.is_complete() {
-    every search.run returned outcome { outcome.is_complete() }
+spec fn has_only_answers(totals: Report, digit_values: Values) -> Bool {
+  every number in totals.listed {
+    totals.lengths.has(number.size) and digit_values.is_answer(number, totals.base)
   }
-
-  // It only stops at a search that its limit stopped, or at a length past the bound.
-  claim result.is_complete()
-    or (any search.run returned outcome { not outcome.is_complete() })
-    or reach.is_past_bound returned true
-
-  // Every number that's printed is one that was asked for, and is printed and counted once.
-  claim io.printed() == listing(result.listed, base)
-  claim is_rising(result.listed, base) and every number in result.listed {
-    lengths.has(number.size) and digit_values.is_answer(number, base)
-  }
-
-  // A search can take hours, and may be killed, so none starts with a number still in the buffer.
-  claim before search.run(_, _) {
-    after Console.print(_) returned _ { Stdout.flush called }
-  }
-
-  // No puzzle is made for a length at the bound or past it, so those cost next to nothing.
-  claim before Values.puzzle(_, _, length) {
-    every bound: Int {
-      if digit_values.has_bound() and reach.is_bound(digit_values, base, bound) { length < bound }
-    }
-  }
-
-  // Every earlier length is searched.
-  claim before Report.add_past_bound(so_far, _) {
-    digit_values.has_bound() and every bound: Int {
-      if reach.is_bound(digit_values, base, bound) { so_far.next_length >= bound }
-    }
-  }
-
-  // It stops after the last length, or at the bound if there's none.
-  claim result.base == base and result.lengths == lengths
-  claim if result.bound is some(bound) { reach.is_bound(digit_values, base, bound) }
-
-  // No number is missing from a length that was searched to its end.
-  claim every number: Digits {
-    if lengths.first <= number.size < result.next_length and digit_values.is_answer(number, base) {
-      result.listed.has(number)
-    }
-  }
-
-  // A complete list misses no number that was asked for, however long.
-  claim every number: Digits {
-    if result.is_complete() and lengths.has(number.size) and digit_values.is_answer(number, base) {
-      result.listed.has(number)
-    }
-  }
-
-  bound = if lengths.last is none { reach.bound(digit_values, base) } else { none }
-  var totals = Report(base, lengths, bound)
-  for length in lengths.first..totals.last_length() + 1 {
-    invariant totals.next_length == length and totals.lengths == lengths and totals.steps <= limit
-    invariant is_rising(totals.listed, base) and every number in totals.listed {
-      lengths.has(number.size) and number.size < length and digit_values.is_answer(number, base)
-    }
-
-    if digit_values.has_bound() and reach.is_past_bound(digit_values, base, length) {
-      totals.add_past_bound(limit - totals.steps)
-      break
-    }
-
-    outcome = search.run(digit_values.puzzle(base, length), limit - totals.steps)
-    for at, number in outcome.numbers {
-      invariant io.printed() == listing(totals.listed + outcome.numbers[..at], base)
-
-      Console.print(numeral(number, base))
-    }
-
-    _ = Stdout.flush()  // If any output is lost, main's last flush says so.
-    totals.add(outcome)
-    if not outcome.is_complete() { break }
-  }
-
-  totals
 }
+
+spec fn misses_none(totals: Report, digit_values: Values) -> Bool {
+  every number: Digits {
+    if totals.lengths.has(number.size) and digit_values.is_answer(number, totals.base) {
+      totals.listed.has(number)
+    }
+  }
+}
+
+spec fn misses_none_so_far(totals: Report, digit_values: Values) -> Bool {
+  every number: Digits {
+    is_finished = totals.lengths.first <= number.size < totals.next_length
+    if is_finished and digit_values.is_answer(number, totals.base) { totals.listed.has(number) }
+  }
+}
+
+// These three are about the searches so far, each of which is of one length.
+spec fn was_search_stopped() -> Bool {
+  any search.run returned outcome { not outcome.is_complete() }
+}
+
+spec fn lengths_searched() -> Int {
+  search.run.calls.count(call => call.result?.is_complete() else false)
+}
+
+spec fn steps_searched() -> Int { search.run.calls.sum(call => call.result?.steps else 0) }

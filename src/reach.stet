@@ -28,6 +28,19 @@ pub spec fn is_bound(values: Values, base: Int, bound: Int) -> Bool {
     and is_out_of_reach_from(values, base, bound)
 }
 
+// Each of these says which side of the bound a length is on. With no bound, all are below it.
+pub spec fn is_below_bound(values: Values, base: Int, length: Int) -> Bool {
+  every bound: Int {
+    if values.has_bound() and is_bound(values, base, bound) { length < bound }
+  }
+}
+
+pub spec fn is_from_bound_on(values: Values, base: Int, length: Int) -> Bool {
+  values.has_bound() and every bound: Int {
+    if is_bound(values, base, bound) { length >= bound }
+  }
+}
+
 // No number of this length or longer equals its digit sum.
 spec fn has_no_answer_from(values: Values, base: Int, first: Int) -> Bool {
   every number: Digits {

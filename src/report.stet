@@ -11,6 +11,7 @@ pub type Report {
   pub readonly bound: Length?,    // It's only worked out for lengths that have no last.
   pub readonly next_length: Int,  // The first length that hasn't been searched to its end.
   pub readonly steps: Steps = 0,
+  pub readonly lengths_past_bound: ProofOnly<Int> = proof_only(0),  // They weren't searched.
   numbers: Int = 0,
   pub readonly listed: ProofOnly<List<Digits>> = proof_only([]),  // The numbers themselves.
   longest: Size = 0,  // How many digits the longest of them has.
@@ -18,6 +19,7 @@ pub type Report {
   choices_left: Integer = Integer.from_int(0),  // At `next_length`.
 }
   claim (@bound is none) != (@lengths.last is none)
+  claim 0 <= @lengths_past_bound <= @steps
   claim @numbers == @listed.size
   claim every number in @listed { number.size <= @longest }
   claim @longest == 0 or any number in @listed { number.size == @longest }
@@ -64,6 +66,7 @@ pub fn Report.add_past_bound(edit self, max_steps: Steps) {
   spec lengths = min((old self).last_length() + 1 - old @next_length, max_steps)
   require not @is_complete()
   claim @next_length == old @next_length + lengths and @steps == old @steps + lengths
+  claim @lengths_past_bound == old @lengths_past_bound + lengths
   claim @choices_settled.value()
     == (old @choices_settled).value()
       + choices.ways_between(old @next_length, @next_length - 1, @base)
@@ -73,6 +76,7 @@ pub fn Report.add_past_bound(edit self, max_steps: Steps) {
   settled = choices.count_between(@next_length, @next_length + steps - 1, @base)
   @next_length += steps
   @steps += steps
+  @lengths_past_bound = proof_only(@lengths_past_bound + steps)
   @choices_settled = @choices_settled.add(settled)
   @choices_left = if @is_complete() {
     Integer.from_int(0)
