@@ -44,12 +44,12 @@ test "every child comes once, in order" (first: u8, others: [u8; 40], size: u8) 
   expect batch.listed() == every_child(frees) and batch.size == 0
 }
 
-test "so it does when the rows are cut short" (frees: [u8; 3]) {
+test "every child comes once, in order, when the rows are cut short" (frees: [u8; 3]) {
   var batch = sealed(frees)
   expect batch.listed(per_row: each(1, 2, 15)) == every_child(frees) and batch.size == 0
 }
 
-test "a full batch of only children" {
+test "a full batch whose branches have one child each lists them all" {
   frees = List.filled(capacity, u8(0))
   var batch = sealed(frees)
   expect batch.is_full() and batch.listed() == every_child(frees)

@@ -15,7 +15,7 @@ fn numbers(arguments: Str) -> Text {
 
 // ---- The numbers that are found
 
-test "well-known families" with scenarios {
+test "it finds the numbers of well-known families" with scenarios {
   with_tool(() => {
     expect numbers("3") == "153 370 371 407"
     expect numbers("1..9 --values d^4") == "0 1 1634 8208 9474"
@@ -26,7 +26,7 @@ test "well-known families" with scenarios {
   })
 }
 
-test "letters, large bases and negative values" with scenarios {
+test "it finds numbers with letters, in large bases and under negative values" with scenarios {
   with_tool(() => {
     expect numbers("2 --base 12") == "25 a5"
     expect numbers("2 --base 37") == "4:12 7:15 18:19 19:19 30:15 33:12"
@@ -85,7 +85,7 @@ test "a formula with no d still serves for a range" with scenarios {
   with_tool(() => { expect numbers("1..9 --values 2^n") == "2" })
 }
 
-test "a power that's one more than the length" with scenarios {
+test "a power may be one more than the length" with scenarios {
   stdout = """
     0
     1
@@ -102,7 +102,7 @@ test "a power that's one more than the length" with scenarios {
   })
 }
 
-test "a power that's one less than the length" with scenarios {
+test "a power may be one less than the length" with scenarios {
   stdout = """
     1
     194979
@@ -395,7 +395,7 @@ test "from the bound on there's nothing to search, so it takes no steps" with sc
   })
 }
 
-test "nor is there far past the bound" with scenarios {
+test "a search of all lengths from far past the bound is complete at once" with scenarios {
   with_tool(() => {
     ran = run_command("72057594037927936..all --limit 0")
     expect ran.exit_code == 0

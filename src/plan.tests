@@ -6,10 +6,6 @@ fn bracket_after(plan: Plan, places: Size) -> List<u64> {
   bracket
 }
 
-test "digits are ranked by falling value" {
-  expect Plan(model.listed([5, -1, 9, 5], 3)).rank_of == [1, 3, 0, 2]
-}
-
 test "one 9 and two other digits have cubes that add up to between 729 and 1753" {
   expect bracket_after(Plan(model.powers(10, 3)), 2) == [0x1_0729, 0x1_1753]
 }

@@ -33,7 +33,7 @@ test "a formula's bound is the one that trying every length and digit gives" {
   expect bound(values, base) == model.bound(120, length => values.puzzle(base, length))
 }
 
-test "so is that of a formula that adds to d or n" {
+test "the bound of a formula that adds to d or n is the one that trying every length gives" {
   values = parsed(
     each("d^(n+1)", "d^(n+3)", "(n+2)^d", "(n+9)^(d+2)", "(d+3)^d", "(d+1)^4", "0^(d+1)", "2^(d+5)")
   )
@@ -42,19 +42,22 @@ test "so is that of a formula that adds to d or n" {
   expect bound(values, base) == model.bound(220, length => values.puzzle(base, length))
 }
 
-test "so is that of a formula with (n-1)" {
+test "the bound of a formula with (n-1) is the one that trying every length gives" {
   values = parsed(each("d^(n-1)", "(n-1)^d", "(n-1)^(d+1)", "(n-1)^(d+9)"))
   base = each(2..14)
   expect bound(values, base) == model.bound(120, length => values.puzzle(base, length))
 }
 
-test "a list's bound is too" (lowest: [Int; 2], others: List<Int>) {
+test "a list's bound is the one that trying every length gives" (
+  lowest: [Int; 2],
+  others: List<Int>,
+) {
   listed = lowest + others
   expect bound(:listed(listed.map(value => Integer.from_int(value))), listed.size)
     == model.bound(80, length => model.listed(listed, length))
 }
 
-test "a length is past the bound just when it's that or more" {
+test "under a formula, a length is past the bound just when it's that or more" {
   values =
     parsed(each("d^n", "n^d", "d!", "0^d", "d^30", "d^(n+9)", "d^(n-1)", "(n-1)^d", "(n+9)^(d+2)"))
   base = each(2, 3, 4, 10)
@@ -66,7 +69,11 @@ test "a length is past the bound just when it's that or more" {
   expect is_past_bound(values, base, Size.largest())
 }
 
-test "so it is under a list" (lowest: [Int; 2], others: List<Int>, length: Length) {
+test "under a list, a length is past the bound just when it's that or more" (
+  lowest: [Int; 2],
+  others: List<Int>,
+  length: Length,
+) {
   listed = lowest + others
   values: Values = :listed(listed.map(value => Integer.from_int(value)))
   first = model.bound(80, tried => model.listed(listed, tried))

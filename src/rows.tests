@@ -11,7 +11,7 @@ test "a lookup reaches every block of a table" (indexes: [u8; lanes]) {
   for k in 0..lanes { expect found[k] == 1000 - Int(indexes[k]) }
 }
 
-test "running totals" (items: [u8; lanes]) {
+test "each lane's running total is the sum up to that lane" (items: [u8; lanes]) {
   totals = running_totals(row(k => items[k]))
   for k in 0..lanes { expect totals[k] == items[..k + 1].sum(item => Int(item)) }
 }

@@ -52,7 +52,7 @@ test "a search that's stopped takes its limit of steps, and doesn't hide what it
   expect part.choices_left.compare(Integer.from_int(whole.numbers.size - part.numbers.size)) >= 0
   expect part.choices_left.compare(part.choices) <= 0
 
-  // A puzzle with no layout is still by_walkers.
+  // A puzzle with no layout is walked.
   if base == 70 { expect part == walked(asked, limit) }
 }
 
@@ -118,7 +118,7 @@ test "a value that no solution could use costs no more for being huge" (
     == run(enlarged(digits, sign, 1000, length), limit)
 }
 
-test "a puzzle with a huge value is still by_walkers, so it stops where it always has" {
+test "a puzzle with a huge value isn't swept, so it stops where the walkers do" {
   var asked = model.powers(10, 20)
   asked.values[9] = Integer.from_int(10).pow(300)
   expect run(asked, 3000) == walked(asked, 3000)

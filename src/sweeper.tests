@@ -17,13 +17,15 @@ fn expect_same_as_walker(asked: Puzzle) {
   expect sweeper.is_finished() and sweeper.found.sorted() == plain.found.sorted()
 }
 
-test "powers take a walker's steps, and give its numbers" {
+test "a sweep of powers takes a walker's steps, and finds its numbers" {
   (base, length) =
     each((2, 1), (10, 1), (3, 33), (5, 70), (10, 11), (14, 6), (16, 6), (17, 5), (36, 4))
   expect_same_as_walker(model.powers(base, length))
 }
 
-test "so do values with ties, negative sums, and sums that are too short or too long" (seed: u64) {
+test "a sweep matches a walker on ties, and sums that are negative, too short or too long" (
+  seed: u64,
+) {
   var rng = random.new(seed)
   base = 2 + rng.below(if rng.below(2) == 0 { 15 } else { 63 })
   length = 1 + rng.below(if base <= 8 { 7 } else if base <= 20 { 3 } else { 2 })
@@ -32,14 +34,16 @@ test "so do values with ties, negative sums, and sums that are too short or too 
   expect_same_as_walker(model.listed(values, length))
 }
 
-test "so do long numbers with a planted solution, whose counts need every block" (seed: u64) {
+test "a sweep matches a walker on long planted solutions, whose counts need every block" (
+  seed: u64,
+) {
   var rng = random.new(seed)
   base = 2 + rng.below(5)
   length = 2 + rng.below([126, 126, 70, 28, 20][base - 2])
   expect_same_as_walker(model.planted(edit rng, base, length).0)
 }
 
-test "so do wide digits, over several words and blocks" (seed: u64) {
+test "a sweep matches a walker on wide digits, over several words and blocks" (seed: u64) {
   var rng = random.new(seed)
   base = 17 + rng.below(48)
   length = 6 + rng.below(40)
@@ -54,13 +58,13 @@ test "so do wide digits, over several words and blocks" (seed: u64) {
   expect_same_as_walker(Puzzle { values, length })
 }
 
-test "so do sums that share nearly all their digits, and so owe most of their places" {
+test "a sweep matches a walker on sums that share nearly all digits, and owe most places" {
   (length, exponent) = each((45, 51), (60, 68), (110, 127))
   most = Integer.from_int(7).pow(exponent)
   expect_same_as_walker(Puzzle { values: List.filled_by(10, d => most.add_int(d * d)), length })
 }
 
-test "so do sums at the very first and last numbers of a length" {
+test "a sweep matches a walker on sums at the very first and last numbers of a length" {
   value = each(249, 250, 251, 2499, 2500)
   expect_same_as_walker(model.listed([value; 10], 4))
   expect_same_as_walker(model.listed([value, value + 1, value - 1, 0, 0, 0, 0, 0, 0, 9999], 4))

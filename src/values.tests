@@ -4,7 +4,7 @@ fn worth(text: Str, length: Length = 3) -> Text? {
   values.puzzle(5, length).values.map(value => "{value}").join(" ")
 }
 
-test "formulas" {
+test "each kind of formula gives its values" {
   expect worth("d^n") == "0 1 8 27 64"
   expect worth("d ^ 2") == "0 1 4 9 16"
   expect worth("10^d") == "1 10 100 1000 10000"
@@ -28,7 +28,7 @@ test "either side of a power may add to d or n" {
   expect Values.parse("(d+0)^(n+0)") == Values.parse("d^n")
 }
 
-test "either side may be one less than the length" {
+test "either side of a power may be one less than the length" {
   expect worth("d^(n-1)") == "0 1 4 9 16"
   expect worth("( n - 1 )^d") == "1 2 4 8 16"
   expect worth("(n-1)^(n-1)") == "4 4 4 4 4"
@@ -51,7 +51,7 @@ test "a sum may be larger than any number in a formula" {
   expect Values.parse("1^(n+{most + 1})") is none
 }
 
-test "no other sum is read" {
+test "a side of a power can't be any sum but (d+K), (n+K) or (n-1)" {
   side = each(
     "(d-1)",
     "(n-2)",
@@ -90,7 +90,7 @@ test "a list has whole numbers of any sign and size" {
   expect worth("0,0,0,0,{"9".repeat(6000)}") == "0 0 0 0 {"9".repeat(6000)}"
 }
 
-test "anything else is refused" {
+test "values that are neither a formula nor a list are refused" {
   expect Values.parse(
     each("", "d", "d^", "^2", "d^-1", "d^2^3", "x^2", "n!", "1,,2", "1,2,", "1.5,2")
   ) is none
