@@ -23,5 +23,5 @@ middle=$(date +%s%N)
 end=$(date +%s%N)
 [ $((2 * (middle - start))) -lt $((end - middle)) ] || { echo "base 1,000 stopped slowly"; exit 1; }
 
-# This stops just where it did when its values were packed in full. It takes 2.5 GB.
+# This stops just where it would with its values packed in full. It takes 2.5 GB.
 [ "$(timeout 60 "$PROGRAM" 2000 -b 4000 -v 'd!' -l 5000000 | cksum)" = '3972389781 6442' ]

@@ -1,5 +1,5 @@
 #!/bin/sh
-# Runs a survey of 1.8 billion steps, and checks that it prints just what the walkers alone did.
+# Runs a survey of 1.8 billion steps, and checks that it prints just what the walkers alone would.
 # Run it as `PROGRAM=tmp/main slow/survey.sh` after `stet build`. It takes two seconds then, but
 # nearly two minutes with the development build that `stet test --scripts` uses.
 set -eu

@@ -1,7 +1,7 @@
 #!/bin/sh
 # Checks that d! is about as quick as d^d, whose values are larger.
 set -eu
-. "$(dirname "$0")/cost"
+. "$(dirname "$0")/helpers"
 
 expect_as_quick() {
   measure "$@" --values 'd^d'

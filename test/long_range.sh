@@ -1,7 +1,7 @@
 #!/bin/sh
 # Checks that the lengths from the bound on add no noticeable time to a search.
 set -eu
-. "$(dirname "$0")/cost"
+. "$(dirname "$0")/helpers"
 
 measure all
 grep '^[0-9]' out > numbers
@@ -33,6 +33,10 @@ expect_line 'Saved: 275,588,349,129,193,714,218,963,266,660,718,953,485,866,609,
 expect_within 100 1..1000000000 --values 'd!'
 expect_line 'Stopped by the work limit at length .*: 4 numbers of 1 to 1,000,000,000 digits .*'
 
-# Their choices are soon counted in a large base too, though that figure has 145,000 digits.
+# No sum of cubes reaches 5 digits, and each later length costs just a step.
+expect_work 6 100,378 1..100000 --values 'd^3'
+
+# The choices past the bound are soon counted in a large base too, though that figure has 145,000
+# digits.
 expect_within 100 100000..1000000 --base 100000 --values 'd^2'
 [ "$(cksum < out)" = '3819435214 388263' ] || { echo "the large base's figures changed"; exit 1; }

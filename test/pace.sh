@@ -1,9 +1,22 @@
 #!/bin/sh
-# Checks that a stopped search's time goes by its steps, for short and long numbers in small and
-# large bases. Beyond what its first step costs, an eighth of the steps get a third of the time.
+# Checks that a stopped search's time goes by its steps.
 set -eu
-. "$(dirname "$0")/cost"
+. "$(dirname "$0")/helpers"
 
+# One that's stopped a step from its end costs about as much as the whole search.
+steps=21897361
+measure_best 23 --base 16 --limit "$steps"
+expect_line 'Complete: .*'
+expect_within $((2 * spent + 5)) 23 --base 16 --limit $((steps - 1))
+expect_line 'Stopped by the work limit .*'
+
+# One that's stopped halfway costs no more than the whole, with long numbers in a large base.
+measure 600 --base 600 --values 'd^899'
+expect_line 'Work: 1,913,823 steps .*'
+expect_within "$spent" 600 --base 600 --values 'd^899' --limit 1000000
+
+# Beyond what the first step costs, an eighth of the steps get a third of the time. That's so for
+# short and long numbers, in small and large bases.
 while read -r length base values steps; do
   set -- "$length" --base "$base" --values "$values" --limit
   measure "$@" 1
