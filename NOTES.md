@@ -14,7 +14,7 @@
 ## Other rules
 - 0 is a number of one digit, so it's listed when the digit 0 is worth 0. No longer number begins with 0.
 - A length over 2^56 is refused, even as the N of `N..all`.
-- In a formula, the K of `(d+K)` or `(n+K)` may have leading zeros but no sign of its own, and the sum may be more than 2^56. `(n-1)` has to be spelled with just that digit, so `(n-01)` is refused.
+- In a formula, the K of `(d+K)` or `(n+K)` may have leading zeros but no sign of its own, and the sum may be more than 2^56. The only subtraction is `(n-1)`, so `(n-0)` and `(n-01)` are refused.
 - A step is a branch that a walker would examine. A walker gives up at the first sibling whose sums are all too small, so a sweep counts one of those and no more: `1..127 --base 3` takes 152 steps. A length that no sum can reach takes one step, and nothing is packed for it.
 - A stopped search doesn't go on to the later lengths, and its choices settled and left add up to all the choices of the lengths that it reached. The numbers that it prints of the stopped length needn't be that length's smallest, and they count toward "Longest so far".
 - `N..all` with N at the bound or past it is complete and empty, with 0 steps and 0 choices, even under `--limit 0`. A range that ends well short of the bound doesn't wait for it to be found.
