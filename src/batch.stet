@@ -263,8 +263,6 @@ inline fn Batch.put(
   }
 
   for word in 0..live {
-    invariant keeps_columns(@sums, old @sums, size)
-
     store(edit @sums[word], size, pick(children.bracket[word].lower, order))
   }
 

@@ -157,7 +157,6 @@ pub proof fn sums_fit(ranking: Ranking, rank: Int) {
   claim 0 <= ranking.least() + ranking.length * ranking.gain(rank) < ranking.ceiling()
   claim 0 <= ranking.first() <= ranking.last() < ranking.ceiling()
 
-  numbers.scaled(2, ranking.values.size, ranking.origin.value())
   numbers.powers_grow(ranking.values.size, ranking.length, ranking.sum_digits - 1)
 }
 
@@ -187,6 +186,5 @@ pub proof fn sums_meet(ranking: Ranking, number: [Size], depth: Int) {
   require ranking.solves(number), 0 <= depth < ranking.values.size, ranking.agrees(number, depth, 0)
   claim ranking.lower(number, depth) == ranking.sum(number) and ranking.sum(number) >= 0
 
-  unfold ranking.agrees(number, depth, 0)
   lies_between(ranking, number, depth)
 }

@@ -86,15 +86,6 @@ pub proof fn packed_is_plain(packing: Packing, words: [u64], number: Int, index:
   }
 }
 
-proof fn raising_fits(word: u32, gaps: u32, bits: Width) {
-  spec limit = u32(1) << word_size(bits)
-
-  require bits == narrow or bits == wide, word < limit, gaps < limit
-  require every at in 0..8 { field(word, bits, at) + field(gaps, bits, at) < 1 << bits }
-
-  claim word + gaps < limit by bits
-}
-
 pub proof fn plain_is_raised(packing: Packing, word: u32, gaps: u32, number: Int, index: Int) {
   require is_short(packing), is_plain(packing, word, number, index), number >= 0
   require repeats(gaps, width(packing), gap(packing))
@@ -102,7 +93,6 @@ pub proof fn plain_is_raised(packing: Packing, word: u32, gaps: u32, number: Int
 
   repeated_fields(gaps, width(packing), gap(packing))
   fields.fields_add(word, gaps, width(packing))
-  raising_fits(word, gaps, width(packing))
 }
 
 // What's left once the gaps are taken off has the number's digit.

@@ -103,8 +103,8 @@ fn find_gap(values: Values, base: Base, last: Length) -> Gap? {
   sums = GreatestSums(values, base)
   var tried: Length = within + 1
   loop {
-    invariant last_sure_length(values) <= within < tried <= last
-    invariant is_within_reach(values, base, within)
+    // The bound is after `within`, which is what the gap will need.
+    invariant within < tried <= last and is_within_reach(values, base, within)
 
     sum = sums.at(tried)
     if is_too_small(sum, base, tried) { return Gap { sums, within, beyond: tried } }

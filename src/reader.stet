@@ -297,8 +297,6 @@ inline fn Reader.take_digits(
       count,
     )
   }
-
-  proof unfold took_digits(shape, @rank + 1, at_once, low, top, old children, children)
 }
 
 // Gives a place to each digit that was taken, and drops the children that have too few. The first

@@ -127,7 +127,6 @@ pub fn Sweeper.choices_left(self, course: Course, table: choices.Table) -> Integ
   var total = Integer.from_int(0)
   for rank, stage in course.stages {
     invariant total.value() == @choices_ahead(course, rank)
-    invariant (total.value() == 0) == every done in 0..rank { @batches[done].size == 0 }
 
     total = total.add(stage.choices_left(course.shape, @batches[rank], table))
   }

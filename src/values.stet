@@ -90,7 +90,6 @@ pub fn Values.parse(text: Str) -> Values? {
   for item in text.split(',') {
     invariant listed.size <= text.parts(',').size
       and _rest.remaining() == text.parts(',')[listed.size..]
-    invariant are_written(listed, text.parts(',')[..listed.size])
 
     listed.push(try Integer.parse_decimal(item.trim(), item.size))
   }

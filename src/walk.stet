@@ -81,8 +81,6 @@ fn add_walkers(edit turns: List<Turn<Walker>>, plan: Plan) {
   }
 
   for at in 0..turns.size {
-    invariant are_ready(turns, plan)
-
     if turns.size == max_walkers { return }
     if turns[at].worker.split(plan) is some(walker) { turns.push(Turn { worker: walker }) }
   }

@@ -69,7 +69,6 @@ proof fn sealing_covers(before: Batch, after: Batch, shape: Layout, number: [Siz
     unread = shape.unread(after.branch(at))
     prove shape.has_counters(after.counters[0][at], 0, number, depth, unread)
     layout.read_digits_fit(shape, number, unread, depth)
-    layout.read_digits_fit(shape, number, unread, depth + 1)
     prove field(after.counters[0][at], shape.counter_bits, 0)
       == shape.guard() + shape.spare(number, depth, unread, 0)
     fields.below_guard(after.counters[0][at], shape.counter_bits)

@@ -20,7 +20,6 @@ proof fn multiple_is_plain(
   }
 
   sums_fit(ranked, rank)
-  sums_fit(ranked, ranked.values.size - 1)
   prove every index, word in words {
     word < word_limit and is_plain(packing, u32(word), multiple, index)
   } by {

@@ -359,7 +359,6 @@ proof fn one_changes(
 
   claim after.is_in(shape, if is_added { counters +% change } else { counters -% change }, word)
 
-  unfold before.is_in(shape, counters, word)
   fields.one_field(amount, shape.counter_bits, own)
 
   if is_added {

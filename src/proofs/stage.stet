@@ -202,9 +202,6 @@ proof fn child_is_chosen(
       (index, k) = ((child - before.next_child) / lanes, (child - before.next_child) % lanes)
       prove is_row(before, after.next_child, wave[index], index)
         and child == before.next_child + index * lanes + k
-      prove wave[index].parent(k) == at
-        and wave[index].taken[k] == child - before.starts[at]
-        and has_lane(wave[index].alive, k)
       count_is_own(stage, shape, after, most, wave[index], k, number)
     }
   }

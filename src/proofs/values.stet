@@ -57,6 +57,7 @@ pub proof fn top_digit_keeps_pace(values: Values, base: Int, length: Int) {
   require values.keeps_pace(), base >= 2, length >= 1
   claim values.worth(base - 1, length) >= power(base, length - 1)
 
+  // The top digit's root is at least the base, and its exponent is at least the length less 1.
   if values is :power(:digit(to_digit), :length(to_length)) {
     numbers.roots_grow(base, base - 1 + to_digit, length + to_length)
   }

@@ -135,9 +135,6 @@ proof fn stays_later(
   claim after.comes_later(plan, number, rank)
 
   prove pair_at(after.brackets, plan.words, rank) == pair_at(before.brackets, plan.words, rank)
-
-  unfold before.is_on_path(plan, number, rank)
-  unfold after.is_on_path(plan, number, rank)
 }
 
 proof fn all_stay_later(before: Walker, after: Walker, plan: Plan, depth: Int) {
@@ -189,14 +186,6 @@ spec fn is_long_enough(plan: Plan, upper: [u64]) -> Bool {
   plan.packing.is_packed(upper) and plan.packing.value(upper) >= plan.ranking.first()
 }
 
-proof fn own_child(ranked: Ranking, number: [Size], rank: Int) {
-  require rank >= 0
-  claim child_sums(ranked, number, rank, ranked.left(number, rank + 1))
-    == Sums { lower: ranked.lower(number, rank + 1), upper: ranked.upper(number, rank + 1) }
-
-  ranking.left_splits(ranked, number, rank)
-}
-
 proof fn branch_is_exact(walker: Walker, plan: Plan, number: [Size], lower: [u64], upper: [u64]) {
   spec depth = walker.levels.size
 
@@ -212,8 +201,6 @@ proof fn branch_is_exact(walker: Walker, plan: Plan, number: [Size], lower: [u64
   ranking.left_splits(plan.ranking, number, depth - 1)
   ranking.fits_its_length(plan.ranking, number, depth)
   ranking.child_may_read(plan.ranking, number, depth - 1, walker.unread)
-  own_child(plan.ranking, number, depth - 1)
-  prove (lower + upper)[..plan.words] == lower and (lower + upper)[plan.words..] == upper
   is_exact(plan, lower, plan.ranking.lower(number, depth))
 }
 
@@ -233,7 +220,6 @@ proof fn later_is_smaller(walker: Walker, plan: Plan, number: [Size], upper: [u6
   ranking.left_splits(ranked, number, rank)
   ranking.fits_its_length(ranked, number, rank)
   ranking.fits_its_length(ranked, number, rank + 1)
-  own_child(ranked, number, rank)
   numbers.scaled(left_over, ranked.left(number, rank + 1), step)
   is_exact(plan, upper, child_sums(ranked, number, rank, left_over).upper)
 }
